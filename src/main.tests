@@ -1,0 +1,52 @@
+// These tests run the real main on a fake terminal. Time is simulated, so waiting takes no time.
+import sockets { FakeSignals }
+import system { FakeDisk, FakeEnv, FakeLog, FakeStdin, FakeStdout }
+import unix { FakeTerminal }
+
+fn disk_with_figures() -> FakeDisk {
+  var disk = FakeDisk.new()
+  disk.files["figures.csv"] = copy "account,name,2026,2025\n1920,Bank,1500,-2400\n".bytes
+  disk
+}
+
+with Env = FakeEnv { vars: Map(), arguments: ["figures.csv"] },
+  Fs, Disk, FileInfo, FileControl = disk_with_figures(),
+  Log = FakeLog.new(),
+  Signals = FakeSignals.new(),
+  Stdin = FakeStdin { input: [], stays_open: true },
+  Stdout, Console = FakeStdout.new(),
+  Terminal = FakeTerminal.new()
+
+test "q quits, and the terminal is put back" {
+  // If the q were lost, the program would rightly keep running.
+  run_as_written()
+  Stdin.after(2s, "q")
+  expect main() == 0 and Terminal.mode is :normal
+  expect Stdout.out.contains("1920 Bank")
+}
+
+test "Ctrl-C isn't a success" {
+  run_as_written()
+  Stdin.after(1s, "\x03")
+  expect main() == 130
+}
+
+test "the terminal is put back after SIGTERM" {
+  run_as_written()  // If the signal were lost, the program would rightly keep running.
+  Signals.after(1s, :term)
+  _ = main()
+  expect Terminal.mode is :normal and Signals.exit_signal == :term
+}
+
+test "it says so if there's no terminal" {
+  Terminal.attached = false
+  expect main() == 1 and Log.lines.any(line => line.contains("can't use the terminal"))
+}
+
+test "a bad figure stops the program, which names the line" {
+  run_as_written()
+  Fs.files["figures.csv"].extend("1920,Bank again,1,1\n")
+  expect main() == 1
+  expect Log.lines
+    == ["outliner: can't read the figures: line 3: this account is on an earlier row too"]
+}
