@@ -1,0 +1,44 @@
+// Returns the rounded subtotal of these amounts, followed by its rounded lines.
+fn rounded_with_total(amounts: [Money]) -> List<Int> {
+  var cells: List<Cell> = [Cell { parent: none, is_subtotal: true, exact: amounts.sum() }]
+  for exact in amounts { cells.push(Cell { parent: 0, is_subtotal: false, exact }) }
+  round(edit cells)
+  cells.map(cell => cell.rounded)
+}
+
+test "a half is rounded away from zero" {
+  expect nearest(499.99) == 0 and nearest(500) == 1 and nearest(2500) == 3
+  expect nearest(-499.99) == 0 and nearest(-500) == -1 and nearest(-2500) == -3
+}
+
+test "lines that already add up are left at their nearest" {
+  expect rounded_with_total([1100, 2800, -900]) == [3, 1, 3, -1]
+  expect rounded_with_total([]) == [0]
+}
+
+test "the lines that were closest to halfway give way" {
+  expect rounded_with_total([1300, 1450, 1400]) == [4, 1, 2, 1]
+  expect rounded_with_total([1700, 1550, 1600]) == [5, 2, 1, 2]
+}
+
+test "a tie goes to the earlier line, and a whole thousand never moves" {
+  expect rounded_with_total([5000, 0, 400, 400, 400, 400]) == [7, 5, 0, 1, 1, 0, 0]
+}
+
+test "a subtotal that gives way passes that on to its lines" {
+  var cells: List<Cell> = [
+    Cell { parent: none, is_subtotal: true, exact: 1400 },
+    Cell { parent: 0, is_subtotal: false, exact: 1100 },
+    Cell { parent: 0, is_subtotal: false, exact: 300 },
+    Cell { parent: none, is_subtotal: false, exact: 1300 },
+    Cell { parent: none, is_subtotal: false, exact: -2700 },
+  ]
+  round(edit cells)
+  expect cells.map(cell => cell.rounded) == [2, 1, 1, 1, -3]
+}
+
+test "credits are rounded just as debits are" (hundreds: List<i8>) {
+  debits = rounded_with_total(hundreds.map(count => Money(Int(count) * 100)))
+  credits = rounded_with_total(hundreds.map(count => Money(Int(count) * -100)))
+  expect credits == debits.map(number => -number)
+}
