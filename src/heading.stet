@@ -1,0 +1,86 @@
+// The headings of an outline. They're kept as a list in reading order, each with its depth.
+import ./money { Side }
+
+// A heading keeps its id when it's moved or renamed, and no other heading is ever given it.
+pub type Id = distinct Int
+
+// A line holds figures, and the other kinds hold headings. A note is a subtotal whose parts are
+// printed after the pages.
+pub type Kind = page | subtotal | note | line
+
+pub data Heading {
+  id: Id,
+  kind: Kind,
+  title: Text,
+  depth: Size,
+  positive_side: Side = :debit,  // the side that's printed without a minus sign
+}
+
+pub table Refusal | message: Str {
+  outside_page    | "Everything has to be on a page."
+  page_inside     | "A page can't go under anything."
+  under_line      | "Only figures can go under a line."
+}
+
+pub spec fn is_well_formed(headings: [Heading]) -> Bool {
+  every at, heading in headings {
+    (heading.kind is :page) == (heading.depth == 0)
+      and (heading.depth == 0 or (at > 0 and heading.depth <= depth_after(headings[at - 1])))
+  }
+}
+
+// The deepest that the next heading may be.
+pub fn depth_after(heading: Heading) -> Int {
+  if heading.kind is :line { heading.depth } else { heading.depth + 1 }
+}
+
+// Says why these headings aren't an outline, or returns none if they are one.
+pub fn shape_refusal(headings: [Heading]) -> Refusal? {
+  claim (result is none) == is_well_formed(headings)
+
+  for at, heading in headings {
+    if heading.kind is :page {
+      if heading.depth > 0 { return :page_inside }
+    } else if heading.depth == 0 or at == 0 {
+      return :outside_page
+    } else if heading.depth > depth_after(headings[at - 1]) {
+      return :under_line
+    }
+  }
+
+  none
+}
+
+// Returns the position of the heading that this one is directly under.
+pub fn parent_of(headings: [Heading], at: Size) -> Size? {
+  require at < headings.size
+
+  headings[..at].find_last_where(above => above.depth < headings[at].depth)
+}
+
+// Returns the position after the last heading that's beneath this one.
+pub fn end_of(headings: [Heading], at: Size) -> Size {
+  require at < headings.size
+  claim at < result <= headings.size
+
+  var end = at + 1
+  while end < headings.size and headings[end].depth > headings[at].depth { end += 1 }
+  end
+}
+
+pub fn has_unique_ids(headings: [Heading]) -> Bool {
+  headings.all(heading => headings.count(other => other.id == heading.id) == 1)
+}
+
+// A column only adds up if its numbers are all signed the same way. So a heading that's directly
+// on a page, which is a *section*, decides for everything beneath it.
+pub fn follow_sections(edit headings: List<Heading>) {
+  claim headings.size == (old headings).size
+  claim every at in 1..headings.size {
+    if headings[at].depth > 1 { headings[at].positive_side == headings[at - 1].positive_side }
+  }
+
+  for at in 1..headings.size {
+    if headings[at].depth > 1 { headings[at].positive_side = headings[at - 1].positive_side }
+  }
+}

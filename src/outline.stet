@@ -1,0 +1,119 @@
+// The grouping rules: the headings, and the line that each account goes under. Nothing here knows
+// about years, so the rules can't differ between them.
+import ./heading { Heading, Id, Kind, depth_after, end_of, has_unique_ids }
+import ./money { Money, Side }
+
+// The lines for an account's debit and credit balances, which are the same unless it's marked.
+data Rule { debit: Id, credit: Id }
+
+// A rule's lines, by their positions among the headings.
+pub data Placement { debit: Size, credit: Size }
+
+pub fn Placement.is_marked(self) -> Bool { @debit != @credit }
+
+pub fn Placement.line(self, side: Side) -> Size {
+  match side {
+    :debit => @debit
+    :credit => @credit
+  }
+}
+
+pub type Outline { pub readonly headings: List<Heading>, rules: Map<Text, Rule>, next_id: Id }
+  claim every at, each in @headings {
+    (each.kind is :page) == (each.depth == 0)
+      and (each.depth == 0 or (at > 0 and each.depth <= depth_after(@headings[at - 1])))
+  },
+    "the headings aren't nested properly"
+  claim every at in 1..@headings.size {
+    if @headings[at].depth > 1 {
+      @headings[at].positive_side == @headings[at - 1].positive_side
+    }
+  },
+    "a heading is signed differently from its section"
+  claim has_unique_ids(@headings), "two headings have the same id"
+  claim every each in @headings { each.id < @next_id }, "a heading's id is past next_id"
+
+pub fn Outline.new() -> Outline {
+  headings: List<Heading> = [
+    Heading { id: 1, kind: :page, title: "Income statement", depth: 0 },
+    Heading { id: 2, kind: :page, title: "Balance sheet", depth: 0 },
+  ]
+  Outline { headings, rules: Map(), next_id: 3 }
+}
+
+// Returns none if the account is unplaced, as it is once either of its lines has been removed.
+pub fn Outline.placement(self, account: Str) -> Placement? {
+  claim if result is some(found) { @is_line(found.debit) and @is_line(found.credit) }
+
+  rule = try @rules.get(account)
+  Placement { debit: try @find_line(rule.debit), credit: try @find_line(rule.credit) }
+}
+
+// Returns the position of the line that counts this balance of the account.
+pub fn Outline.line_for(self, account: Str, amount: Money) -> Size? {
+  claim (result is none) == (@placement(account) is none)
+  claim if @placement(account) is some(lines) {
+    result == if amount < 0 { lines.credit } else { lines.debit }
+  }
+
+  (try @placement(account)).line(money.side_of(amount))
+}
+
+pub fn Outline.is_line(self, at: Size) -> Bool {
+  at < @headings.size and @headings[at].kind is :line
+}
+
+fn Outline.find_line(self, id: Id) -> Size? {
+  @headings.find_where(each => each.id == id and each.kind is :line)
+}
+
+pub fn Outline.place(edit self, account: Str, lines: Placement) {
+  require @is_line(lines.debit) and @is_line(lines.credit)
+
+  @rules[account] = Rule { debit: @headings[lines.debit].id, credit: @headings[lines.credit].id }
+}
+
+pub fn Outline.unplace(edit self, account: Str) { _ = @rules.swap_remove(account) }
+
+// Adds a heading after the line at `near`, or as the last part of any other heading there. A page
+// goes after the page that `near` is on. Returns the new heading's position.
+pub fn Outline.add(edit self, near: Size, kind: Kind, title: Str) -> Size {
+  require near < @headings.size
+
+  var headings = copy @headings
+  anchor = if kind is :page { @ancestor_at_depth(near, 0) } else { near }
+  at = end_of(headings, anchor)
+  depth = if kind is :page { 0 } else { depth_after(headings[anchor]) }
+  headings.insert(at, Heading { id: @next_id, kind, title, depth })
+  @next_id += 1
+  @replace_headings(headings)
+  at
+}
+
+// Turns the signs of the whole section that this heading is in.
+pub fn Outline.flip_signs(edit self, at: Size) {
+  require at < @headings.size and @headings[at].kind is not :page
+
+  var headings = copy @headings
+  edit section = headings[@ancestor_at_depth(at, 1)]
+  section.positive_side = if section.positive_side is :debit { :credit } else { :debit }
+  @replace_headings(headings)
+}
+
+fn Outline.ancestor_at_depth(self, at: Size, depth: Size) -> Size {
+  @headings[..at + 1].find_last_where(each => each.depth == depth)
+    else panic("a heading has an ancestor at every lesser depth")
+}
+
+// Every change to the headings goes through here, so one that's refused changes nothing.
+fn Outline.replace_headings(edit self, take headings: List<Heading>) {
+  claim if fails { identical(self, old self) }
+
+  heading.follow_sections(edit headings)
+  if heading.shape_refusal(headings) is some(refusal) { fail refusal }
+  if not has_unique_ids(headings) or headings.any(each => each.id >= @next_id) {
+    panic("an edit never repeats or invents an id")
+  }
+
+  @headings = headings
+}

@@ -1,0 +1,41 @@
+// Helpers that the tests of several modules share.
+import ./heading { Kind }
+import ./outline { Outline }
+
+// Fills a new outline's two pages from drawings such as "Subtotal(line #Note(line)) line".
+pub fn outline_of(first_page: Str, second_page: Str = "") -> Outline {
+  var outline = Outline.new()
+  fill_page(edit outline, 0, first_page)
+  fill_page(edit outline, outline.headings.size - 1, second_page)
+  outline
+}
+
+fn fill_page(edit outline: Outline, page: Size, drawing: Str) {
+  var open: List<Size> = [page]
+  for word in drawing.replace("(", "( ").replace(")", " ) ").words() {
+    if word == ")" {
+      _ = open.pop()
+      continue
+    }
+
+    at = outline.add(open[open.size - 1], kind_of(word), word.trim_suffix("(").trim_prefix("#"))
+    if word.ends_with("(") { open.push(at) }
+  }
+}
+
+fn kind_of(word: Str) -> Kind {
+  if not word.ends_with("(") { :line } else if word.starts_with("#") { :note } else { :subtotal }
+}
+
+// Draws an outline as `outline_of` reads one, but without marking the notes.
+pub fn drawn(outline: Outline) -> Text {
+  var text = "", depth = 0
+  for each in outline.headings {
+    text.add(")".repeat(depth - each.depth))
+    if not text.is_empty() and not text.ends_with("(") { text.add(" ") }
+    text.add(if each.kind is :line { each.title } else { "{each.title}(" })
+    depth = heading.depth_after(each)
+  }
+
+  text + ")".repeat(depth)
+}
