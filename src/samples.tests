@@ -1,6 +1,7 @@
 // Helpers that the tests of several modules share.
+import ./figures { Figures }
 import ./heading { Kind }
-import ./outline { Outline }
+import ./outline { Outline, Placement }
 
 // Fills a new outline's two pages from drawings such as "Subtotal(line #Note(line)) line".
 pub fn outline_of(first_page: Str, second_page: Str = "") -> Outline {
@@ -38,4 +39,19 @@ pub fn drawn(outline: Outline) -> Text {
   }
 
   text + ")".repeat(depth)
+}
+
+// Reads rows such as "1920,Bank,10,-3".
+pub fn figures_of(rows: [Str], years: Str = "2026,2025") -> Figures {
+  figures.parse("account,name,{years}\n" + rows.join("\n")) catch _ { panic("the rows are valid") }
+}
+
+pub fn position(outline: Outline, title: Str) -> Size {
+  outline.headings.find_where(each => each.title == title) else panic("there's no {title}")
+}
+
+// Places an account under a line by its title, and its credits under `if_credit` if that's given.
+pub fn put(edit outline: Outline, account: Str, line: Str, if_credit: Str? = none) {
+  credit = position(outline, if_credit else line)
+  outline.place(account, Placement { debit: position(outline, line), credit })
 }

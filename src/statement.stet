@@ -1,0 +1,203 @@
+// Applies an outline to both years' figures, which gives every number that's printed.
+import ./figures { Figure, Figures, Year }
+import ./heading { Heading }
+import ./money { Money }
+import ./outline { Outline }
+import ./rounding { Cell, exact_under, is_close, rounded_under }
+
+part proofs/statement
+
+// Each column has a cell for each of the outline's headings.
+pub type Statement {
+  pub readonly outline: Outline,
+  pub readonly figures: Figures,
+  current: List<Cell>,
+  previous: List<Cell>,
+}
+
+pub fn Statement.new(take outline: Outline, take figures: Figures) -> Statement {
+  claim identical(result.outline, outline) and result.figures == figures
+
+  // Both years are grouped by the same outline.
+  claim result.column(:current) == printed_column(outline, figures.all, :current)
+  claim result.column(:previous) == printed_column(outline, figures.all, :previous)
+
+  current = printed_column(outline, figures.all, :current)
+  previous = printed_column(outline, figures.all, :previous)
+  Statement { outline, figures, current, previous }
+}
+
+pub fn Statement.column(self, year: Year) -> [Cell] {
+  match year {
+    :current => @current
+    :previous => @previous
+  }
+}
+
+pub fn Statement.unplaced(self) -> List<Figure> {
+  claim result.sum(figure => figure.current.units)
+    == unplaced_total(@outline, @figures.all, :current)
+  claim result.sum(figure => figure.previous.units)
+    == unplaced_total(@outline, @figures.all, :previous)
+
+  @figures.all.filter(figure => @outline.placement(figure.account) is none)
+}
+
+// The cents that the rules send to the line at `at`, or to no line if that's none.
+spec fn line_total(outline: Outline, figures: [Figure], year: Year, at: Size?) -> Int {
+  figures.sum(figure => {
+    amount = figure.amount(year)
+    if outline.line_for(figure.account, amount) == at { amount.units } else { 0 }
+  })
+}
+
+spec fn unplaced_total(outline: Outline, figures: [Figure], year: Year) -> Int {
+  figures.sum(figure => {
+    if outline.placement(figure.account) is none { figure.amount(year).units } else { 0 }
+  })
+}
+
+spec fn signed(heading: Heading, number: Int) -> Int {
+  if heading.positive_side is :credit { -number } else { number }
+}
+
+// The cells are those of these headings.
+spec fn mirrors(cells: [Cell], headings: [Heading]) -> Bool {
+  cells.size == headings.size and every at, cell in cells {
+    cell.parent == heading.parent_of(headings, at)
+      and cell.is_subtotal == (headings[at].kind is not :line)
+  }
+}
+
+// One year's numbers, rounded, and signed as their sections ask.
+fn printed_column(outline: Outline, figures: [Figure], year: Year) -> List<Cell> {
+  claim mirrors(result, outline.headings)
+  claim every at, each in outline.headings {
+    if each.kind is :line {
+      result[at].exact.units == signed(each, line_total(outline, figures, year, at))
+    }
+  }
+
+  // A page has no printed total, and its sections may be signed differently.
+  claim every at, each in outline.headings {
+    if each.kind is :subtotal | :note {
+      result[at].exact.units == exact_under(result, at)
+        and result[at].rounded == rounded_under(result, at)
+    }
+  }
+
+  claim every cell in result { is_close(cell.rounded, cell.exact.units) }
+
+  var cells = exact_column(outline, figures, year)
+  spec exact = cells
+  rounding.round(edit cells)
+  spec unturned = cells
+  prove every at, cell in cells {
+    if cell.is_subtotal { cell.exact.units == exact_under(cells, at) }
+  } by {
+    rounding.same_exact_sums(cells, exact, at)
+  }
+
+  turn_signs(edit cells, outline.headings)
+  prove every at, each in outline.headings {
+    if each.kind is :subtotal | :note {
+      cells[at].exact.units == exact_under(cells, at)
+        and cells[at].rounded == rounded_under(cells, at)
+    }
+  } by {
+    turning_keeps_sums(cells, unturned, outline, at)
+  }
+
+  cells
+}
+
+// One year's true values, with debits positive.
+fn exact_column(outline: Outline, figures: [Figure], year: Year) -> List<Cell> {
+  claim mirrors(result, outline.headings)
+  claim every at, cell in result {
+    cell.exact.units
+      == if cell.is_subtotal {
+        exact_under(result, at)
+      } else {
+        line_total(outline, figures, year, at)
+      }
+  }
+
+  // Not a cent is lost or counted twice: the pages and the unplaced figures come to the whole.
+  claim exact_under(result, none) + unplaced_total(outline, figures, year)
+    == figures.sum(figure => figure.amount(year).units)
+
+  var cells = empty_cells(outline.headings)
+  count_figures(edit cells, outline, figures, year)
+  add_up(edit cells)
+  proof nothing_is_under_a_line(cells, outline)
+  proof top_equals_lines(cells)
+  cells
+}
+
+fn empty_cells(headings: [Heading]) -> List<Cell> {
+  claim mirrors(result, headings)
+  claim every cell in result { cell.exact == 0 }
+
+  List.filled_by(headings.size, at => Cell {
+    parent: heading.parent_of(headings, at),
+    is_subtotal: headings[at].kind is not :line,
+    exact: 0,
+  })
+}
+
+fn count_figures(edit cells: List<Cell>, outline: Outline, figures: [Figure], year: Year) {
+  proved require mirrors(cells, outline.headings)
+  proved require every cell in cells { cell.exact == 0 }
+  claim mirrors(cells, outline.headings)
+  claim every at, cell in cells { cell.exact.units == line_total(outline, figures, year, at) }
+  claim all_lines(cells) + unplaced_total(outline, figures, year)
+    == figures.sum(figure => figure.amount(year).units)
+
+  for done, figure in figures {
+    invariant mirrors(cells, outline.headings)
+    invariant every at, cell in cells {
+      cell.exact.units == line_total(outline, figures[..done], year, at)
+    }
+
+    invariant all_lines(cells) + unplaced_total(outline, figures[..done], year)
+      == figures[..done].sum(each => each.amount(year).units)
+
+    amount = figure.amount(year)
+    if outline.line_for(figure.account, amount) is some(line) { cells[line].exact += amount }
+  }
+}
+
+// Works from the bottom, so that a subtotal's parts are known before it is.
+fn add_up(edit cells: List<Cell>) {
+  proved require rounding.parents_come_first(cells)
+  claim same_lines(cells, old cells)
+  claim all_lines(cells) == all_lines(old cells)
+  claim every at, cell in cells {
+    if cell.is_subtotal { cell.exact.units == exact_under(cells, at) }
+  }
+
+  for at in reverse 0..cells.size {
+    invariant same_lines(cells, old cells)
+    invariant all_lines(cells) == all_lines(old cells)
+    invariant every done in at..cells.size {
+      if cells[done].is_subtotal { cells[done].exact.units == exact_under(cells, done) }
+    }
+
+    if not cells[at].is_subtotal { continue }
+    total = cells.sum(cell => if cell.parent == at { cell.exact.units } else { 0 })
+    cells[at].exact = Money.units(total)
+  }
+}
+
+fn turn_signs(edit cells: List<Cell>, headings: [Heading]) {
+  proved require cells.size == headings.size
+  claim is_turned(cells, old cells, headings)
+
+  for at in 0..cells.size {
+    if headings[at].positive_side is :credit {
+      cells[at].exact = -cells[at].exact
+      cells[at].rounded = -cells[at].rounded
+    }
+  }
+}

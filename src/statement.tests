@@ -1,0 +1,52 @@
+import ./samples { figures_of, outline_of, position, put }
+
+fn Statement.numbers(self, title: Str) -> (Int, Int) {
+  at = position(@outline, title)
+  (@current[at].rounded, @previous[at].rounded)
+}
+
+test "each year of a marked account goes by its own sign" {
+  var outline = outline_of("Assets(Cash) Debts(Overdraft)")
+  put(edit outline, "1920", "Cash", if_credit: "Overdraft")
+  put(edit outline, "1930", "Cash")
+  outline.flip_signs(position(outline, "Debts"))
+  statement = Statement.new(outline, figures_of(["1920,,5000,-2000", "1930,,1000,-7000"]))
+  expect statement.numbers("Assets") == (6, -7)
+  expect statement.numbers("Debts") == (0, 2)
+}
+
+test "an unplaced figure is listed and isn't counted" {
+  var outline = outline_of("Cash")
+  put(edit outline, "1920", "Cash")
+  put(edit outline, "closed", "Cash")
+  statement = Statement.new(outline, figures_of(["1920,,5000,0", "3000,,9000,0", "4000,,0,0"]))
+  expect statement.numbers("Cash") == (5, 0)
+  expect statement.unplaced().map(figure => figure.account) == ["3000", "4000"]
+}
+
+test "a balance sheet that balances does so in print" (assets: List<i32>, debts: List<i32>) {
+  var outline = outline_of("Assets(a b #c(d e))", "Claims(f g(h i) Equity)")
+  outline.flip_signs(position(outline, "Claims"))
+  var rows = List<Text>(), balance = 0
+  for (amounts, lines) in [(assets, ["a", "b", "d", "e"]), (debts, ["f", "h", "i", "Equity"])] {
+    for at, amount in amounts {
+      put(edit outline, "{rows.size}", lines[at % lines.size])
+      rows.push("{rows.size},,{amount},{Int(amount) * 100}")
+      balance += amount
+    }
+  }
+
+  put(edit outline, "equity", "Equity")
+  rows.push("equity,,{-balance},{balance * -100}")
+  statement = Statement.new(outline, figures_of(rows.map(row => row[..])))
+  expect statement.numbers("Assets") == statement.numbers("Claims")
+}
+
+test "the largest amounts that a file may have don't overflow" {
+  var outline = outline_of("Total(a b)")
+  put(edit outline, "1", "a")
+  put(edit outline, "2", "b")
+  rows = ["1,,9999999999999500,-9999999999999500", "2,,500,-500"]
+  expect Statement.new(outline, figures_of(rows)).numbers("Total")
+    == (10_000_000_000_000, -10_000_000_000_000)
+}
