@@ -20,10 +20,15 @@ pub table Refusal | message: Str {
   outside_page    | "Everything has to be on a page."
   page_inside     | "A page can't go under anything."
   under_line      | "Only figures can go under a line."
+  under_itself    | "A heading can't go under itself."
+  last_page       | "A statement needs at least one page."
+  no_neighbor     | "There's no heading that way at the same level."
+  not_a_group     | "Only a subtotal can become a note, or a note a subtotal."
+  page_signs      | "Signs are turned for a section of a page, and not for the whole page."
 }
 
 pub spec fn is_well_formed(headings: [Heading]) -> Bool {
-  every at, heading in headings {
+  headings.size > 0 and every at, heading in headings {
     (heading.kind is :page) == (heading.depth == 0)
       and (heading.depth == 0 or (at > 0 and heading.depth <= depth_after(headings[at - 1])))
   }
@@ -38,6 +43,7 @@ pub fn depth_after(heading: Heading) -> Int {
 pub fn shape_refusal(headings: [Heading]) -> Refusal? {
   claim (result is none) == is_well_formed(headings)
 
+  if headings.is_empty() { return :last_page }
   for at, heading in headings {
     if heading.kind is :page {
       if heading.depth > 0 { return :page_inside }
@@ -66,6 +72,20 @@ pub fn end_of(headings: [Heading], at: Size) -> Size {
   var end = at + 1
   while end < headings.size and headings[end].depth > headings[at].depth { end += 1 }
   end
+}
+
+pub fn previous_sibling(headings: [Heading], at: Size) -> Size? {
+  require at < headings.size
+
+  found = try headings[..at].find_last_where(above => above.depth <= headings[at].depth)
+  if headings[found].depth == headings[at].depth { found } else { none }
+}
+
+pub fn next_sibling(headings: [Heading], at: Size) -> Size? {
+  require at < headings.size
+
+  end = end_of(headings, at)
+  if (try headings.get(end)).depth == headings[at].depth { end } else { none }
 }
 
 pub fn has_unique_ids(headings: [Heading]) -> Bool {

@@ -10,6 +10,7 @@ import terminal
 import extra/term_ui as ui
 import ./app { App }
 import ./figures { Figures }
+import ./outline { Outline }
 import ./view
 
 // Arranges year-end figures into a statement in thousands.
@@ -52,7 +53,7 @@ fn run_on_screen(edit app: App) -> ui.Ending {
 }
 
 fn run(figures_path: Path) -> ui.Ending {
-  var app = App.new(read_figures(figures_path))
+  var app = App.new(Outline.new(), read_figures(figures_path))
   run_on_screen(edit app)
 }
 

@@ -1,6 +1,6 @@
 // The grouping rules: the headings, and the line that each account goes under. Nothing here knows
 // about years, so the rules can't differ between them.
-import ./heading { Heading, Id, Kind, depth_after, end_of, has_unique_ids }
+import ./heading { Heading, Id, Kind, Refusal, depth_after, end_of, has_unique_ids }
 import ./money { Money, Side }
 
 // The lines for an account's debit and credit balances, which are the same unless it's marked.
@@ -19,6 +19,7 @@ pub fn Placement.line(self, side: Side) -> Size {
 }
 
 pub type Outline { pub readonly headings: List<Heading>, rules: Map<Text, Rule>, next_id: Id }
+  claim @headings.size > 0, "there are no pages"
   claim every at, each in @headings {
     (each.kind is :page) == (each.depth == 0)
       and (each.depth == 0 or (at > 0 and each.depth <= depth_after(@headings[at - 1])))
@@ -92,12 +93,90 @@ pub fn Outline.add(edit self, near: Size, kind: Kind, title: Str) -> Size {
 
 // Turns the signs of the whole section that this heading is in.
 pub fn Outline.flip_signs(edit self, at: Size) {
-  require at < @headings.size and @headings[at].kind is not :page
+  require at < @headings.size
 
+  if @headings[at].kind is :page { fail Refusal.page_signs }
   var headings = copy @headings
   edit section = headings[@ancestor_at_depth(at, 1)]
   section.positive_side = if section.positive_side is :debit { :credit } else { :debit }
   @replace_headings(headings)
+}
+
+pub fn Outline.rename(edit self, at: Size, title: Str) {
+  require at < @headings.size
+
+  var headings = copy @headings
+  headings[at].title = title
+  @replace_headings(headings)
+}
+
+pub fn Outline.toggle_note(edit self, at: Size) {
+  require at < @headings.size
+
+  var headings = copy @headings
+  headings[at].kind = match headings[at].kind {
+    :subtotal => :note
+    :note => :subtotal
+    :page | :line => fail Refusal.not_a_group
+  }
+
+  @replace_headings(headings)
+}
+
+// The headings beneath it take its place. If it's a line, its accounts become unplaced.
+pub fn Outline.remove(edit self, at: Size) {
+  require at < @headings.size
+
+  var headings = copy @headings
+  for part in at + 1..end_of(headings, at) { headings[part].depth -= 1 }
+  _ = headings.remove(at)
+  @replace_headings(headings)
+}
+
+pub type Step = up | down | inward | outward
+
+// Moves a heading, with all that's beneath it, and returns its new position.
+pub fn Outline.shift(edit self, at: Size, step: Step) -> Size {
+  require at < @headings.size
+
+  depth = @headings[at].depth
+  match step {
+    :up => {
+      above = heading.previous_sibling(@headings, at) else fail Refusal.no_neighbor
+      @move_before(at, above, depth)
+    }
+    :down => {
+      below = heading.next_sibling(@headings, at) else fail Refusal.no_neighbor
+      @move_before(at, end_of(@headings, below), depth)
+    }
+    :inward =>
+      @move_under(at, heading.previous_sibling(@headings, at) else fail Refusal.no_neighbor)
+    :outward => {
+      parent = heading.parent_of(@headings, at) else fail Refusal.no_neighbor
+      @move_before(at, end_of(@headings, parent), @headings[parent].depth)
+    }
+  }
+}
+
+// Makes a heading the last part of `parent`, and returns its new position.
+pub fn Outline.move_under(edit self, at: Size, parent: Size) -> Size {
+  require at < @headings.size and parent < @headings.size
+
+  if at <= parent < end_of(@headings, at) { fail Refusal.under_itself }
+  @move_before(at, end_of(@headings, parent), @headings[parent].depth + 1)
+}
+
+fn Outline.move_before(edit self, at: Size, before: Size, depth: Size) -> Size {
+  end = end_of(@headings, at)
+  block = @headings[at..end].map(each => Heading {
+    ..each,
+    depth: each.depth - @headings[at].depth + depth,
+  })
+
+  others = @headings[..at] + @headings[end..]
+  new_at = if before <= at { before } else { before - block.size }
+  @replace_headings(others[..new_at] + block + others[new_at..])
+  new_at
 }
 
 fn Outline.ancestor_at_depth(self, at: Size, depth: Size) -> Size {

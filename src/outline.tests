@@ -1,4 +1,4 @@
-import ./samples { drawn, outline_of }
+import ./samples { drawn, outline_of, position, put }
 
 test "a heading is added inside a subtotal, after a line, or after a whole page" {
   var outline = Outline.new()
@@ -37,4 +37,81 @@ test "signs are turned for a whole section, and a new heading follows them" {
   _ = outline.add(4, :line, "c")
   expect outline.headings.filter(each => each.positive_side is :credit).map(each => each.title)
     == ["B", "b", "c"]
+}
+
+// Draws the first page after a heading has been shifted.
+fn shifted(drawing: Str, title: Str, step: Step) -> Text {
+  var outline = outline_of(drawing)
+  at = outline.shift(position(outline, title), step)
+  expect outline.headings[at].title == title
+  drawn(outline).trim_prefix("Income statement(").trim_suffix(") Balance sheet()")
+}
+
+test "a heading is shifted with all that's beneath it" {
+  expect shifted("A(a) B(b c)", "B", :up) == "B(b c) A(a)"
+  expect shifted("A(a) B(b c) d", "A", :down) == "B(b c) A(a) d"
+  expect shifted("A(a) B(b c)", "B", :inward) == "A(a B(b c))"
+  expect shifted("A(B(b) a) d", "B", :outward) == "A(a) B(b) d"
+}
+
+test "a shift that would spoil the outline is refused" {
+  expect shifted("A(a) b", "a", each(Step.up, Step.down, Step.inward)) fails Refusal.no_neighbor
+  expect shifted("a b", "b", :inward) fails Refusal.under_line
+  expect shifted("a b", "b", :outward) fails Refusal.outside_page
+  expect shifted("a", "Balance sheet", :inward) fails Refusal.page_inside
+}
+
+test "a heading moves to another page, but not under itself" {
+  var outline = outline_of("A(B(b))", "C(c)")
+  expect outline.move_under(1, each(1, 2)) fails Refusal.under_itself
+  expect outline.move_under(2, position(outline, "C")) == 5
+  expect drawn(outline) == "Income statement(A()) Balance sheet(C(c B(b)))"
+}
+
+test "removing a subtotal keeps its lines and their signs" {
+  var outline = outline_of("A(a B(b))")
+  outline.flip_signs(1)
+  outline.remove(1)
+  expect drawn(outline) == "Income statement(a B(b)) Balance sheet()"
+  expect outline.headings[1..4].all(each => each.positive_side is :credit)
+}
+
+test "removing either line of a marked account unplaces it, and a new line doesn't inherit it" {
+  var outline = outline_of("Cash Overdraft")
+  put(edit outline, "1920", "Cash", if_credit: "Overdraft")
+  outline.remove(each(1, 2))
+  _ = outline.add(0, :line, "Overdraft")
+  expect outline.placement("1920") is none
+}
+
+test "only an empty page can be removed, and not the last one" {
+  var outline = outline_of("a")
+  expect outline.remove(0) fails Refusal.outside_page
+  outline.remove(2)
+  outline.remove(1)
+  expect outline.remove(0) fails Refusal.last_page
+}
+
+test "moving headings loses none, and every account stays with its line" (
+  moves: List<(u8, u8, Step?)>,
+) {
+  var outline = outline_of("A(a #B(b c)) d", "C(D(e) f)")
+  lines = ["a", "b", "c", "d", "e", "f"]
+  for line in lines { put(edit outline, line, line) }
+
+  for (from, to, shift) in moves {
+    before = copy outline
+    at = Int(from) % 12
+    moved_to = (if shift is some(step) {
+      outline.shift(at, step)
+    } else {
+      outline.move_under(at, Int(to) % 12)
+    }) catch _ {
+      expect outline == before
+      continue
+    }
+
+    expect outline.headings[moved_to].id == before.headings[at].id and outline.headings.size == 12
+    for line in lines { expect outline.line_for(line, 1) == position(outline, line) }
+  }
 }
