@@ -1,9 +1,17 @@
 // The state of the interface, and what the user can do to it. This module uses no ports.
 import ./figures { Figures }
-import ./heading { Heading }
-import ./outline { Outline }
+import ./heading { Heading, Kind }
+import ./outline { Outline, Step }
 import ./rows { Folds, Listing, Row }
 import ./statement { Statement }
+
+part app/headings
+
+// What the user is being asked or shown, over the outline.
+pub type Dialog = new_title(near: Size, kind: Kind) | rename
+
+// An outline to go back to, and where the cursor was in it.
+type Version { outline: Outline, folds: Folds, cursor: Size }
 
 // The state is copied for each key, so what's large is frozen.
 pub type App {
@@ -11,6 +19,11 @@ pub type App {
   pub readonly listing: Frozen<Listing>,
   pub readonly folds: Folds,
   pub cursor: Size = 0,
+  pub readonly dialog: Dialog? = none,
+  pub typed: Text = "",  // in the dialog's input
+  pub notice: Text = "",
+  past: List<Frozen<Version>> = [],
+  future: List<Frozen<Version>> = [],
 }
 
 pub fn App.new(take outline: Outline, take figures: Figures) -> App {
@@ -41,6 +54,53 @@ pub fn App.close_selected(edit self) {
     :figure(row) => @select(if row.line is some(line) { :heading(line) } else { :unplaced_title })
     :unplaced_title => {}
   }
+}
+
+pub fn App.open_dialog(edit self, dialog: Dialog, take typed: Text = "") {
+  @dialog = dialog
+  @typed = typed
+}
+
+pub fn App.close_dialog(edit self) { @dialog = none }
+
+pub fn App.undo(edit self) {
+  version = @past.pop() else return @say("There's nothing to undo.")
+  @future.push(@version())
+  @restore(version.value)
+  @say("Undone. U redoes it.")
+}
+
+pub fn App.redo(edit self) {
+  version = @future.pop() else return @say("There's nothing to redo.")
+  @past.push(@version())
+  @restore(version.value)
+}
+
+pub fn App.say(edit self, notice: Str) { @notice = notice }
+
+fn App.version(self) -> Frozen<Version> {
+  Frozen.of(Version { outline: @statement.outline, folds: @folds, cursor: @cursor })
+}
+
+fn App.restore(edit self, version: Version) {
+  var outline = copy version.outline
+  outline.reserve_ids(@statement.outline)
+  @folds = version.folds
+  @cursor = version.cursor
+  @show(outline)
+}
+
+// Adopts an edited outline, as one step that can be undone.
+fn App.commit(edit self, take outline: Outline) {
+  if outline == @statement.outline { return }
+  @past.push(@version())
+  @future.clear()
+  @show(outline)
+}
+
+fn App.show(edit self, take outline: Outline) {
+  @statement = Frozen.of(Statement.new(outline, copy @statement.figures))
+  @relist()
 }
 
 fn App.select(edit self, row: Row) {

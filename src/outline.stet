@@ -179,6 +179,10 @@ fn Outline.move_before(edit self, at: Size, before: Size, depth: Size) -> Size {
   new_at
 }
 
+// Keeps new headings from taking any id that `other` has given out. Otherwise, after an undo, a new
+// line could pass for one in a published edition.
+pub fn Outline.reserve_ids(edit self, other: Outline) { @next_id = max(@next_id, other.next_id) }
+
 fn Outline.ancestor_at_depth(self, at: Size, depth: Size) -> Size {
   @headings[..at + 1].find_last_where(each => each.depth == depth)
     else panic("a heading has an ancestor at every lesser depth")

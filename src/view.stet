@@ -2,20 +2,54 @@
 import extra/term_ui as ui
 import extra/tui { Style }
 import ./app { App }
+import ./dialogs
 import ./drawing
 
 // This runs again after every key or timer, so the state changes only inside a handler.
 pub fn show(edit app: App) {
+  // A notice lasts until the next key.
+  ui.intercept_keys(_ => {
+    app.notice.clear()
+    false
+  })
+
   drawing.column_titles(app)
   app.cursor = ui.list("outline", app.listing.rows.size, app.cursor, at => {
     drawing.row(app, app.listing.rows[at])
   })
 
   ui.separator()
-  ui.label(drawing.details(app), style: Style { dim: true })
+  status_line(app)
   ui.key_help()
 
   if ui.is_pressed(:right) { app.open_selected() }
   if ui.is_pressed(:left) { app.close_selected() }
+  heading_keys(edit app)
+  if ui.is_pressed(:char('u'), help: "undo") { app.undo() }
+  if ui.is_pressed(:char('U')) { app.redo() }
   if ui.is_pressed(:char('q'), help: "quit") { ui.quit() }
+  dialogs.show(edit app)
+}
+
+fn status_line(app: App) {
+  if app.notice.is_empty() {
+    ui.label(drawing.details(app), style: Style { dim: true })
+  } else {
+    ui.text(app.notice, style: Style { color: :yellow, bold: true })
+  }
+}
+
+fn heading_keys(edit app: App) {
+  if ui.is_pressed(:char('l'), help: "line") { app.start_heading(:line) }
+  if ui.is_pressed(:char('s'), help: "subtotal") { app.start_heading(:subtotal) }
+  if ui.is_pressed(:char('n'), help: "note") { app.start_heading(:note) }
+  if ui.is_pressed(:char('P')) { app.start_heading(:page) }
+  if ui.is_pressed(:char('r')) { app.start_rename() }
+  if ui.is_pressed(:char('t')) { app.toggle_note() }
+  if ui.is_pressed(:char('-')) { app.flip_signs() }
+  if ui.is_pressed(:char('[')) { app.shift(:up) }
+  if ui.is_pressed(:char(']')) { app.shift(:down) }
+  if ui.is_pressed(:char('>')) { app.shift(:inward) }
+  if ui.is_pressed(:char('<')) { app.shift(:outward) }
+  if ui.is_pressed(:char('x')) { app.remove_heading() }
 }

@@ -1,9 +1,10 @@
 // A Session runs the view with no terminal.
-import ./samples { figures_of, outline_of, put }
+import ./samples { drawn, figures_of, outline_of, put }
 
 const down = "\x1b[B"
 const right = "\x1b[C"
 const left = "\x1b[D"
+const escape = "\x1b"
 const end = "\x1b[F"
 
 type Desk { app: App, session: ui.Session }
@@ -67,4 +68,65 @@ test "Left goes up to a heading, and then closes it" {
 test "a screen of any size can be drawn" (columns: u8, rows: u8) {
   var desk = Desk.new((Int(columns), Int(rows)))
   _ = desk.press(down + down + right)
+}
+
+// Draws the first page after these keys.
+fn page_after(keys: Str) -> Text {
+  var desk = Desk.new()
+  _ = desk.press(keys)
+  drawn(desk.app.statement.outline)
+    .trim_prefix("Income statement(")
+    .trim_suffix(") Balance sheet()")
+}
+
+const unchanged = "Assets(Cash Stock) Debts(Overdraft)"
+
+test "each new heading is selected, so that an outline can be typed in order" {
+  expect page_after("sProfit\rnSales\rlSpot\rlquay dues\rlTax\r<")
+    == unchanged + " Profit(Sales(Spot quay dues) Tax)"
+  expect screen_after(down + "nPlant\r").has("▾ Plant [note 1] 0 0")
+}
+
+test "a heading that's added to a closed subtotal is shown" {
+  expect screen_after(down + left + "lDams\r").has("▸ Dams (0) 0 0")
+}
+
+test "a title can be changed, but not to a blank one" {
+  expect page_after(down + "r held\r") == "Assets held(Cash Stock) Debts(Overdraft)"
+  expect page_after(down + "r\x15 \r") == unchanged
+  expect page_after("lDams" + escape) == unchanged
+}
+
+test "the cursor follows a heading that's shifted" {
+  expect page_after(down + "]>[") == "Debts(Assets(Cash Stock) Overdraft)"
+}
+
+test "a refusal is explained until the next key" {
+  expect screen_after(down + "<").has("Everything has to be on a page.")
+  expect not screen_after(down + "<" + down).has("Everything has to be on a page.")
+  expect screen_after(end + "l").has("Select a heading first.")
+}
+
+test "a section's signs are turned, and a subtotal becomes a note" {
+  expect screen_after(down.repeat(5) + "-" + left + "t").has("▾ Debts [note 1] 0 2")
+}
+
+test "removing a line says what became unplaced" {
+  screen = screen_after(down + down + "x")
+  expect screen.has("Unplaced figures (3)")
+    and screen.has("Removed Cash, so 1 figure became unplaced.")
+}
+
+test "changes are undone and redone in order" {
+  expect page_after("lA\rlB\ru") == unchanged + " A"
+  expect page_after("lA\rlB\ruuuU") == unchanged + " A"
+  expect page_after("lA\rulB\rU") == unchanged + " B"
+}
+
+test "a line that was undone doesn't pass its id on" {
+  var desk = Desk.new()
+  _ = desk.press("lA\r")
+  first = desk.app.headings()[6].id
+  _ = desk.press("ulB\r")
+  expect desk.app.headings()[6].title == "B" and desk.app.headings()[6].id != first
 }

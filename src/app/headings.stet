@@ -1,0 +1,79 @@
+// What the user can do to headings.
+part of app
+
+pub fn App.start_heading(edit self, kind: Kind) {
+  near = (if @selected() is :figure(row) { row.line } else { @selected_heading() })
+    else return @ask_for_heading()
+  @open_dialog(:new_title(near, kind))
+}
+
+pub fn App.add_heading(edit self, near: Size, kind: Kind) {
+  title = @accept_title() else return
+  @edit_headings((edit outline) => outline.add(near, kind, title))
+}
+
+pub fn App.start_rename(edit self) {
+  at = @selected_heading() else return @ask_for_heading()
+  @open_dialog(:rename, @headings()[at].title)
+}
+
+pub fn App.rename_heading(edit self) {
+  title = @accept_title() else return
+  @edit_selected((edit outline, at) => outline.rename(at, title))
+}
+
+pub fn App.toggle_note(edit self) {
+  @edit_selected((edit outline, at) => outline.toggle_note(at))
+}
+
+pub fn App.flip_signs(edit self) { @edit_selected((edit outline, at) => outline.flip_signs(at)) }
+
+pub fn App.shift(edit self, step: Step) {
+  at = @selected_heading() else return @ask_for_heading()
+  @edit_headings((edit outline) => outline.shift(at, step))
+}
+
+pub fn App.remove_heading(edit self) {
+  at = @selected_heading() else return @ask_for_heading()
+  title = @headings()[at].title
+  count = @listing.figure_counts[at]
+  var outline = copy @statement.outline
+  outline.remove(at) catch refusal { return @say(refusal.message) }
+  @commit(outline)
+  if count > 0 {
+    @say("Removed {title}, so {count.with_noun("figure", "figures")} became unplaced.")
+  }
+}
+
+fn App.selected_heading(self) -> Size? {
+  if @selected() is :heading(at) { at } else { none }
+}
+
+fn App.ask_for_heading(edit self) { @say("Select a heading first.") }
+
+// Closes the dialog and returns what was typed, unless that's blank.
+fn App.accept_title(edit self) -> Text? {
+  title = figures.clean(@typed)
+  if title.is_empty() { return none }
+  @close_dialog()
+  title
+}
+
+// For a change that leaves the selected heading where it is.
+fn App.edit_selected(edit self, change: fn(edit Outline, Size) fails heading.Refusal) {
+  at = @selected_heading() else return @ask_for_heading()
+  @edit_headings((edit outline) => {
+    change(edit outline, at)
+    at
+  })
+}
+
+// Makes a change, or says why it's refused. The change returns the heading to select afterward.
+fn App.edit_headings(edit self, change: fn(edit Outline) -> Size fails heading.Refusal) {
+  var outline = copy @statement.outline
+  at = change(edit outline) catch refusal { return @say(refusal.message) }
+  @commit(outline)
+  @folds.uncover(@statement.outline.headings, at)
+  @relist()
+  @select(:heading(at))
+}
