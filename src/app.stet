@@ -1,14 +1,19 @@
 // The state of the interface, and what the user can do to it. This module uses no ports.
 import ./figures { Figures }
 import ./heading { Heading, Kind }
-import ./outline { Outline, Step }
+import ./money { Side }
+import ./outline { Outline, Placement, Step }
 import ./rows { Folds, Listing, Row }
+import ./search
 import ./statement { Statement }
 
-part app/headings
+part app/headings, app/moving, app/picking
 
 // What the user is being asked or shown, over the outline.
-pub type Dialog = new_title(near: Size, kind: Kind) | rename
+pub type Dialog = new_title(near: Size, kind: Kind) | rename | destination(Move) | find
+
+// What's waiting for a place to go. With `only_if`, just the balances on that side are moved.
+pub type Move = heading(Size) | figures(chosen: List<Size>, only_if: Side?)
 
 // An outline to go back to, and where the cursor was in it.
 type Version { outline: Outline, folds: Folds, cursor: Size }
@@ -19,8 +24,10 @@ pub type App {
   pub readonly listing: Frozen<Listing>,
   pub readonly folds: Folds,
   pub cursor: Size = 0,
+  pub readonly picked: Set<Size> = Set(),  // figures that the next move or mark applies to
   pub readonly dialog: Dialog? = none,
   pub typed: Text = "",  // in the dialog's input
+  pub choice: Size = 0,  // in the dialog's list
   pub notice: Text = "",
   past: List<Frozen<Version>> = [],
   future: List<Frozen<Version>> = [],
@@ -59,6 +66,7 @@ pub fn App.close_selected(edit self) {
 pub fn App.open_dialog(edit self, dialog: Dialog, take typed: Text = "") {
   @dialog = dialog
   @typed = typed
+  @choice = 0
 }
 
 pub fn App.close_dialog(edit self) { @dialog = none }

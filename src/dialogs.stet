@@ -1,6 +1,7 @@
 // The questions that are asked over the outline.
 import extra/term_ui as ui
-import ./app { App }
+import ./app { App, Move }
+import ./heading
 
 const width: ui.Length = :percent(85)
 
@@ -11,6 +12,10 @@ pub fn show(edit app: App) {
       app.add_heading(near, kind)
     }
     :rename => if ask(edit app, "Rename") { app.rename_heading() }
+    :find => if ask(edit app, "Pick figures by the start of the account, or by name") {
+      app.pick_matches()
+    }
+    :destination(move) => choose_destination(edit app, move)
   }
 }
 
@@ -23,4 +28,40 @@ fn ask(edit app: App, question: Str) -> Bool {
   })
 
   is_answered
+}
+
+fn choose_destination(edit app: App, move: Move) {
+  ui.dialog("destination", move_question(app, move), width: width, height: :percent(80), () => {
+    is_chosen = ui.text_input("filter", edit app.typed, placeholder: "Type to narrow the list")
+    if ui.has_changed("filter", app.typed) { app.choice = 0 }
+
+    places = app.destinations(move)
+    if places.is_empty() {
+      ui.text("Nothing matches. Press Esc, and add it to the outline first.")
+    }
+
+    app.choice = ui.list("places", places.size, app.choice, takes_focus: false, at => {
+      destination_row(app, places[at])
+    })
+
+    if is_chosen and not places.is_empty() { app.finish_move(move, places[app.choice]) }
+    if ui.is_pressed(:escape, help: "cancel") { app.close_dialog() }
+  })
+}
+
+fn destination_row(app: App, at: Size) {
+  ui.row(gap: 2, () => {
+    ui.label(app.headings()[at].title, width: :percent(50))
+    if heading.parent_of(app.headings(), at) is some(parent) {
+      ui.label(app.headings()[parent].title, style: ui.theme().muted, width: :fill)
+    }
+  })
+}
+
+fn move_question(app: App, move: Move) -> Text {
+  match move {
+    :heading(at) => "Move {app.headings()[at].title} under"
+    :figures(chosen, none) => "Move {app.describe(chosen)} under"
+    :figures(chosen, some(side)) => "When it's a {side}, show {app.describe(chosen)} under"
+  }
 }

@@ -11,6 +11,7 @@ import ./rows { FigureRow, Row }
 
 const plain = Style {}
 const muted = Style { dim: true }
+const picked = Style { color: :magenta, bold: true }
 const warning = Style { color: :yellow }
 
 // This has room for hundreds of billions.
@@ -71,8 +72,10 @@ fn figure_row(app: App, listed: FigureRow) {
   figure = app.statement.figures.all[listed.figure]
   depth = if listed.line is some(line) { app.headings()[line].depth + 1 } else { 0 }
   mark = if listed.only_if is some(side) { "if {side}: " } else { "" }
-  style = if listed.line is none { warning } else { muted }
-  ui.label("{"  ".repeat(depth)}  {mark}{figure.label()}", style: style, width: :fill)
+  is_picked = app.picked.has(listed.figure)
+  style = if is_picked { picked } else if listed.line is none { warning } else { muted }
+  bullet = if is_picked { "●" } else { " " }
+  ui.label("{"  ".repeat(depth)}{bullet} {mark}{figure.label()}", style: style, width: :fill)
 
   for year in Year.all {
     amount = figure.amount(year)
@@ -87,6 +90,10 @@ fn amount_cell(text: Str, style: Style) {
 
 // Says what the selected row has no room for.
 pub fn details(app: App) -> Text {
+  if not app.picked.is_empty() {
+    return "Picked {app.describe(app.picked.keys())}, to move with m or mark with c or d. Esc lets go."
+  }
+
   match app.selected() {
     :heading(at) => heading_details(app, at)
     :figure(listed) => figure_details(app, listed.figure)

@@ -88,6 +88,17 @@ pub fn next_sibling(headings: [Heading], at: Size) -> Size? {
   if (try headings.get(end)).depth == headings[at].depth { end } else { none }
 }
 
+// The titles from the page down to this heading, as in "Balance sheet > Assets > Cash".
+pub fn path_of(headings: [Heading], at: Size) -> Text {
+  var path = copy headings[at].title, inner = at
+  while parent_of(headings, inner) is some(parent) {
+    path = "{headings[parent].title} > {path}"
+    inner = parent
+  }
+
+  path
+}
+
 pub fn has_unique_ids(headings: [Heading]) -> Bool {
   headings.all(heading => headings.count(other => other.id == heading.id) == 1)
 }

@@ -79,3 +79,8 @@ fn group_figures(statement: Statement) -> (List<List<Row>>, List<Row>) {
 
   (by_line, unplaced)
 }
+
+// What stays the same about a row when its figure is marked or unmarked.
+pub fn without_mark(row: Row) -> Row {
+  if row is :figure(listed) { :figure(FigureRow { ..listed, only_if: none }) } else { row }
+}

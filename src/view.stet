@@ -24,6 +24,7 @@ pub fn show(edit app: App) {
 
   if ui.is_pressed(:right) { app.open_selected() }
   if ui.is_pressed(:left) { app.close_selected() }
+  moving_keys(edit app)
   heading_keys(edit app)
   if ui.is_pressed(:char('u'), help: "undo") { app.undo() }
   if ui.is_pressed(:char('U')) { app.redo() }
@@ -39,6 +40,16 @@ fn status_line(app: App) {
   }
 }
 
+fn moving_keys(edit app: App) {
+  if ui.is_pressed(:char(' '), help: "pick") { app.toggle_pick() }
+  if ui.is_pressed(:char('/'), help: "find") { app.open_dialog(:find) }
+  if ui.is_pressed(:escape) { app.clear_picks() }
+  if ui.is_pressed(:char('m'), help: "move") { app.start_move() }
+  if ui.is_pressed(:char('c'), help: "if credit") { app.start_mark(:credit) }
+  if ui.is_pressed(:char('d')) { app.start_mark(:debit) }
+  if ui.is_pressed(:char('x')) { app.remove_selected() }
+}
+
 fn heading_keys(edit app: App) {
   if ui.is_pressed(:char('l'), help: "line") { app.start_heading(:line) }
   if ui.is_pressed(:char('s'), help: "subtotal") { app.start_heading(:subtotal) }
@@ -51,5 +62,4 @@ fn heading_keys(edit app: App) {
   if ui.is_pressed(:char(']')) { app.shift(:down) }
   if ui.is_pressed(:char('>')) { app.shift(:inward) }
   if ui.is_pressed(:char('<')) { app.shift(:outward) }
-  if ui.is_pressed(:char('x')) { app.remove_heading() }
 }

@@ -1,6 +1,7 @@
 // A Session runs the view with no terminal.
 import ./samples { drawn, figures_of, outline_of, put }
 
+const up = "\x1b[A"
 const down = "\x1b[B"
 const right = "\x1b[C"
 const left = "\x1b[D"
@@ -129,4 +130,118 @@ test "a line that was undone doesn't pass its id on" {
   first = desk.app.headings()[6].id
   _ = desk.press("ulB\r")
   expect desk.app.headings()[6].title == "B" and desk.app.headings()[6].id != first
+}
+
+// The lines that count an account's debits and its credits, after these keys.
+fn lines_after(keys: Str, account: Str) -> Text {
+  var desk = Desk.new()
+  _ = desk.press(keys)
+  lines = desk.app.statement.outline.placement(account) else return "unplaced"
+  "{desk.app.headings()[lines.debit].title}/{desk.app.headings()[lines.credit].title}"
+}
+
+const to_bank_under_cash = down + down + right + down
+
+test "a figure is moved to a line that's found by typing or by the arrows" {
+  expect lines_after(end + "mSTO\r", "3010") == "Stock/Stock"
+  expect lines_after(end + "m" + down + down + "\r", "3010") == "Overdraft/Overdraft"
+  expect lines_after(end + "m" + down + "assets\r", "3010") == "Cash/Cash"
+  expect lines_after(end + "mnowhere\r", "3010") == "unplaced"
+  expect lines_after(end + "m\ru", "3010") == "unplaced"
+}
+
+test "a line with the very title that's typed comes first" {
+  expect lines_after("lPetty cash debts\rlDebts\r" + end + "mdebts\r", "3010") == "Debts/Debts"
+}
+
+test "after a move, the next figure is selected" {
+  expect lines_after(to_bank_under_cash + end + up + "m\rmstock\r", "3010") == "Stock/Stock"
+}
+
+test "a placed figure is marked for either side" {
+  to_parts = down.repeat(3) + right + down
+  expect lines_after(to_parts + "cover\r", "1400") == "Stock/Overdraft"
+  expect lines_after(to_parts + "dover\r", "1400") == "Overdraft/Stock"
+  expect screen_after(to_parts + "cover\r").has("if debit: 1400 Spare parts 2,450.00 Dr 100.00 Dr")
+  expect screen_after(end + "c").has("Move a figure under its usual line before you mark it.")
+}
+
+test "moving one side of a marked figure keeps the other" {
+  expect lines_after(to_bank_under_cash + "mstock\r", "1920") == "Stock/Overdraft"
+}
+
+test "x takes away a mark, or else unplaces the figure" {
+  expect lines_after(to_bank_under_cash + "x", "1920") == "Overdraft/Overdraft"
+  expect lines_after(down.repeat(3) + right + down + "x", "1400") == "unplaced"
+}
+
+test "a heading is moved under one that isn't its own part" {
+  expect page_after(down + down + "mdebts\r") == "Assets(Stock) Debts(Overdraft Cash)"
+  expect page_after(down + "massets\r") == unchanged
+}
+
+test "figures that are picked one by one are moved together" {
+  expect lines_after(end + up + "  mstock\r", each("3000", "3010")) == "Stock/Stock"
+  expect lines_after(end + up + "   mstock\r", "3010") == "unplaced"
+  expect lines_after(end + up + " " + escape + "mstock\r", "3000") == "unplaced"
+}
+
+test "figures that are found are picked, shown, and let go after the move" {
+  expect lines_after("/sales\rmstock\r", each("3000", "3010")) == "Stock/Stock"
+  expect screen_after(down + left + "/spare\r").has("● 1400 Spare parts 2,450.00 Dr 100.00 Dr")
+  expect lines_after("/30\rmstock\r/14\rmcash\r", "3000") == "Stock/Stock"
+  expect screen_after("/30\r/dam\r").has("No figure matches.")
+}
+
+test "picked figures are marked together, but only if they're all placed" {
+  expect lines_after("/30\rmstock\r/30\rcover\r", each("3000", "3010")) == "Stock/Overdraft"
+  expect screen_after("/a\rc").has("Move a figure under its usual line before you mark it.")
+}
+
+test "a move says which marks it took away" {
+  expect screen_after("/1\rmstock\r").has("Put 2 figures under Stock. That unmarked 1920 Bank.")
+}
+
+test "whatever is pressed, undoing it all brings back the outline" (choices: List<u8>) {
+  var desk = Desk.new()
+  before = copy desk.app.statement.outline
+  keys = [
+    up,
+    down,
+    down,
+    down,
+    left,
+    right,
+    end,
+    escape,
+    "\r",
+    "m\r",
+    "m" + down + "\r",
+    "c\r",
+    "d\r",
+    " ",
+    "/a\r",
+    "x",
+    "lA\r",
+    "sB\r",
+    "nC\r",
+    "PD\r",
+    "rE\r",
+    "t",
+    "-",
+    "[",
+    "]",
+    "<",
+    ">",
+    "u",
+    "U",
+  ]
+  for choice in choices.first_items(40) { _ = desk.press(keys[Int(choice) % keys.size]) }
+
+  _ = desk.press(escape + "u".repeat(min(choices.size, 40)))
+  after = desk.app.statement.outline
+  expect after.headings == before.headings
+  for figure in desk.app.statement.figures.all {
+    expect after.placement(figure.account) == before.placement(figure.account)
+  }
 }

@@ -33,8 +33,7 @@ pub fn App.shift(edit self, step: Step) {
   @edit_headings((edit outline) => outline.shift(at, step))
 }
 
-pub fn App.remove_heading(edit self) {
-  at = @selected_heading() else return @ask_for_heading()
+fn App.remove_heading(edit self, at: Size) {
   title = @headings()[at].title
   count = @listing.figure_counts[at]
   var outline = copy @statement.outline
