@@ -29,6 +29,7 @@ pub type App {
   pub typed: Text = "",  // in the dialog's input
   pub choice: Size = 0,  // in the dialog's list
   pub notice: Text = "",
+  pub readonly revision: Int = 0,  // goes up whenever the outline changes
   past: List<Frozen<Version>> = [],
   future: List<Frozen<Version>> = [],
 }
@@ -108,6 +109,7 @@ fn App.commit(edit self, take outline: Outline) {
 
 fn App.show(edit self, take outline: Outline) {
   @statement = Frozen.of(Statement.new(outline, copy @statement.figures))
+  @revision += 1
   @relist()
 }
 

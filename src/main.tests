@@ -9,7 +9,7 @@ fn disk_with_figures() -> FakeDisk {
   disk
 }
 
-with Env = FakeEnv { vars: Map(), arguments: ["figures.csv"] },
+with Env = FakeEnv { vars: Map(), arguments: ["figures.csv", "work"] },
   Fs, Disk, FileInfo, FileControl = disk_with_figures(),
   Log = FakeLog.new(),
   Signals = FakeSignals.new(),
@@ -25,17 +25,21 @@ test "q quits, and the terminal is put back" {
   expect Stdout.out.contains("1920 Bank")
 }
 
-test "Ctrl-C isn't a success" {
+fn saved_outline() -> Outline { folder.load_outline("work") else panic("it was saved") }
+
+test "Ctrl-C isn't a success, but the work is saved" {
   run_as_written()
-  Stdin.after(1s, "\x03")
-  expect main() == 130
+  Stdin.after(1s, "lCash\r\x03")
+  expect main() == 130 and saved_outline().headings[1].title == "Cash"
 }
 
 test "the terminal is put back after SIGTERM" {
   run_as_written()  // If the signal were lost, the program would rightly keep running.
+  Stdin.after(990ms, "lCash\r")
   Signals.after(1s, :term)
   _ = main()
   expect Terminal.mode is :normal and Signals.exit_signal == :term
+  expect saved_outline().headings[1].title == "Cash"
 }
 
 test "it says so if there's no terminal" {
@@ -49,4 +53,38 @@ test "a bad figure stops the program, which names the line" {
   expect main() == 1
   expect Log.lines
     == ["outliner: can't read the figures: line 3: this account is on an earlier row too"]
+}
+
+test "the next run carries on from the saved outline" {
+  run_as_written()
+  Stdin.after(1s, "lCash\r/1\rm\rq")
+  expect main() == 0
+  Stdin.after(1s, "lOverdraft\r/1\rcover\rq")
+  expect main() == 0
+  expect saved_outline().line_for("1920", 1) == 1 and saved_outline().line_for("1920", -1) == 2
+}
+
+test "an outline that can't be saved is printed at the end" {
+  run_as_written()
+  Fs.free_bytes = 0
+  Stdin.after(1s, "lCash\r")
+  Stdin.after(2s, "q")
+  expect main() == 1
+  expect Stdout.out.contains("Not saved") and Stdout.out.contains(`"title": "Cash"`)
+}
+
+test "a damaged outline is left alone" {
+  run_as_written()
+  good = Outline.new().to_json()
+  damaged = each(
+    "shopping list",
+    good.replace(`"id": 2`, `"id": 1`),
+    good.replace(`"next_id": 3`, `"next_id": 2`),
+    good.replace(`"depth": 0`, `"depth": 1`),
+    `{"headings":[],"rules":{},"next_id":1}`,
+  )
+  io.make_folders("work")
+  io.save("work/outline.json", damaged)
+  expect main() == 1 and Log.lines[0].contains("outline.json is damaged")
+  expect io.read_text("work/outline.json") == damaged
 }

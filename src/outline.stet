@@ -1,5 +1,6 @@
 // The grouping rules: the headings, and the line that each account goes under. Nothing here knows
 // about years, so the rules can't differ between them.
+import json { Json }
 import ./heading { Heading, Id, Kind, Refusal, depth_after, end_of, has_unique_ids }
 import ./money { Money, Side }
 
@@ -33,6 +34,10 @@ pub type Outline { pub readonly headings: List<Heading>, rules: Map<Text, Rule>,
     "a heading is signed differently from its section"
   claim has_unique_ids(@headings), "two headings have the same id"
   claim every each in @headings { each.id < @next_id }, "a heading's id is past next_id"
+
+pub Outline is Json { is_saved = true }
+
+pub fn Outline.to_json(self) -> Text { json.pretty(json.encode(self)) + "\n" }
 
 pub fn Outline.new() -> Outline {
   headings: List<Heading> = [

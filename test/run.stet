@@ -27,7 +27,7 @@ fn main() {
   }
 
   io.save("figures.csv", "account,name,2026,2025\n1920,Bank,1500,-2400\n")
-  :started(child) = exec.start("{program} figures.csv", options) else panic("it didn't start")
+  :started(child) = exec.start("{program} figures.csv work", options) else panic("it didn't start")
   terminal = Exec.stream(child, :input) else panic("it has no terminal")
   var screen = tui.Pane.new(80, 24, 0)
   wait_for(terminal, edit screen, "1920 Bank")
