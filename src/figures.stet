@@ -29,6 +29,10 @@ pub fn Figures.year_name(self, year: Year) -> Str {
   }
 }
 
+pub fn Figures.year_named(self, name: Str) -> Year? {
+  if name == @current_year { :current } else if name == @previous_year { :previous } else { none }
+}
+
 pub table Problem  | message: Str {
   bad_header       | "the first row should be like account,name,2026,2025"
   wrong_cell_count | "a row needs four cells: account, name, this year and last year"
