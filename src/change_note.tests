@@ -1,0 +1,82 @@
+import ./outline { Outline }
+import ./samples { figures_of, outline_of, position, put }
+
+fn first_outline() -> Outline {
+  var outline = outline_of("Sales(Spot Other) Costs(Grid Spare)")
+  put(edit outline, "3000", "Spot")
+  put(edit outline, "3010", "Spot")
+  put(edit outline, "4000", "Grid")
+  outline
+}
+
+fn first_statement() -> Statement {
+  rows = ["3000,Spot,-9000,-8000", "3010,Reserves,-2000,-1000", "4000,Tariff,3000,3000"]
+  Statement.new(first_outline(), figures_of(rows))
+}
+
+test "an edition with no changes says so" {
+  expect text(first_statement(), 4, first_statement()).count("None.") == 4
+}
+
+test "the next year's note gives each move, and what it does to the published comparatives" {
+  var outline = first_outline()
+  put(edit outline, "3010", "Other")
+  put(edit outline, "3020", "Other")
+  outline.remove(position(outline, "Spare"))
+  _ = outline.move_under(position(outline, "Grid"), position(outline, "Sales"))
+  outline.rename(position(outline, "Other"), "Services")
+  outline.toggle_note(position(outline, "Costs"))
+  outline.flip_signs(position(outline, "Costs"))
+  _ = outline.add(position(outline, "Costs"), :line, "Wages")
+  rows = [
+    "3000,Spot,-7000,-9000.01", "3010,Reserves,-4000,-2000", "3020,Origin,-1000,",
+    "4000,Tariff,3000,3000",
+  ]
+
+  expect text(first_statement(), 1, Statement.new(outline, figures_of(rows, "2027,2026"))) == """
+    Reclassified since edition 1
+
+    Figures that moved
+    ==================
+    From: Income statement > Sales > Spot
+    To:   Income statement > Sales > Services
+    Figure         Year       Amount
+    --------------------------------
+    3010 Reserves  2027  4,000.00 Cr
+    3010 Reserves  2026  2,000.00 Cr
+
+    From: (new account)
+    To:   Income statement > Sales > Services
+    Figure       Year       Amount
+    ------------------------------
+    3020 Origin  2027  1,000.00 Cr
+
+    Headings that changed
+    =====================
+    Renamed: Income statement > Sales > Services, which was Other
+    Moved: Income statement > Costs > Grid
+       to: Income statement > Sales > Grid
+    Now a note: Income statement > Costs
+    Now with credits positive: Income statement > Costs
+    Added: Income statement > Costs > Wages
+    Removed: Income statement > Costs > Spare
+
+    Source figures that changed
+    ===========================
+    Figure     Year          Was          Now
+    -----------------------------------------
+    3000 Spot  2026  9,000.00 Cr  9,000.01 Cr
+
+    Printed numbers that changed
+    ============================
+    In thousands  Year  Was  Now
+    ----------------------------
+    Sales         2026  -11   -8
+    Spot          2026  -11   -9
+    Services      2026    0   -2
+    Costs         2026    3    0
+    Wages         2026         0
+    Spare         2026    0
+
+    """
+}
