@@ -1,4 +1,5 @@
 // The state of the interface, and what the user can do to it. This module uses no ports.
+import ./edition { Edition }
 import ./figures { Figures }
 import ./heading { Heading, Kind }
 import ./money { Side }
@@ -10,7 +11,7 @@ import ./statement { Statement }
 part app/headings, app/moving, app/picking
 
 // What the user is being asked or shown, over the outline.
-pub type Dialog = new_title(near: Size, kind: Kind) | rename | destination(Move) | find
+pub type Dialog = new_title(near: Size, kind: Kind) | rename | destination(Move) | find | publish
 
 // What's waiting for a place to go. With `only_if`, just the balances on that side are moved.
 pub type Move = heading(Size) | figures(chosen: List<Size>, only_if: Side?)
@@ -30,6 +31,8 @@ pub type App {
   pub choice: Size = 0,  // in the dialog's list
   pub notice: Text = "",
   pub readonly revision: Int = 0,  // goes up whenever the outline changes
+  pub last_edition: Frozen<Edition>? = none,
+  wants_to_publish: Bool = false,
   past: List<Frozen<Version>> = [],
   future: List<Frozen<Version>> = [],
 }
@@ -71,6 +74,14 @@ pub fn App.open_dialog(edit self, dialog: Dialog, take typed: Text = "") {
 }
 
 pub fn App.close_dialog(edit self) { @dialog = none }
+
+// Publishing needs the disk, so it's left for main to do.
+pub fn App.request_to_publish(edit self) {
+  @close_dialog()
+  @wants_to_publish = true
+}
+
+pub fn App.take_request_to_publish(edit self) -> Bool { replace(edit @wants_to_publish, false) }
 
 pub fn App.undo(edit self) {
   version = @past.pop() else return @say("There's nothing to undo.")

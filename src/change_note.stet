@@ -7,8 +7,6 @@ import ./money
 import ./printing
 import ./statement { Statement }
 
-pub const first_edition = "This is the first edition, so nothing has been reclassified.\n"
-
 pub fn text(before: Statement, edition: Int, now: Statement) -> Text {
   pairings = changes.pair_headings(before.outline.headings, now.outline.headings)
   [

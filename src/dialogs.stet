@@ -1,6 +1,7 @@
 // The questions that are asked over the outline.
 import extra/term_ui as ui
 import ./app { App, Move }
+import ./edition
 import ./heading
 
 const width: ui.Length = :percent(85)
@@ -15,6 +16,7 @@ pub fn show(edit app: App) {
     :find => if ask(edit app, "Pick figures by the start of the account, or by name") {
       app.pick_matches()
     }
+    :publish => confirm_publishing(edit app)
     :destination(move) => choose_destination(edit app, move)
   }
 }
@@ -64,4 +66,20 @@ fn move_question(app: App, move: Move) -> Text {
     :figures(chosen, none) => "Move {app.describe(chosen)} under"
     :figures(chosen, some(side)) => "When it's a {side}, show {app.describe(chosen)} under"
   }
+}
+
+fn confirm_publishing(edit app: App) {
+  ui.dialog("publish", "Publish edition {edition.next_number(app.last_edition)}?", gap: 1, () => {
+    ui.text(
+      "This saves the statement, and a note of what's been reclassified since the last edition."
+    )
+    if app.listing.unplaced_count > 0 {
+      count = app.listing.unplaced_count.with_noun("figure", "figures")
+      ui.text("It will list {count} as unplaced.", style: ui.theme().error)
+    }
+
+    if ui.is_pressed(:char('y'), help: "publish") { app.request_to_publish() }
+    if ui.is_pressed(:escape, help: "cancel") or ui.is_pressed(:char('n')) { app.close_dialog() }
+    ui.key_help()
+  })
 }

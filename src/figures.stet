@@ -1,6 +1,7 @@
 // The closing figures of two years, as they're read from the ledger's CSV file.
 import csv
 import printf
+import system
 import unicode
 import ./money { Money }
 
@@ -43,6 +44,10 @@ pub table Problem  | message: Str {
 }
 
 pub data BadRow { line: Size, problem: Problem }
+
+BadRow is Shown {
+  fn text(self) -> LogLine { "line {@line}: {system.unquoted_line(@problem.message)}" }
+}
 
 // One bad row refuses the whole file, since skipping it would leave a figure uncounted.
 pub fn parse(text: Str) -> Figures {

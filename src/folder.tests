@@ -1,9 +1,12 @@
-// These tests run the real main on a simulated machine, where it can be killed or run twice.
+import system { FakeDisk }
 import tasks
+import unix { FakeProcess }
 import extra/tui
 import server/scenarios { HostProcess, becomes_true, start_command }
 import ./main
+import ./samples { outline_of }
 
+// Runs the real main on a simulated machine, where it can be killed or run twice.
 fn with_figures(scene: fn()) {
   files = [("figures.csv", "account,name,2026,2025\n1920,Bank,1500,-2400\n")]
   scenarios.run(main.main, autostart: false, files: files.map(x => (x.0, x.1.bytes)), scene)
@@ -38,4 +41,37 @@ test "a second run is kept out, and a kill doesn't lose what the first had done"
     third.type_text("q")
     expect third.wait_for_exit(2s) == 0
   })
+}
+
+const source = "account,name,2026,2025\n1920,Bank,1500,-2400\n"
+
+fn publish_with_line(title: Str) -> Int {
+  publish("work", Statement.new(outline_of(title), figures.parse(source)), source).number
+}
+
+test "a power cut leaves a whole edition or none"
+    with Fs, Disk, FileInfo, FileControl = FakeDisk.new(), Process = FakeProcess.new() {
+  run_as_written()
+  io.make_folders("work")
+  _ = publish_with_line("Cash")
+  first = io.read("work/edition-1/statement.txt")
+
+  Disk.power_loss_after = each(0..40)
+  number = publish_with_line("Stock") catch _ { 0 }
+  Disk.restart(each(0..6))
+
+  is_saved = io.exists("work/edition-2")
+  if number == 2 { expect is_saved }
+  if is_saved {
+    expect io.read_text("work/edition-2/statement.txt").contains("Stock")
+    expect io.read_text("work/edition-2/reclassified.txt").contains("which was Cash")
+  }
+
+  expect publish_with_line("Dams") == if is_saved { 3 } else { 2 }
+  expect io.read("work/edition-1/statement.txt") == first
+}
+
+test "only an edition's own name counts" {
+  expect edition_number("edition-12") == 12
+  expect edition_number(each("edition-0", "edition-02", "edition-2 copy", "outline.json")) is none
 }

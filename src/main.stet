@@ -3,16 +3,13 @@
 // Arranges year-end figures into a published statement. The outline is saved in FOLDER as it
 // changes, and the next run carries on from it.
 import cli
-import csv
 import io
 import screen_io { ScreenIo }
-import system
 import terminal
 import extra/term_ui as ui
 import ./app { App }
-import ./figures { Figures }
+import ./figures
 import ./folder
-import ./outline { Outline }
 import ./view
 
 // Arranges year-end figures into a statement in thousands.
@@ -30,32 +27,10 @@ const save_interval = 250ms
 
 type Failure { message: LogLine }
 
-// `saved_revision` is the app's revision that the folder holds.
-type State { app: App, saved_revision: Int = 0 }
-
-fn read_figures(path: Path) -> Figures {
-  text = io.read_text(path) catch e { fail Failure { message: "can't read the figures: {e}" } }
-  figures.parse(text) catch e {
-    reason: LogLine = match e {
-      csv.ParseError(problem) => "{problem}"
-      figures.BadRow(row) => "line {row.line}: {system.unquoted_line(row.problem.message)}"
-    }
-
-    fail Failure { message: "can't read the figures: {reason}" }
-  }
-}
-
-fn open_app(take closing_figures: Figures, path: Path) -> App {
-  saved = folder.load_outline(path) catch e {
-    reason: LogLine = match e {
-      io.Error(problem) => "{problem}"
-      folder.Damaged(file) => "{system.unquoted_line(file.name)} is damaged: {file.error}"
-    }
-
-    fail Failure { message: "can't read the folder: {reason}" }
-  }
-
-  App.new(saved else Outline.new(), closing_figures)
+type State {
+  app: App,
+  source: Frozen<Text>,     // the figures' file, as it was read
+  saved_revision: Int = 0,  // the app's revision that the folder holds
 }
 
 fn State.has_changes(self) -> Bool { @app.revision != @saved_revision }
@@ -74,6 +49,17 @@ fn State.autosave(edit self, path: Path) {
   }
 }
 
+fn State.publish(edit self, path: Path) {
+  published = folder.publish(path, @app.statement.value, @source.value) catch e {
+    return @app.say("Not published: {e}")
+  }
+
+  @app.say(
+    "Published in {folder.edition_name(published.number)}, with the note of what was reclassified."
+  )
+  @app.last_edition = Frozen.of(published)
+}
+
 // Takes over the terminal, runs the view until it ends, and then puts the terminal back.
 fn run_on_screen(edit state: State, path: Path) -> ui.Ending {
   // No key uses Alt, so Esc and a quick second key are two keys.
@@ -81,6 +67,7 @@ fn run_on_screen(edit state: State, path: Path) -> ui.Ending {
   (ending, received) = terminal.full_screen(time_to_stop, screen => with ScreenIo = screen.io() {
     ui.run(edit state, options, (edit draft, edit provider) => with ui.View = edit provider {
       view.show(edit draft.app)
+      if draft.app.take_request_to_publish() { draft.publish(path) }
       draft.autosave(path)
     })
   }) catch e {
@@ -93,13 +80,22 @@ fn run_on_screen(edit state: State, path: Path) -> ui.Ending {
 }
 
 fn run(figures_path: Path, path: Path) -> ui.Ending {
-  closing_figures = read_figures(figures_path)
+  source = io.read_text(figures_path) catch e {
+    fail Failure { message: "can't read the figures: {e}" }
+  }
+
+  closing_figures = figures.parse(source) catch e {
+    fail Failure { message: "can't read the figures: {e}" }
+  }
+
   _lock = folder.lock(path) catch e {
     if e.reason is :busy { fail Failure { message: "another run is using that folder" } }
     fail Failure { message: "can't use the folder: {e}" }
   }
 
-  var state = State { app: open_app(closing_figures, path) }
+  saved = folder.load(path) catch e { fail Failure { message: "can't read the folder: {e}" } }
+  var state = State { app: App.new(saved.outline, closing_figures), source: Frozen.of(source) }
+  state.app.last_edition = saved.last_edition
   ending = run_on_screen(edit state, path)
   state.save(path) catch e {
     Console.print(state.app.statement.outline.to_json())

@@ -1,7 +1,8 @@
 // These tests run the real main on a fake terminal. Time is simulated, so waiting takes no time.
 import sockets { FakeSignals }
 import system { FakeDisk, FakeEnv, FakeLog, FakeStdin, FakeStdout }
-import unix { FakeTerminal }
+import unix { FakeProcess, FakeTerminal }
+import ./outline { Outline }
 
 fn disk_with_figures() -> FakeDisk {
   var disk = FakeDisk.new()
@@ -12,6 +13,7 @@ fn disk_with_figures() -> FakeDisk {
 with Env = FakeEnv { vars: Map(), arguments: ["figures.csv", "work"] },
   Fs, Disk, FileInfo, FileControl = disk_with_figures(),
   Log = FakeLog.new(),
+  Process = FakeProcess.new(),
   Signals = FakeSignals.new(),
   Stdin = FakeStdin { input: [], stays_open: true },
   Stdout, Console = FakeStdout.new(),
@@ -25,7 +27,7 @@ test "q quits, and the terminal is put back" {
   expect Stdout.out.contains("1920 Bank")
 }
 
-fn saved_outline() -> Outline { folder.load_outline("work") else panic("it was saved") }
+fn saved_outline() -> Outline { folder.load("work").outline }
 
 test "Ctrl-C isn't a success, but the work is saved" {
   run_as_written()
@@ -87,4 +89,55 @@ test "a damaged outline is left alone" {
   io.save("work/outline.json", damaged)
   expect main() == 1 and Log.lines[0].contains("outline.json is damaged")
   expect io.read_text("work/outline.json") == damaged
+}
+
+fn run_with_keys(keys: Str) {
+  Stdin.after(1s, keys + "q")
+  expect main() == 0
+}
+
+test "each edition is kept, and its note is about the one before" {
+  run_as_written()
+  run_with_keys("lCash\r/1\rm\rpy")
+  first = io.read_text("work/edition-1/statement.txt")
+  expect first.contains("Cash") and not first.contains("Unplaced")
+  expect io.read_text("work/edition-1/reclassified.txt").contains("first edition")
+
+  io.save("figures.csv", "account,name,2027,2026\n1920,Bank,700,1500\n")
+  run_with_keys("lDeposits\r/1\rmdep\rpypypn")
+  expect io.read_text("work/edition-1/statement.txt") == first
+  expect io.read_text("work/edition-2/reclassified.txt").contains("1920 Bank  2026  1,500.00 Dr")
+  expect io.read_text("work/edition-3/reclassified.txt").count("None.") == 4
+  expect not io.exists("work/edition-4")
+}
+
+test "an edition that can't be saved is reported, and leaves nothing" {
+  run_as_written()
+  Fs.free_bytes = 0
+  Stdin.after(500ms, "py")
+  run_with_keys("")
+  expect Stdout.out.contains("Not published") and not io.exists("work/edition-1")
+}
+
+test "an outline that's deleted comes back from the last edition" {
+  run_as_written()
+  run_with_keys("lCash\rpylStock\r")
+  io.remove("work/outline.json")
+  expect saved_outline().headings.map(each => each.title)
+    == ["Income statement", "Cash", "Balance sheet"]
+}
+
+test "a line that's added to an old outline doesn't pass for a published one" {
+  run_as_written()
+  run_with_keys("lCash\r/1\rm\rpy")
+  io.save("work/outline.json", Outline.new().to_json())
+  run_with_keys("lDeposits\r/1\rm\rpy")
+  expect io.read_text("work/edition-2/reclassified.txt").contains("From: Income statement > Cash")
+}
+
+test "a damaged edition isn't taken for a missing one" {
+  run_as_written()
+  run_with_keys("py")
+  io.save("work/edition-1/figures.csv", "nonsense")
+  expect main() == 1 and Log.lines[0].contains("edition-1/figures.csv is damaged: line 1")
 }

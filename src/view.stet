@@ -28,6 +28,7 @@ pub fn show(edit app: App) {
   heading_keys(edit app)
   if ui.is_pressed(:char('u'), help: "undo") { app.undo() }
   if ui.is_pressed(:char('U')) { app.redo() }
+  if ui.is_pressed(:char('p'), help: "publish") { app.open_dialog(:publish) }
   if ui.is_pressed(:char('q'), help: "quit") { ui.quit() }
   dialogs.show(edit app)
 }
