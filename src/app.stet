@@ -4,6 +4,7 @@ import ./figures { Figures }
 import ./heading { Heading, Kind }
 import ./money { Side }
 import ./outline { Outline, Placement, Step }
+import ./printing
 import ./rows { Folds, Listing, Row }
 import ./search
 import ./statement { Statement }
@@ -16,6 +17,9 @@ pub type Dialog = new_title(near: Size, kind: Kind) | rename | destination(Move)
 // What's waiting for a place to go. With `only_if`, just the balances on that side are moved.
 pub type Move = heading(Size) | figures(chosen: List<Size>, only_if: Side?)
 
+// A text that fills the screen in place of the outline.
+pub data Document { title: Text, lines: Frozen<List<Text>>, first_column: Size = 0 }
+
 // An outline to go back to, and where the cursor was in it.
 type Version { outline: Outline, folds: Folds, cursor: Size }
 
@@ -27,6 +31,7 @@ pub type App {
   pub cursor: Size = 0,
   pub readonly picked: Set<Size> = Set(),  // figures that the next move or mark applies to
   pub readonly dialog: Dialog? = none,
+  pub document: Document? = none,
   pub typed: Text = "",  // in the dialog's input
   pub choice: Size = 0,  // in the dialog's list
   pub notice: Text = "",
@@ -74,6 +79,19 @@ pub fn App.open_dialog(edit self, dialog: Dialog, take typed: Text = "") {
 }
 
 pub fn App.close_dialog(edit self) { @dialog = none }
+
+pub fn App.open_document(edit self, take title: Text, text: Str) {
+  lines = text.lines().map(line => Text(if line == "\x0c" { "" } else { line }))
+  @document = Document { title, lines: Frozen.of(lines) }
+}
+
+pub fn App.preview_statement(edit self) {
+  @open_document("The statement", printing.statement_text(@statement.value))
+}
+
+pub fn App.preview_note(edit self) {
+  @open_document("The note", edition.note_since(@last_edition, @statement.value))
+}
 
 // Publishing needs the disk, so it's left for main to do.
 pub fn App.request_to_publish(edit self) {

@@ -8,8 +8,8 @@ import ./statement { Statement }
 
 const page_break = "\x0c\n"
 
-// The least widths, so that the columns of most tables line up with each other in 80 characters.
-const title_width = 50
+// The least widths, so that the columns of most tables line up with each other in 78 characters.
+const title_width = 48
 const number_width = 10
 
 pub fn statement_text(statement: Statement) -> Text {

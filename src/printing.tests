@@ -19,27 +19,27 @@ test "pages, notes and unplaced figures are laid out" {
   expect statement_text(Statement.new(outline, figures)) == """
     Income statement
 
-    Amounts in thousands                                Note        2026        2025
-    --------------------------------------------------------------------------------
-    Profit                                                         1,401         900
-      Sales                                                1       1,501         900
-      Wages                                                         -100           0
+    Amounts in thousands                              Note        2026        2025
+    ------------------------------------------------------------------------------
+    Profit                                                       1,401         900
+      Sales                                              1       1,501         900
+      Wages                                                       -100           0
     \x0c
     Balance sheet
 
-    Amounts in thousands                                Note        2026        2025
-    --------------------------------------------------------------------------------
-    Cash                                                               3          -2
+    Amounts in thousands                              Note        2026        2025
+    ------------------------------------------------------------------------------
+    Cash                                                             3          -2
 
-    Equity                                                             0           0
+    Equity                                                           0           0
     \x0c
     Note 1: Sales
 
-    Amounts in thousands                                Note        2026        2025
-    --------------------------------------------------------------------------------
-    Sales                                                          1,501         900
-      Spot                                                         1,200         900
-      Fixed                                                          301           0
+    Amounts in thousands                              Note        2026        2025
+    ------------------------------------------------------------------------------
+    Sales                                                        1,501         900
+      Spot                                                       1,200         900
+      Fixed                                                        301           0
     \x0c
     Unplaced figures, which aren't counted above
 

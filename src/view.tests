@@ -235,6 +235,10 @@ test "whatever is pressed, undoing it all brings back the outline" (choices: Lis
     ">",
     "u",
     "U",
+    "v",
+    "w",
+    "?",
+    "p",
   ]
   for choice in choices.first_items(40) { _ = desk.press(keys[Int(choice) % keys.size]) }
 
@@ -244,4 +248,21 @@ test "whatever is pressed, undoing it all brings back the outline" (choices: Lis
   for figure in desk.app.statement.figures.all {
     expect after.placement(figure.account) == before.placement(figure.account)
   }
+}
+
+test "the statement and the note are previewed, and keys don't edit the outline meanwhile" {
+  expect screen_after("v").has("Stock 3 0")
+  expect screen_after("v" + right).has("tatement")
+  expect screen_after("w").has("This is the first edition, so nothing has been reclassified.")
+  expect page_after(down + "vx" + escape + "]") == "Debts(Overdraft) Assets(Cash Stock)"
+}
+
+test "the statement and the keys fit an ordinary terminal" {
+  var desk = Desk.new((80, 24))
+  screen = desk.press(each("", "v", "?", "?" + end))
+  expect not screen.any(line => line.contains("…"))
+}
+
+test "publishing warns of unplaced figures" {
+  expect screen_after("p").any(line => line.contains("It will list 2 figures as unplaced."))
 }
