@@ -1,5 +1,6 @@
 // Draws the outline's rows. Headings are in thousands, as they'll be printed, and figures are
 // exact.
+import unicode
 import extra/term_ui as ui
 import extra/tui { Style }
 import ./app { App }
@@ -13,18 +14,17 @@ const plain = Style {}
 const muted = Style { dim: true }
 const picked = Style { color: :magenta, bold: true }
 const warning = Style { color: :yellow }
+const alert = Style { color: :yellow, bold: true }
 
-// This has room for hundreds of billions.
-const amount_width = 22
+// Last year's column has room for tens of billions. A longer amount pushes the rest of its row
+// aside.
+const last_column_width = 20
 
 pub fn column_titles(app: App) {
   style = Style { bold: true, underline: true }
   ui.row(style: style, () => {
     ui.label("Headings in thousands", style: style, width: :fill)
-    for year in Year.all {
-      amount_cell("{app.statement.figures.year_name(year)}   ", style)
-    }
-
+    amounts(style, year => "{app.statement.figures.year_name(year)}   ")
     ui.label("", width: :fixed(1))
   })
 }
@@ -33,12 +33,7 @@ pub fn row(app: App, listed: Row) {
   ui.row(() => match listed {
     :heading(at) => heading_row(app, at)
     :figure(figure) => figure_row(app, figure)
-    :unplaced_title => {
-      ui.label("Unplaced figures ({app.listing.unplaced_count})", style: Style {
-        ..warning,
-        bold: true,
-      })
-    }
+    :unplaced_title => ui.label("Unplaced figures ({app.listing.unplaced_count})", style: alert)
   })
 }
 
@@ -54,18 +49,22 @@ fn heading_row(app: App, at: Size) {
 
   ui.label("{"  ".repeat(each.depth)}{arrow} {each.title}{suffix}", style: style, width: :fill)
 
-  for year in Year.all {
-    cell = app.statement.column(year)[at]
-    if each.kind is :page {
-      amount_cell(
-        if cell.exact == 0 { "nets to 0   " } else { money.exact_text(cell.exact) },
-        muted,
-      )
-    } else {
-      flag = if cell.rounded == rounding.nearest(cell.exact) { " " } else { "*" }
-      amount_cell("{printing.number_text(app.statement.value, at, year)} {flag} ", style)
-    }
+  if each.kind is :page {
+    amounts(muted, year => net_amount(app, at, year))
+  } else {
+    amounts(style, year => starred_number(app, at, year))
   }
+}
+
+fn net_amount(app: App, page: Size, year: Year) -> Text {
+  net = app.statement.column(year)[page].exact
+  if net == 0 { "nets to 0   " } else { money.exact_text(net) }
+}
+
+fn starred_number(app: App, at: Size, year: Year) -> Text {
+  cell = app.statement.column(year)[at]
+  star = if cell.rounded == rounding.nearest(cell.exact) { " " } else { "*" }
+  "{printing.number_text(app.statement.value, at, year)} {star} "
 }
 
 fn figure_row(app: App, listed: FigureRow) {
@@ -77,15 +76,17 @@ fn figure_row(app: App, listed: FigureRow) {
   bullet = if is_picked { "●" } else { " " }
   ui.label("{"  ".repeat(depth)}{bullet} {mark}{figure.label()}", style: style, width: :fill)
 
-  for year in Year.all {
+  amounts(style, year => {
     amount = figure.amount(year)
     is_here = app.statement.outline.line_for(figure.account, amount) == listed.line
-    amount_cell(if is_here { money.exact_text(amount) } else { "other side   " }, style)
-  }
+    if is_here { money.exact_text(amount) } else { "other side   " }
+  })
 }
 
-fn amount_cell(text: Str, style: Style) {
-  ui.label(text, style: style, align: :right, width: :fixed(amount_width))
+// These take only the room that they need, and leave the rest for the title.
+fn amounts(style: Style, text_for: fn(Year) -> Text) {
+  last_year = unicode.pad_start(text_for(:previous), last_column_width)
+  ui.label(" {text_for(:current)} {last_year}", style: style)
 }
 
 // Says what the selected row has no room for.

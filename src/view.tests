@@ -266,3 +266,15 @@ test "the statement and the keys fit an ordinary terminal" {
 test "publishing warns of unplaced figures" {
   expect screen_after("p").any(line => line.contains("It will list 2 figures as unplaced."))
 }
+
+test "all that a search finds is scrolled into view" {
+  var desk = Desk.new((80, 9))
+  _ = desk.press("")
+  expect desk.press("/sales\r").count(line => line.starts_with("●")) == 2
+}
+
+test "a title has all the room that its numbers leave" {
+  var desk = Desk.new((80, 24))
+  title = "Guarantees of origin and certificates"
+  expect desk.press(down + "l{title}\r").has("▸ {title} (0) 0 0")
+}

@@ -35,6 +35,11 @@ pub fn App.pick_matches(edit self) {
   }
 
   @relist()
-  @cursor = @listing.rows.find_where(row => row is :figure(listed) and @picked.has(listed.figure))
-    else panic("a picked figure has a row")
+  var found = List<Size>()
+  for at, row in @listing.rows {
+    if row is :figure(listed) and @picked.has(listed.figure) { found.push(at) }
+  }
+
+  // Going to the far end of them scrolls the others into view too.
+  @cursor = if found[0] < @cursor { found[0] } else { found[found.size - 1] }
 }
