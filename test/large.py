@@ -1,0 +1,95 @@
+#!/usr/bin/env python3
+"""Publishes two editions of a very large ledger with the built program, $PROGRAM, on a
+pseudo-terminal, and checks the files against sums that are worked out here."""
+import fcntl
+import json
+import os
+import pty
+import random
+import struct
+import subprocess
+import termios
+import time
+
+FIGURES, GROUPS, LINES_PER_GROUP = 50_000, 40, 25
+LINES = GROUPS * LINES_PER_GROUP
+random.seed(1)
+
+headings = [{"id": 1, "kind": "page", "title": "Page", "depth": 0}]
+line_ids = []
+for group in range(GROUPS):
+    headings.append({"id": len(headings) + 1, "kind": "subtotal", "title": f"group{group}", "depth": 1})
+    for _ in range(LINES_PER_GROUP):
+        title = f"line{len(line_ids)}"
+        line_ids.append(len(headings) + 1)
+        headings.append({"id": line_ids[-1], "kind": "line", "title": title, "depth": 2})
+
+# Each figure has its cents for both years, and its lines for a debit and for a credit.
+cents = {str(100_000 + n): [random.randint(-10**13, 10**13) for _ in range(2)] for n in range(FIGURES)}
+lines = {account: [random.randrange(LINES), random.randrange(LINES)] for account in cents}
+
+with open("figures.csv", "w") as file:
+    print("account,name,2026,2025", file=file)
+    for account, pair in cents.items():
+        amounts = [f"{'-' * (n < 0)}{abs(n) // 100}.{abs(n) % 100:02}" for n in pair]
+        print(account, "Account", *amounts, sep=",", file=file)
+
+os.mkdir("work")
+with open("work/outline.json", "w") as file:
+    rules = {account: {"debit": line_ids[d], "credit": line_ids[c]} for account, (d, c) in lines.items()}
+    json.dump({"headings": headings, "rules": rules, "next_id": len(headings) + 1}, file)
+
+started = time.monotonic()
+keyboard, terminal = pty.openpty()
+fcntl.ioctl(terminal, termios.TIOCSWINSZ, struct.pack("4H", 24, 80, 0, 0))
+program = subprocess.Popen([os.environ["PROGRAM"], "figures.csv", "work"], stdin=terminal, stdout=terminal)
+os.close(terminal)
+
+screen = b""
+while b"group0" not in screen:
+    screen += os.read(keyboard, 65536)
+
+# Publish, move the 10,000 accounts that begin with 12 under one line, publish again and quit.
+os.write(keyboard, b"py/12\rmline7\rpyq")
+try:
+    while os.read(keyboard, 65536):
+        pass
+except OSError:
+    pass  # On Linux, this is how a read says that the program has closed the terminal.
+
+assert program.wait() == 0
+print(f"took {time.monotonic() - started:.1f} s")
+
+
+def check_statement(edition):
+    with open(f"work/edition-{edition}/statement.txt") as file:
+        rows = [row.split() for row in file if row.lstrip().startswith(("group", "line"))]
+    printed = {row[0]: [int(number.replace(",", "")) for number in row[1:]] for row in rows}
+    assert len(rows) == GROUPS + LINES
+
+    for year in range(2):
+        exact = [0] * LINES
+        for account, pair in cents.items():
+            exact[lines[account][pair[year] < 0]] += pair[year]
+        for group in range(GROUPS):
+            parts = range(group * LINES_PER_GROUP, (group + 1) * LINES_PER_GROUP)
+            total = printed[f"group{group}"][year]
+            assert total == sum(printed[f"line{n}"][year] for n in parts)
+            assert abs(total * 100_000 - sum(exact[n] for n in parts)) < 100_000
+            assert all(abs(printed[f"line{n}"][year] * 100_000 - exact[n]) < 100_000 for n in parts)
+
+
+check_statement(1)
+
+moved = set()
+for account in cents:
+    if account.startswith("12"):
+        for year, amount in zip(["2026", "2025"], cents[account]):
+            if lines[account][amount < 0] != 7:
+                moved.add((account, year))
+        lines[account] = [7, 7]
+check_statement(2)
+
+with open("work/edition-2/reclassified.txt") as file:
+    noted = [(row.split()[0], row.split()[2]) for row in file if " Account " in row]
+assert sorted(noted) == sorted(moved)
