@@ -60,6 +60,13 @@ pub fn shape_refusal(headings: [Heading]) -> Refusal? {
 // Returns the position of the heading that this one is directly under.
 pub fn parent_of(headings: [Heading], at: Size) -> Size? {
   require at < headings.size
+  claim if result is some(parent) {
+    parent < at
+      and headings[parent].depth < headings[at].depth
+      and every between in parent + 1..at { headings[between].depth >= headings[at].depth }
+  } else {
+    every above in 0..at { headings[above].depth >= headings[at].depth }
+  }
 
   headings[..at].find_last_where(above => above.depth < headings[at].depth)
 }
@@ -114,4 +121,13 @@ pub fn follow_sections(edit headings: List<Heading>) {
   for at in 1..headings.size {
     if headings[at].depth > 1 { headings[at].positive_side = headings[at - 1].positive_side }
   }
+}
+
+pub proof fn id_is_unique(headings: [Heading], at: Size) {
+  require at < headings.size and headings.count(other => other.id == headings[at].id) == 1
+  claim every other in 0..at { headings[other].id != headings[at].id }
+
+  prove headings == headings[..at] + headings[at..]
+
+  count_join(headings[..at], headings[at..], other => other.id == headings[at].id)
 }

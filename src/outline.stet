@@ -76,6 +76,14 @@ fn Outline.find_line(self, id: Id) -> Size? {
 pub fn Outline.place(edit self, account: Str, lines: Placement) {
   require @is_line(lines.debit) and @is_line(lines.credit)
 
+  // The account is then counted under just these lines, and no other account moves.
+  claim @placement(account) == lines
+  claim every other: Text {
+    if other != account { @placement(other) == (old self).placement(other) }
+  }
+
+  proof heading.id_is_unique(@headings, lines.debit)
+  proof heading.id_is_unique(@headings, lines.credit)
   @rules[account] = Rule { debit: @headings[lines.debit].id, credit: @headings[lines.credit].id }
 }
 

@@ -35,6 +35,10 @@ pub fn Statement.column(self, year: Year) -> [Cell] {
 }
 
 pub fn Statement.unplaced(self) -> List<Figure> {
+  claim every figure in @figures.all {
+    result.has(figure) == (@outline.placement(figure.account) is none)
+  }
+
   claim result.sum(figure => figure.current.units)
     == unplaced_total(@outline, @figures.all, :current)
   claim result.sum(figure => figure.previous.units)
