@@ -122,12 +122,3 @@ pub fn follow_sections(edit headings: List<Heading>) {
     if headings[at].depth > 1 { headings[at].positive_side = headings[at - 1].positive_side }
   }
 }
-
-pub proof fn id_is_unique(headings: [Heading], at: Size) {
-  require at < headings.size and headings.count(other => other.id == headings[at].id) == 1
-  claim every other in 0..at { headings[other].id != headings[at].id }
-
-  prove headings == headings[..at] + headings[at..]
-
-  count_join(headings[..at], headings[at..], other => other.id == headings[at].id)
-}

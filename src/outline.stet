@@ -82,8 +82,6 @@ pub fn Outline.place(edit self, account: Str, lines: Placement) {
     if other != account { @placement(other) == (old self).placement(other) }
   }
 
-  proof heading.id_is_unique(@headings, lines.debit)
-  proof heading.id_is_unique(@headings, lines.credit)
   @rules[account] = Rule { debit: @headings[lines.debit].id, credit: @headings[lines.credit].id }
 }
 

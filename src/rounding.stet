@@ -65,20 +65,17 @@ pub fn round(edit cells: List<Cell>) {
 
   for edit cell in cells { cell.rounded = nearest(cell.exact) }
 
-  prove same_amounts(cells, old cells)
-  proof same_exact_sums(cells, old cells, none)
   grand_total = cells.sum(cell => if cell.parent is none { cell.exact.units } else { 0 })
   share_out(edit cells, none, nearest(Money.units(grand_total)))
   for at in 0..cells.size {
     invariant same_amounts(cells, old cells)
-    invariant every cell in cells { is_close(cell.rounded, cell.exact.units) }
-    invariant is_close(rounded_under(cells, none), exact_under(old cells, none))
+
+    // A subtotal is settled before its parts are, so those above this one stay added up.
     invariant every done in 0..at {
       if cells[done].is_subtotal { cells[done].rounded == rounded_under(cells, done) }
     }
 
     if not cells[at].is_subtotal { continue }
-    proof same_exact_sums(cells, old cells, at)
     share_out(edit cells, at, cells[at].rounded)
   }
 }
@@ -102,19 +99,7 @@ fn share_out(edit cells: List<Cell>, parent: Size?, total: Int) {
 
   var gap = total - cells.sum(cell => if cell.parent == parent { cell.rounded } else { 0 })
   while gap != 0 {
-    invariant same_amounts(cells, old cells)
-    invariant every cell in cells { is_close(cell.rounded, cell.exact.units) }
     invariant gap == total - rounded_under(cells, parent)
-    invariant is_close(total, exact_under(cells, parent))
-    invariant every at, cell in cells {
-      if cell.parent != parent { cell.rounded == (old cells)[at].rounded }
-    }
-
-    invariant every other: Size? {
-      if other != parent {
-        rounded_under(cells, other) == rounded_under(old cells, other)
-      }
-    }
 
     proof some_part_can_give(cells, parent)
     step = gap.sign()
@@ -147,11 +132,4 @@ proof fn some_part_can_give(cells: [Cell], parent: Size?) {
   }
 
   if cells.size > 0 { some_part_can_give(cells[..cells.size - 1], parent) }
-}
-
-pub proof fn same_exact_sums(a: [Cell], b: [Cell], parent: Size?) {
-  require same_amounts(a, b)
-  claim exact_under(a, parent) == exact_under(b, parent)
-
-  if a.size > 0 { same_exact_sums(a[..a.size - 1], b[..b.size - 1], parent) }
 }

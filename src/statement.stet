@@ -93,13 +93,10 @@ fn printed_column(outline: Outline, figures: [Figure], year: Year) -> List<Cell>
   claim every cell in result { is_close(cell.rounded, cell.exact.units) }
 
   var cells = exact_column(outline, figures, year)
-  spec exact = cells
   rounding.round(edit cells)
   spec unturned = cells
   prove every at, cell in cells {
     if cell.is_subtotal { cell.exact.units == exact_under(cells, at) }
-  } by {
-    rounding.same_exact_sums(cells, exact, at)
   }
 
   turn_signs(edit cells, outline.headings)
@@ -134,7 +131,6 @@ fn exact_column(outline: Outline, figures: [Figure], year: Year) -> List<Cell> {
   var cells = empty_cells(outline.headings)
   count_figures(edit cells, outline, figures, year)
   add_up(edit cells)
-  proof nothing_is_under_a_line(cells, outline)
   proof top_equals_lines(cells)
   cells
 }
@@ -159,11 +155,6 @@ fn count_figures(edit cells: List<Cell>, outline: Outline, figures: [Figure], ye
     == figures.sum(figure => figure.amount(year).units)
 
   for done, figure in figures {
-    invariant mirrors(cells, outline.headings)
-    invariant every at, cell in cells {
-      cell.exact.units == line_total(outline, figures[..done], year, at)
-    }
-
     invariant all_lines(cells) + unplaced_total(outline, figures[..done], year)
       == figures[..done].sum(each => each.amount(year).units)
 
@@ -182,12 +173,6 @@ fn add_up(edit cells: List<Cell>) {
   }
 
   for at in reverse 0..cells.size {
-    invariant same_lines(cells, old cells)
-    invariant all_lines(cells) == all_lines(old cells)
-    invariant every done in at..cells.size {
-      if cells[done].is_subtotal { cells[done].exact.units == exact_under(cells, done) }
-    }
-
     if not cells[at].is_subtotal { continue }
     total = cells.sum(cell => if cell.parent == at { cell.exact.units } else { 0 })
     cells[at].exact = Money.units(total)

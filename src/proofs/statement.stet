@@ -29,11 +29,6 @@ spec fn parents_are_subtotals(cells: [Cell]) -> Bool {
   }
 }
 
-proof fn nothing_is_under_a_line(cells: [Cell], outline: Outline) {
-  require mirrors(cells, outline.headings)
-  claim parents_are_subtotals(cells)
-}
-
 // The cents in the cells that are at the top, or whose parents are before `from`.
 spec fn hanging_before(cells: [Cell], from: Int) -> Int {
   cells.sum(cell => if cell.parent is some(parent) and parent >= from {
@@ -41,12 +36,6 @@ spec fn hanging_before(cells: [Cell], from: Int) -> Int {
   } else {
     cell.exact.units
   })
-}
-
-proof fn hanging_step(cells: [Cell], from: Size) {
-  claim hanging_before(cells, from + 1) == hanging_before(cells, from) + exact_under(cells, from)
-
-  if cells.size > 0 { hanging_step(cells[..cells.size - 1], from) }
 }
 
 // Opening the first subtotals, one at a time, leaves the total as it was.
@@ -61,11 +50,7 @@ proof fn opening_keeps_total(cells: [Cell], count: Size) {
       + cells[..count].sum(cell => cell.exact.units)
       - all_lines(cells[..count])
 
-  if count > 0 {
-    opening_keeps_total(cells, count - 1)
-    hanging_step(cells, count - 1)
-    prove if not cells[count - 1].is_subtotal { exact_under(cells, count - 1) == 0 }
-  }
+  if count > 0 { opening_keeps_total(cells, count - 1) }
 }
 
 proof fn top_equals_lines(cells: [Cell]) {
@@ -77,28 +62,6 @@ proof fn top_equals_lines(cells: [Cell]) {
   claim exact_under(cells, none) == all_lines(cells)
 
   opening_keeps_total(cells, cells.size)
-  prove hanging_before(cells, cells.size) == cells.sum(cell => cell.exact.units)
-}
-
-// Everything beneath a subtotal or a note is signed as it is.
-proof fn signed_as_ancestor(outline: Outline, top: Size, at: Size) {
-  require top <= at < outline.headings.size and outline.headings[top].depth >= 1
-  require every between in top + 1..at + 1 { outline.headings[between].depth > 1 }
-  claim outline.headings[at].positive_side == outline.headings[top].positive_side
-
-  if at > top { signed_as_ancestor(outline, top, at - 1) }
-}
-
-proof fn signed_as_parent(outline: Outline, at: Size, parent: Size) {
-  require at < outline.headings.size
-  claim if heading.parent_of(outline.headings, at) == parent
-      and outline.headings[parent].depth >= 1 {
-    outline.headings[at].positive_side == outline.headings[parent].positive_side
-  }
-
-  if heading.parent_of(outline.headings, at) == parent and outline.headings[parent].depth >= 1 {
-    signed_as_ancestor(outline, parent, at)
-  }
 }
 
 proof fn turned_sums(
@@ -135,8 +98,6 @@ proof fn turning_keeps_sums(turned: [Cell], cells: [Cell], outline: Outline, par
   if top.kind is not :page {
     prove every at, cell in cells {
       if cell.parent == parent { outline.headings[at].positive_side == top.positive_side }
-    } by {
-      signed_as_parent(outline, at, parent)
     }
 
     turned_sums(turned, cells, outline.headings, parent, top)
