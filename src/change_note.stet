@@ -67,7 +67,7 @@ fn heading_changes(before: Statement, now: Statement, pairing: Pairing) -> Text 
       }
 
       if earlier.title != later.title {
-        lines.add("Renamed: {place(now, at)}, which was {earlier.title}\n")
+        lines.add("Renamed: {earlier.title}\n     to: {place(now, at)}\n")
       }
 
       if earlier.kind != later.kind { lines.add("Now a {later.kind}: {place(now, at)}\n") }

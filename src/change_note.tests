@@ -38,28 +38,29 @@ test "the next year's note gives each move, and what it does to the published co
 
     Figures that moved
     ==================
-    From: Income statement > Sales > Spot
-    To:   Income statement > Sales > Services
+    From: Spot, in Sales, in Income statement
+    To:   Services, in Sales, in Income statement
     Figure         Year       Amount
     --------------------------------
     3010 Reserves  2027  4,000.00 Cr
     3010 Reserves  2026  2,000.00 Cr
 
     From: (new account)
-    To:   Income statement > Sales > Services
+    To:   Services, in Sales, in Income statement
     Figure       Year       Amount
     ------------------------------
     3020 Origin  2027  1,000.00 Cr
 
     Headings that changed
     =====================
-    Renamed: Income statement > Sales > Services, which was Other
-    Moved: Income statement > Costs > Grid
-       to: Income statement > Sales > Grid
-    Now a note: Income statement > Costs
-    Now with credits positive: Income statement > Costs
-    Added: Income statement > Costs > Wages
-    Removed: Income statement > Costs > Spare
+    Renamed: Other
+         to: Services, in Sales, in Income statement
+    Moved: Grid, in Costs, in Income statement
+       to: Grid, in Sales, in Income statement
+    Now a note: Costs, in Income statement
+    Now with credits positive: Costs, in Income statement
+    Added: Wages, in Costs, in Income statement
+    Removed: Spare, in Costs, in Income statement
 
     Source figures that changed
     ===========================

@@ -64,7 +64,7 @@ test "a power cut leaves a whole edition or none"
   if number == 2 { expect is_saved }
   if is_saved {
     expect io.read_text("work/edition-2/statement.txt").contains("Stock")
-    expect io.read_text("work/edition-2/reclassified.txt").contains("which was Cash")
+    expect io.read_text("work/edition-2/reclassified.txt").contains("Renamed: Cash")
   }
 
   expect publish_with_line("Dams") == if is_saved { 3 } else { 2 }

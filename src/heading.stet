@@ -95,11 +95,12 @@ pub fn next_sibling(headings: [Heading], at: Size) -> Size? {
   if (try headings.get(end)).depth == headings[at].depth { end } else { none }
 }
 
-// The titles from the page down to this heading, as in "Balance sheet > Assets > Cash".
+// Says where a heading is, as in "Cash, in Assets, in Balance sheet". Its own title comes first, so
+// that a narrow screen shows it.
 pub fn path_of(headings: [Heading], at: Size) -> Text {
   var path = copy headings[at].title, inner = at
   while parent_of(headings, inner) is some(parent) {
-    path = "{headings[parent].title} > {path}"
+    path.add(", in {headings[parent].title}")
     inner = parent
   }
 

@@ -132,7 +132,7 @@ test "a line that's added to an old outline doesn't pass for a published one" {
   run_with_keys("lCash\r/1\rm\rpy")
   io.save("work/outline.json", Outline.new().to_json())
   run_with_keys("lDeposits\r/1\rm\rpy")
-  expect io.read_text("work/edition-2/reclassified.txt").contains("From: Income statement > Cash")
+  expect io.read_text("work/edition-2/reclassified.txt").contains("From: Cash, in Income statement")
 }
 
 test "a damaged edition isn't taken for a missing one" {
