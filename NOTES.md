@@ -16,3 +16,45 @@
 4. Both years are grouped by the same rules.
 5. Everything that was reclassified since the last edition is in the note.
 6. An edition is saved whole or not at all, and is never overwritten.
+
+## Other rules
+**Figures**
+- One bad row refuses the whole file: a repeated or blank account, a thousands separator or a third
+  decimal place. So does a year whose amounts come to more than 10^16, ignoring their signs.
+- The two years' names must differ and each have a digit, since editions are compared by them.
+- The file is read once, at the start, and is never changed.
+- An account keeps its place in the outline while it's missing from the file.
+
+**The outline**
+- Only lines hold figures, and every heading is on a page. A note may hold another note.
+- A heading that's directly on a page is a section, and all of a section is signed the same way.
+- For a marked figure, zero counts as a debit.
+- Moving a marked figure's row moves just that side. Moving picked figures takes their marks away,
+  and says so.
+- Removing a line unplaces its figures, including a marked one that has either side there.
+- Undo goes back as far as the start of the run, and doesn't withdraw an edition.
+
+**The statement**
+- A subtotal is printed above its lines. Pages have no total, and are separated by form feeds.
+- Notes are numbered in the order of the outline.
+- Each year is rounded by itself, from the top down. A half goes away from zero. The parts that were
+  closest to halfway give way first, and a tie goes to the earlier one. So a change to the outline
+  can change another of last year's printed numbers by 1, and the note then lists it.
+- A statement can be published with unplaced figures, after a warning. They're listed in exact
+  amounts on a last page.
+
+**The note**
+- An amount is reclassified if its line isn't the one where the last edition had it. For an amount
+  that edition didn't have, it's the line where that edition's rules would have put it. So a marked
+  figure that changes sides between years isn't reclassified, but one that's corrected to the other
+  side is. A zero is never listed as moved.
+- It also lists headings that were added, removed, renamed, moved to another parent, made or unmade
+  a note, or turned in sign. A mere change of order isn't listed.
+- For the years that both editions show, it lists each source figure and printed number that differs.
+
+**The folder**
+- The last edition is the edition-N folder with the highest number, so deleting it withdraws it.
+- If outline.json is missing, the last edition's is used. A damaged file stops the program, and is
+  left as it is.
+- Only one run can use a folder at a time.
+- If the outline can't be saved on the way out, it's printed.
