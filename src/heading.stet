@@ -115,6 +115,10 @@ pub fn has_unique_ids(headings: [Heading]) -> Bool {
 // on a page, which is a *section*, decides for everything beneath it.
 pub fn follow_sections(edit headings: List<Heading>) {
   claim headings.size == (old headings).size
+  claim every at, each in headings {
+    each.id == (old headings)[at].id and each.kind == (old headings)[at].kind
+  }
+
   claim every at in 1..headings.size {
     if headings[at].depth > 1 { headings[at].positive_side == headings[at - 1].positive_side }
   }

@@ -4,6 +4,8 @@ import json { Json }
 import ./heading { Heading, Id, Kind, Refusal, depth_after, end_of, has_unique_ids }
 import ./money { Money, Side }
 
+part proofs/outline
+
 // The lines for an account's debit and credit balances, which are the same unless it's marked.
 data Rule { debit: Id, credit: Id }
 
@@ -34,6 +36,19 @@ pub type Outline { pub readonly headings: List<Heading>, rules: Map<Text, Rule>,
     "a heading is signed differently from its section"
   claim has_unique_ids(@headings), "two headings have the same id"
   claim every each in @headings { each.id < @next_id }, "a heading's id is past next_id"
+
+  // A change to the headings leaves each account on its lines, or unplaced if it was. The methods
+  // that are left out have claims of their own.
+  claim every pub method except [place, unplace, remove] { same_lines(old self, self) }
+
+// The line that counts this side of the account, by its id, which lasts when its position changes.
+pub spec fn Outline.line_id(self, account: Str, side: Side) -> Id? {
+  @headings[(try @placement(account)).line(side)].id
+}
+
+pub spec fn same_lines(a: Outline, b: Outline) -> Bool {
+  every account: Text, side: Side { a.line_id(account, side) == b.line_id(account, side) }
+}
 
 pub Outline is Json { is_saved = true }
 
@@ -77,7 +92,7 @@ pub fn Outline.place(edit self, account: Str, lines: Placement) {
   require @is_line(lines.debit) and @is_line(lines.credit)
 
   // The account is then counted under just these lines, and no other account moves.
-  claim @placement(account) == lines
+  claim @placement(account) == lines and @headings == old @headings
   claim every other: Text {
     if other != account { @placement(other) == (old self).placement(other) }
   }
@@ -85,7 +100,14 @@ pub fn Outline.place(edit self, account: Str, lines: Placement) {
   @rules[account] = Rule { debit: @headings[lines.debit].id, credit: @headings[lines.credit].id }
 }
 
-pub fn Outline.unplace(edit self, account: Str) { _ = @rules.swap_remove(account) }
+pub fn Outline.unplace(edit self, account: Str) {
+  claim @placement(account) is none and @headings == old @headings
+  claim every other: Text {
+    if other != account { @placement(other) == (old self).placement(other) }
+  }
+
+  _ = @rules.swap_remove(account)
+}
 
 // Adds a heading after the line at `near`, or as the last part of any other heading there. A page
 // goes after the page that `near` is on. Returns the new heading's position.
@@ -97,6 +119,9 @@ pub fn Outline.add(edit self, near: Size, kind: Kind, title: Str) -> Size {
   at = end_of(headings, anchor)
   depth = if kind is :page { 0 } else { depth_after(headings[anchor]) }
   headings.insert(at, Heading { id: @next_id, kind, title, depth })
+
+  // A file that was edited by hand may have a rule that already names this id.
+  @rules.retain((_, rule) => rule.debit != @next_id and rule.credit != @next_id)
   @next_id += 1
   @replace_headings(headings)
   at
@@ -137,10 +162,21 @@ pub fn Outline.toggle_note(edit self, at: Size) {
 // The headings beneath it take its place. If it's a line, its accounts become unplaced.
 pub fn Outline.remove(edit self, at: Size) {
   require at < @headings.size
+  claim if fails { identical(self, old self) }
+  claim if succeeds {
+    every account: Text {
+      if (old self).placement(account) is some(was) and (was.debit == at or was.credit == at) {
+        @placement(account) is none
+      } else {
+        every side: Side { @line_id(account, side) == (old self).line_id(account, side) }
+      }
+    }
+  }
 
   var headings = copy @headings
   for part in at + 1..end_of(headings, at) { headings[part].depth -= 1 }
   _ = headings.remove(at)
+  proof removal_takes_one_id(@headings, headings, at)
   @replace_headings(headings)
 }
 
@@ -178,6 +214,8 @@ pub fn Outline.move_under(edit self, at: Size, parent: Size) -> Size {
 }
 
 fn Outline.move_before(edit self, at: Size, before: Size, depth: Size) -> Size {
+  claim same_lines(old self, self)
+
   end = end_of(@headings, at)
   block = @headings[at..end].map(each => Heading {
     ..each,
@@ -186,6 +224,7 @@ fn Outline.move_before(edit self, at: Size, before: Size, depth: Size) -> Size {
 
   others = @headings[..at] + @headings[end..]
   new_at = if before <= at { before } else { before - block.size }
+  proof moving_keeps_lines(@headings, at, end, block, new_at)
   @replace_headings(others[..new_at] + block + others[new_at..])
   new_at
 }
@@ -202,6 +241,10 @@ fn Outline.ancestor_at_depth(self, at: Size, depth: Size) -> Size {
 // Every change to the headings goes through here, so one that's refused changes nothing.
 fn Outline.replace_headings(edit self, take headings: List<Heading>) {
   claim if fails { identical(self, old self) }
+  claim identical(@rules, old @rules)
+  claim if succeeds {
+    every id: Id { has_line(@headings, id) == has_line(old headings, id) }
+  }
 
   heading.follow_sections(edit headings)
   if heading.shape_refusal(headings) is some(refusal) { fail refusal }

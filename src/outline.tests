@@ -84,6 +84,15 @@ test "removing either line of a marked account unplaces it, and a new line doesn
   expect outline.placement("1920") is none
 }
 
+test "a new line doesn't inherit an account whose saved rule names an id that wasn't given out" {
+  saved = Outline.new().to_json().replace(`"rules": {}`, `"rules": {"1920":{"debit":3,"credit":3}}`)
+  var outline = json.decode_saved<Outline>(saved)
+  expect outline.rules.has("1920")
+
+  _ = outline.add(0, :line, "Sales")
+  expect outline.placement("1920") is none
+}
+
 test "only an empty page can be removed, and not the last one" {
   var outline = outline_of("a")
   expect outline.remove(0) fails Refusal.outside_page
