@@ -6,7 +6,7 @@ import unicode
 import ./money { Money }
 
 // A year's amounts may come to this much, ignoring their signs, so that no sum can overflow.
-const max_volume: Money = 10_000_000_000_000_000
+pub const max_volume: Money = 10_000_000_000_000_000
 
 pub type Year = current | previous
 
@@ -21,7 +21,19 @@ pub fn Figure.amount(self, year: Year) -> Money {
 
 pub fn Figure.label(self) -> Text { "{@account} {@name}" }
 
-pub data Figures { current_year: Text, previous_year: Text, all: List<Figure> }
+pub type Figures {
+  pub readonly current_year: Text,
+  pub readonly previous_year: Text,
+  pub readonly all: List<Figure>,
+}
+  claim @current_year != @previous_year
+  claim @all.all_distinct(figure => figure.account)
+  claim volume(@all, :current) <= max_volume.units and volume(@all, :previous) <= max_volume.units
+
+// A year's cents, ignoring their signs.
+pub spec fn volume(figures: [Figure], year: Year) -> Int {
+  figures.sum(figure => figure.amount(year).units.abs())
+}
 
 pub fn Figures.year_name(self, year: Year) -> Str {
   match year {
@@ -31,6 +43,8 @@ pub fn Figures.year_name(self, year: Year) -> Str {
 }
 
 pub fn Figures.year_named(self, name: Str) -> Year? {
+  claim every year: Year { (result == year) == (@year_name(year) == name) }
+
   if name == @current_year { :current } else if name == @previous_year { :previous } else { none }
 }
 
@@ -51,31 +65,92 @@ BadRow is Shown {
 
 // One bad row refuses the whole file, since skipping it would leave a figure uncounted.
 pub fn parse(text: Str) -> Figures {
-  var reader = csv.reader(text, csv.guess_separator(text))
-  if not reader.next() { fail BadRow { line: 1, problem: :bad_header } }
-  var figures = from_header(reader.row.map(clean))
-    else fail BadRow { line: reader.line, problem: :bad_header }
+  claim if succeeds { rows_of(text) returns rows and is_read_from(result, rows) }
 
-  var seen = Seen {}
-  while reader.next() {
-    cells = reader.row.map(clean)
-    if cells.all(cell => cell.is_empty()) { continue }
-    figures.all.push(seen.admit(cells) catch problem { fail BadRow { line: reader.line, problem } })
+  from_rows(rows_of(text)) catch Refused { row, problem } {
+    fail BadRow { line: line_of_row(text, row), problem }
+  }
+}
+
+// The first row names the years, and each other row that isn't blank is one figure, in order.
+pub spec fn is_read_from(figures: Figures, rows: [List<Text>]) -> Bool {
+  rows.size > 0
+    and rows[0].size == 4
+    and figures.current_year == rows[0][2]
+    and figures.previous_year == rows[0][3]
+    and are_rows(figures.all, rows[1..].filter(cells => not is_blank(cells)))
+}
+
+spec fn are_rows(figures: [Figure], rows: [List<Text>]) -> Bool {
+  figures.size == rows.size and every at, figure in figures { is_row(figure, rows[at]) }
+}
+
+spec fn is_row(figure: Figure, cells: [Text]) -> Bool {
+  cells.size == 4
+    and figure.account == cells[0]
+    and figure.name == cells[1]
+    and is_amount(figure.current, cells[2])
+    and is_amount(figure.previous, cells[3])
+}
+
+spec fn is_amount(amount: Money, cell: Str) -> Bool {
+  if cell.is_empty() { amount == 0 } else { money.parse(cell) == amount }
+}
+
+fn is_blank(cells: [Text]) -> Bool { cells.all(cell => cell.is_empty()) }
+
+fn rows_of(text: Str) -> List<List<Text>> {
+  claim if succeeds {
+    csv.rows(text, csv.guess_separator(text)) returns raw
+      and result.size == raw.size
+      and every at, cells in result { cells == raw[at].map(clean) }
   }
 
-  figures
+  var rows = csv.rows(text, csv.guess_separator(text))
+  for edit cells in rows { cells = cells.map(clean) }
+  rows
+}
+
+// A row's line isn't its position, since blank lines are skipped and a cell may have several.
+fn line_of_row(text: Str, row: Size) -> Size {
+  var reader = csv.reader(text, csv.guess_separator(text))
+  for _ in 0..=row { _ = reader.next() }
+  reader.line
+}
+
+type Refused { row: Size, problem: Problem }
+
+fn from_rows(rows: [List<Text>]) -> Figures {
+  claim if succeeds { is_read_from(result, rows) }
+
+  header = rows.first() else fail Refused { row: 0, problem: :bad_header }
+  if not is_header(header) { fail Refused { row: 0, problem: :bad_header } }
+
+  var all = List<Figure>(), seen = Seen {}
+  for row in 1..rows.size {
+    invariant are_rows(all, rows[1..row].filter(cells => not is_blank(cells)))
+    invariant all.all_distinct(figure => figure.account)
+    invariant every figure in all { seen.accounts.has(figure.account) }
+    invariant seen.current_volume.units == volume(all, :current)
+      and seen.current_volume <= max_volume
+    invariant seen.previous_volume.units == volume(all, :previous)
+      and seen.previous_volume <= max_volume
+
+    if is_blank(rows[row]) { continue }
+    all.push(seen.admit(rows[row]) catch problem { fail Refused { row, problem } })
+  }
+
+  Figures { current_year: header[2], previous_year: header[3], all }
 }
 
 // Makes text safe to print on one line.
 pub fn clean(text: Str) -> Text { printf.replace_control_chars(unicode.words(text).join(" ")) }
 
 // Editions are compared by the names of their years, so "This year" won't do as one.
-fn from_header(cells: [Text]) -> Figures? {
-  [account, name, current_year, previous_year] = cells else return none
-  if account.lower_ascii() != "account" or name.lower_ascii() != "name" { return none }
-  if not has_digit(current_year) or not has_digit(previous_year) { return none }
-  if current_year == previous_year { return none }
-  Figures { current_year, previous_year, all: [] }
+fn is_header(cells: [Text]) -> Bool {
+  [account, name, current_year, previous_year] = cells else return false
+  if account.lower_ascii() != "account" or name.lower_ascii() != "name" { return false }
+  has_digit(current_year) and has_digit(previous_year) and current_year != previous_year
 }
 
 fn has_digit(text: Str) -> Bool { text.bytes.any(byte => byte.is_digit()) }
@@ -97,11 +172,11 @@ fn Seen.admit(edit self, cells: [Text]) -> Figure {
 }
 
 // A blank cell is zero, as for an account that only one of the years has.
-fn read_amount(cell: Str, edit volume: Money) -> Money {
+fn read_amount(cell: Str, edit used: Money) -> Money {
   if cell.is_empty() { return 0 }
   amount = money.parse(cell) else fail Problem.bad_amount
-  room = max_volume - volume
+  room = max_volume - used
   if amount > room or amount < -room { fail Problem.too_large }
-  volume += amount.abs()
+  used += amount.abs()
   amount
 }

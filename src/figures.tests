@@ -33,10 +33,58 @@ test "a bad row is refused by its line" {
   expect parse(header + "1,a,1,1.005") fails BadRow { line: 2, problem: :bad_amount }
 }
 
+test "a bad row's line counts blank lines, and those inside a cell" {
+  expect parse(header + "\n1,\"a\nb\",1,1\n,,,\n1,c,2,2\n2,d,1,1") fails BadRow {
+    line: 6,
+    problem: :repeated_account,
+  }
+
+  expect parse("\n\n1920,Bank,10,20") fails BadRow { line: 3, problem: :bad_header }
+}
+
+test "a quote that's never closed refuses the file, and doesn't swallow the rows after it" {
+  expect parse(header + "1,\"a,1,1\n2,b,2,2") fails csv.ParseError { kind: :unclosed_quote, .. }
+}
+
+type WrittenRow { name: u8, current: i32, previous: i32, follows_gap: Bool }
+
+const names: List<Text> = ["", "Bank", "a,b,c,d,e", "a;b;c;d;e", `12" pipe`, "Blåsjø", "1|2|3|4|5"]
+
+fn written_amount(cents: Int, point: Str) -> Text {
+  if cents == 0 { return "" }
+  "{if cents < 0 { "-" } else { "" }}{cents.abs() / 100}{point}{(cents.abs() % 100).zero_pad(2)}"
+}
+
+test "a valid file is accepted, and gives the amounts that were written" (rows: List<WrittenRow>) {
+  (separator, point) = each((",", "."), (";", ","))
+  var text = header.replace(",", separator), expected = List<Figure>()
+  for account, row in rows {
+    name = names[Int(row.name) % names.size]
+    quoted = if name.contains(separator) or name.has('"') {
+      "\"{name.replace(`"`, `""`)}\""
+    } else {
+      name
+    }
+
+    if row.follows_gap { text.add(separator.repeat(3) + "\n") }
+    amounts = [row.current, row.previous].map(cents => written_amount(cents, point))
+    text.add(["{account}", quoted, amounts.join(separator)].join(separator) + "\n")
+    expected.push(Figure {
+      account: "{account}",
+      name,
+      current: Money.units(row.current),
+      previous: Money.units(row.previous),
+    })
+  }
+
+  expect parse(text).all == expected
+}
+
 test "a year's amounts can reach the limit but not pass it" {
   full = header + "1,a,6000000000000000,1\n2,b,-4000000000000000,1\n"
   expect parse(full).all.size == 2
   expect parse(full + "3,c,0.01,1") fails BadRow { line: 4, problem: :too_large }
+  expect parse(header + "1,a,1,-92233720368547758.08") fails BadRow { line: 2, problem: :too_large }
 }
 
 test "damaged text is refused or read, and never panics" (at: u8, byte: u8) {
