@@ -3,10 +3,7 @@ import csv
 import printf
 import system
 import unicode
-import ./money { Money }
-
-// A year's amounts may come to this much, ignoring their signs, so that no sum can overflow.
-pub const max_volume: Money = 10_000_000_000_000_000
+import ./money { Money, max_volume }
 
 pub type Year = current | previous
 

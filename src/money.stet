@@ -2,6 +2,9 @@
 
 pub type Money = Decimal(2)
 
+// A year's amounts may come to this much, ignoring their signs, so that no sum can overflow.
+pub const max_volume: Money = 10_000_000_000_000_000
+
 pub type Side = debit | credit
 
 // Zero counts as a debit.

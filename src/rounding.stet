@@ -2,7 +2,9 @@
 //
 // The grand total is rounded to the nearest thousand. Then, from the top down, the parts of each
 // subtotal are made to meet it, by rounding the other way those that were closest to halfway.
-import ./money { Money }
+import ./money { Money, max_volume }
+
+part proofs/rounding
 
 const cents_per_unit = 100_000
 
@@ -19,6 +21,15 @@ pub spec fn exact_under(cells: [Cell], parent: Size?) -> Int {
 
 pub spec fn rounded_under(cells: [Cell], parent: Size?) -> Int {
   cells.sum(cell => if cell.parent == parent { cell.rounded } else { 0 })
+}
+
+// The cents in a subtotal's parts, ignoring their signs. No running total of them can be larger.
+pub spec fn volume_under(cells: [Cell], parent: Size?) -> Int {
+  cells.sum(cell => if cell.parent == parent { cell.exact.units.abs() } else { 0 })
+}
+
+pub spec fn is_within_limit(cells: [Cell]) -> Bool {
+  every parent: Size? { volume_under(cells, parent) <= max_volume.units }
 }
 
 // The number is less than a thousand from the true value, which is in cents.
@@ -43,9 +54,20 @@ pub spec fn same_amounts(a: [Cell], b: [Cell]) -> Bool {
 
 // A half goes away from zero, so that a debit and a credit of the same size print the same.
 pub fn nearest(amount: Money) -> Int {
+  require -max_volume <= amount <= max_volume
   claim -50_000 <= result * 100_000 - amount.units <= 50_000
 
   amount.units.sign() * ((amount.units.abs() + cents_per_unit / 2) / cents_per_unit)
+}
+
+pub fn total_under(cells: [Cell], parent: Size?) -> Money {
+  proved require volume_under(cells, parent) <= max_volume.units
+  claim never panics
+  claim result.units == exact_under(cells, parent)
+  claim result.units.abs() <= volume_under(cells, parent)
+
+  proof running_totals_fit(cells, parent)
+  Money.units(cells.sum(cell => if cell.parent == parent { cell.exact.units } else { 0 }))
 }
 
 pub fn round(edit cells: List<Cell>) {
@@ -54,6 +76,9 @@ pub fn round(edit cells: List<Cell>) {
     if cell.is_subtotal { cell.exact.units == exact_under(cells, at) }
   }
 
+  proved require is_within_limit(cells)
+  claim never panics
+  claim terminates
   claim same_amounts(cells, old cells)
   claim every cell in cells { is_close(cell.rounded, cell.exact.units) }
   claim every at, cell in cells {
@@ -63,10 +88,14 @@ pub fn round(edit cells: List<Cell>) {
   // What balances exactly, such as the two sides of a balance sheet, also balances in print.
   claim is_close(rounded_under(cells, none), exact_under(old cells, none))
 
-  for edit cell in cells { cell.rounded = nearest(cell.exact) }
+  proof each_is_within_limit(cells)
+  for edit cell in cells {
+    prove cell.exact.units.abs() <= max_volume.units
+    cell.rounded = nearest(cell.exact)
+  }
 
-  grand_total = cells.sum(cell => if cell.parent is none { cell.exact.units } else { 0 })
-  share_out(edit cells, none, nearest(Money.units(grand_total)))
+  proof same_volume(cells, old cells, none)
+  share_out(edit cells, none, nearest(total_under(cells, none)))
   for at in 0..cells.size {
     invariant same_amounts(cells, old cells)
 
@@ -76,6 +105,7 @@ pub fn round(edit cells: List<Cell>) {
     }
 
     if not cells[at].is_subtotal { continue }
+    proof same_volume(cells, old cells, at)
     share_out(edit cells, at, cells[at].rounded)
   }
 }
@@ -84,6 +114,9 @@ pub fn round(edit cells: List<Cell>) {
 fn share_out(edit cells: List<Cell>, parent: Size?, total: Int) {
   proved require is_close(total, exact_under(cells, parent))
   proved require every cell in cells { is_close(cell.rounded, cell.exact.units) }
+  proved require volume_under(cells, parent) <= max_volume.units
+  claim never panics
+  claim terminates
   claim same_amounts(cells, old cells)
   claim every cell in cells { is_close(cell.rounded, cell.exact.units) }
   claim rounded_under(cells, parent) == total
@@ -97,9 +130,11 @@ fn share_out(edit cells: List<Cell>, parent: Size?, total: Int) {
     }
   }
 
+  proof running_totals_fit(cells, parent)
   var gap = total - cells.sum(cell => if cell.parent == parent { cell.rounded } else { 0 })
   while gap != 0 {
     invariant gap == total - rounded_under(cells, parent)
+    decreases gap.abs()
 
     proof some_part_can_give(cells, parent)
     step = gap.sign()
@@ -111,25 +146,8 @@ fn share_out(edit cells: List<Cell>, parent: Size?, total: Int) {
 }
 
 // How far a part's true value lies beyond its rounded one, in the direction of `step`.
-fn pull(cell: Cell, parent: Size?, step: Int) -> Int {
+fn pull(cell: Cell, parent: Size?, step: Int) -> i128 {
   if cell.parent != parent { return 0 }
-  shortfall = cell.exact.units - cell.rounded * cents_per_unit
+  shortfall = i128(cell.exact.units) - i128(cell.rounded) * cents_per_unit
   if step > 0 { shortfall } else { -shortfall }
-}
-
-// If the rounded parts are short of the true total, then one was rounded down, and vice versa.
-proof fn some_part_can_give(cells: [Cell], parent: Size?) {
-  claim if rounded_under(cells, parent) * 100_000 < exact_under(cells, parent) {
-    any cell in cells {
-      cell.parent == parent and cell.rounded * 100_000 < cell.exact.units
-    }
-  }
-
-  claim if rounded_under(cells, parent) * 100_000 > exact_under(cells, parent) {
-    any cell in cells {
-      cell.parent == parent and cell.rounded * 100_000 > cell.exact.units
-    }
-  }
-
-  if cells.size > 0 { some_part_can_give(cells[..cells.size - 1], parent) }
 }

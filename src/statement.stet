@@ -1,9 +1,9 @@
 // Applies an outline to both years' figures, which gives every number that's printed.
-import ./figures { Figure, Figures, Year }
+import ./figures { Figure, Figures, Year, volume }
 import ./heading { Heading }
-import ./money { Money }
+import ./money { max_volume }
 import ./outline { Outline }
-import ./rounding { Cell, exact_under, is_close, rounded_under }
+import ./rounding { Cell, exact_under, is_close, rounded_under, volume_under }
 
 part proofs/statement
 
@@ -16,6 +16,8 @@ pub type Statement {
 }
 
 pub fn Statement.new(take outline: Outline, take figures: Figures) -> Statement {
+  claim never panics
+  claim terminates
   claim identical(result.outline, outline) and result.figures == figures
 
   // Both years are grouped by the same outline.
@@ -75,6 +77,9 @@ spec fn mirrors(cells: [Cell], headings: [Heading]) -> Bool {
 
 // One year's numbers, rounded, and signed as their sections ask.
 fn printed_column(outline: Outline, figures: [Figure], year: Year) -> List<Cell> {
+  proved require volume(figures, year) <= max_volume.units
+  claim never panics
+  claim terminates
   claim mirrors(result, outline.headings)
   claim every at, each in outline.headings {
     if each.kind is :line {
@@ -93,6 +98,7 @@ fn printed_column(outline: Outline, figures: [Figure], year: Year) -> List<Cell>
   claim every cell in result { is_close(cell.rounded, cell.exact.units) }
 
   var cells = exact_column(outline, figures, year)
+  proof rounding.each_is_within_limit(cells)
   rounding.round(edit cells)
   spec unturned = cells
   prove every at, cell in cells {
@@ -114,7 +120,10 @@ fn printed_column(outline: Outline, figures: [Figure], year: Year) -> List<Cell>
 
 // One year's true values, with debits positive.
 fn exact_column(outline: Outline, figures: [Figure], year: Year) -> List<Cell> {
-  claim mirrors(result, outline.headings)
+  proved require volume(figures, year) <= max_volume.units
+  claim never panics
+  claim terminates
+  claim mirrors(result, outline.headings) and rounding.is_within_limit(result)
   claim every at, cell in result {
     cell.exact.units
       == if cell.is_subtotal {
@@ -149,7 +158,10 @@ fn empty_cells(headings: [Heading]) -> List<Cell> {
 fn count_figures(edit cells: List<Cell>, outline: Outline, figures: [Figure], year: Year) {
   proved require mirrors(cells, outline.headings)
   proved require every cell in cells { cell.exact == 0 }
+  proved require volume(figures, year) <= max_volume.units
+  claim never panics
   claim mirrors(cells, outline.headings)
+  claim all_volume(cells) <= volume(figures, year)
   claim every at, cell in cells { cell.exact.units == line_total(outline, figures, year, at) }
   claim all_lines(cells) + unplaced_total(outline, figures, year)
     == figures.sum(figure => figure.amount(year).units)
@@ -157,7 +169,10 @@ fn count_figures(edit cells: List<Cell>, outline: Outline, figures: [Figure], ye
   for done, figure in figures {
     invariant all_lines(cells) + unplaced_total(outline, figures[..done], year)
       == figures[..done].sum(each => each.amount(year).units)
+    invariant all_volume(cells) <= volume(figures[..done], year)
 
+    proof each_is_in_volume(cells)
+    proof volume_grows(figures, done, year)
     amount = figure.amount(year)
     if outline.line_for(figure.account, amount) is some(line) { cells[line].exact += amount }
   }
@@ -165,7 +180,14 @@ fn count_figures(edit cells: List<Cell>, outline: Outline, figures: [Figure], ye
 
 // Works from the bottom, so that a subtotal's parts are known before it is.
 fn add_up(edit cells: List<Cell>) {
-  proved require rounding.parents_come_first(cells)
+  proved require parents_are_subtotals(cells)
+  proved require all_volume(cells) <= max_volume.units
+  proved require every cell in cells {
+    if cell.is_subtotal { cell.exact == 0 }
+  }
+
+  claim never panics
+  claim rounding.is_within_limit(cells)
   claim same_lines(cells, old cells)
   claim all_lines(cells) == all_lines(old cells)
   claim every at, cell in cells {
@@ -173,14 +195,24 @@ fn add_up(edit cells: List<Cell>) {
   }
 
   for at in reverse 0..cells.size {
-    if not cells[at].is_subtotal { continue }
-    total = cells.sum(cell => if cell.parent == at { cell.exact.units } else { 0 })
-    cells[at].exact = Money.units(total)
+    invariant volume_before(cells, at) <= max_volume.units
+    invariant every later in at..cells.size { volume_under(cells, later) <= max_volume.units }
+    invariant every cell in cells[..at] {
+      if cell.is_subtotal { cell.exact == 0 }
+    }
+
+    proof volume_splits(cells, at)
+    if cells[at].is_subtotal { cells[at].exact = rounding.total_under(cells, at) }
   }
 }
 
 fn turn_signs(edit cells: List<Cell>, headings: [Heading]) {
   proved require cells.size == headings.size
+  proved require every cell in cells {
+    cell.exact.units.abs() <= max_volume.units and is_close(cell.rounded, cell.exact.units)
+  }
+
+  claim never panics
   claim is_turned(cells, old cells, headings)
 
   for at in 0..cells.size {

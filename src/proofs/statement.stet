@@ -103,3 +103,29 @@ proof fn turning_keeps_sums(turned: [Cell], cells: [Cell], outline: Outline, par
     turned_sums(turned, cells, outline.headings, parent, top)
   }
 }
+
+spec fn all_volume(cells: [Cell]) -> Int { cells.sum(cell => cell.exact.units.abs()) }
+
+// As `hanging_before`, but ignoring signs. Adding up a subtotal can only make this smaller.
+spec fn volume_before(cells: [Cell], from: Int) -> Int {
+  cells.sum(cell => if cell.parent is some(parent) and parent >= from {
+    0
+  } else {
+    cell.exact.units.abs()
+  })
+}
+
+proof fn volume_splits(cells: [Cell], at: Size) {
+  claim volume_before(cells, at + 1) == volume_before(cells, at) + volume_under(cells, at)
+  claim volume_before(cells, at) >= 0 and volume_under(cells, at) >= 0
+}
+
+proof fn each_is_in_volume(cells: [Cell]) {
+  claim every cell in cells { cell.exact.units.abs() <= all_volume(cells) }
+}
+
+proof fn volume_grows(figures: [Figure], done: Size, year: Year) {
+  require done < figures.size
+  claim volume(figures[..done], year) + figures[done].amount(year).units.abs()
+    <= volume(figures, year)
+}

@@ -1,0 +1,49 @@
+// Lemmas for the claims in rounding.stet.
+part of rounding
+
+// If the rounded parts are short of the true total, then one was rounded down, and vice versa.
+proof fn some_part_can_give(cells: [Cell], parent: Size?) {
+  claim if rounded_under(cells, parent) * 100_000 < exact_under(cells, parent) {
+    any cell in cells {
+      cell.parent == parent and cell.rounded * 100_000 < cell.exact.units
+    }
+  }
+
+  claim if rounded_under(cells, parent) * 100_000 > exact_under(cells, parent) {
+    any cell in cells {
+      cell.parent == parent and cell.rounded * 100_000 > cell.exact.units
+    }
+  }
+
+  if cells.size > 0 { some_part_can_give(cells[..cells.size - 1], parent) }
+}
+
+proof fn running_totals_fit(cells: [Cell], parent: Size?) {
+  claim every count in 0..=cells.size {
+    exact_under(cells[..count], parent).abs() <= volume_under(cells, parent)
+  }
+
+  claim if every cell in cells { is_close(cell.rounded, cell.exact.units) } {
+    every count in 0..=cells.size {
+      rounded_under(cells[..count], parent).abs() <= volume_under(cells, parent)
+    }
+  }
+
+  claim every cell in cells {
+    if cell.parent == parent { cell.exact.units.abs() <= volume_under(cells, parent) }
+  }
+
+  if cells.size > 0 { running_totals_fit(cells[..cells.size - 1], parent) }
+}
+
+pub proof fn each_is_within_limit(cells: [Cell]) {
+  require is_within_limit(cells)
+  claim every cell in cells { cell.exact.units.abs() <= max_volume.units } by {
+    running_totals_fit(cells, cell.parent)
+  }
+}
+
+proof fn same_volume(a: [Cell], b: [Cell], parent: Size?) {
+  require same_amounts(a, b)
+  claim volume_under(a, parent) == volume_under(b, parent)
+}
