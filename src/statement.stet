@@ -14,6 +14,12 @@ pub type Statement {
   current: List<Cell>,
   previous: List<Cell>,
 }
+  // Each rule holds for both years, by the same outline.
+  claim counts_each_figure_once(@current, @outline, @figures.all, :current)
+  claim counts_each_figure_once(@previous, @outline, @figures.all, :previous)
+  claim adds_up(@current, @outline.headings) and adds_up(@previous, @outline.headings)
+  claim stays_close(@current) and stays_close(@previous)
+  claim balances(@current, @outline.headings) and balances(@previous, @outline.headings)
 
 pub fn Statement.new(take outline: Outline, take figures: Figures) -> Statement {
   claim never panics
@@ -49,6 +55,64 @@ pub fn Statement.unplaced(self) -> List<Figure> {
   @figures.all.filter(figure => @outline.placement(figure.account) is none)
 }
 
+spec fn counts_each_figure_once(
+  cells: [Cell],
+  outline: Outline,
+  figures: [Figure],
+  year: Year,
+) -> Bool {
+  // Each line has just the figures that the rules send to it.
+  mirrors(cells, outline.headings)
+    and (every at, each in outline.headings {
+      if each.kind is :line {
+        cells[at].exact.units == signed(each, line_total(outline, figures, year, at))
+      }
+    })
+    // Not a cent is lost or counted twice: the pages and the unplaced figures come to the whole.
+    and exact_under(cells, none) + unplaced_total(outline, figures, year)
+      == figures.sum(figure => figure.amount(year).units)
+}
+
+spec fn adds_up(cells: [Cell], headings: [Heading]) -> Bool {
+  cells.size == headings.size and every at, cell in cells {
+    match headings[at].kind {
+      :line => true
+      :subtotal | :note =>
+        cell.exact.units == exact_under(cells, at) and cell.rounded == rounded_under(cells, at)
+      :page => cell.exact.units == exact_net(cells, headings, at)
+        and cell.rounded == rounded_net(cells, headings, at)
+    }
+  }
+}
+
+// Each number is less than a thousand from its true value, and so are all the pages together.
+spec fn stays_close(cells: [Cell]) -> Bool {
+  (every cell in cells { is_close(cell.rounded, cell.exact.units) })
+    and is_close(rounded_under(cells, none), exact_under(cells, none))
+}
+
+// A page whose debits equal its credits, as a balance sheet's do, also balances in print.
+spec fn balances(cells: [Cell], headings: [Heading]) -> Bool {
+  cells.size == headings.size and every at, each in headings {
+    if each.kind is :page and exact_net(cells, headings, at) == 0 {
+      rounded_net(cells, headings, at) == 0
+    }
+  }
+}
+
+// A page's sections may be signed differently, so these add them up with debits positive.
+spec fn exact_net(cells: [Cell], headings: [Heading], page: Size) -> Int {
+  range_list(0, min(cells.size, headings.size)).sum(at => {
+    if cells[at].parent == page { signed(headings[at], cells[at].exact.units) } else { 0 }
+  })
+}
+
+spec fn rounded_net(cells: [Cell], headings: [Heading], page: Size) -> Int {
+  range_list(0, min(cells.size, headings.size)).sum(at => {
+    if cells[at].parent == page { signed(headings[at], cells[at].rounded) } else { 0 }
+  })
+}
+
 // The cents that the rules send to the line at `at`, or to no line if that's none.
 spec fn line_total(outline: Outline, figures: [Figure], year: Year, at: Size?) -> Int {
   figures.sum(figure => {
@@ -63,8 +127,13 @@ spec fn unplaced_total(outline: Outline, figures: [Figure], year: Year) -> Int {
   })
 }
 
+// A page has no printed number, and its net amount always has debits positive.
+spec fn is_credit_positive(heading: Heading) -> Bool {
+  heading.positive_side is :credit and heading.kind is not :page
+}
+
 spec fn signed(heading: Heading, number: Int) -> Int {
-  if heading.positive_side is :credit { -number } else { number }
+  if is_credit_positive(heading) { -number } else { number }
 }
 
 // The cells are those of these headings.
@@ -80,41 +149,24 @@ fn printed_column(outline: Outline, figures: [Figure], year: Year) -> List<Cell>
   proved require volume(figures, year) <= max_volume.units
   claim never panics
   claim terminates
-  claim mirrors(result, outline.headings)
-  claim every at, each in outline.headings {
-    if each.kind is :line {
-      result[at].exact.units == signed(each, line_total(outline, figures, year, at))
-    }
-  }
-
-  // A page has no printed total, and its sections may be signed differently.
-  claim every at, each in outline.headings {
-    if each.kind is :subtotal | :note {
-      result[at].exact.units == exact_under(result, at)
-        and result[at].rounded == rounded_under(result, at)
-    }
-  }
-
-  claim every cell in result { is_close(cell.rounded, cell.exact.units) }
+  claim counts_each_figure_once(result, outline, figures, year)
+  claim adds_up(result, outline.headings)
+  claim stays_close(result)
+  claim balances(result, outline.headings)
 
   var cells = exact_column(outline, figures, year)
   proof rounding.each_is_within_limit(cells)
+  spec unrounded = cells
   rounding.round(edit cells)
+  prove exact_under(cells, none) == exact_under(unrounded, none)
   spec unturned = cells
   prove every at, cell in cells {
     if cell.is_subtotal { cell.exact.units == exact_under(cells, at) }
   }
 
   turn_signs(edit cells, outline.headings)
-  prove every at, each in outline.headings {
-    if each.kind is :subtotal | :note {
-      cells[at].exact.units == exact_under(cells, at)
-        and cells[at].rounded == rounded_under(cells, at)
-    }
-  } by {
-    turning_keeps_sums(cells, unturned, outline, at)
-  }
-
+  proof turned_column_adds_up(cells, unturned, outline)
+  proof turning_keeps_pages(cells, unturned, outline)
   cells
 }
 
@@ -133,7 +185,6 @@ fn exact_column(outline: Outline, figures: [Figure], year: Year) -> List<Cell> {
       }
   }
 
-  // Not a cent is lost or counted twice: the pages and the unplaced figures come to the whole.
   claim exact_under(result, none) + unplaced_total(outline, figures, year)
     == figures.sum(figure => figure.amount(year).units)
 
@@ -216,7 +267,7 @@ fn turn_signs(edit cells: List<Cell>, headings: [Heading]) {
   claim is_turned(cells, old cells, headings)
 
   for at in 0..cells.size {
-    if headings[at].positive_side is :credit {
+    if headings[at].positive_side is :credit and headings[at].kind is not :page {
       cells[at].exact = -cells[at].exact
       cells[at].rounded = -cells[at].rounded
     }

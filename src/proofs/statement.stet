@@ -73,7 +73,7 @@ proof fn turned_sums(
 ) {
   require is_turned(turned, cells, headings)
   require every at, cell in cells {
-    if cell.parent == parent { headings[at].positive_side == top.positive_side }
+    if cell.parent == parent { is_credit_positive(headings[at]) == is_credit_positive(top) }
   }
 
   claim exact_under(turned, parent) == signed(top, exact_under(cells, parent))
@@ -97,7 +97,9 @@ proof fn turning_keeps_sums(turned: [Cell], cells: [Cell], outline: Outline, par
   top = outline.headings[parent]
   if top.kind is not :page {
     prove every at, cell in cells {
-      if cell.parent == parent { outline.headings[at].positive_side == top.positive_side }
+      if cell.parent == parent {
+        is_credit_positive(outline.headings[at]) == is_credit_positive(top)
+      }
     }
 
     turned_sums(turned, cells, outline.headings, parent, top)
@@ -128,4 +130,49 @@ proof fn volume_grows(figures: [Figure], done: Size, year: Year) {
   require done < figures.size
   claim volume(figures[..done], year) + figures[done].amount(year).units.abs()
     <= volume(figures, year)
+}
+
+proof fn turned_nets(turned: [Cell], cells: [Cell], headings: [Heading], page: Size) {
+  require is_turned(turned, cells, headings)
+  claim exact_net(turned, headings, page) == exact_under(cells, page)
+  claim rounded_net(turned, headings, page) == rounded_under(cells, page)
+}
+
+proof fn turned_column_adds_up(turned: [Cell], cells: [Cell], outline: Outline) {
+  require is_turned(turned, cells, outline.headings) and mirrors(cells, outline.headings)
+  require every at, cell in cells {
+    if cell.is_subtotal {
+      cell.exact.units == exact_under(cells, at) and cell.rounded == rounded_under(cells, at)
+    }
+  }
+
+  claim adds_up(turned, outline.headings)
+
+  prove every at, each in outline.headings {
+    if each.kind is :subtotal | :note {
+      turned[at].exact.units == exact_under(turned, at)
+        and turned[at].rounded == rounded_under(turned, at)
+    }
+  } by {
+    turning_keeps_sums(turned, cells, outline, at)
+  }
+
+  prove every at, each in outline.headings {
+    if each.kind is :page {
+      turned[at].exact.units == exact_net(turned, outline.headings, at)
+        and turned[at].rounded == rounded_net(turned, outline.headings, at)
+    }
+  } by {
+    turned_nets(turned, cells, outline.headings, at)
+  }
+}
+
+proof fn turning_keeps_pages(turned: [Cell], cells: [Cell], outline: Outline) {
+  require is_turned(turned, cells, outline.headings) and mirrors(cells, outline.headings)
+  claim exact_under(turned, none) == exact_under(cells, none)
+  claim rounded_under(turned, none) == rounded_under(cells, none)
+
+  prove every at, cell in cells {
+    if cell.parent is none { outline.headings[at].kind is :page }
+  }
 }
