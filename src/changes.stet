@@ -2,7 +2,7 @@
 //
 // Headings are matched by id, figures by account and years by name. So when the year rolls over,
 // the last edition's first column is compared with this one's second.
-import ./figures { Figure, Year }
+import ./figures { Figure, Figures, Year }
 import ./heading { Heading, Id }
 import ./money { Money }
 import ./outline { Outline }
@@ -11,60 +11,102 @@ import ./statement { Statement }
 // `from` is a position in the last edition's outline, and `to` in this one. None means unplaced.
 pub data Reclassified { figure: Figure, year: Year, from: Size?, to: Size? }
 
-pub fn reclassified(before: Statement, now: Statement) -> List<Reclassified> {
-  Year.all.flat_map(year => {
-    published = published_amounts(before, now.figures.year_name(year))
-    reclassified_in(year, now.figures.all, published, before.outline, now.outline)
-  })
-}
-
-// The last edition's amounts for the year of this name, by account, leaving out zeros.
-fn published_amounts(before: Statement, year_name: Str) -> Map<Text, Money> {
-  var amounts = Map<Text, Money>()
-  year = before.figures.year_named(year_name) else return amounts
-  for figure in before.figures.all {
-    if figure.amount(year) != 0 { amounts[figure.account] = figure.amount(year) }
+// What a file has for an account in the year of this name, which is zero if it lacks either.
+spec fn amount_in(file: Figures, account: Str, year_name: Str) -> Money {
+  figure = file.all.first_where(each => each.account == account) else return 0
+  if year_name == file.current_year {
+    figure.current
+  } else if year_name == file.previous_year {
+    figure.previous
+  } else {
+    0
   }
-
-  amounts
 }
 
 // An amount comes from the line where the last edition had it, or else from where that edition's
 // rules would have put it. So a balance that changes sides from one year to the next isn't
 // reclassified, but one that does so between two editions of the same year is.
-fn reclassified_in(
-  year: Year,
-  all: [Figure],
-  published: Map<Text, Money>,
-  before: Outline,
-  now: Outline,
-) -> List<Reclassified> {
-  // No amount leaves the line where it was published without being listed.
-  claim every figure in all {
-    if figure.amount(year) != 0
-        and published.get(figure.account) is some(was)
-        and id_at(before, before.line_for(figure.account, was))
-          != id_at(now, now.line_for(figure.account, figure.amount(year))) {
-      any entry in result { entry.figure == figure and entry.year == year }
+spec fn line_before(before: Statement, now: Statement, figure: Figure, year: Year) -> Size? {
+  was = amount_in(before.figures, figure.account, now.figures.year_name(year))
+  before.outline.line_for(figure.account, if was == 0 { figure.amount(year) } else { was })
+}
+
+spec fn is_reclassified(before: Statement, now: Statement, figure: Figure, year: Year) -> Bool {
+  figure.amount(year) != 0
+    and id_at(before.outline, line_before(before, now, figure, year))
+      != id_at(now.outline, now.outline.line_for(figure.account, figure.amount(year)))
+}
+
+// The entry is about an amount that was reclassified, and has the right two lines.
+spec fn is_true_move(before: Statement, now: Statement, entry: Reclassified) -> Bool {
+  now.figures.all.has(entry.figure)
+    and is_reclassified(before, now, entry.figure, entry.year)
+    and entry.from == line_before(before, now, entry.figure, entry.year)
+    and entry.to == now.outline.line_for(entry.figure.account, entry.figure.amount(entry.year))
+}
+
+pub fn reclassified(before: Statement, now: Statement) -> List<Reclassified> {
+  claim every figure in now.figures.all {
+    every year: Year {
+      if is_reclassified(before, now, figure, year) {
+        any entry in result { entry.figure == figure and entry.year == year }
+      }
     }
   }
 
-  claim every entry in result {
-    entry.to == now.line_for(entry.figure.account, entry.figure.amount(year))
-      and id_at(before, entry.from) != id_at(now, entry.to)
+  claim every entry in result { is_true_move(before, now, entry) }
+  claim result.all_distinct(entry => (entry.figure.account, entry.year))
+
+  reclassified_in(before, now, :current) + reclassified_in(before, now, :previous)
+}
+
+fn reclassified_in(before: Statement, now: Statement, year: Year) -> List<Reclassified> {
+  claim every figure in now.figures.all {
+    if is_reclassified(before, now, figure, year) {
+      any entry in result { entry.figure == figure }
+    }
   }
 
+  claim every entry in result { entry.year == year and is_true_move(before, now, entry) }
+  claim result.all_distinct(entry => entry.figure.account)
+
+  published = published_amounts(before.figures, now.figures.year_name(year))
   var entries = List<Reclassified>()
-  for figure in all {
+  for done, figure in now.figures.all {
+    invariant every each in now.figures.all[..done] {
+      if is_reclassified(before, now, each, year) {
+        any entry in entries { entry.figure == each }
+      }
+    }
+
+    invariant entries.all_distinct(entry => entry.figure.account)
+    invariant every entry in entries { now.figures.all[..done].has(entry.figure) }
+
     amount = figure.amount(year)
-    from = before.line_for(figure.account, published.get(figure.account) else amount)
-    to = now.line_for(figure.account, amount)
-    if amount != 0 and id_at(before, from) != id_at(now, to) {
+    from = before.outline.line_for(figure.account, published.get(figure.account) else amount)
+    to = now.outline.line_for(figure.account, amount)
+    if amount != 0 and id_at(before.outline, from) != id_at(now.outline, to) {
       entries.push(Reclassified { figure, year, from, to })
     }
   }
 
   entries
+}
+
+// The last edition's amounts for the year of this name, by account, leaving out zeros.
+fn published_amounts(file: Figures, year_name: Str) -> Map<Text, Money> {
+  claim every account: Text {
+    was = amount_in(file, account, year_name)
+    result.get(account) == if was == 0 { none } else { was }
+  }
+
+  var amounts = Map<Text, Money>()
+  year = file.year_named(year_name) else return amounts
+  for figure in file.all {
+    if figure.amount(year) != 0 { amounts[figure.account] = figure.amount(year) }
+  }
+
+  amounts
 }
 
 fn id_at(outline: Outline, at: Size?) -> Id? { (try outline.headings.get(try at)).id }
@@ -100,7 +142,7 @@ pub fn restated(before: Statement, now: Statement) -> List<Restated> {
   accounts = Set.of(now.figures.all.map(figure => figure.account))
   for year in Year.all {
     earlier = before.figures.year_named(now.figures.year_name(year)) else continue
-    published = published_amounts(before, now.figures.year_name(year))
+    published = published_amounts(before.figures, now.figures.year_name(year))
     for figure in now.figures.all {
       was = published.get(figure.account) else 0
       entries.push(Restated { label: figure.label(), year, was, now: figure.amount(year) })
