@@ -84,7 +84,7 @@ fn restated_figures(before: Statement, now: Statement) -> Text {
   var rows = List<List<Text>>()
   for entry in changes.restated(before, now) {
     rows.push([
-      entry.label,
+      entry.figure.label(),
       now.figures.year_name(entry.year),
       money.exact_text(entry.was),
       money.exact_text(entry.now),

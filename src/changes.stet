@@ -8,6 +8,8 @@ import ./money { Money }
 import ./outline { Outline }
 import ./statement { Statement }
 
+part proofs/changes
+
 // `from` is a position in the last edition's outline, and `to` in this one. None means unplaced.
 pub data Reclassified { figure: Figure, year: Year, from: Size?, to: Size? }
 
@@ -115,6 +117,19 @@ fn id_at(outline: Outline, at: Size?) -> Id? { (try outline.headings.get(try at)
 pub type Pairing = kept(was: Size, at: Size) | added(at: Size) | removed(was: Size)
 
 pub fn pair_headings(before: [Heading], now: [Heading]) -> List<Pairing> {
+  // No heading of either edition is left out.
+  claim every at, each in now {
+    if before.find_where(other => other.id == each.id) is some(was) {
+      result.has(:kept(was, at))
+    } else {
+      result.has(:added(at))
+    }
+  }
+
+  claim every was, each in before {
+    result.has(:removed(was)) == every other in now { other.id != each.id }
+  }
+
   var pairings = List<Pairing>()
   for at, each in now {
     was = before.find_where(other => other.id == each.id)
@@ -134,25 +149,100 @@ pub fn has_moved(before: Outline, was: Size, now: Outline, at: Size) -> Bool {
     != id_at(now, heading.parent_of(now.headings, at))
 }
 
-// A source figure that both editions have a column for, and that differs between them.
-pub data Restated { label: Text, year: Year, was: Money, now: Money }
+// A source figure that both editions have a column for, and that differs between them. `figure` is
+// the last edition's if the account has gone.
+pub data Restated { figure: Figure, year: Year, was: Money, now: Money }
+
+spec fn is_restated(before: Figures, now: Figures, account: Str, year: Year) -> Bool {
+  name = now.year_name(year)
+  (name == before.current_year or name == before.previous_year)
+    and amount_in(before, account, name) != amount_in(now, account, name)
+}
+
+// The entry is about an amount that was restated, and has the right two amounts.
+spec fn is_true_change(before: Figures, now: Figures, entry: Restated) -> Bool {
+  is_restated(before, now, entry.figure.account, entry.year)
+    and entry.was == amount_in(before, entry.figure.account, now.year_name(entry.year))
+    and entry.now == amount_in(now, entry.figure.account, now.year_name(entry.year))
+}
 
 pub fn restated(before: Statement, now: Statement) -> List<Restated> {
-  var entries = List<Restated>()
-  accounts = Set.of(now.figures.all.map(figure => figure.account))
-  for year in Year.all {
-    earlier = before.figures.year_named(now.figures.year_name(year)) else continue
-    published = published_amounts(before.figures, now.figures.year_name(year))
-    for figure in now.figures.all {
-      was = published.get(figure.account) else 0
-      entries.push(Restated { label: figure.label(), year, was, now: figure.amount(year) })
-    }
-
-    for figure in before.figures.all {
-      if accounts.has(figure.account) { continue }
-      entries.push(Restated { label: figure.label(), year, was: figure.amount(earlier), now: 0 })
+  claim every account: Text, year: Year {
+    if is_restated(before.figures, now.figures, account, year) {
+      any entry in result { entry.figure.account == account and entry.year == year }
     }
   }
 
-  entries.filter(entry => entry.was != entry.now)
+  claim every entry in result { is_true_change(before.figures, now.figures, entry) }
+
+  restated_in(before.figures, now.figures, :current)
+    + restated_in(before.figures, now.figures, :previous)
+}
+
+fn restated_in(before: Figures, now: Figures, year: Year) -> List<Restated> {
+  claim every account: Text {
+    if is_restated(before, now, account, year) {
+      any entry in result { entry.figure.account == account }
+    }
+  }
+
+  claim every entry in result { entry.year == year and is_true_change(before, now, entry) }
+
+  var entries = List<Restated>()
+  earlier = before.year_named(now.year_name(year)) else return entries
+  published = published_amounts(before, now.year_name(year))
+  proof amounts_are_found(now, year)
+  proof amounts_are_found(before, earlier)
+  for done, figure in now.all {
+    invariant lists_restated(entries, now.all[..done], before, now, year)
+
+    was = published.get(figure.account) else 0
+    if was != figure.amount(year) {
+      entries.push(Restated { figure, year, was, now: figure.amount(year) })
+    }
+  }
+
+  accounts = Set.of(now.all.map(figure => figure.account))
+  for done, figure in before.all {
+    invariant lists_restated(entries, now.all, before, now, year)
+    invariant lists_restated(entries, before.all[..done], before, now, year)
+
+    was = figure.amount(earlier)
+    if was != 0 and not accounts.has(figure.account) {
+      entries.push(Restated { figure, year, was, now: 0 })
+    }
+  }
+
+  entries
+}
+
+// This must never happen: a published amount changes, goes or moves, and nothing says so.
+pub proof fn nothing_changes_unnoted(
+  before: Statement,
+  earlier: Year,
+  now: Statement,
+  year: Year,
+  figure: Figure,
+) {
+  require before.figures.all.has(figure) and figure.amount(earlier) != 0
+  require before.figures.year_name(earlier) == now.figures.year_name(year)
+
+  spec amount = figure.amount(earlier)
+  spec is_unchanged = (any each in now.figures.all {
+    each.account == figure.account and each.amount(year) == amount
+  })
+    and before.outline.line_id(figure.account, money.side_of(amount))
+      == now.outline.line_id(figure.account, money.side_of(amount))
+  claim if reclassified(before, now) returns moves and restated(before, now) returns corrections {
+    is_unchanged
+      or (any entry in moves {
+        entry.figure.account == figure.account and entry.year == year
+      })
+      or (any entry in corrections {
+        entry.figure.account == figure.account and entry.year == year
+      })
+  }
+
+  amounts_are_found(before.figures, earlier)
+  amounts_are_found(now.figures, year)
 }

@@ -64,8 +64,9 @@ test "a line that's renamed or reordered is the same line" {
 
 test "an account that has come or gone is restated from or to zero" {
   before = statement_of(marked_bank(), "1920,Bank,5,-2")
-  expect restated(before, statement_of(marked_bank(), "1921,New bank,7,5", "2027,2026")) == [
-    Restated { label: "1921 New bank", year: :previous, was: 0, now: 5 },
-    Restated { label: "1920 Bank", year: :previous, was: 5, now: 0 },
+  now = statement_of(marked_bank(), "1921,New bank,7,5", "2027,2026")
+  expect restated(before, now) == [
+    Restated { figure: now.figures.all[0], year: :previous, was: 0, now: 5 },
+    Restated { figure: before.figures.all[0], year: :previous, was: 5, now: 0 },
   ]
 }
