@@ -51,6 +51,8 @@
 - It also lists headings that were added, removed, renamed, moved to another parent, made or unmade
   a note, or turned in sign. A mere change of order isn't listed.
 - For the years that both editions show, it lists each source figure and printed number that differs.
+  "Was" is the number that the last edition saved in its printed.json. If it has no such file, as
+  the first version's editions don't, its numbers are worked out again.
 
 **The folder**
 - The last edition is the edition-N folder with the highest number, so deleting it withdraws it.

@@ -1,4 +1,5 @@
 // The state of the interface, and what the user can do to it. This module uses no ports.
+import ./change_note
 import ./edition { Edition }
 import ./figures { Figures }
 import ./heading { Heading, Kind }
@@ -90,7 +91,7 @@ pub fn App.preview_statement(edit self) {
 }
 
 pub fn App.preview_note(edit self) {
-  @open_document("The note", edition.note_since(@last_edition, @statement.value))
+  @open_document("The note", change_note.since(@last_edition, @statement.value))
 }
 
 // Publishing needs the disk, so it's left for main to do.

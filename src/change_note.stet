@@ -1,23 +1,29 @@
 // The note of everything that has been reclassified since the last edition.
 import ./changes { Pairing, Reclassified }
+import ./edition { Edition, Printed }
 import ./figures { Year }
 import ./heading { path_of }
 import ./layout
 import ./money
-import ./printing
 import ./statement { Statement }
 
-pub fn text(before: Statement, edition: Int, now: Statement) -> Text {
+pub fn since(last: Frozen<Edition>?, now: Statement) -> Text {
+  published = last else return "This is the first edition, so nothing has been reclassified.\n"
+  text(published.value, now)
+}
+
+fn text(last: Edition, now: Statement) -> Text {
+  before = last.statement
   pairings = changes.pair_headings(before.outline.headings, now.outline.headings)
   [
-    "Reclassified since edition {edition}\n",
+    "Reclassified since edition {last.number}\n",
     section("Figures that moved", moved_figures(before, now)),
     section(
       "Headings that changed",
       pairings.map(each => heading_changes(before, now, each)).join(""),
     ),
     section("Source figures that changed", restated_figures(before, now)),
-    section("Printed numbers that changed", changed_numbers(before, now, pairings)),
+    section("Printed numbers that changed", changed_numbers(last, now, pairings)),
   ].join("\n")
 }
 
@@ -99,25 +105,22 @@ fn restated_figures(before: Statement, now: Statement) -> Text {
 }
 
 // This covers the years that both editions print, and includes what only the rounding changed.
-fn changed_numbers(before: Statement, now: Statement, pairings: [Pairing]) -> Text {
+fn changed_numbers(last: Edition, now: Statement, pairings: [Pairing]) -> Text {
+  printed = Printed.of(now)
   var rows = List<List<Text>>()
   for year in Year.all {
     name = now.figures.year_name(year)
-    earlier = before.figures.year_named(name) else continue
+    earlier = last.statement.figures.year_named(name) else continue
     for pairing in pairings {
-      (each, old_number, new_number) = match pairing {
-        :kept(was, at) => (
-          now.outline.headings[at],
-          printing.number_text(before, was, earlier),
-          printing.number_text(now, at, year),
-        )
-        :added(at) => (now.outline.headings[at], Text(), printing.number_text(now, at, year))
-        :removed(was) =>
-          (before.outline.headings[was], printing.number_text(before, was, earlier), Text())
+      each = match pairing {
+        :kept(_, at) | :added(at) => now.outline.headings[at]
+        :removed(was) => last.statement.outline.headings[was]
       }
 
-      if each.kind is not :page and old_number != new_number {
-        rows.push([each.title, name, old_number, new_number])
+      old_number = last.printed.number(each.id, earlier)
+      new_number = printed.number(each.id, year)
+      if old_number != new_number {
+        rows.push([each.title, name, number_or_blank(old_number), number_or_blank(new_number)])
       }
     }
   }
@@ -125,3 +128,5 @@ fn changed_numbers(before: Statement, now: Statement, pairings: [Pairing]) -> Te
   if rows.is_empty() { return "" }
   layout.ruled_table(["In thousands", "Year", "Was", "Now"], rows, 2)
 }
+
+fn number_or_blank(number: Int?) -> Text { number?.with_commas() else "" }

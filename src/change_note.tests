@@ -15,7 +15,7 @@ fn first_statement() -> Statement {
 }
 
 test "an edition with no changes says so" {
-  expect text(first_statement(), 4, first_statement()).count("None.") == 4
+  expect text(Edition.new(4, first_statement()), first_statement()).count("None.") == 4
 }
 
 test "the next year's note gives each move, and what it does to the published comparatives" {
@@ -33,7 +33,8 @@ test "the next year's note gives each move, and what it does to the published co
     "4000,Tariff,3000,3000",
   ]
 
-  expect text(first_statement(), 1, Statement.new(outline, figures_of(rows, "2027,2026"))) == """
+  now = Statement.new(outline, figures_of(rows, "2027,2026"))
+  expect text(Edition.new(1, first_statement()), now) == """
     Reclassified since edition 1
 
     Figures that moved

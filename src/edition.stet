@@ -1,14 +1,74 @@
 // A statement that has been published. Editions are numbered from 1.
-import ./change_note
+import json { Json }
+import ./figures { Year }
+import ./heading { Id }
 import ./statement { Statement }
 
-pub data Edition { number: Int, statement: Statement }
+data Numbers { current: Int, previous: Int }
+
+// The thousands that were printed beside each heading. They're saved with an edition, since a later
+// version of this program may round differently.
+pub type Printed { by_heading: Map<Id, Numbers> }
+
+pub Printed is Json { is_saved = true }
+
+pub fn Printed.of(statement: Statement) -> Printed {
+  claim every at, each in statement.outline.headings {
+    every year: Year {
+      result.number(each.id, year)
+        == if each.kind is :page { none } else { statement.column(year)[at].rounded }
+    }
+  }
+
+  proof heading.ids_differ(statement.outline.headings)
+  var by_heading = Map<Id, Numbers>()
+  for at, each in statement.outline.headings {
+    invariant every id, _ in by_heading {
+      any done in statement.outline.headings[..at] { done.id == id and done.kind is not :page }
+    }
+
+    invariant every done in 0..at {
+      if statement.outline.headings[done].kind is not :page {
+        by_heading.get(statement.outline.headings[done].id) is some(numbers)
+          and numbers.current == statement.column(:current)[done].rounded
+          and numbers.previous == statement.column(:previous)[done].rounded
+      }
+    }
+
+    if each.kind is :page { continue }
+    by_heading[each.id] = Numbers {
+      current: statement.column(:current)[at].rounded,
+      previous: statement.column(:previous)[at].rounded,
+    }
+  }
+
+  Printed { by_heading }
+}
+
+// A page has no number.
+pub fn Printed.number(self, id: Id, year: Year) -> Int? {
+  numbers = try @by_heading.get(id)
+  match year {
+    :current => numbers.current
+    :previous => numbers.previous
+  }
+}
+
+pub fn Printed.covers(self, statement: Statement) -> Bool {
+  statement.outline.headings.all(each => @by_heading.has(each.id) == (each.kind is not :page))
+}
+
+pub fn Printed.to_json(self) -> Text { json.pretty(json.encode(self)) + "\n" }
+
+// `statement` is worked out again when an edition is loaded, so its rounded numbers may not be the
+// ones in `printed`.
+pub data Edition { number: Int, statement: Statement, printed: Printed }
+
+pub fn Edition.new(number: Int, take statement: Statement) -> Edition {
+  printed = Printed.of(statement)
+  Edition { number, statement, printed }
+}
 
 pub fn next_number(last: Frozen<Edition>?) -> Int {
   if last is some(edition) { edition.number + 1 } else { 1 }
-}
-
-pub fn note_since(last: Frozen<Edition>?, now: Statement) -> Text {
-  edition = last else return "This is the first edition, so nothing has been reclassified.\n"
-  change_note.text(edition.statement, edition.number, now)
 }

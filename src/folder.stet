@@ -3,11 +3,13 @@
 //     outline.json
 //     edition-1/statement.txt, reclassified.txt
 //     edition-1/outline.json, figures.csv           what it was made from
+//     edition-1/printed.json                        its numbers, for the next edition's note
 import file_trees
 import io
 import json
 import system
-import ./edition { Edition }
+import ./change_note
+import ./edition { Edition, Printed }
 import ./figures
 import ./outline { Outline }
 import ./printing
@@ -50,19 +52,20 @@ pub fn save_outline(folder: Path, outline: Outline) {
 pub fn publish(folder: Path, statement: Statement, source: Str) -> Edition {
   // This is read again, since a save that was reported as failed may have been made after all.
   last = load_last_edition(folder)
-  number = edition.next_number(last)
+  next = Edition.new(edition.next_number(last), statement)
   files: List<(Text, Text)> = [
     ("statement.txt", printing.statement_text(statement)),
-    ("reclassified.txt", edition.note_since(last, statement)),
+    ("reclassified.txt", change_note.since(last, statement)),
     ("outline.json", statement.outline.to_json()),
     ("figures.csv", source),
+    ("printed.json", next.printed.to_json()),
   ]
   options = system.TreeOptions { max_total_bytes: Size.largest(), mode: 0o666 }
-  file_trees.save_tree_with("{folder}/{edition_name(number)}", options, (edit tree) => {
+  file_trees.save_tree_with("{folder}/{edition_name(next.number)}", options, (edit tree) => {
     for (name, text) in files { tree.add_file(name, add => add(text)) }
   })
 
-  Edition { number, statement }
+  next
 }
 
 pub fn edition_name(number: Int) -> Text { "edition-{number}" }
@@ -81,7 +84,26 @@ fn load_last_edition(folder: Path) -> Frozen<Edition>? {
     fail Damaged { name: "{name}/figures.csv", reason: "{e}" }
   }
 
-  Frozen.of(Edition { number, statement: Statement.new(outline, published) })
+  statement = Statement.new(outline, published)
+  printed = load_printed(folder, name, statement)
+  Frozen.of(Edition { number, statement, printed })
+}
+
+// The first version of this program didn't save the numbers, so its editions' are worked out again.
+fn load_printed(folder: Path, edition_folder: Str, statement: Statement) -> Printed {
+  saved = io.read(
+    "{folder}/{edition_folder}/printed.json"
+  ) catch io.Error { reason: :missing, .. } {
+    return Printed.of(statement)
+  }
+
+  name = "{edition_folder}/printed.json"
+  printed = json.decode_saved<Printed>(saved) catch e { fail Damaged { name, reason: "{e}" } }
+  if not printed.covers(statement) {
+    fail Damaged { name, reason: "its headings aren't those of the outline" }
+  }
+
+  printed
 }
 
 fn decode_outline(saved: [u8], name: Str) -> Outline {

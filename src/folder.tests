@@ -75,3 +75,23 @@ test "only an edition's own name counts" {
   expect edition_number("edition-12") == 12
   expect edition_number(each("edition-0", "edition-02", "edition-2 copy", "outline.json")) is none
 }
+
+// The first version of the program published this, without a printed.json. Never regenerate it.
+const old_edition = embed "golden/edition-1/"
+
+// If the rounding changes, load_printed has to keep the old one for such editions.
+test "an edition that didn't save its numbers is loaded with those in its statement"
+    with Fs, Disk, FileInfo, FileControl = FakeDisk.new() {
+  run_as_written()
+  io.make_folders("work/edition-1")
+  for (name, bytes) in old_edition { io.save("work/edition-1/{name}", bytes) }
+
+  last = load("work").last_edition else panic("there's an edition")
+  text = io.read_text("work/edition-1/statement.txt")
+  for each in last.statement.outline.headings[1..] {
+    row = text.lines().first_where(line => line.trim().starts_with(each.title))
+      else panic("each heading is printed")
+    numbers = row.words().list().last_items(2).map(word => word.to_int())
+    expect numbers == figures.Year.all.map(year => last.printed.number(each.id, year))
+  }
+}

@@ -141,3 +141,20 @@ test "a damaged edition isn't taken for a missing one" {
   io.save("work/edition-1/figures.csv", "nonsense")
   expect main() == 1 and Log.lines[0].contains("edition-1/figures.csv is damaged: line 1")
 }
+
+test "the note says what the last edition printed, even if that would now be rounded differently" {
+  run_as_written()
+  run_with_keys("lCash\r/1\rm\rpy")
+  saved = io.read_text("work/edition-1/printed.json")
+  io.save("work/edition-1/printed.json", saved.replace(`"current": 2`, `"current": 1`))
+  run_with_keys("py")
+  expect io.read_text("work/edition-2/reclassified.txt")
+    .ends_with("-\nCash          2026    1    2\n")
+}
+
+test "an edition's damaged numbers aren't taken for missing ones" {
+  run_as_written()
+  run_with_keys("lCash\rpy")
+  io.save("work/edition-1/printed.json", each("nonsense", `{"by_heading":{}}`))
+  expect main() == 1 and Log.lines[0].contains("edition-1/printed.json is damaged")
+}

@@ -1,0 +1,1 @@
+This is the first edition, so nothing has been reclassified.
