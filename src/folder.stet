@@ -26,6 +26,8 @@ pub data Contents { outline: Outline, last_edition: Frozen<Edition>? }
 
 // Creates the folder if it's new, and keeps other runs out of it until the result is dropped.
 pub fn lock(folder: Path) -> io.Lock {
+  claim never uses files except [io.make_folders, io.lock]
+
   io.make_folders(folder)
   io.lock("{folder}/", 0s)
 }
@@ -34,7 +36,7 @@ pub fn lock(folder: Path) -> io.Lock {
 pub fn load(folder: Path) -> Contents {
   last_edition = load_last_edition(folder)
   published = if last_edition is some(last) { last.statement.outline } else { Outline.new() }
-  saved = io.read("{folder}/outline.json") catch io.Error { reason: :missing, .. } {
+  saved = io.read(outline_path(folder)) catch io.Error { reason: :missing, .. } {
     return Contents { outline: published, last_edition }
   }
 
@@ -43,13 +45,31 @@ pub fn load(folder: Path) -> Contents {
   Contents { outline, last_edition }
 }
 
+fn outline_path(folder: Path) -> Path { "{folder}/outline.json" }
+
 pub fn save_outline(folder: Path, outline: Outline) {
-  io.save("{folder}/outline.json", outline.to_json())
+  claim never uses files except [io.save]
+  claim before io.save(path, _, _) { path == outline_path(folder) }
+
+  io.save(outline_path(folder), outline.to_json())
 }
 
 // Saves the next edition, whose folder appears whole or not at all. `source` is the text that the
 // statement's figures were read from.
 pub fn publish(folder: Path, statement: Statement, source: Str) -> Edition {
+  // It writes once, by a call that's all or nothing and that refuses a name which is taken.
+  claim never uses files except [
+    files.read,
+    file_trees.save_tree_with,
+    file_trees.TreeWriter.add_file,
+  ]
+  claim file_trees.save_tree_with.calls.size <= 1
+  claim before file_trees.save_tree_with(_, options, _) {
+    options.durable and not options.replace_target
+  }
+
+  claim if succeeds { file_trees.save_tree_with returned _ }
+
   // This is read again, since a save that was reported as failed may have been made after all.
   last = load_last_edition(folder)
   next = Edition.new(edition.next_number(last), statement)

@@ -49,26 +49,79 @@ fn publish_with_line(title: Str) -> Int {
   publish("work", Statement.new(outline_of(title), figures.parse(source)), source).number
 }
 
-test "a power cut leaves a whole edition or none"
-    with Fs, Disk, FileInfo, FileControl = FakeDisk.new(), Process = FakeProcess.new() {
+// The names and contents of an edition's files.
+fn files_in(edition: Path) -> List<(Text, Text)> {
+  io.list_names(edition).map(name => (Text(name), io.read_text("{edition}/{name}")))
+}
+
+// Publishes a second edition under a fault, and compares it with one that was published without.
+// `start_fault` and `end_fault` are called on either side of it. Returns whether it was reported
+// saved.
+fn check_second_edition(start_fault: fn(), end_fault: fn()) -> Bool {
   run_as_written()
   io.make_folders("work")
   _ = publish_with_line("Cash")
-  first = io.read("work/edition-1/statement.txt")
+  first = files_in("work/edition-1")
+  _ = publish_with_line("Stock")
+  whole = files_in("work/edition-2")
+  io.remove_tree("work/edition-2")
 
-  Disk.power_loss_after = each(0..40)
+  start_fault()
   number = publish_with_line("Stock") catch _ { 0 }
-  Disk.restart(each(0..6))
+  end_fault()
 
   is_saved = io.exists("work/edition-2")
   if number == 2 { expect is_saved }
   if is_saved {
+    expect files_in("work/edition-2") == whole
     expect io.read_text("work/edition-2/statement.txt").contains("Stock")
     expect io.read_text("work/edition-2/reclassified.txt").contains("Renamed: Cash")
   }
 
   expect publish_with_line("Dams") == if is_saved { 3 } else { 2 }
-  expect io.read("work/edition-1/statement.txt") == first
+  expect files_in("work/edition-1") == first
+  if is_saved { expect files_in("work/edition-2") == whole }
+  number == 2
+}
+
+test "a power cut leaves a whole edition or none"
+    with Fs, Disk, FileInfo, FileControl = FakeDisk.new(), Process = FakeProcess.new() {
+  steps = each(0..=50)
+  is_reported =
+    check_second_edition(() => { Disk.power_loss_after = steps }, () => Disk.restart(each(0..6)))
+
+  // So the cuts run from before the first step to after the last.
+  if steps == 0 or steps == 50 { expect is_reported == (steps == 50) }
+}
+
+test "a disk that fills partway leaves a whole edition or none"
+    with Fs, Disk, FileInfo, FileControl = FakeDisk.new(), Process = FakeProcess.new() {
+  room = each(0..=30) * 100
+  is_reported =
+    check_second_edition(() => { Disk.free_bytes = room }, () => { Disk.free_bytes = 1_000_000 })
+  if room == 0 or room == 3000 { expect is_reported == (room == 3000) }
+}
+
+test "a sync that fails leaves a whole edition or none"
+    with Fs, Disk, FileInfo, FileControl = FakeDisk.new(), Process = FakeProcess.new() {
+  syncs = each(0..=15)
+  is_reported = check_second_edition(
+    () => { Disk.syncs_before_failure = syncs },
+    () => {
+      Disk.syncs_before_failure = none
+      Disk.restart(each(0..6))
+    },
+  )
+
+  if syncs == 0 or syncs == 15 { expect is_reported == (syncs == 15) }
+}
+
+test "the last edition is the highest by number, and not by spelling"
+    with Fs, Disk, FileInfo, FileControl = FakeDisk.new(), Process = FakeProcess.new() {
+  run_as_written()
+  io.make_folders("work")
+  for number in 1..=11 { expect publish_with_line("Line{number}") == number }
+  expect io.read_text("work/edition-11/reclassified.txt").contains("Renamed: Line10\n")
 }
 
 test "only an edition's own name counts" {

@@ -12,6 +12,9 @@ import ./figures
 import ./folder
 import ./view
 
+// Nothing else writes, so nothing else can touch an edition.
+claim never uses files except [files.read, folder.lock, folder.save_outline, folder.publish]
+
 // Arranges year-end figures into a statement in thousands.
 data Options {
   figures: cli.File,  // a CSV file whose first row is like account,name,2026,2025
