@@ -4,7 +4,8 @@ import unix { FakeProcess }
 import extra/tui
 import server/scenarios { HostProcess, becomes_true, start_command }
 import ./main
-import ./samples { outline_of }
+import ./money { Money }
+import ./samples { outline_of, put }
 
 // Runs the real main on a simulated machine, where it can be killed or run twice.
 fn with_figures(scene: fn()) {
@@ -122,6 +123,27 @@ test "the last edition is the highest by number, and not by spelling"
   io.make_folders("work")
   for number in 1..=11 { expect publish_with_line("Line{number}") == number }
   expect io.read_text("work/edition-11/reclassified.txt").contains("Renamed: Line10\n")
+}
+
+test "an edition is loaded as it was published, whatever its titles and accounts are" (
+  title: Text,
+  account: Text,
+  cents: i32,
+) with Fs, Disk, FileInfo, FileControl = FakeDisk.new(), Process = FakeProcess.new() {
+  run_as_written()
+  amount = Money.units(cents)
+  text = "account,name,2026,2025\n\"a{account.replace(`"`, `""`)}\",,{amount},{-amount}\n"
+  closing = figures.parse(text)
+  var outline = outline_of("Assets(Cash) #Debts(Overdraft)")
+  put(edit outline, closing.all[0].account, "Cash", if_credit: "Overdraft")
+  outline.flip_signs(3)
+  outline.rename(2, figures.clean(title))
+
+  io.make_folders("work")
+  published = publish("work", Statement.new(outline, closing), text)
+  loaded = load("work").last_edition else panic("there's an edition")
+  expect loaded.value == published
+  expect io.read_text("work/edition-1/statement.txt") == printing.statement_text(loaded.statement)
 }
 
 test "only an edition's own name counts" {

@@ -1,6 +1,7 @@
 // These tests run the real main on a fake terminal. Time is simulated, so waiting takes no time.
 import sockets { FakeSignals }
 import system { FakeDisk, FakeEnv, FakeLog, FakeStdin, FakeStdout }
+import tasks
 import unix { FakeProcess, FakeTerminal }
 import ./outline { Outline }
 
@@ -73,6 +74,23 @@ test "an outline that can't be saved is printed at the end" {
   Stdin.after(2s, "q")
   expect main() == 1
   expect Stdout.out.contains("Not saved") and Stdout.out.contains(`"title": "Cash"`)
+}
+
+test "a save that failed is made once there's room, without waiting for the end" {
+  run_as_written()
+  Fs.free_bytes = 0
+  Stdin.after(1s, "lCash\r")
+  Stdin.after(4s, "q")
+  _ = tasks.all(
+    () => main(),
+    () => {
+      _ = tasks.sleep(2s)
+      expect not io.exists("work/outline.json")
+      Fs.free_bytes = 1_000_000
+      _ = tasks.sleep(1s)
+      expect saved_outline().headings[1].title == "Cash"
+    },
+  )
 }
 
 test "a damaged outline is left alone" {

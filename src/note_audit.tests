@@ -7,7 +7,7 @@ import ./heading { Kind }
 import ./money { Money }
 import ./outline { Outline, Placement, Step }
 import ./printing
-import ./samples { figures_of, outline_of }
+import ./samples { exact_cents, figures_of, outline_of }
 import ./statement { Statement }
 
 const account_count = 6
@@ -247,13 +247,7 @@ fn section(note: Str, number: Size) -> List<Text> {
 // Reads a row such as "a1 name  2026  1,000.00 Cr  0.00" as "a1 2026 -100000 0".
 fn read_figure(line: Str) -> Text {
   words = line.words().list()
-  var row = "{words[0]} {words[2]}"
-  for at in 3..words.size {
-    cents = words[at].replace(",", "").replace(".", "").to_int() else continue
-    row.add(" {if words.get(at + 1) == "Cr" { -cents } else { cents }}")
-  }
-
-  row
+  "{words[0]} {words[2]} {exact_cents(line).map(cents => "{cents}").join(" ")}"
 }
 
 fn read_moves(lines: [Text]) -> List<Text> {

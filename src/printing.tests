@@ -110,7 +110,16 @@ test "the printed text adds up, and is close to the figures" (
 
   text = statement_text(Statement.new(outline, figures_of(rows.map(row => row[..]))))
   for account, entry in entries {
-    expect text.contains("a{account} name") == (entry.line is none)
+    expect text.count("a{account} name") == Int(entry.line is none)
+    row = text.lines().first_where(line => line.starts_with("a{account} name")) else continue
+    expect samples.exact_cents(row) == [Int(entry.current) * 5000, Int(entry.previous) * 13_700]
+  }
+
+  // A note's number leads to its table, which is the only one with that number.
+  for line in text.lines() {
+    [title, note, _, _] = line.words().list() else continue
+    if not title.starts_with("h") { continue }
+    expect text.count("Note {note}: ") == 1 and text.contains("Note {note}: {title}\n")
   }
 
   printed = printed_rows(text)

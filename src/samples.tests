@@ -55,3 +55,16 @@ pub fn put(edit outline: Outline, account: Str, line: Str, if_credit: Str? = non
   credit = position(outline, if_credit else line)
   outline.place(account, Placement { debit: position(outline, line), credit })
 }
+
+// Reads the exact amounts in a printed row, such as "1,000.00 Cr" and "0.00", as signed cents.
+pub fn exact_cents(row: Str) -> List<Int> {
+  words = row.words().list()
+  var amounts = List<Int>()
+  for at, word in words {
+    if not word.has('.') { continue }
+    cents = word.replace(",", "").replace(".", "").to_int() else panic("it's an amount")
+    amounts.push(if words.get(at + 1) == "Cr" { -cents } else { cents })
+  }
+
+  amounts
+}

@@ -172,6 +172,7 @@ test "moving one side of a marked figure keeps the other" {
 
 test "x takes away a mark, or else unplaces the figure" {
   expect lines_after(to_bank_under_cash + "x", "1920") == "Overdraft/Overdraft"
+  expect lines_after(down.repeat(5) + right + down + "x", "1920") == "Cash/Cash"
   expect lines_after(down.repeat(3) + right + down + "x", "1400") == "unplaced"
 }
 
