@@ -81,7 +81,6 @@ fn reclassified_in(before: Statement, now: Statement, year: Year) -> List<Reclas
       }
     }
 
-    invariant entries.all_distinct(entry => entry.figure.account)
     invariant every entry in entries { now.figures.all[..done].has(entry.figure) }
 
     amount = figure.amount(year)

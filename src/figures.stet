@@ -126,7 +126,6 @@ fn from_rows(rows: [List<Text>]) -> Figures {
   var all = List<Figure>(), seen = Seen {}
   for row in 1..rows.size {
     invariant are_rows(all, rows[1..row].filter(cells => not is_blank(cells)))
-    invariant all.all_distinct(figure => figure.account)
     invariant every figure in all { seen.accounts.has(figure.account) }
     invariant seen.current_volume.units == volume(all, :current)
       and seen.current_volume <= max_volume

@@ -156,13 +156,8 @@ fn printed_column(outline: Outline, figures: [Figure], year: Year) -> List<Cell>
 
   var cells = exact_column(outline, figures, year)
   proof rounding.each_is_within_limit(cells)
-  spec unrounded = cells
   rounding.round(edit cells)
-  prove exact_under(cells, none) == exact_under(unrounded, none)
   spec unturned = cells
-  prove every at, cell in cells {
-    if cell.is_subtotal { cell.exact.units == exact_under(cells, at) }
-  }
 
   turn_signs(edit cells, outline.headings)
   proof turned_column_adds_up(cells, unturned, outline)

@@ -18,23 +18,6 @@ proof fn line_id_follows_rule(outline: Outline, account: Text, side: Side) {
         }
 }
 
-proof fn same_ids_have_same_lines(a: [Heading], b: [Heading], id: Id) {
-  require a.size == b.size
-    and every at in 0..a.size { a[at].id == b[at].id and a[at].kind == b[at].kind }
-  claim has_line(a, id) == has_line(b, id)
-}
-
-proof fn lines_split(headings: [Heading], at: Int, id: Id) {
-  require 0 <= at <= headings.size
-  claim has_line(headings, id) == (has_line(headings[..at], id) or has_line(headings[at..], id))
-}
-
-proof fn lines_join(a: [Heading], b: [Heading], id: Id) {
-  claim has_line(a + b, id) == (has_line(a, id) or has_line(b, id))
-
-  lines_split(a + b, a.size, id)
-}
-
 proof fn moving_keeps_lines(headings: [Heading], at: Size, end: Size, block: [Heading], to: Int) {
   require at <= end <= headings.size and block.size == end - at
   require every index, each in block {
@@ -46,14 +29,6 @@ proof fn moving_keeps_lines(headings: [Heading], at: Size, end: Size, block: [He
     if 0 <= to <= others.size {
       has_line(others[..to] + block + others[to..], id) == has_line(headings, id)
     }
-  } by {
-    same_ids_have_same_lines(block, headings[at..end], id)
-    lines_split(headings, end, id)
-    lines_split(headings[..end], at, id)
-    lines_join(headings[..at], headings[end..], id)
-    lines_split(others, to, id)
-    lines_join(others[..to], block, id)
-    lines_join(others[..to] + block, others[to..], id)
   }
 }
 

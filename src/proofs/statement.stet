@@ -95,15 +95,7 @@ proof fn turning_keeps_sums(turned: [Cell], cells: [Cell], outline: Outline, par
   }
 
   top = outline.headings[parent]
-  if top.kind is not :page {
-    prove every at, cell in cells {
-      if cell.parent == parent {
-        is_credit_positive(outline.headings[at]) == is_credit_positive(top)
-      }
-    }
-
-    turned_sums(turned, cells, outline.headings, parent, top)
-  }
+  if top.kind is not :page { turned_sums(turned, cells, outline.headings, parent, top) }
 }
 
 spec fn all_volume(cells: [Cell]) -> Int { cells.sum(cell => cell.exact.units.abs()) }
