@@ -75,7 +75,11 @@ pub spec fn is_read_from(figures: Figures, rows: [List<Text>]) -> Bool {
     and rows[0].size == 4
     and figures.current_year == rows[0][2]
     and figures.previous_year == rows[0][3]
-    and are_rows(figures.all, rows[1..].filter(cells => not is_blank(cells)))
+    and are_rows(figures.all, rows[1..].filter(cells => has_content(cells)))
+}
+
+spec fn has_content(cells: [Text]) -> Bool {
+  any cell in cells { cell.size > 0 }
 }
 
 spec fn are_rows(figures: [Figure], rows: [List<Text>]) -> Bool {
@@ -125,7 +129,7 @@ fn from_rows(rows: [List<Text>]) -> Figures {
 
   var all = List<Figure>(), seen = Seen {}
   for row in 1..rows.size {
-    invariant are_rows(all, rows[1..row].filter(cells => not is_blank(cells)))
+    invariant are_rows(all, rows[1..row].filter(cells => has_content(cells)))
     invariant every figure in all { seen.accounts.has(figure.account) }
     invariant seen.current_volume.units == volume(all, :current)
       and seen.current_volume <= max_volume
