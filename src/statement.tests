@@ -42,6 +42,15 @@ test "a balance sheet that balances does so in print" (assets: List<i32>, debts:
   expect statement.numbers("Assets") == statement.numbers("Claims")
 }
 
+// NOTES.md has an open question about this.
+test "two sections that balance can print 1 apart if their page as a whole doesn't" {
+  var outline = outline_of("", "Assets Claims Pledged Guarantees")
+  for line in ["Assets", "Claims", "Pledged", "Guarantees"] { put(edit outline, line, line) }
+  rows = ["Assets,,1400,1400", "Claims,,-1400,-1400", "Pledged,,400,0", "Guarantees,,400,0"]
+  statement = Statement.new(outline, figures_of(rows))
+  expect statement.numbers("Assets") == (2, 1) and statement.numbers("Claims") == (-1, -1)
+}
+
 test "the largest amounts that a file may have don't overflow" {
   var outline = outline_of("Total(a b)")
   put(edit outline, "1", "a")
