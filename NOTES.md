@@ -3,7 +3,8 @@
 ## Open questions
 - **Should two numbers with the same true value print the same?** The profit for the year can stand
   in the income statement and again, from another account, in equity. Each is rounded to make its
-  own column add up, so they can differ by 1.
+  own column add up, so they can differ by 1. So can total assets and total claims, unless their
+  page as a whole balances: it doesn't if it also has memo lines, such as pledged assets.
 - **What is an edition?** Here it's each time that the accountant publishes, whether it's a new
   draft of the same year or the next year's statement.
 - **Is "two pages" a limit?** Here it isn't. A new outline has two pages, she can add more, and the
@@ -16,6 +17,8 @@
 4. Both years are grouped by the same rules.
 5. Everything that was reclassified since the last edition is in the note.
 6. An edition is saved whole or not at all, and is never overwritten.
+7. A page that balances exactly also balances in print.
+8. A change to the headings leaves each account on its lines, unless it removes one of them.
 
 ## Other rules
 **Figures**
@@ -48,8 +51,8 @@
   that edition didn't have, it's the line where that edition's rules would have put it. So a marked
   figure that changes sides between years isn't reclassified, but one that's corrected to the other
   side is. A zero is never listed as moved.
-- It also lists headings that were added, removed, renamed, moved to another parent, made or unmade
-  a note, or turned in sign. A mere change of order isn't listed.
+- It also lists headings that were added, removed, renamed, moved to another parent, or made or unmade
+  a note, and sections that were turned in sign. A mere change of order isn't listed.
 - For the years that both editions show, it lists each source figure and printed number that differs.
   "Was" is the number that the last edition saved in its printed.json. If it has no such file, as
   the first version's editions don't, its numbers are worked out again.

@@ -42,23 +42,50 @@ positive and credits are negative. A blank is zero. Semicolons and decimal comma
 | `v` `w` `p` | Preview the statement, preview the note, and publish both |
 
 ## What's proved
-These hold for the numbers that are worked out from any outline and any figures:
+**The figures.** If a file is accepted, each row below its first that isn't blank is one figure, in
+order, and no account is repeated. The proof starts from the rows that the CSV library finds.
+Tidying a cell's spaces, reading its digits as an amount, and accepting a valid file are only tested.
+
+**The outline.** Adding, moving, renaming or turning a heading, or making it a note, leaves each
+account on its lines. Removing one unplaces just the accounts that had it as a line. Placing or
+unplacing an account changes no other. Where a moved heading ends up is only tested.
+
+**The numbers,** for any outline and any accepted file, in both years:
 - Each line has exactly the figures that the outline sends to it, and the rest are the unplaced
   ones. The pages and the unplaced figures together come to the whole file, to the cent.
 - Each subtotal and note equals the lines beneath it, both exactly and in thousands.
-- Every number is less than a thousand from its true value.
+- Every number is less than a thousand from its true value, and so are all the pages together.
+- A page whose debits equal its credits, as a balance sheet's do, also balances in thousands.
 - Both years are worked out from the same outline, in which a figure's line depends only on its
   account and its sign.
-- An amount that has left the line where the last edition had it is among the reclassified ones.
-  Looking up the last edition's amounts is only tested.
+- Working them out always finishes, and can't overflow.
+
+Laying these numbers out as text is only tested.
+
+**What the note finds,** with the two editions' years matched by name:
+- The reclassified amounts are just those whose line has changed, in either year. Each is found
+  once, with the line that it left and the line that it's on.
+- The restated figures are just those that differ in a year that both editions show.
+- So in such a year, a published amount other than zero can't change, go or move without being found.
+- Each heading of either edition is found to be kept, added or removed.
+
+Saying how a kept heading has changed, listing the printed numbers that differ, and writing the
+note's text are only tested.
+
+**The folder.** The program only creates and locks it, saves outline.json, and publishes. Publishing
+asks the library for one new folder, synced to disk, and never to replace one. That the library
+then saves it whole or not at all is only tested.
 
 ## What's only tested
-- Reading the CSV file, and laying the numbers and the note out as text. Tests read the printed
-  text back and add it up, for generated outlines and for a ledger of 50,000 figures.
-- That a balance sheet which balances also does so in print.
-- The rest of the note: changed headings, source figures and printed numbers.
-- The screen, the keys, moving headings and undo.
-- Saving, including a kill, a full disk, a power cut while publishing, and two runs at once.
+- The statement's text. Tests read it back and add it up, for generated outlines and for a ledger of
+  50,000 figures.
+- The note's text. A test reads all of it back for generated pairs of editions, with the year rolled
+  over or not, and compares it with a plain model and with the two printed statements.
+- Which way each number is rounded, within the rules above.
+- The screen, the keys and undo, including that they make the edit that was asked for.
+- Saving and loading, including a kill, a full disk, a failed sync, a power cut while publishing,
+  and two runs at once. An edition that's loaded is the one that was published, with its numbers.
 
-The outline's shape is checked after every edit to its headings, and when it's loaded. Sums are
-checked for overflow as they run, and a file that's large enough to cause one is refused.
+## What's checked as it runs
+The outline's shape and ids are checked after every edit to its headings, and when it's loaded. An
+edition's saved numbers are checked to be for its headings when it's loaded.
