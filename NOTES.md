@@ -51,8 +51,8 @@
   that edition didn't have, it's the line where that edition's rules would have put it. So a marked
   figure that changes sides between years isn't reclassified, but one that's corrected to the other
   side is. A zero is never listed as moved.
-- It also lists headings that were added, removed, renamed, moved to another parent, or made or unmade
-  a note, and sections that were turned in sign. A mere change of order isn't listed.
+- It also lists headings that were added, removed, renamed, moved to another parent, or made or
+  unmade a note, and sections that were turned in sign. A mere change of order isn't listed.
 - For the years that both editions show, it lists each source figure and printed number that differs.
   "Was" is the number that the last edition saved in its printed.json. If it has no such file, as
   the first version's editions don't, its numbers are worked out again.

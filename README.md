@@ -44,7 +44,8 @@ positive and credits are negative. A blank is zero. Semicolons and decimal comma
 ## What's proved
 **The figures.** If a file is accepted, each row below its first that isn't blank is one figure, in
 order, and no account is repeated. The proof starts from the rows that the CSV library finds.
-Tidying a cell's spaces, reading its digits as an amount, and accepting a valid file are only tested.
+Tidying a cell's spaces, reading its digits as an amount, and accepting a valid file are only
+tested.
 
 **The outline.** Adding, moving, renaming or turning a heading, or making it a note, leaves each
 account on its lines. Removing one unplaces just the accounts that had it as a line. Placing or
@@ -66,7 +67,8 @@ Laying these numbers out as text is only tested.
 - The reclassified amounts are just those whose line has changed, in either year. Each is found
   once, with the line that it left and the line that it's on.
 - The restated figures are just those that differ in a year that both editions show.
-- So in such a year, a published amount other than zero can't change, go or move without being found.
+- So in such a year, a published amount other than zero can't change, go or move without being
+  found.
 - Each heading of either edition is found to be kept, added or removed.
 
 Saying how a kept heading has changed, listing the printed numbers that differ, and writing the
