@@ -42,13 +42,19 @@ test "a balance sheet that balances does so in print" (assets: List<i32>, debts:
   expect statement.numbers("Assets") == statement.numbers("Claims")
 }
 
-// NOTES.md has an open question about this.
-test "two sections that balance can print 1 apart if their page as a whole doesn't" {
-  var outline = outline_of("", "Assets Claims Pledged Guarantees")
-  for line in ["Assets", "Claims", "Pledged", "Guarantees"] { put(edit outline, line, line) }
-  rows = ["Assets,,1400,1400", "Claims,,-1400,-1400", "Pledged,,400,0", "Guarantees,,400,0"]
-  statement = Statement.new(outline, figures_of(rows))
-  expect statement.numbers("Assets") == (2, 1) and statement.numbers("Claims") == (-1, -1)
+// The page as a whole balances last year, by a contra account, but not this year.
+test "memo lines below a balance sheet don't put it out of balance" {
+  var outline = outline_of("", "Assets Claims Pledged Guarantees Contra")
+  for each in copy outline.headings[2..] { put(edit outline, each.title, each.title) }
+  figures = figures_of([
+    "Assets,,1400,1400",
+    "Claims,,-1400,-1400",
+    "Pledged,,400,300",
+    "Guarantees,,400,300",
+    "Contra,,0,-600",
+  ])
+  statement = Statement.new(outline, figures)
+  expect statement.numbers("Assets") == (1, 1) and statement.numbers("Claims") == (-1, -1)
 }
 
 test "the largest amounts that a file may have don't overflow" {
