@@ -91,11 +91,14 @@ spec fn stays_close(cells: [Cell]) -> Bool {
     and is_close(rounded_under(cells, none), exact_under(cells, none))
 }
 
-// A page whose debits equal its credits, as a balance sheet's do, also balances in print.
+// Wherever a page's debits so far equal its credits, as at the foot of a balance sheet, they also
+// do in print, whatever comes below.
 spec fn balances(cells: [Cell], headings: [Heading]) -> Bool {
   cells.size == headings.size and every at, each in headings {
-    if each.kind is :page and exact_net(cells, headings, at) == 0 {
-      rounded_net(cells, headings, at) == 0
+    every end in 0..=cells.size {
+      if each.kind is :page and exact_net(cells[..end], headings, at) == 0 {
+        rounded_net(cells[..end], headings, at) == 0
+      }
     }
   }
 }
