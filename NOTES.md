@@ -3,8 +3,9 @@
 ## Open questions
 - **Should two numbers with the same true value print the same?** The profit for the year can stand
   in the income statement and again, from another account, in equity. Each is rounded to make its
-  own column add up, so they can differ by 1. So can total assets and total claims, unless their
-  page as a whole balances: it doesn't if it also has memo lines, such as pledged assets.
+  own column add up, so they can differ by 1. So can total assets and total claims, if memo lines
+  such as pledged assets stand above or between them. The alternative is a key that ties two
+  headings together, so that their neighbors give way where they can.
 - **What is an edition?** Here it's each time that the accountant publishes, whether it's a new
   draft of the same year or the next year's statement.
 - **Is "two pages" a limit?** Here it isn't. A new outline has two pages, she can add more, and the
@@ -17,7 +18,7 @@
 4. Both years are grouped by the same rules.
 5. Everything that was reclassified since the last edition is in the note.
 6. An edition is saved whole or not at all, and is never overwritten.
-7. A page that balances exactly also balances in print.
+7. Wherever a page's sections so far balance exactly, they also balance in print.
 8. A change to the headings leaves each account on its lines, unless it removes one of them.
 
 ## Other rules
@@ -43,6 +44,7 @@
 - Each year is rounded by itself, from the top down. A half goes away from zero. The parts that were
   closest to halfway give way first, and a tie goes to the earlier one. So a change to the outline
   can change another of last year's printed numbers by 1, and the note then lists it.
+- Sections that balance, counting from the top of their page, give way only among themselves.
 - A statement can be published with unplaced figures, after a warning. They're listed in exact
   amounts on a last page.
 
@@ -55,7 +57,7 @@
   unmade a note, and sections that were turned in sign. A mere change of order isn't listed.
 - For the years that both editions show, it lists each source figure and printed number that differs.
   "Was" is the number that the last edition saved in its printed.json. If it has no such file, as
-  the first version's editions don't, its numbers are worked out again.
+  the first version's editions don't, its numbers are worked out again, with that version's rounding.
 
 **The folder**
 - The last edition is the edition-N folder with the highest number, so deleting it withdraws it.

@@ -56,7 +56,8 @@ unplacing an account changes no other. Where a moved heading ends up is only tes
   ones. The pages and the unplaced figures together come to the whole file, to the cent.
 - Each subtotal and note equals the lines beneath it, both exactly and in thousands.
 - Every number is less than a thousand from its true value, and so are all the pages together.
-- A page whose debits equal its credits, as a balance sheet's do, also balances in thousands.
+- If a page's debits equal its credits from its top down to any point, they also do in thousands.
+  So a balance sheet at the top of a page balances in print, even with memo lines below it.
 - Both years are worked out from the same outline, in which a figure's line depends only on its
   account and its sign.
 - Working them out always finishes, and can't overflow.

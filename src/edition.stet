@@ -1,7 +1,8 @@
 // A statement that has been published. Editions are numbered from 1.
 import json { Json }
 import ./figures { Year }
-import ./heading { Id }
+import ./heading { Heading, Id }
+import ./rounding { Cell }
 import ./statement { Statement }
 
 data Numbers { current: Int, previous: Int }
@@ -21,25 +22,52 @@ pub fn Printed.of(statement: Statement) -> Printed {
   }
 
   proof heading.ids_differ(statement.outline.headings)
+  Printed.of_columns(
+    statement.outline.headings,
+    statement.column(:current),
+    statement.column(:previous),
+  )
+}
+
+// The first version of this program didn't save its numbers, so they're worked out again.
+pub fn Printed.of_first_version(statement: Statement) -> Printed {
+  proof heading.ids_differ(statement.outline.headings)
+  Printed.of_columns(
+    statement.outline.headings,
+    statement.first_version_column(:current),
+    statement.first_version_column(:previous),
+  )
+}
+
+fn Printed.of_columns(headings: [Heading], current: [Cell], previous: [Cell]) -> Printed {
+  proved require current.size == headings.size and previous.size == headings.size
+  proved require headings.all_distinct(each => each.id)
+  claim every at, each in headings {
+    if each.kind is :page {
+      not result.by_heading.has(each.id)
+    } else {
+      result.by_heading.get(each.id) is some(numbers)
+        and numbers.current == current[at].rounded
+        and numbers.previous == previous[at].rounded
+    }
+  }
+
   var by_heading = Map<Id, Numbers>()
-  for at, each in statement.outline.headings {
+  for at, each in headings {
     invariant every id, _ in by_heading {
-      any done in statement.outline.headings[..at] { done.id == id and done.kind is not :page }
+      any done in headings[..at] { done.id == id and done.kind is not :page }
     }
 
     invariant every done in 0..at {
-      if statement.outline.headings[done].kind is not :page {
-        by_heading.get(statement.outline.headings[done].id) is some(numbers)
-          and numbers.current == statement.column(:current)[done].rounded
-          and numbers.previous == statement.column(:previous)[done].rounded
+      if headings[done].kind is not :page {
+        by_heading.get(headings[done].id) is some(numbers)
+          and numbers.current == current[done].rounded
+          and numbers.previous == previous[done].rounded
       }
     }
 
     if each.kind is :page { continue }
-    by_heading[each.id] = Numbers {
-      current: statement.column(:current)[at].rounded,
-      previous: statement.column(:previous)[at].rounded,
-    }
+    by_heading[each.id] = Numbers { current: current[at].rounded, previous: previous[at].rounded }
   }
 
   Printed { by_heading }

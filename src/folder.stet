@@ -109,12 +109,12 @@ fn load_last_edition(folder: Path) -> Frozen<Edition>? {
   Frozen.of(Edition { number, statement, printed })
 }
 
-// The first version of this program didn't save the numbers, so its editions' are worked out again.
+// Only the editions of this program's first version have no printed.json.
 fn load_printed(folder: Path, edition_folder: Str, statement: Statement) -> Printed {
   saved = io.read(
     "{folder}/{edition_folder}/printed.json"
   ) catch io.Error { reason: :missing, .. } {
-    return Printed.of(statement)
+    return Printed.of_first_version(statement)
   }
 
   name = "{edition_folder}/printed.json"

@@ -154,7 +154,7 @@ test "only an edition's own name counts" {
 // The first version of the program published this, without a printed.json. Never regenerate it.
 const old_edition = embed "golden/edition-1/"
 
-// If the rounding changes, load_printed has to keep the old one for such editions.
+// If the rounding changes, Statement.first_version_column has to stay as it is.
 test "an edition that didn't save its numbers is loaded with those in its statement"
     with Fs, Disk, FileInfo, FileControl = FakeDisk.new() {
   run_as_written()
@@ -169,4 +169,20 @@ test "an edition that didn't save its numbers is loaded with those in its statem
     numbers = row.words().list().last_items(2).map(word => word.to_int())
     expect numbers == figures.Year.all.map(year => last.printed.number(each.id, year))
   }
+}
+
+test "an edition that didn't save its numbers is loaded with the rounding of its time"
+    with Fs, Disk, FileInfo, FileControl = FakeDisk.new() {
+  run_as_written()
+  var outline = outline_of("Assets Claims Pledged Guarantees")
+  for each in copy outline.headings[1..5] { put(edit outline, each.title, each.title) }
+  io.make_folders("work/edition-1")
+  io.save("work/edition-1/outline.json", outline.to_json())
+  io.save(
+    "work/edition-1/figures.csv",
+    "account,name,2026,2025\nAssets,,1400,\nClaims,,-1400,\nPledged,,400,\nGuarantees,,400,\n",
+  )
+
+  last = load("work").last_edition else panic("there's an edition")
+  expect outline.headings[1..5].map(each => last.printed.number(each.id, :current)) == [2, -1, 0, 0]
 }

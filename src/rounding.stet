@@ -2,6 +2,7 @@
 //
 // The grand total is rounded to the nearest thousand. Then, from the top down, the parts of each
 // subtotal are made to meet it, by rounding the other way those that were closest to halfway.
+// A page's parts are also made to balance wherever they do so exactly.
 import ./money { Money, max_volume }
 
 part proofs/rounding
@@ -43,6 +44,13 @@ pub spec fn parents_come_first(cells: [Cell]) -> Bool {
   }
 }
 
+// Wherever the parts so far come to zero, so do their rounded numbers.
+pub spec fn stays_balanced(cells: [Cell], parent: Size?) -> Bool {
+  every end in 0..=cells.size {
+    if exact_under(cells[..end], parent) == 0 { rounded_under(cells[..end], parent) == 0 }
+  }
+}
+
 // The lists differ only in their rounded numbers.
 pub spec fn same_amounts(a: [Cell], b: [Cell]) -> Bool {
   a.size == b.size and every at in 0..a.size {
@@ -70,7 +78,9 @@ pub fn total_under(cells: [Cell], parent: Size?) -> Money {
   Money.units(cells.sum(cell => if cell.parent == parent { cell.exact.units } else { 0 }))
 }
 
-pub fn round(edit cells: List<Cell>) {
+// The cells at the top are the pages. Without `balances_pages`, a page is rounded as any subtotal
+// is.
+pub fn round(edit cells: List<Cell>, balances_pages: Bool = true) {
   proved require parents_come_first(cells)
   proved require every at, cell in cells {
     if cell.is_subtotal { cell.exact.units == exact_under(cells, at) }
@@ -85,8 +95,10 @@ pub fn round(edit cells: List<Cell>) {
     if cell.is_subtotal { cell.rounded == rounded_under(cells, at) }
   }
 
-  // What balances exactly, such as the two sides of a balance sheet, also balances in print.
   claim is_close(rounded_under(cells, none), exact_under(old cells, none))
+  claim every at, cell in cells {
+    if balances_pages and cell.is_subtotal and cell.parent is none { stays_balanced(cells, at) }
+  }
 
   proof each_is_within_limit(cells)
   for edit cell in cells {
@@ -104,14 +116,106 @@ pub fn round(edit cells: List<Cell>) {
       if cells[done].is_subtotal { cells[done].rounded == rounded_under(cells, done) }
     }
 
+    invariant every done in 0..at {
+      if balances_pages and cells[done].is_subtotal and cells[done].parent is none {
+        stays_balanced(cells, done)
+      }
+    }
+
     if not cells[at].is_subtotal { continue }
+    spec before = cells
     proof same_volume(cells, old cells, at)
-    share_out(edit cells, at, cells[at].rounded)
+    if balances_pages and cells[at].parent is none {
+      share_out_page(edit cells, at, cells[at].rounded)
+    } else {
+      share_out(edit cells, at, cells[at].rounded)
+    }
+
+    prove every done in 0..at {
+      if stays_balanced(before, done) { stays_balanced(cells, done) }
+    } by {
+      same_parts_balance(cells, before, done)
+    }
   }
 }
 
+// Each run of sections that comes to zero is settled by itself, and the rest meet `total`.
+fn share_out_page(edit cells: List<Cell>, page: Size, total: Int) {
+  proved require is_close(total, exact_under(cells, page))
+  proved require every cell in cells { is_close(cell.rounded, cell.exact.units) }
+  proved require volume_under(cells, page) <= max_volume.units
+  claim never panics
+  claim terminates
+  claim same_amounts(cells, old cells)
+  claim every cell in cells { is_close(cell.rounded, cell.exact.units) }
+  claim rounded_under(cells, page) == total
+  claim stays_balanced(cells, page)
+  claim every at, cell in cells {
+    if cell.parent != page { cell.rounded == (old cells)[at].rounded }
+  }
+
+  var start = 0, net = 0
+  for at in 0..cells.size {
+    invariant same_amounts(cells, old cells) and 0 <= start <= at
+    invariant every cell in cells { is_close(cell.rounded, cell.exact.units) }
+    invariant every other, cell in cells {
+      if cell.parent != page { cell.rounded == (old cells)[other].rounded }
+    }
+
+    invariant net == exact_under((old cells)[..at], page)
+    invariant exact_under((old cells)[..start], page) == 0
+    invariant every end in 0..=at {
+      if exact_under((old cells)[..end], page) == 0 {
+        end <= start and rounded_under(cells[..end], page) == 0
+      }
+    }
+
+    proof running_totals_fit(old cells, page)
+    prove exact_under((old cells)[..at + 1], page).abs() <= max_volume.units
+    if cells[at].parent == page { net += cells[at].exact.units }
+    prove net == exact_under((old cells)[..at + 1], page)
+    if net == 0 {
+      proof same_volume(cells, old cells, page)
+      proof same_totals(cells, old cells, page)
+      share_out_between(edit cells, start, at + 1, page, 0)
+      start = at + 1
+    }
+  }
+
+  proof same_volume(cells, old cells, page)
+  proof same_totals(cells, old cells, page)
+  share_out_between(edit cells, start, cells.size, page, total)
+  proof same_totals(cells, old cells, page)
+}
+
+// The parts before `start` come to zero, and are left alone.
+fn share_out_between(edit cells: List<Cell>, start: Size, end: Size, page: Size, total: Int) {
+  proved require start <= end <= cells.size
+  proved require exact_under(cells[..start], page) == 0 and rounded_under(cells[..start], page) == 0
+  proved require is_close(total, exact_under(cells[..end], page))
+  proved require every cell in cells { is_close(cell.rounded, cell.exact.units) }
+  proved require volume_under(cells, page) <= max_volume.units
+  claim never panics
+  claim terminates
+  claim same_amounts(cells, old cells)
+  claim every cell in cells { is_close(cell.rounded, cell.exact.units) }
+  claim rounded_under(cells[..end], page) == total
+  claim every done in 0..=start {
+    rounded_under(cells[..done], page) == rounded_under((old cells)[..done], page)
+  }
+
+  claim every at, cell in cells {
+    if cell.parent != page { cell.rounded == (old cells)[at].rounded }
+  }
+
+  proof totals_split(cells, start, end, page)
+  share_out(edit cells[start..end], page, total)
+  proof totals_split(cells, start, end, page)
+  prove cells[..start] == (old cells)[..start]
+}
+
 // Changes the parts of `parent` by one each until they come to `total`.
-fn share_out(edit cells: List<Cell>, parent: Size?, total: Int) {
+fn share_out(edit cells: [Cell], parent: Size?, total: Int) {
   proved require is_close(total, exact_under(cells, parent))
   proved require every cell in cells { is_close(cell.rounded, cell.exact.units) }
   proved require volume_under(cells, parent) <= max_volume.units

@@ -42,3 +42,8 @@ test "credits are rounded just as debits are" (hundreds: List<i8>) {
   credits = rounded_with_total(hundreds.map(count => Money(Int(count) * -100)))
   expect credits == debits.map(number => -number)
 }
+
+test "a page's sections that come to zero give way among themselves" {
+  expect rounded_with_total([1000, -500, -500, 300, 400]) == [1, 1, 0, -1, 0, 1]
+  expect rounded_with_total([0, 450, -450, 400, -400, 300, 300]) == [1, 0, 0, 0, 0, 0, 1, 0]
+}

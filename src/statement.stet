@@ -42,6 +42,17 @@ pub fn Statement.column(self, year: Year) -> [Cell] {
   }
 }
 
+// The column as this program's first version rounded it, when any section of a page could give way.
+pub fn Statement.first_version_column(self, year: Year) -> List<Cell> {
+  claim result.size == @outline.headings.size
+
+  var cells = exact_column(@outline, @figures.all, year)
+  proof rounding.each_is_within_limit(cells)
+  rounding.round(edit cells, balances_pages: false)
+  turn_signs(edit cells, @outline.headings)
+  cells
+}
+
 pub fn Statement.unplaced(self) -> List<Figure> {
   claim every figure in @figures.all {
     result.has(figure) == (@outline.placement(figure.account) is none)
@@ -165,6 +176,7 @@ fn printed_column(outline: Outline, figures: [Figure], year: Year) -> List<Cell>
   turn_signs(edit cells, outline.headings)
   proof turned_column_adds_up(cells, unturned, outline)
   proof turning_keeps_pages(cells, unturned, outline)
+  proof turned_pages_balance(cells, unturned, outline.headings)
   cells
 }
 

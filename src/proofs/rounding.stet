@@ -47,3 +47,33 @@ proof fn same_volume(a: [Cell], b: [Cell], parent: Size?) {
   require same_amounts(a, b)
   claim volume_under(a, parent) == volume_under(b, parent)
 }
+
+proof fn same_totals(a: [Cell], b: [Cell], parent: Size?) {
+  require same_amounts(a, b)
+  claim every end in 0..=a.size {
+    exact_under(a[..end], parent) == exact_under(b[..end], parent)
+  }
+}
+
+proof fn totals_split(cells: [Cell], start: Size, end: Size, parent: Size?) {
+  require start <= end <= cells.size
+  claim exact_under(cells[..end], parent)
+    == exact_under(cells[..start], parent) + exact_under(cells[start..end], parent)
+  claim rounded_under(cells[..end], parent)
+    == rounded_under(cells[..start], parent) + rounded_under(cells[start..end], parent)
+  claim volume_under(cells[start..end], parent) <= volume_under(cells, parent)
+}
+
+proof fn same_parts_balance(a: [Cell], b: [Cell], parent: Size?) {
+  require same_amounts(a, b)
+  require every at, cell in a {
+    if cell.parent == parent { cell.rounded == b[at].rounded }
+  }
+
+  claim if stays_balanced(b, parent) { stays_balanced(a, parent) }
+
+  same_totals(a, b, parent)
+  prove every end in 0..=a.size {
+    rounded_under(a[..end], parent) == rounded_under(b[..end], parent)
+  }
+}
