@@ -21,7 +21,6 @@ pub fn Printed.of(statement: Statement) -> Printed {
     }
   }
 
-  proof heading.ids_differ(statement.outline.headings)
   Printed.of_columns(
     statement.outline.headings,
     statement.column(:current),
@@ -31,7 +30,6 @@ pub fn Printed.of(statement: Statement) -> Printed {
 
 // The first version of this program didn't save its numbers, so they're worked out again.
 pub fn Printed.of_first_version(statement: Statement) -> Printed {
-  proof heading.ids_differ(statement.outline.headings)
   Printed.of_columns(
     statement.outline.headings,
     statement.first_version_column(:current),

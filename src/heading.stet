@@ -111,11 +111,6 @@ pub fn has_unique_ids(headings: [Heading]) -> Bool {
   headings.all(heading => headings.count(other => other.id == heading.id) == 1)
 }
 
-pub proof fn ids_differ(headings: [Heading]) {
-  require every each in headings { headings.count(other => other.id == each.id) == 1 }
-  claim headings.all_distinct(each => each.id)
-}
-
 // A column only adds up if its numbers are all signed the same way. So a heading that's directly
 // on a page, which is a *section*, decides for everything beneath it.
 pub fn follow_sections(edit headings: List<Heading>) {

@@ -157,11 +157,6 @@ fn share_out_page(edit cells: List<Cell>, page: Size, total: Int) {
   var start = 0, net = 0
   for at in 0..cells.size {
     invariant same_amounts(cells, old cells) and 0 <= start <= at
-    invariant every cell in cells { is_close(cell.rounded, cell.exact.units) }
-    invariant every other, cell in cells {
-      if cell.parent != page { cell.rounded == (old cells)[other].rounded }
-    }
-
     invariant net == exact_under((old cells)[..at], page)
     invariant exact_under((old cells)[..start], page) == 0
     invariant every end in 0..=at {
@@ -175,14 +170,12 @@ fn share_out_page(edit cells: List<Cell>, page: Size, total: Int) {
     if cells[at].parent == page { net += cells[at].exact.units }
     prove net == exact_under((old cells)[..at + 1], page)
     if net == 0 {
-      proof same_volume(cells, old cells, page)
       proof same_totals(cells, old cells, page)
       share_out_between(edit cells, start, at + 1, page, 0)
       start = at + 1
     }
   }
 
-  proof same_volume(cells, old cells, page)
   proof same_totals(cells, old cells, page)
   share_out_between(edit cells, start, cells.size, page, total)
   proof same_totals(cells, old cells, page)
@@ -208,10 +201,8 @@ fn share_out_between(edit cells: List<Cell>, start: Size, end: Size, page: Size,
     if cell.parent != page { cell.rounded == (old cells)[at].rounded }
   }
 
-  proof totals_split(cells, start, end, page)
   share_out(edit cells[start..end], page, total)
   proof totals_split(cells, start, end, page)
-  prove cells[..start] == (old cells)[..start]
 }
 
 // Changes the parts of `parent` by one each until they come to `total`.

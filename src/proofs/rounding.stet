@@ -71,9 +71,4 @@ proof fn same_parts_balance(a: [Cell], b: [Cell], parent: Size?) {
   }
 
   claim if stays_balanced(b, parent) { stays_balanced(a, parent) }
-
-  same_totals(a, b, parent)
-  prove every end in 0..=a.size {
-    rounded_under(a[..end], parent) == rounded_under(b[..end], parent)
-  }
 }

@@ -124,18 +124,6 @@ proof fn volume_grows(figures: [Figure], done: Size, year: Year) {
     <= volume(figures, year)
 }
 
-proof fn turned_nets_so_far(
-  turned: [Cell],
-  cells: [Cell],
-  headings: [Heading],
-  page: Size,
-  end: Size,
-) {
-  require is_turned(turned, cells, headings) and end <= cells.size
-  claim exact_net(turned[..end], headings, page) == exact_under(cells[..end], page)
-  claim rounded_net(turned[..end], headings, page) == rounded_under(cells[..end], page)
-}
-
 proof fn turned_pages_balance(turned: [Cell], cells: [Cell], headings: [Heading]) {
   require is_turned(turned, cells, headings)
   require every at, each in headings {
@@ -149,8 +137,6 @@ proof fn turned_pages_balance(turned: [Cell], cells: [Cell], headings: [Heading]
       exact_net(turned[..end], headings, at) == exact_under(cells[..end], at)
         and rounded_net(turned[..end], headings, at) == rounded_under(cells[..end], at)
     }
-  } by {
-    turned_nets_so_far(turned, cells, headings, at, end)
   }
 }
 
