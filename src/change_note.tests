@@ -82,3 +82,20 @@ test "the next year's note gives each move, and what it does to the published co
 
     """
 }
+
+test "a year that has been given another name isn't reported as unchanged" {
+  now = Statement.new(first_outline(), figures_of(["3000,Spot,-7000,-5000"], "2027,2026 restated"))
+  note = text(Edition.new(1, first_statement()), now)
+  expect note.ends_with("""
+    Source figures that changed
+    ===========================
+    Not compared: 2027, since edition 1 has no year of that name.
+    Not compared: 2026 restated, since edition 1 has no year of that name.
+
+    Printed numbers that changed
+    ============================
+    Not compared: 2027, since edition 1 has no year of that name.
+    Not compared: 2026 restated, since edition 1 has no year of that name.
+
+    """)
+}
