@@ -232,15 +232,20 @@ const section_titles: List<Text> = [
   "Printed numbers that changed",
 ]
 
-// The lines of a section, without its rules and blanks. An empty one has to say so.
-fn section(note: Str, number: Size) -> List<Text> {
+// The lines of a section, without its rules and blanks. An empty one has to say so. It has to end
+// by naming the years that it leaves out, and if that's both, it mustn't say that nothing changed.
+fn section(note: Str, number: Size, left_out: [Int] = []) -> List<Text> {
   lines = note.lines()
   start = lines.find(section_titles[number]) else panic("the note has every section")
   rest = lines[start + 2..]
-  body = rest[..rest.find_where(line => section_titles.has(line)) else rest.size].filter(
+  all = rest[..rest.find_where(line => section_titles.has(line)) else rest.size].filter(
     line => not line.is_empty() and not line.starts_with("---")
   )
-  expect not body.is_empty()
+  warnings = left_out.map(year => "Not compared: {year}, since edition 7 has no year of that name.")
+  expect all.last_items(warnings.size).map(line => Text(line)) == warnings
+
+  body = all[..all.size - warnings.size]
+  expect body.is_empty() == (left_out.size == 2)
   if body == ["None."] { [] } else { body.map(line => Text(line)) }
 }
 
@@ -300,8 +305,8 @@ test "the note lists all that differs between two editions, and nothing else" (
   second_edits: Edits,
   ledger: [Account; account_count],
 ) {
-  // A new draft, the next year, the columns swapped, and a year skipped.
-  years = each([2026, 2025], [2027, 2026], [2025, 2026], [2028, 2027])
+  // A new draft, the next year, the columns swapped, a year skipped, and other comparatives.
+  years = each([2026, 2025], [2027, 2026], [2025, 2026], [2028, 2027], [2026, 2027])
   before = Draft.new(Books.new().edited(first_edits), [2026, 2025], ledger, false)
   now = Draft.new(before.books.edited(second_edits), years, ledger, true)
 
@@ -309,6 +314,8 @@ test "the note lists all that differs between two editions, and nothing else" (
   expect note.starts_with("Reclassified since edition 7\n")
   expect read_moves(section(note, 0)) == expected_moves(before, now)
   expect read_headings(section(note, 1)) == expected_headings(before, now)
-  expect read_figures(section(note, 2)) == expected_figures(before, now)
-  expect read_numbers(section(note, 3)) == expected_numbers(before, now)
+
+  left_out = years.filter(year => not before.years.has(year))
+  expect read_figures(section(note, 2, left_out)) == expected_figures(before, now)
+  expect read_numbers(section(note, 3, left_out)) == expected_numbers(before, now)
 }
