@@ -6,6 +6,9 @@
   own column add up, so they can differ by 1. So can total assets and total claims, if memo lines
   such as pledged assets stand above or between them. The alternative is a key that ties two
   headings together, so that their neighbors give way where they can.
+- **Is "2026 restated" the same year as "2026"?** Here it isn't: years are matched by their exact
+  names, and the note names any that it couldn't compare. The alternative is to guess from the
+  digits, or to ask before publishing.
 - **What is an edition?** Here it's each time that the accountant publishes, whether it's a new
   draft of the same year or the next year's statement.
 - **Is "two pages" a limit?** Here it isn't. A new outline has two pages, she can add more, and the

@@ -16,7 +16,8 @@ That's a small hydropower company's finished outline. Name a new folder to start
 3. Press `w` to see what that reclassifies, then Esc, `p` and `y` to publish again, and `q` to quit.
 4. Read statement.txt and reclassified.txt in tmp/hydro/edition-2.
 
-Next year, run it on the same folder with the new figures. The outline carries over.
+Next year, run it on the same folder with the new figures. The outline carries over. Keep each
+year's name as it was, since the note only compares the amounts of years that are named alike.
 
 ## The figures
 A CSV file in UTF-8, with the two years named in its first row. As in a trial balance, debits are

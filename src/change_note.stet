@@ -22,13 +22,23 @@ fn text(last: Edition, now: Statement) -> Text {
       "Headings that changed",
       pairings.map(each => heading_changes(before, now, each)).join(""),
     ),
-    section("Source figures that changed", restated_figures(before, now)),
-    section("Printed numbers that changed", changed_numbers(last, now, pairings)),
+    comparison("Source figures that changed", restated_figures(before, now), last, now),
+    comparison("Printed numbers that changed", changed_numbers(last, now, pairings), last, now),
   ].join("\n")
 }
 
 fn section(title: Str, body: Str) -> Text {
   "{title}\n{"=".repeat(title.size)}\n{if body.is_empty() { "None.\n" } else { body }}"
+}
+
+// A section that only covers the years that both editions show, and so has to name any other.
+fn comparison(title: Str, body: Str, last: Edition, now: Statement) -> Text {
+  names = Year.all.map(year => now.figures.year_name(year))
+  left_out = names.filter(name => last.statement.figures.year_named(name) is none)
+  warnings = left_out
+    .map(name => "Not compared: {name}, since edition {last.number} has no year of that name.\n")
+    .join("")
+  if left_out == names { section(title, warnings) } else { section(title, body) + warnings }
 }
 
 // A table for each pair of lines that figures have moved between.

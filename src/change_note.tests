@@ -68,6 +68,7 @@ test "the next year's note gives each move, and what it does to the published co
     Figure     Year          Was          Now
     -----------------------------------------
     3000 Spot  2026  9,000.00 Cr  9,000.01 Cr
+    Not compared: 2027, since edition 1 has no year of that name.
 
     Printed numbers that changed
     ============================
@@ -79,6 +80,7 @@ test "the next year's note gives each move, and what it does to the published co
     Costs         2026    3    0
     Wages         2026         0
     Spare         2026    0
+    Not compared: 2027, since edition 1 has no year of that name.
 
     """
 }
