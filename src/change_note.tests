@@ -1,4 +1,4 @@
-import ./outline { Outline }
+import ./outline { Outline, Placement }
 import ./samples { figures_of, outline_of, position, put }
 
 fn first_outline() -> Outline {
@@ -98,6 +98,21 @@ test "a year that has been given another name isn't reported as unchanged" {
     ============================
     Not compared: 2027, since edition 1 has no year of that name.
     Not compared: 2026 restated, since edition 1 has no year of that name.
+
+    """)
+}
+
+test "a changed number says which of two lines with the same title it's on" {
+  var outline = outline_of("Assets(Swaps) Debts(Swaps)")
+  figures = figures_of(["1,Swap,5000,0"])
+  put(edit outline, "1", "Swaps")
+  before = Statement.new(outline, figures)
+  outline.place("1", Placement { debit: 4, credit: 4 })
+  expect text(Edition.new(1, before), Statement.new(outline, figures)).ends_with("""
+    Assets            2026    5    0
+    Swaps, in Assets  2026    5    0
+    Debts             2026    0    5
+    Swaps, in Debts   2026    0    5
 
     """)
 }

@@ -279,3 +279,17 @@ test "a title has all the room that its numbers leave" {
   title = "Guarantees of origin and certificates"
   expect desk.press(down + "l{title}\r").has("▸ {title} (0) 0 0")
 }
+
+test "lines with the same title are told apart when a figure is moved or marked" {
+  outline = outline_of("Assets(Current(Swaps)) Debts(Current(Swaps))")
+  app = App.new(outline, figures_of(["1,Swap,5000,0"]))
+  var desk = Desk { app, session: ui.Session.new((100, 24)) }
+  screen = desk.press(end + "m")
+  expect screen.count(line => line.contains("Swaps Current, in Assets")) == 1
+  expect screen.count(line => line.contains("Swaps Current, in Debts")) == 1
+
+  expect desk.press("\r").has("Put 1 Swap under Swaps, in Current, in Assets.")
+  expect desk.press("/1\r" + escape).has("1 Swap is under Swaps, in Current, in Assets.")
+  expect desk.press("cdebts\r" + escape)
+    .has("1 Swap: Swaps, in Current, in Assets if debit, Swaps, in Current, in Debts if credit.")
+}
