@@ -3,6 +3,7 @@
 // text.
 import ./change_note
 import ./edition { Edition }
+import ./figures { Year }
 import ./heading { Kind }
 import ./money { Money }
 import ./outline { Outline, Placement, Step }
@@ -318,4 +319,58 @@ test "the note lists all that differs between two editions, and nothing else" (
   left_out = years.filter(year => not before.years.has(year))
   expect read_figures(section(note, 2, left_out)) == expected_figures(before, now)
   expect read_numbers(section(note, 3, left_out)) == expected_numbers(before, now)
+}
+
+// Gives the headings just two titles between them.
+fn Books.with_shared_titles(take self, choices: [Bool; 8]) -> Books {
+  for at, each in copy @outline.headings {
+    @outline.rename(at, if choices[Int(each.id) % choices.size] { "Other" } else { "Swaps" })
+  }
+
+  self
+}
+
+// What a statement prints for the heading that a reader would take this name for. That's the one
+// whose path is the name, or else begins with it. Several fit only if their whole paths are the
+// same.
+fn numbers_named(statement: Statement, name: Str, year: Year) -> List<Text> {
+  headings = statement.outline.headings
+  paths = List.filled_by(headings.size, at => heading.path_of(headings, at))
+  fitting = Set.of(paths.filter(path => if paths.has(name) {
+    path == name
+  } else {
+    path.starts_with("{name}, in ")
+  }))
+
+  expect fitting.size == 1
+
+  var numbers = List<Text>()
+  for at, path in paths {
+    if fitting.has(path) { numbers.push(printing.number_text(statement, at, year)) }
+  }
+
+  numbers
+}
+
+test "each changed number can be found in the statement, whatever titles the headings share" (
+  edits: Edits,
+  titles: [Bool; 8],
+  ledger: [Account; account_count],
+) {
+  years = [2026, 2025]
+  before = Draft.new(Books.new().with_shared_titles(titles), years, ledger, false).statement()
+  now = Draft.new(Books.new().edited(edits).with_shared_titles(titles), years, ledger, true)
+    .statement()
+
+  lines = section(change_note.since(Frozen.of(Edition.new(7, before)), now), 3)
+  header = lines.first() else return
+  for row in lines[1..] {
+    cells = row.split_text("  ").map(cell => Text(cell.trim())).filter(cell => not cell.is_empty())
+    year = now.figures.year_named(cells[1]) else panic("the second cell is a year")
+
+    // A row that ends early is for a heading that only the last edition has.
+    is_removed = row.size < header.size
+    expect numbers_named(if is_removed { before } else { now }, cells[0], year)
+      .has(cells[cells.size - 1])
+  }
 }
