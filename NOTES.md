@@ -35,6 +35,8 @@
 **The outline**
 - Only lines hold figures, and every heading is on a page. A note may hold another note.
 - A heading that's directly on a page is a section, and all of a section is signed the same way.
+- Headings may share a title. The note and the screen's messages then say where each one is, so only
+  two with the same whole path look alike.
 - For a marked figure, zero counts as a debit.
 - Moving a marked figure's row moves just that side. Moving picked figures takes their marks away,
   and says so.

@@ -50,6 +50,8 @@ pub fn App.new(take outline: Outline, take figures: Figures) -> App {
 
 pub fn App.headings(self) -> [Heading] { @statement.outline.headings }
 
+pub fn App.name_of(self, at: Size) -> Text { heading.name_of(@headings(), at) }
+
 pub fn App.selected(self) -> Row { @listing.rows[@cursor] }
 
 pub fn App.open_selected(edit self) {

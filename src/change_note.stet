@@ -2,7 +2,7 @@
 import ./changes { Pairing, Reclassified }
 import ./edition { Edition, Printed }
 import ./figures { Year }
-import ./heading { path_of }
+import ./heading { name_of, path_of }
 import ./layout
 import ./money
 import ./statement { Statement }
@@ -122,15 +122,20 @@ fn changed_numbers(last: Edition, now: Statement, pairings: [Pairing]) -> Text {
     name = now.figures.year_name(year)
     earlier = last.statement.figures.year_named(name) else continue
     for pairing in pairings {
-      each = match pairing {
-        :kept(_, at) | :added(at) => now.outline.headings[at]
-        :removed(was) => last.statement.outline.headings[was]
+      (headings, at) = match pairing {
+        :kept(_, at) | :added(at) => (now.outline.headings[..], at)
+        :removed(was) => (last.statement.outline.headings[..], was)
       }
 
-      old_number = last.printed.number(each.id, earlier)
-      new_number = printed.number(each.id, year)
+      old_number = last.printed.number(headings[at].id, earlier)
+      new_number = printed.number(headings[at].id, year)
       if old_number != new_number {
-        rows.push([each.title, name, number_or_blank(old_number), number_or_blank(new_number)])
+        rows.push([
+          name_of(headings, at),
+          name,
+          number_or_blank(old_number),
+          number_or_blank(new_number),
+        ])
       }
     }
   }

@@ -55,14 +55,14 @@ fn destination_row(app: App, at: Size) {
   ui.row(gap: 2, () => {
     ui.label(app.headings()[at].title, width: :percent(50))
     if heading.parent_of(app.headings(), at) is some(parent) {
-      ui.label(app.headings()[parent].title, style: ui.theme().muted, width: :fill)
+      ui.label(app.name_of(parent), style: ui.theme().muted, width: :fill)
     }
   })
 }
 
 fn move_question(app: App, move: Move) -> Text {
   match move {
-    :heading(at) => "Move {app.headings()[at].title} under"
+    :heading(at) => "Move {app.name_of(at)} under"
     :figures(chosen, none) => "Move {app.describe(chosen)} under"
     :figures(chosen, some(side)) => "When it's a {side}, show {app.describe(chosen)} under"
   }

@@ -114,7 +114,7 @@ fn figure_details(app: App, at: Size) -> Text {
   figure = app.statement.figures.all[at]
   lines =
     app.statement.outline.placement(figure.account) else return "{figure.label()} is unplaced."
-  debit = app.headings()[lines.debit].title
+  debit = app.name_of(lines.debit)
   if not lines.is_marked() { return "{figure.label()} is under {debit}." }
-  "{figure.label()}: {debit} if debit, {app.headings()[lines.credit].title} if credit."
+  "{figure.label()}: {debit} if debit, {app.name_of(lines.credit)} if credit."
 }

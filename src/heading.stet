@@ -107,6 +107,25 @@ pub fn path_of(headings: [Heading], at: Size) -> Text {
   path
 }
 
+// A heading's title, with as much of its path as tells it from any others of that title.
+pub fn name_of(headings: [Heading], at: Size) -> Text {
+  var name = copy headings[at].title, inner = at, alike = List<Size>()
+  for other, each in headings {
+    if other != at and each.title == name { alike.push(other) }
+  }
+
+  while not alike.is_empty() and parent_of(headings, inner) is some(parent) {
+    title = headings[parent].title
+    name.add(", in {title}")
+    alike = alike
+      .filter_map(other => parent_of(headings, other))
+      .filter(other => headings[other].title == title)
+    inner = parent
+  }
+
+  name
+}
+
 pub fn has_unique_ids(headings: [Heading]) -> Bool {
   headings.all(heading => headings.count(other => other.id == heading.id) == 1)
 }

@@ -34,13 +34,13 @@ pub fn App.shift(edit self, step: Step) {
 }
 
 fn App.remove_heading(edit self, at: Size) {
-  title = @headings()[at].title
+  name = @name_of(at)
   count = @listing.figure_counts[at]
   var outline = copy @statement.outline
   outline.remove(at) catch refusal { return @say(refusal.message) }
   @commit(outline)
   if count > 0 {
-    @say("Removed {title}, so {count.with_noun("figure", "figures")} became unplaced.")
+    @say("Removed {name}, so {count.with_noun("figure", "figures")} became unplaced.")
   }
 }
 

@@ -81,7 +81,7 @@ fn App.move_figures(edit self, chosen: [Size], only_if: Side?, line: Size) {
 
   @commit_figures(outline)
   condition = if only_if is some(side) { " when it's a {side}" } else { "" }
-  @say("Put {@describe(chosen)} under {@headings()[line].title}{condition}.")
+  @say("Put {@describe(chosen)} under {@name_of(line)}{condition}.")
   if only_if is none and not marked.is_empty() {
     @notice.add(" That unmarked {@describe(marked)}.")
   }
