@@ -3,6 +3,7 @@ import sockets { FakeSignals }
 import system { FakeDisk, FakeEnv, FakeLog, FakeStdin, FakeStdout }
 import tasks
 import unix { FakeProcess, FakeTerminal }
+import extra/tui
 import ./outline { Outline }
 
 fn disk_with_figures() -> FakeDisk {
@@ -135,6 +136,39 @@ test "an edition that can't be saved is reported, and leaves nothing" {
   Stdin.after(500ms, "py")
   run_with_keys("")
   expect Stdout.out.contains("Not published") and not io.exists("work/edition-1")
+}
+
+fn screen() -> Text {
+  var pane = tui.Pane.new(80, 24, 0)
+  _ = pane.push(Stdout.out)
+  pane.frame(0).text()
+}
+
+// Types the keys on a full disk, and returns the screen a second later, and again once there's
+// room.
+fn screens_on_full_disk(keys: Str) -> (Text, Text) {
+  Fs.free_bytes = 0
+  Stdin.after(1s, keys)
+  Stdin.after(4s, "\x03")
+  (_, screens) = tasks.all(
+    () => main(),
+    () => {
+      _ = tasks.sleep(2s)
+      while_full = screen()
+      Fs.free_bytes = 1_000_000
+      _ = tasks.sleep(1s)
+      (while_full, screen())
+    },
+  )
+
+  screens
+}
+
+test "news of the outline's save doesn't hide that an edition wasn't published" {
+  run_as_written()
+  (while_full, afterward) = screens_on_full_disk("lCash\rpy")
+  expect while_full.contains("Not saved") and while_full.contains("Not published")
+  expect not afterward.contains("Not saved") and afterward.contains("Not published")
 }
 
 test "an outline that's deleted comes back from the last edition" {
