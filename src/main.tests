@@ -171,6 +171,22 @@ test "news of the outline's save doesn't hide that an edition wasn't published" 
   expect not afterward.contains("Not saved") and afterward.contains("Not published")
 }
 
+test "whatever a key says stays on the screen, as saves fail and recover" (choices: [u8; 4]) {
+  run_as_written()
+  presses = ["x", "u", "U", "<", "t", "-", " ", "c\r", "/1\rm\r", "/2\r", "\x1b[A", "\x1b[B"]
+  keys = "lCash\r/1\rm\r" + choices.map(choice => presses[Int(choice) % presses.size]).join("")
+
+  // This is the same view, with no disk.
+  var app = App.new(Outline.new(), figures.parse(io.read_text("figures.csv")))
+  var session = ui.Session.new((80, 24))
+  session.send_keys(keys, uses_alt: false)
+  _ = session.render((edit provider) => with ui.View = edit provider { view.show(edit app) })
+
+  (while_full, afterward) = screens_on_full_disk(keys)
+  expect while_full.contains(app.notice) and afterward.contains(app.notice)
+  expect while_full.contains("Not saved") and not afterward.contains("Not saved")
+}
+
 test "an outline that's deleted comes back from the last edition" {
   run_as_written()
   run_with_keys("lCash\rpylStock\r")
