@@ -69,4 +69,6 @@
 - If outline.json is missing, the last edition's is used. A damaged file stops the program, and is
   left as it is.
 - Only one run can use a folder at a time.
+- An edit is saved a quarter of a second later, or on the way out. Ctrl-Z holds that up. While saves
+  fail, a line of the screen says so, and they're tried again.
 - If the outline can't be saved on the way out, it's printed.

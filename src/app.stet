@@ -33,9 +33,10 @@ pub type App {
   pub readonly picked: Set<Size> = Set(),  // figures that the next move or mark applies to
   pub readonly dialog: Dialog? = none,
   pub document: Document? = none,
-  pub typed: Text = "",  // in the dialog's input
-  pub choice: Size = 0,  // in the dialog's list
-  pub notice: Text = "",
+  pub typed: Text = "",            // in the dialog's input
+  pub choice: Size = 0,            // in the dialog's list
+  pub notice: Text = "",           // what the last key did
+  pub save_failure: Text? = none,  // why the outline isn't saved, for as long as that lasts
   pub readonly revision: Int = 0,  // goes up whenever the outline changes
   pub last_edition: Frozen<Edition>? = none,
   wants_to_publish: Bool = false,

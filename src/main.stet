@@ -47,8 +47,8 @@ fn State.save(edit self, path: Path) {
 // Work goes on after a failure, and the save is tried again.
 fn State.autosave(edit self, path: Path) {
   if @has_changes() and ui.every("save", save_interval) {
-    @save(path) catch e { return @app.say("Not saved: {e}") }
-    if @app.notice.starts_with("Not saved") { @app.say("Saved.") }
+    @app.save_failure = none
+    @save(path) catch e { @app.save_failure = "{e}" }
   }
 }
 

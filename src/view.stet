@@ -48,6 +48,7 @@ fn show_outline(edit app: App) {
   })
 
   ui.separator()
+  if app.save_failure is some(reason) { ui.text("Not saved: {reason}", style: ui.theme().error) }
   status_line(app)
   ui.key_help()
 
