@@ -17,6 +17,13 @@ test "a spreadsheet's semicolons, decimal commas and byte-order mark are underst
   expect figures.all == [Figure { account: "1920", name: "Bank", current: 10.5, previous: -3.1 }]
 }
 
+test "names that are full of commas don't decide the separator" {
+  rows =
+    "6000;Dams, gates, tunnels, roads, other;10,50;\n6010;Turbines, other;1;\n6020;Cars, other;2;\n"
+  expect parse("account;name;2026;2025\n \n" + rows).all.map(figure => figure.current)
+    == [10.5, 1, 2]
+}
+
 test "a name can't break a printed line" {
   expect parse(header + "1,\"Dam\n\x0cgates\x1b\",1,1").all[0].name == "Dam gates\u{fffd}"
 }
