@@ -53,7 +53,8 @@ test "a quote that's never closed refuses the file, and doesn't swallow the rows
   expect parse(header + "1,\"a,1,1\n2,b,2,2") fails csv.ParseError { kind: :unclosed_quote, .. }
 }
 
-type WrittenRow { name: u8, current: i32, previous: i32, follows_gap: Bool }
+type WrittenRow { name: u8, current: i32, previous: i32, gap: Gap? }
+type Gap = empty_cells | empty_line | spaces
 
 const names: List<Text> = ["", "Bank", "a,b,c,d,e", "a;b;c;d;e", `12" pipe`, "Blåsjø", "1|2|3|4|5"]
 
@@ -63,17 +64,26 @@ fn written_amount(cents: Int, point: Str) -> Text {
 }
 
 test "a valid file is accepted, and gives the amounts that were written" (rows: List<WrittenRow>) {
-  (separator, point) = each((",", "."), (";", ","))
-  var text = header.replace(",", separator), expected = List<Figure>()
+  (separator, point) = each((",", "."), (";", ","), ("\t", ","), ("|", "."))
+  first_row = each(header, `"Account","Name","2026","2025"` + "\n")
+  has_one_name = each(false, true)
+  var text = first_row.replace(",", separator), expected = List<Figure>()
   for account, row in rows {
-    name = names[Int(row.name) % names.size]
+    name = names[Int(if has_one_name { rows[0].name } else { row.name }) % names.size]
     quoted = if name.contains(separator) or name.has('"') {
       "\"{name.replace(`"`, `""`)}\""
     } else {
       name
     }
 
-    if row.follows_gap { text.add(separator.repeat(3) + "\n") }
+    if row.gap is some(gap) {
+      text.add(match gap {
+        :empty_cells => separator.repeat(3) + "\n"
+        :empty_line => "\n"
+        :spaces => "  \n"
+      })
+    }
+
     amounts = [row.current, row.previous].map(cents => written_amount(cents, point))
     text.add(["{account}", quoted, amounts.join(separator)].join(separator) + "\n")
     expected.push(Figure {
