@@ -102,19 +102,33 @@ fn is_blank(cells: [Text]) -> Bool { cells.all(cell => cell.is_empty()) }
 
 fn rows_of(text: Str) -> List<List<Text>> {
   claim if succeeds {
-    csv.rows(text, csv.guess_separator(text)) returns raw
+    csv.rows(text, separator_of(text)) returns raw
       and result.size == raw.size
       and every at, cells in result { cells == raw[at].map(clean) }
   }
 
-  var rows = csv.rows(text, csv.guess_separator(text))
+  var rows = csv.rows(text, separator_of(text))
   for edit cells in rows { cells = cells.map(clean) }
   rows
 }
 
+const separators: List<csv.Separator> = [',', ';', '\t', '|']
+
+// The first row decides, since names can have any punctuation. If it's no header, the file will be
+// refused, and the guess only serves to say why.
+fn separator_of(text: Str) -> csv.Separator {
+  for separator in separators {
+    var reader = csv.reader(text, separator)
+    has_row = reader.next() catch _ { continue }
+    if has_row and is_header(reader.row.map(clean)) { return separator }
+  }
+
+  csv.guess_separator(text)
+}
+
 // A row's line isn't its position, since blank lines are skipped and a cell may have several.
 fn line_of_row(text: Str, row: Size) -> Size {
-  var reader = csv.reader(text, csv.guess_separator(text))
+  var reader = csv.reader(text, separator_of(text))
   for _ in 0..=row { _ = reader.next() }
   reader.line
 }
