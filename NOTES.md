@@ -10,7 +10,10 @@
   names, and the note names any that it couldn't compare. The alternative is to guess from the
   digits, or to ask before publishing.
 - **What is an edition?** Here it's each time that the accountant publishes, whether it's a new
-  draft of the same year or the next year's statement.
+  draft of the same year or the next year's statement. So after two drafts, the note only covers
+  what changed between them, and not all that changed since last year's statement, unless she
+  deletes the earlier draft's folder first. The alternative is to let her choose the edition to
+  compare with.
 - **Is "two pages" a limit?** Here it isn't. A new outline has two pages, she can add more, and the
   notes follow them.
 
@@ -62,7 +65,8 @@
   unmade a note, and sections that were turned in sign. A mere change of order isn't listed.
 - For the years that both editions show, it lists each source figure and printed number that differs.
   "Was" is the number that the last edition saved in its printed.json. If it has no such file, as
-  the first version's editions don't, its numbers are worked out again, with that version's rounding.
+  the first version's editions don't, its numbers are worked out again, with that version's
+  rounding.
 
 **The folder**
 - The last edition is the edition-N folder with the highest number, so deleting it withdraws it.

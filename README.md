@@ -45,8 +45,8 @@ positive and credits are negative. A blank is zero. Semicolons and decimal comma
 ## What's proved
 **The figures.** If a file is accepted, each row below its first that isn't blank is one figure, in
 order, and no account is repeated. The proof starts from the rows that the CSV library finds.
-Tidying a cell's spaces, reading its digits as an amount, and accepting a valid file are only
-tested.
+Choosing the separator, tidying a cell's spaces, reading its digits as an amount, and accepting a
+valid file are only tested.
 
 **The outline.** Adding, moving, renaming or turning a heading, or making it a note, leaves each
 account on its lines. Removing one unplaces just the accounts that had it as a line. Placing or
@@ -57,15 +57,16 @@ unplacing an account changes no other. Where a moved heading ends up is only tes
   ones. The pages and the unplaced figures together come to the whole file, to the cent.
 - Each subtotal and note equals the lines beneath it, both exactly and in thousands.
 - Every number is less than a thousand from its true value, and so are all the pages together.
-- If a page's debits equal its credits from its top down to any point, they also do in thousands.
-  So a balance sheet at the top of a page balances in print, even with memo lines below it.
+- If a page's debits equal its credits, from its top to the end of any section, they also do in
+  thousands. So memo lines below a balance sheet can't unbalance it, though ones above it can.
 - Both years are worked out from the same outline, in which a figure's line depends only on its
   account and its sign.
 - Working them out always finishes, and can't overflow.
 
-Laying these numbers out as text is only tested.
+A section is a heading that's directly on a page. An amount that stands in two places, as the year's
+profit can, may print 1 apart. Laying these numbers out as text is only tested.
 
-**What the note finds,** with the two editions' years matched by name:
+**What the note finds,** with the two editions' years matched by their exact names:
 - The reclassified amounts are just those whose line has changed, in either year. Each is found
   once, with the line that it left and the line that it's on.
 - The restated figures are just those that differ in a year that both editions show.
@@ -73,8 +74,8 @@ Laying these numbers out as text is only tested.
   found.
 - Each heading of either edition is found to be kept, added or removed.
 
-Saying how a kept heading has changed, listing the printed numbers that differ, and writing the
-note's text are only tested.
+Saying how a kept heading has changed, listing the printed numbers that differ, naming the years
+that couldn't be compared, and writing the note's text are only tested.
 
 **The folder.** The program only creates and locks it, saves outline.json, and publishes. Publishing
 asks the library for one new folder, synced to disk, and never to replace one. That the library

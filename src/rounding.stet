@@ -78,8 +78,7 @@ pub fn total_under(cells: [Cell], parent: Size?) -> Money {
   Money.units(cells.sum(cell => if cell.parent == parent { cell.exact.units } else { 0 }))
 }
 
-// The cells at the top are the pages. Without `balances_pages`, a page is rounded as any subtotal
-// is.
+// The cells at the top are pages. Without `balances_pages`, they're rounded as any subtotal is.
 pub fn round(edit cells: List<Cell>, balances_pages: Bool = true) {
   proved require parents_come_first(cells)
   proved require every at, cell in cells {

@@ -102,8 +102,8 @@ spec fn stays_close(cells: [Cell]) -> Bool {
     and is_close(rounded_under(cells, none), exact_under(cells, none))
 }
 
-// Wherever a page's debits so far equal its credits, as at the foot of a balance sheet, they also
-// do in print, whatever comes below.
+// Wherever a page's sections so far balance, as at the foot of a balance sheet, they also do in
+// print, whatever comes below.
 spec fn balances(cells: [Cell], headings: [Heading]) -> Bool {
   cells.size == headings.size and every at, each in headings {
     every end in 0..=cells.size {
