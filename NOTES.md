@@ -1,29 +1,17 @@
 # Notes
 
 ## Open questions
-- **Should two numbers with the same true value print the same?** The profit for the year can stand
-  in the income statement and again, from another account, in equity. Each is rounded to make its
-  own column add up, so they can differ by 1. So can total assets and total claims, if memo lines
-  such as pledged assets stand above or between them. The alternative is a key that ties two
-  headings together, so that their neighbors give way where they can.
-- **Is "2026 restated" the same year as "2026"?** Here it isn't: years are matched by their exact
-  names, and the note names any that it couldn't compare. The alternative is to guess from the
-  digits, or to ask before publishing.
-- **What is an edition?** Here it's each time that the accountant publishes, whether it's a new
-  draft of the same year or the next year's statement. So after two drafts, the note only covers
-  what changed between them, and not all that changed since last year's statement, unless she
-  deletes the earlier draft's folder first. The alternative is to let her choose the edition to
-  compare with.
-- **Is "two pages" a limit?** Here it isn't. A new outline has two pages, she can add more, and the
-  notes follow them.
+None.
 
 ## Rules that must always hold
 1. Every source figure is counted exactly once, or is listed as unplaced.
 2. Each printed subtotal equals the printed lines beneath it.
 3. No printed number is a full thousand from its true value.
 4. Both years are grouped by the same rules.
-5. Everything that was reclassified since the last edition is in the note.
-6. An edition is saved whole or not at all, and is never overwritten.
+5. Everything that was reclassified or restated since the last edition is in reclassified.txt, and
+   everything since last year's is in reclassified-since-last-year.txt, however many drafts came
+   between.
+6. An edition is saved whole, with both notes, or not at all, and is never overwritten.
 7. Wherever a page's sections so far balance exactly, they also balance in print.
 8. A change to the headings leaves each account on its lines, unless it removes one of them.
 
@@ -48,7 +36,9 @@
 
 **The statement**
 - A subtotal is printed above its lines. Pages have no total, and are separated by form feeds.
+- Two pages isn't a limit. A new outline has two, she can add more, and the notes follow them.
 - Notes are numbered in the order of the outline.
+- No key ties two headings together, so each is rounded to make its own column add up.
 - Each year is rounded by itself, from the top down. A half goes away from zero. The parts that were
   closest to halfway give way first, and a tie goes to the earlier one. So a change to the outline
   can change another of last year's printed numbers by 1, and the note then lists it.
@@ -56,7 +46,12 @@
 - A statement can be published with unplaced figures, after a warning. They're listed in exact
   amounts on a last page.
 
-**The note**
+**The two notes**
+- Each publish is an edition, even a draft. Last year's edition is the one with the highest number
+  whose first year is this file's second. If there's none, the note since last year is one line
+  that says so.
+- Both notes follow the rules below, where "the last edition" is the one that the note is about.
+  It's compared directly, so a move that a later draft reversed isn't listed.
 - An amount is reclassified if its line isn't the one where the last edition had it. For an amount
   that edition didn't have, it's the line where that edition's rules would have put it. So a marked
   figure that changes sides between years isn't reclassified, but one that's corrected to the other
@@ -70,8 +65,11 @@
 
 **The folder**
 - The last edition is the edition-N folder with the highest number, so deleting it withdraws it.
-- If outline.json is missing, the last edition's is used. A damaged file stops the program, and is
-  left as it is.
+- If outline.json is missing, the last edition's is used.
+- The last edition and last year's are read at the start, and again to publish. So is the
+  figures.csv of each edition after last year's, or of every edition if there's no such one.
+- A damaged file among those stops the program, or the publishing. It's named and left as it is,
+  and its edition is never skipped. The folder's own outline.json stops the program in the same way.
 - Only one run can use a folder at a time.
 - An edit is saved a quarter of a second later, or on the way out. Ctrl-Z holds that up. While saves
   fail, a line of the screen says so, and they're tried again.
