@@ -57,6 +57,55 @@ test "memo lines below a balance sheet don't put it out of balance" {
   expect statement.numbers("Assets") == (1, 1) and statement.numbers("Claims") == (-1, -1)
 }
 
+// Each name is a section with one figure, which is in `year` alone. Credits print as positive.
+// Returns the numbers that are printed for them, in order.
+fn printed_sections(pages: [List<(Text, Int)>], year: Year) -> List<Int> {
+  var outline = Outline.new(), rows = List<Text>(), page = 0
+  for number, sections in pages {
+    if number == 1 { page = outline.headings.size - 1 }
+    if number > 1 { page = outline.add(page, :page, "Page {number}") }
+    for (name, amount) in sections {
+      at = outline.add(page, :line, name)
+      if amount < 0 { outline.flip_signs(at) }
+      put(edit outline, name, name)
+      rows.push(if year is :current { "{name},,{amount}," } else { "{name},,,{amount}" })
+    }
+  }
+
+  statement = Statement.new(outline, figures_of(rows.map(row => row[..])))
+  statement.column(year).filter(cell => not cell.is_subtotal).map(cell => cell.rounded)
+}
+
+const pledges: (Text, Int) = ("Pledges", 300)
+const guarantees: (Text, Int) = ("Guarantees", 300)
+const total_assets: (Text, Int) = ("Assets", 1_000_400)
+const total_claims: (Text, Int) = ("Claims", -1_000_400)
+
+test "memo lines above a balance sheet don't put it out of balance" {
+  year = each(Year.all)
+  above = printed_sections([[pledges, guarantees, total_assets, total_claims]], year)
+  expect above[2] == above[3]
+  expect printed_sections([[total_assets, total_claims, pledges, guarantees]], year)
+    == [1000, 1000, 1, 0]
+}
+
+test "a balance sheet balances across a page break" {
+  year = each(Year.all)
+  two_pages = printed_sections([[total_assets], [total_claims, pledges, guarantees]], year)
+  expect two_pages[0] == two_pages[1]
+
+  four_pages = printed_sections([[total_assets], [total_claims], [pledges], [guarantees]], year)
+  expect four_pages[0] == four_pages[1]
+}
+
+test "assets equal equity and liabilities, below memo lines" {
+  numbers = printed_sections(
+    [[pledges, guarantees, ("Assets", 1_000_800), ("Equity", -500_400), ("Liabilities", -500_400)]],
+    each(Year.all),
+  )
+  expect numbers[2] == numbers[3] + numbers[4]
+}
+
 test "the largest amounts that a file may have don't overflow" {
   var outline = outline_of("Total(a b)")
   put(edit outline, "1", "a")
