@@ -102,16 +102,29 @@ spec fn stays_close(cells: [Cell]) -> Bool {
     and is_close(rounded_under(cells, none), exact_under(cells, none))
 }
 
-// Wherever a page's sections so far balance, as at the foot of a balance sheet, they also do in
-// print, whatever comes below.
+// Any unbroken run of sections that balances exactly also does in print, wherever it starts and
+// whatever pages it's on.
 spec fn balances(cells: [Cell], headings: [Heading]) -> Bool {
-  cells.size == headings.size and every at, each in headings {
-    every end in 0..=cells.size {
-      if each.kind is :page and exact_net(cells[..end], headings, at) == 0 {
-        rounded_net(cells[..end], headings, at) == 0
+  cells.size == headings.size and every end in 0..=cells.size {
+    every start in 0..=end {
+      if exact_run(cells, headings, start, end) == 0 {
+        rounded_run(cells, headings, start, end) == 0
       }
     }
   }
+}
+
+// The sections among the headings from `start` up to `end`, with debits positive.
+spec fn exact_run(cells: [Cell], headings: [Heading], start: Size, end: Size) -> Int {
+  range_list(start, min(end, min(cells.size, headings.size))).sum(at => {
+    if headings[at].depth == 1 { signed(headings[at], cells[at].exact.units) } else { 0 }
+  })
+}
+
+spec fn rounded_run(cells: [Cell], headings: [Heading], start: Size, end: Size) -> Int {
+  range_list(start, min(end, min(cells.size, headings.size))).sum(at => {
+    if headings[at].depth == 1 { signed(headings[at], cells[at].rounded) } else { 0 }
+  })
 }
 
 // A page's sections may be signed differently, so these add them up with debits positive.

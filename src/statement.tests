@@ -106,6 +106,33 @@ test "assets equal equity and liabilities, below memo lines" {
   expect numbers[2] == numbers[3] + numbers[4]
 }
 
+// The amounts are few, so that many runs balance, and they include halves and whole thousands.
+type Quarters = Int where -6 <= it <= 6
+type NewSection { quarters: Quarters, starts_page: Bool }
+
+fn pages_of(sections: [NewSection]) -> List<List<(Text, Int)>> {
+  var pages: List<List<(Text, Int)>> = [[]]
+  for at, section in sections.first_items(20) {
+    if section.starts_page { pages.push([]) }
+    pages[pages.size - 1].push(("s{at}", section.quarters * 250))
+  }
+
+  pages
+}
+
+test "every run of sections that balances does so in print" (sections: List<NewSection>) {
+  pages = pages_of(sections)
+  amounts = pages.flat_map(page => page.map(section => section.1))
+  printed = printed_sections(pages, each(Year.all))
+  debits =
+    List.filled_by(amounts.size, at => if amounts[at] < 0 { -printed[at] } else { printed[at] })
+  for end in 0..=amounts.size {
+    for start in 0..end {
+      if amounts[start..end].sum() == 0 { expect debits[start..end].sum() == 0 }
+    }
+  }
+}
+
 test "the largest amounts that a file may have don't overflow" {
   var outline = outline_of("Total(a b)")
   put(edit outline, "1", "a")
