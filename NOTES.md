@@ -12,7 +12,7 @@ None.
    everything since last year's is in reclassified-since-last-year.txt, however many drafts came
    between.
 6. An edition is saved whole, with both notes, or not at all, and is never overwritten.
-7. Wherever a page's sections so far balance exactly, they also balance in print.
+7. Any unbroken run of sections that balances exactly also balances in print, on whatever pages.
 8. A change to the headings leaves each account on its lines, unless it removes one of them.
 
 ## Other rules
@@ -43,6 +43,10 @@ None.
   closest to halfway give way first, and a tie goes to the earlier one. So a change to the outline
   can change another of last year's printed numbers by 1, and the note then lists it.
 - Sections that balance, counting from the top of their page, give way only among themselves.
+- If that leaves any run of sections out of balance, all of that year's sections are rounded again,
+  in reading order. Each prints whatever keeps the running total, with debits positive, at its
+  nearest thousand. A half goes up if the first section that isn't zero is a debit, and else down.
+  Their parts then give way as above.
 - A statement can be published with unplaced figures, after a warning. They're listed in exact
   amounts on a last page.
 

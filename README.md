@@ -57,14 +57,15 @@ unplacing an account changes no other. Where a moved heading ends up is only tes
   ones. The pages and the unplaced figures together come to the whole file, to the cent.
 - Each subtotal and note equals the lines beneath it, both exactly and in thousands.
 - Every number is less than a thousand from its true value, and so are all the pages together.
-- If a page's debits equal its credits, from its top to the end of any section, they also do in
-  thousands. So memo lines below a balance sheet can't unbalance it, though ones above it can.
+- If the debits of any unbroken run of sections equal its credits, they also do in thousands, even
+  across a page break. So memo lines above or below a balance sheet can't unbalance it.
 - Both years are worked out from the same outline, in which a figure's line depends only on its
   account and its sign.
 - Working them out always finishes, and can't overflow.
 
-A section is a heading that's directly on a page. An amount that stands in two places, as the year's
-profit can, may print 1 apart. Laying these numbers out as text is only tested.
+A section is a heading that's directly on a page. Memo lines between the assets and the claims break
+the run, so those two may then print 1 apart. So may an amount that stands in two places, as the
+year's profit can. Laying these numbers out as text is only tested.
 
 **What the note finds,** with the two editions' years matched by their exact names:
 - The reclassified amounts are just those whose line has changed, in either year. Each is found

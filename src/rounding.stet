@@ -2,15 +2,17 @@
 //
 // The grand total is rounded to the nearest thousand. Then, from the top down, the parts of each
 // subtotal are made to meet it, by rounding the other way those that were closest to halfway.
-// A page's parts are also made to balance wherever they do so exactly.
+// A page's parts, which are sections, also have to balance wherever they do so exactly. If sharing
+// out page by page doesn't achieve that, they're rounded by their running total instead.
 import ./money { Money, max_volume }
 
-part proofs/rounding
+part rounding/runs, proofs/rounding, proofs/runs
 
 const cents_per_unit = 100_000
 
 pub data Cell {
   parent: Size?,  // the subtotal that it's part of, or none at the top
+  depth: Size,    // 0 for a page, and 1 for a section
   is_subtotal: Bool,
   exact: Money,
   rounded: Int = 0,
@@ -38,14 +40,33 @@ pub spec fn is_close(thousands: Int, cents: Int) -> Bool {
   -100_000 < thousands * 100_000 - cents < 100_000
 }
 
-pub spec fn parents_come_first(cells: [Cell]) -> Bool {
+// The cells at the top are pages, and any other is part of the nearest one above that's less deep.
+pub spec fn is_in_reading_order(cells: [Cell]) -> Bool {
   every at, cell in cells {
-    if cell.parent is some(parent) { parent < at }
+    if cell.parent is some(parent) {
+      parent < at
+        and cell.depth == cells[parent].depth + 1
+        and every between in parent + 1..at { cells[between].depth >= cell.depth }
+    } else {
+      cell.depth == 0 and cell.is_subtotal
+    }
+  }
+}
+
+pub spec fn is_exactly_added_up(cells: [Cell]) -> Bool {
+  every at, cell in cells {
+    if cell.is_subtotal { cell.exact.units == exact_under(cells, at) }
+  }
+}
+
+spec fn pages_add_up(cells: [Cell]) -> Bool {
+  every at, cell in cells {
+    if cell.depth == 0 { cell.rounded == rounded_under(cells, at) }
   }
 }
 
 // Wherever the parts so far come to zero, so do their rounded numbers.
-pub spec fn stays_balanced(cells: [Cell], parent: Size?) -> Bool {
+spec fn stays_balanced(cells: [Cell], parent: Size?) -> Bool {
   every end in 0..=cells.size {
     if exact_under(cells[..end], parent) == 0 { rounded_under(cells[..end], parent) == 0 }
   }
@@ -55,6 +76,7 @@ pub spec fn stays_balanced(cells: [Cell], parent: Size?) -> Bool {
 pub spec fn same_amounts(a: [Cell], b: [Cell]) -> Bool {
   a.size == b.size and every at in 0..a.size {
     a[at].parent == b[at].parent
+      and a[at].depth == b[at].depth
       and a[at].is_subtotal == b[at].is_subtotal
       and a[at].exact == b[at].exact
   }
@@ -78,13 +100,9 @@ pub fn total_under(cells: [Cell], parent: Size?) -> Money {
   Money.units(cells.sum(cell => if cell.parent == parent { cell.exact.units } else { 0 }))
 }
 
-// The cells at the top are pages. Without `balances_pages`, they're rounded as any subtotal is.
-pub fn round(edit cells: List<Cell>, balances_pages: Bool = true) {
-  proved require parents_come_first(cells)
-  proved require every at, cell in cells {
-    if cell.is_subtotal { cell.exact.units == exact_under(cells, at) }
-  }
-
+// Without `keeps_balance`, a page is rounded as any subtotal is.
+pub fn round(edit cells: List<Cell>, keeps_balance: Bool = true) {
+  proved require is_in_reading_order(cells) and is_exactly_added_up(cells)
   proved require is_within_limit(cells)
   claim never panics
   claim terminates
@@ -95,9 +113,27 @@ pub fn round(edit cells: List<Cell>, balances_pages: Bool = true) {
   }
 
   claim is_close(rounded_under(cells, none), exact_under(old cells, none))
-  claim every at, cell in cells {
-    if balances_pages and cell.is_subtotal and cell.parent is none { stays_balanced(cells, at) }
-  }
+  claim if keeps_balance { runs_balance(cells) }
+
+  round_by_page(edit cells, keeps_balance)
+  proof same_column(cells, old cells)
+  if keeps_balance and not is_balanced(cells) { round_by_running_total(edit cells) }
+  proof same_column(cells, old cells)
+  spec settled = cells
+  share_out_sections(edit cells)
+  proof same_sections_balance(cells, settled)
+}
+
+// Settles the pages and their sections, and leaves every other cell at its nearest.
+fn round_by_page(edit cells: List<Cell>, keeps_balance: Bool) {
+  proved require is_in_reading_order(cells) and is_exactly_added_up(cells)
+  proved require is_within_limit(cells)
+  claim never panics
+  claim terminates
+  claim same_amounts(cells, old cells)
+  claim every cell in cells { is_close(cell.rounded, cell.exact.units) }
+  claim pages_add_up(cells)
+  claim is_close(rounded_under(cells, none), exact_under(old cells, none))
 
   proof each_is_within_limit(cells)
   for edit cell in cells {
@@ -109,32 +145,50 @@ pub fn round(edit cells: List<Cell>, balances_pages: Bool = true) {
   share_out(edit cells, none, nearest(total_under(cells, none)))
   for at in 0..cells.size {
     invariant same_amounts(cells, old cells)
+    invariant every done in 0..at {
+      if cells[done].depth == 0 { cells[done].rounded == rounded_under(cells, done) }
+    }
+
+    if cells[at].depth > 0 { continue }
+    proof same_volume(cells, old cells, at)
+    if keeps_balance {
+      share_out_page(edit cells, at, cells[at].rounded)
+    } else {
+      share_out(edit cells, at, cells[at].rounded)
+    }
+  }
+}
+
+// Makes all that's beneath the sections meet them.
+fn share_out_sections(edit cells: List<Cell>) {
+  proved require is_in_reading_order(cells) and is_exactly_added_up(cells)
+  proved require is_within_limit(cells)
+  proved require every cell in cells { is_close(cell.rounded, cell.exact.units) }
+  proved require pages_add_up(cells)
+  claim never panics
+  claim terminates
+  claim same_amounts(cells, old cells)
+  claim every cell in cells { is_close(cell.rounded, cell.exact.units) }
+  claim every at, cell in cells {
+    if cell.is_subtotal { cell.rounded == rounded_under(cells, at) }
+  }
+
+  claim rounded_under(cells, none) == rounded_under(old cells, none)
+  claim every at, cell in cells {
+    if cell.depth <= 1 { cell.rounded == (old cells)[at].rounded }
+  }
+
+  for at in 0..cells.size {
+    invariant same_amounts(cells, old cells) and pages_add_up(cells)
 
     // A subtotal is settled before its parts are, so those above this one stay added up.
     invariant every done in 0..at {
       if cells[done].is_subtotal { cells[done].rounded == rounded_under(cells, done) }
     }
 
-    invariant every done in 0..at {
-      if balances_pages and cells[done].is_subtotal and cells[done].parent is none {
-        stays_balanced(cells, done)
-      }
-    }
-
-    if not cells[at].is_subtotal { continue }
-    spec before = cells
+    if cells[at].depth == 0 or not cells[at].is_subtotal { continue }
     proof same_volume(cells, old cells, at)
-    if balances_pages and cells[at].parent is none {
-      share_out_page(edit cells, at, cells[at].rounded)
-    } else {
-      share_out(edit cells, at, cells[at].rounded)
-    }
-
-    prove every done in 0..at {
-      if stays_balanced(before, done) { stays_balanced(cells, done) }
-    } by {
-      same_parts_balance(cells, before, done)
-    }
+    share_out(edit cells, at, cells[at].rounded)
   }
 }
 

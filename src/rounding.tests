@@ -1,7 +1,10 @@
 // Returns the rounded subtotal of these amounts, followed by its rounded lines.
 fn rounded_with_total(amounts: [Money]) -> List<Int> {
-  var cells: List<Cell> = [Cell { parent: none, is_subtotal: true, exact: amounts.sum() }]
-  for exact in amounts { cells.push(Cell { parent: 0, is_subtotal: false, exact }) }
+  var cells: List<Cell> = [Cell { parent: none, depth: 0, is_subtotal: true, exact: amounts.sum() }]
+  for exact in amounts {
+    cells.push(Cell { parent: 0, depth: 1, is_subtotal: false, exact })
+  }
+
   round(edit cells)
   cells.map(cell => cell.rounded)
 }
@@ -27,14 +30,15 @@ test "a tie goes to the earlier line, and a whole thousand never moves" {
 
 test "a subtotal that gives way passes that on to its lines" {
   var cells: List<Cell> = [
-    Cell { parent: none, is_subtotal: true, exact: 1400 },
-    Cell { parent: 0, is_subtotal: false, exact: 1100 },
-    Cell { parent: 0, is_subtotal: false, exact: 300 },
-    Cell { parent: none, is_subtotal: false, exact: 1300 },
-    Cell { parent: none, is_subtotal: false, exact: -2700 },
+    Cell { parent: none, depth: 0, is_subtotal: true, exact: 0 },
+    Cell { parent: 0, depth: 1, is_subtotal: true, exact: 1400 },
+    Cell { parent: 1, depth: 2, is_subtotal: false, exact: 1100 },
+    Cell { parent: 1, depth: 2, is_subtotal: false, exact: 300 },
+    Cell { parent: 0, depth: 1, is_subtotal: false, exact: 1300 },
+    Cell { parent: 0, depth: 1, is_subtotal: false, exact: -2700 },
   ]
   round(edit cells)
-  expect cells.map(cell => cell.rounded) == [2, 1, 1, 1, -3]
+  expect cells.map(cell => cell.rounded) == [0, 2, 1, 1, 1, -3]
 }
 
 test "credits are rounded just as debits are" (hundreds: List<i8>) {
@@ -46,4 +50,12 @@ test "credits are rounded just as debits are" (hundreds: List<i8>) {
 test "a page's sections that come to zero give way among themselves" {
   expect rounded_with_total([1000, -500, -500, 300, 400]) == [1, 1, 0, -1, 0, 1]
   expect rounded_with_total([0, 450, -450, 400, -400, 300, 300]) == [1, 0, 0, 0, 0, 0, 1, 0]
+}
+
+test "if that leaves a run out of balance, the sections follow their running total" {
+  expect rounded_with_total([300, 300, 1400, -1400]) == [1, 0, 1, 1, -1]
+
+  // The 1,000 takes the running total from -500 to 500.
+  expect rounded_with_total([300, 300, -1100, 1000, 1400, -1400]) == [1, 0, 1, -1, 1, 1, -1]
+  expect rounded_with_total([-300, -300, 1100, -1000, -1400, 1400]) == [-1, 0, -1, 1, -1, -1, 1]
 }

@@ -48,7 +48,8 @@ pub fn Statement.first_version_column(self, year: Year) -> List<Cell> {
 
   var cells = exact_column(@outline, @figures.all, year)
   proof rounding.each_is_within_limit(cells)
-  rounding.round(edit cells, balances_pages: false)
+  proof follows_outline(cells, @outline)
+  rounding.round(edit cells, keeps_balance: false)
   turn_signs(edit cells, @outline.headings)
   cells
 }
@@ -167,6 +168,7 @@ spec fn signed(heading: Heading, number: Int) -> Int {
 spec fn mirrors(cells: [Cell], headings: [Heading]) -> Bool {
   cells.size == headings.size and every at, cell in cells {
     cell.parent == heading.parent_of(headings, at)
+      and cell.depth == headings[at].depth
       and cell.is_subtotal == (headings[at].kind is not :line)
   }
 }
@@ -183,13 +185,14 @@ fn printed_column(outline: Outline, figures: [Figure], year: Year) -> List<Cell>
 
   var cells = exact_column(outline, figures, year)
   proof rounding.each_is_within_limit(cells)
+  proof follows_outline(cells, outline)
   rounding.round(edit cells)
   spec unturned = cells
 
   turn_signs(edit cells, outline.headings)
   proof turned_column_adds_up(cells, unturned, outline)
   proof turning_keeps_pages(cells, unturned, outline)
-  proof turned_pages_balance(cells, unturned, outline.headings)
+  proof turned_runs_balance(cells, unturned, outline.headings)
   cells
 }
 
@@ -224,6 +227,7 @@ fn empty_cells(headings: [Heading]) -> List<Cell> {
 
   List.filled_by(headings.size, at => Cell {
     parent: heading.parent_of(headings, at),
+    depth: headings[at].depth,
     is_subtotal: headings[at].kind is not :line,
     exact: 0,
   })

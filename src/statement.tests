@@ -120,17 +120,68 @@ fn pages_of(sections: [NewSection]) -> List<List<(Text, Int)>> {
   pages
 }
 
-test "every run of sections that balances does so in print" (sections: List<NewSection>) {
-  pages = pages_of(sections)
-  amounts = pages.flat_map(page => page.map(section => section.1))
-  printed = printed_sections(pages, each(Year.all))
-  debits =
-    List.filled_by(amounts.size, at => if amounts[at] < 0 { -printed[at] } else { printed[at] })
+fn amounts_of(pages: [List<(Text, Int)>]) -> List<Int> {
+  pages.flat_map(page => page.map(section => section.1))
+}
+
+fn printed_debits(pages: [List<(Text, Int)>], year: Year) -> List<Int> {
+  (amounts, printed) = (amounts_of(pages), printed_sections(pages, year))
+  List.filled_by(amounts.size, at => if amounts[at] < 0 { -printed[at] } else { printed[at] })
+}
+
+fn has_unbalanced_run(amounts: [Int], thousands: [Int]) -> Bool {
   for end in 0..=amounts.size {
     for start in 0..end {
-      if amounts[start..end].sum() == 0 { expect debits[start..end].sum() == 0 }
+      if amounts[start..end].sum() == 0 and thousands[start..end].sum() != 0 { return true }
     }
   }
+
+  false
+}
+
+test "every run of sections that balances does so in print" (sections: List<NewSection>) {
+  pages = pages_of(sections)
+  expect not has_unbalanced_run(amounts_of(pages), printed_debits(pages, each(Year.all)))
+}
+
+fn nearest_thousand(amount: Int) -> Int { amount.sign() * ((amount.abs() + 500) / 1000) }
+
+fn shared_out(amounts: [Int], total: Int) -> List<Int> {
+  var parts = amounts.map(nearest_thousand)
+  while parts.sum() != total {
+    step = (total - parts.sum()).sign()
+    pulls = List.filled_by(parts.size, at => (amounts[at] - parts[at] * 1000) * step)
+    parts[pulls.find_max_by(pull => pull) else panic("there's a part")] += step
+  }
+
+  parts
+}
+
+// A plain model of sharing out page by page, which knows nothing of other runs.
+fn shared_out_by_page(pages: [List<(Text, Int)>]) -> List<Int> {
+  nets = pages.map(page => page.sum(section => section.1))
+  totals = shared_out(nets, nearest_thousand(nets.sum()))
+  var thousands = List<Int>()
+  for number, page in pages {
+    var run = List<Int>()
+    for (_, amount) in page {
+      run.push(amount)
+      if run.sum() == 0 { thousands.append(shared_out(replace(edit run, []), 0)) }
+    }
+
+    thousands.append(shared_out(run, totals[number]))
+  }
+
+  thousands
+}
+
+test "a year that balances when it's shared out by page keeps those numbers" (
+  sections: List<NewSection>,
+) {
+  pages = pages_of(sections)
+  by_page = shared_out_by_page(pages)
+  if has_unbalanced_run(amounts_of(pages), by_page) { return }
+  expect printed_debits(pages, each(Year.all)) == by_page
 }
 
 test "the largest amounts that a file may have don't overflow" {

@@ -9,6 +9,7 @@ spec fn all_lines(cells: [Cell]) -> Int {
 spec fn same_lines(a: [Cell], b: [Cell]) -> Bool {
   a.size == b.size and every at in 0..a.size {
     a[at].parent == b[at].parent
+      and a[at].depth == b[at].depth
       and a[at].is_subtotal == b[at].is_subtotal
       and (a[at].is_subtotal or a[at].exact == b[at].exact)
   }
@@ -17,6 +18,7 @@ spec fn same_lines(a: [Cell], b: [Cell]) -> Bool {
 spec fn is_turned(turned: [Cell], cells: [Cell], headings: [Heading]) -> Bool {
   turned.size == cells.size and cells.size == headings.size and every at, cell in cells {
     turned[at].parent == cell.parent
+      and turned[at].depth == cell.depth
       and turned[at].is_subtotal == cell.is_subtotal
       and turned[at].exact.units == signed(headings[at], cell.exact.units)
       and turned[at].rounded == signed(headings[at], cell.rounded)
@@ -124,19 +126,39 @@ proof fn volume_grows(figures: [Figure], done: Size, year: Year) {
     <= volume(figures, year)
 }
 
-proof fn turned_pages_balance(turned: [Cell], cells: [Cell], headings: [Heading]) {
-  require is_turned(turned, cells, headings)
-  require every at, each in headings {
-    if each.kind is :page { rounding.stays_balanced(cells, at) }
-  }
+proof fn follows_outline(cells: [Cell], outline: Outline) {
+  require mirrors(cells, outline.headings)
+  claim rounding.is_in_reading_order(cells)
 
+  prove every cell in cells {
+    if cell.parent is some(parent) { cells[parent + 1].depth <= cells[parent].depth + 1 }
+  }
+}
+
+proof fn turned_run(turned: [Cell], cells: [Cell], headings: [Heading], start: Size, end: Size) {
+  require is_turned(turned, cells, headings) and mirrors(cells, headings)
+  require start <= end <= cells.size
+  claim exact_run(turned, headings, start, end)
+    == rounding.exact_at(cells[..end], 1) - rounding.exact_at(cells[..start], 1)
+  claim rounded_run(turned, headings, start, end)
+    == rounding.rounded_at(cells[..end], 1) - rounding.rounded_at(cells[..start], 1)
+
+  if end > start { turned_run(turned, cells, headings, start, end - 1) }
+}
+
+proof fn turned_runs_balance(turned: [Cell], cells: [Cell], headings: [Heading]) {
+  require is_turned(turned, cells, headings) and mirrors(cells, headings)
+  require rounding.runs_balance(cells)
   claim balances(turned, headings)
 
-  prove every at in 0..headings.size {
-    every end in 0..=cells.size {
-      exact_net(turned[..end], headings, at) == exact_under(cells[..end], at)
-        and rounded_net(turned[..end], headings, at) == rounded_under(cells[..end], at)
+  prove every end in 0..=cells.size {
+    every start in 0..=end {
+      if exact_run(turned, headings, start, end) == 0 {
+        rounded_run(turned, headings, start, end) == 0
+      }
     }
+  } by {
+    turned_run(turned, cells, headings, start, end)
   }
 }
 
