@@ -85,19 +85,81 @@ test "the next year's note gives each move, and what it does to the published co
     """
 }
 
-test "a year that has been given another name isn't reported as unchanged" {
-  now = Statement.new(first_outline(), figures_of(["3000,Spot,-7000,-5000"], "2027,2026 restated"))
+// The next year's note, when Power's comparative has been restated.
+fn restating_note(first_years: Str, next_years: Str) -> Text {
+  var outline = outline_of("Sales Other")
+  for (account, line) in [("3000", "Sales"), ("3100", "Sales"), ("3900", "Other")] {
+    put(edit outline, account, line)
+  }
+
+  for title in ["Sales", "Other"] { outline.flip_signs(position(outline, title)) }
+  first = [
+    "3000,Power,-900000,-800000", "3100,Certificates,-50000,-40000", "3900,Rent,-10000,-10000",
+  ]
+  next = [
+    "3000,Power,-950000,-880000", "3100,Certificates,-60000,-50000", "3900,Rent,-10000,-10000",
+  ]
+  before = Statement.new(outline, figures_of(first, first_years))
+  text(Edition.new(1, before), Statement.new(outline, figures_of(next, next_years)))
+}
+
+test "a restatement is listed under the heading 2026 restated" {
+  expect restating_note("2026,2025", "2027,2026 restated") == """
+    Reclassified since edition 1
+    2026 restated is compared with edition 1's 2026.
+
+    Figures that moved
+    ==================
+    None.
+
+    Headings that changed
+    =====================
+    None.
+
+    Source figures that changed
+    ===========================
+    Figure      Year                     Was            Now
+    -------------------------------------------------------
+    3000 Power  2026 restated  900,000.00 Cr  880,000.00 Cr
+    Not compared: 2027, since edition 1 has no year of that name.
+
+    Printed numbers that changed
+    ============================
+    In thousands  Year           Was  Now
+    -------------------------------------
+    Sales         2026 restated  950  930
+    Not compared: 2027, since edition 1 has no year of that name.
+
+    """
+}
+
+test "years are matched by their digits, unless a file has those in both columns" {
+  note = restating_note("2026,2025", "2027,FY2026")
+  expect note.contains("\nFY2026 is compared with edition 1's 2026.\n")
+    and note.contains("FY2026  950  930")
+
+  years = each(
+    ("2026,2025", "2027,31.12.2026"),
+    ("2026,2025", "2026 actual,2026 budget"),
+    ("2026 actual,2026 budget", "2027,2026"),
+  )
+  unmatched = restating_note(years.0, years.1)
+  expect unmatched.count("Not compared: ") == 4 and not unmatched.contains("is compared with")
+}
+
+test "a year with other digits in its name isn't reported as unchanged" {
+  now = Statement.new(first_outline(), figures_of(["3000,Spot,-7000,-5000"], "2027,31.12.2026"))
   note = text(Edition.new(1, first_statement()), now)
   expect note.ends_with("""
     Source figures that changed
     ===========================
     Not compared: 2027, since edition 1 has no year of that name.
-    Not compared: 2026 restated, since edition 1 has no year of that name.
+    Not compared: 31.12.2026, since edition 1 has no year of that name.
 
     Printed numbers that changed
     ============================
     Not compared: 2027, since edition 1 has no year of that name.
-    Not compared: 2026 restated, since edition 1 has no year of that name.
+    Not compared: 31.12.2026, since edition 1 has no year of that name.
 
     """)
 }
