@@ -2,7 +2,7 @@
 //
 // Headings are matched by id, figures by account and years by name. So when the year rolls over,
 // the last edition's first column is compared with this one's second.
-import ./figures { Figure, Figures, Year }
+import ./figures { Figure, Figures, Year, is_same_year }
 import ./heading { Heading, Id }
 import ./money { Money }
 import ./outline { Outline }
@@ -13,13 +13,18 @@ part proofs/changes
 // `from` is a position in the last edition's outline, and `to` in this one. None means unplaced.
 pub data Reclassified { figure: Figure, year: Year, from: Size?, to: Size? }
 
-// What a file has for an account in the year of this name, which is zero if it lacks either.
-spec fn amount_in(file: Figures, account: Str, year_name: Str) -> Money {
+// What a file has for an account, which is zero if it lacks it.
+spec fn amount_in(file: Figures, account: Str, year: Year) -> Money {
   figure = file.all.first_where(each => each.account == account) else return 0
-  if year_name == file.current_year {
-    figure.current
-  } else if year_name == file.previous_year {
-    figure.previous
+  figure.amount(year)
+}
+
+// What the last edition had in the same year as this one's `year`, or zero if it has no such year.
+spec fn amount_before(before: Figures, now: Figures, account: Str, year: Year) -> Money {
+  if is_same_year(before, :current, now, year) {
+    amount_in(before, account, :current)
+  } else if is_same_year(before, :previous, now, year) {
+    amount_in(before, account, :previous)
   } else {
     0
   }
@@ -29,7 +34,7 @@ spec fn amount_in(file: Figures, account: Str, year_name: Str) -> Money {
 // rules would have put it. So a balance that changes sides from one year to the next isn't
 // reclassified, but one that does so between two editions of the same year is.
 spec fn line_before(before: Statement, now: Statement, figure: Figure, year: Year) -> Size? {
-  was = amount_in(before.figures, figure.account, now.figures.year_name(year))
+  was = amount_before(before.figures, now.figures, figure.account, year)
   before.outline.line_for(figure.account, if was == 0 { figure.amount(year) } else { was })
 }
 
@@ -97,7 +102,7 @@ fn reclassified_in(before: Statement, now: Statement, year: Year) -> List<Reclas
 // The last edition's amounts for the year of this name, by account, leaving out zeros.
 fn published_amounts(file: Figures, year_name: Str) -> Map<Text, Money> {
   claim every account: Text {
-    was = amount_in(file, account, year_name)
+    was = if file.year_named(year_name) is some(year) { amount_in(file, account, year) } else { 0 }
     result.get(account) == if was == 0 { none } else { was }
   }
 
@@ -153,16 +158,15 @@ pub fn has_moved(before: Outline, was: Size, now: Outline, at: Size) -> Bool {
 pub data Restated { figure: Figure, year: Year, was: Money, now: Money }
 
 spec fn is_restated(before: Figures, now: Figures, account: Str, year: Year) -> Bool {
-  name = now.year_name(year)
-  (name == before.current_year or name == before.previous_year)
-    and amount_in(before, account, name) != amount_in(now, account, name)
+  (is_same_year(before, :current, now, year) or is_same_year(before, :previous, now, year))
+    and amount_before(before, now, account, year) != amount_in(now, account, year)
 }
 
 // The entry is about an amount that was restated, and has the right two amounts.
 spec fn is_true_change(before: Figures, now: Figures, entry: Restated) -> Bool {
   is_restated(before, now, entry.figure.account, entry.year)
-    and entry.was == amount_in(before, entry.figure.account, now.year_name(entry.year))
-    and entry.now == amount_in(now, entry.figure.account, now.year_name(entry.year))
+    and entry.was == amount_before(before, now, entry.figure.account, entry.year)
+    and entry.now == amount_in(now, entry.figure.account, entry.year)
 }
 
 pub fn restated(before: Statement, now: Statement) -> List<Restated> {
@@ -224,7 +228,7 @@ pub proof fn nothing_changes_unnoted(
   figure: Figure,
 ) {
   require before.figures.all.has(figure) and figure.amount(earlier) != 0
-  require before.figures.year_name(earlier) == now.figures.year_name(year)
+  require is_same_year(before.figures, earlier, now.figures, year)
 
   spec amount = figure.amount(earlier)
   spec is_unchanged = (any each in now.figures.all {

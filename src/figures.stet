@@ -45,6 +45,20 @@ pub fn Figures.year_named(self, name: Str) -> Year? {
   if name == @current_year { :current } else if name == @previous_year { :previous } else { none }
 }
 
+// Two files' years are the same if their names are. Failing that, they're the same if their names
+// have the same digits in the same order, unless either file has those in both of its columns.
+pub spec fn is_same_year(a: Figures, a_year: Year, b: Figures, b_year: Year) -> Bool {
+  digits = digits_in(a.year_name(a_year))
+  a.year_name(a_year) == b.year_name(b_year)
+    or (digits == digits_in(b.year_name(b_year)) and not has_twice(a, digits) and not has_twice(b, digits))
+}
+
+spec fn digits_in(name: Str) -> [u8] { name.bytes.filter(byte => '0' <= byte <= '9') }
+
+spec fn has_twice(file: Figures, digits: [u8]) -> Bool {
+  digits_in(file.current_year) == digits and digits_in(file.previous_year) == digits
+}
+
 pub table Problem  | message: Str {
   bad_header       | "the first row should be like account,name,2026,2025"
   wrong_cell_count | "a row needs four cells: account, name, this year and last year"

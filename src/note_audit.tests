@@ -116,8 +116,17 @@ fn Books.places(self) -> Map<Text, Place> {
 type Account { amounts: [i8; 4], corrections: [i8?; 4], presence: Presence }
 type Presence = both | still_both | opened | closed
 
+// How a year's column is headed.
+type Wording = plain | fiscal | restated | spaced_out
+
 // One edition's inputs. `cents` is by account and year.
-type Draft { books: Books, years: [Int; 2], accounts: List<Text>, cents: Map<(Text, Int), Int> }
+type Draft {
+  books: Books,
+  years: [Int; 2],
+  wordings: [Wording; 2] = [:plain, :plain],
+  accounts: List<Text>,
+  cents: Map<(Text, Int), Int>,
+}
 
 fn Draft.new(take books: Books, years: [Int; 2], ledger: [Account], is_second: Bool) -> Draft {
   var draft = Draft { books, years, accounts: [], cents: Map() }
@@ -135,13 +144,25 @@ fn Draft.new(take books: Books, years: [Int; 2], ledger: [Account], is_second: B
 
 fn Draft.amount(self, account: Str, year: Int) -> Int { @cents.get((Text(account), year)) else 0 }
 
+fn Draft.name(self, year: Int) -> Text {
+  match @wordings[@years.find(year) else panic("it has that year")] {
+    :plain => "{year}"
+    :fiscal => "FY{year}"
+    :restated => "{year}-restated"
+    :spaced_out => "{year / 100}/{year % 100}"
+  }
+}
+
 fn Draft.statement(self) -> Statement {
   rows = @accounts.map(account => {
     amounts = @years.map(year => Money.units(@amount(account, year)).text())
     "{account},name,{amounts.join(",")}"
   })
 
-  Statement.new(@books.outline, figures_of(rows.map(row => row[..]), "{@years[0]},{@years[1]}"))
+  Statement.new(
+    @books.outline,
+    figures_of(rows.map(row => row[..]), @years.map(year => @name(year)).join(",")),
+  )
 }
 
 fn expected_moves(before: Draft, now: Draft) -> List<Text> {
@@ -156,7 +177,7 @@ fn expected_moves(before: Draft, now: Draft) -> List<Text> {
     nowhere = if before.accounts.has(account) { "(unplaced)" } else { "(new account)" }
     origin = if from is some(key) { old_places[key].path } else { nowhere }
     destination = if to is some(key) { new_places[key].path } else { "(unplaced)" }
-    moves.push("{account} {year} {cents} From: {origin} To: {destination}")
+    moves.push("{account} {now.name(year)} {cents} From: {origin} To: {destination}")
   }
 
   moves.sorted()
@@ -190,7 +211,7 @@ fn expected_figures(before: Draft, now: Draft) -> List<Text> {
   for year in now.years.filter(year => before.years.has(year)) {
     for account in Set.of(before.accounts + now.accounts) {
       (was, cents) = (before.amount(account, year), now.amount(account, year))
-      if was != cents { entries.push("{account} {year} {was} {cents}") }
+      if was != cents { entries.push("{account} {now.name(year)} {was} {cents}") }
     }
   }
 
@@ -219,7 +240,9 @@ fn expected_numbers(before: Draft, now: Draft) -> List<Text> {
     for key, place in places {
       was = old_numbers.get((key, year)) else ""
       number = new_numbers.get((key, year)) else ""
-      if was != number { entries.push("{place.title} {year} [{was}] [{number}]") }
+      if was != number {
+        entries.push("{place.title} {now.name(year)} [{was}] [{number}]")
+      }
     }
   }
 
@@ -235,7 +258,7 @@ const section_titles: List<Text> = [
 
 // The lines of a section, without its rules and blanks. An empty one has to say so. It has to end
 // by naming the years that it leaves out, and if that's both, it mustn't say that nothing changed.
-fn section(note: Str, number: Size, left_out: [Int] = []) -> List<Text> {
+fn section(note: Str, number: Size, left_out: [Text] = []) -> List<Text> {
   lines = note.lines()
   start = lines.find(section_titles[number]) else panic("the note has every section")
   rest = lines[start + 2..]
@@ -305,18 +328,25 @@ test "the note lists all that differs between two editions, and nothing else" (
   first_edits: Edits,
   second_edits: Edits,
   ledger: [Account; account_count],
+  wordings: [[Wording; 2]; 2],
 ) {
   // A new draft, the next year, the columns swapped, a year skipped, and other comparatives.
   years = each([2026, 2025], [2027, 2026], [2025, 2026], [2028, 2027], [2026, 2027])
-  before = Draft.new(Books.new().edited(first_edits), [2026, 2025], ledger, false)
-  now = Draft.new(before.books.edited(second_edits), years, ledger, true)
+  var before = Draft.new(Books.new().edited(first_edits), [2026, 2025], ledger, false)
+  var now = Draft.new(before.books.edited(second_edits), years, ledger, true)
+  before.wordings = wordings[0]
+  now.wordings = wordings[1]
 
   note = change_note.since(Frozen.of(Edition.new(7, before.statement())), now.statement())
-  expect note.starts_with("Reclassified since edition 7\n")
+  matches = years
+    .filter(year => before.years.has(year) and before.name(year) != now.name(year))
+    .map(year => "{now.name(year)} is compared with edition 7's {before.name(year)}.\n")
+  expect note.starts_with("Reclassified since edition 7\n{matches.join("")}\n")
+  expect note.count("is compared with") == matches.size
   expect read_moves(section(note, 0)) == expected_moves(before, now)
   expect read_headings(section(note, 1)) == expected_headings(before, now)
 
-  left_out = years.filter(year => not before.years.has(year))
+  left_out = years.filter(year => not before.years.has(year)).map(year => now.name(year))
   expect read_figures(section(note, 2, left_out)) == expected_figures(before, now)
   expect read_numbers(section(note, 3, left_out)) == expected_numbers(before, now)
 }

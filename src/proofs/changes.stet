@@ -17,6 +17,6 @@ spec fn lists_restated(
 
 proof fn amounts_are_found(file: Figures, year: Year) {
   claim every figure in file.all {
-    amount_in(file, figure.account, file.year_name(year)) == figure.amount(year)
+    amount_in(file, figure.account, year) == figure.amount(year)
   }
 }
