@@ -16,8 +16,13 @@ That's a small hydropower company's finished outline. Name a new folder to start
 3. Press `w` to see what that reclassifies, then Esc, `p` and `y` to publish again, and `q` to quit.
 4. Read statement.txt and reclassified.txt in tmp/hydro/edition-2.
 
-Next year, run it on the same folder with the new figures. The outline carries over. Keep each
-year's name as it was, since the note only compares the amounts of years that are named alike.
+Next year, run it on the same folder with the new figures. The outline carries over.
+
+Two editions' years are the same if their names are. Failing that, they're the same if their names
+have the same digits in the same order, unless either file has those digits in both of its columns.
+So `2026 restated` and `FY2026` are compared with `2026`, and the note says so under its title. The
+limit is that only digits count: `31.12.2026` and `FY26` aren't matched with `2026`, though
+`2026 budget` is. The note names any year that it couldn't compare.
 
 ## The figures
 A CSV file in UTF-8, with the two years named in its first row. As in a trial balance, debits are
@@ -67,7 +72,7 @@ A section is a heading that's directly on a page. Memo lines between the assets 
 the run, so those two may then print 1 apart. So may an amount that stands in two places, as the
 year's profit can. Laying these numbers out as text is only tested.
 
-**What the note finds,** with the two editions' years matched by their exact names:
+**What the note finds,** with the two editions' years matched by the rule above:
 - The reclassified amounts are just those whose line has changed, in either year. Each is found
   once, with the line that it left and the line that it's on.
 - The restated figures are just those that differ in a year that both editions show.

@@ -16,7 +16,7 @@ fn text(last: Edition, now: Statement) -> Text {
   before = last.statement
   pairings = changes.pair_headings(before.outline.headings, now.outline.headings)
   [
-    "Reclassified since edition {last.number}\n",
+    "Reclassified since edition {last.number}\n" + renamed_years(last, now),
     section("Figures that moved", moved_figures(before, now)),
     section(
       "Headings that changed",
@@ -27,18 +27,33 @@ fn text(last: Edition, now: Statement) -> Text {
   ].join("\n")
 }
 
+// A line for each year that's compared with one of another name.
+fn renamed_years(last: Edition, now: Statement) -> Text {
+  before = last.statement.figures
+  var lines = ""
+  for year in Year.all {
+    earlier = before.same_year(now.figures, year) else continue
+    (was, name) = (before.year_name(earlier), now.figures.year_name(year))
+    if was != name {
+      lines.add("{name} is compared with edition {last.number}'s {was}.\n")
+    }
+  }
+
+  lines
+}
+
 fn section(title: Str, body: Str) -> Text {
   "{title}\n{"=".repeat(title.size)}\n{if body.is_empty() { "None.\n" } else { body }}"
 }
 
 // A section that only covers the years that both editions show, and so has to name any other.
 fn comparison(title: Str, body: Str, last: Edition, now: Statement) -> Text {
-  names = Year.all.map(year => now.figures.year_name(year))
-  left_out = names.filter(name => last.statement.figures.year_named(name) is none)
+  left_out = Year.all.filter(year => last.statement.figures.same_year(now.figures, year) is none)
   warnings = left_out
+    .map(year => now.figures.year_name(year))
     .map(name => "Not compared: {name}, since edition {last.number} has no year of that name.\n")
     .join("")
-  if left_out == names { section(title, warnings) } else { section(title, body) + warnings }
+  if left_out == Year.all { section(title, warnings) } else { section(title, body) + warnings }
 }
 
 // A table for each pair of lines that figures have moved between.
@@ -120,7 +135,7 @@ fn changed_numbers(last: Edition, now: Statement, pairings: [Pairing]) -> Text {
   var rows = List<List<Text>>()
   for year in Year.all {
     name = now.figures.year_name(year)
-    earlier = last.statement.figures.year_named(name) else continue
+    earlier = last.statement.figures.same_year(now.figures, year) else continue
     for pairing in pairings {
       (headings, at) = match pairing {
         :kept(_, at) | :added(at) => (now.outline.headings[..], at)

@@ -1,7 +1,7 @@
 // Finds what differs between the last edition and the statement as it is now.
 //
-// Headings are matched by id, figures by account and years by name. So when the year rolls over,
-// the last edition's first column is compared with this one's second.
+// Headings are matched by id, figures by account and years by `same_year`. So when the year rolls
+// over, the last edition's first column is compared with this one's second.
 import ./figures { Figure, Figures, Year, is_same_year }
 import ./heading { Heading, Id }
 import ./money { Money }
@@ -77,7 +77,7 @@ fn reclassified_in(before: Statement, now: Statement, year: Year) -> List<Reclas
   claim every entry in result { entry.year == year and is_true_move(before, now, entry) }
   claim result.all_distinct(entry => entry.figure.account)
 
-  published = published_amounts(before.figures, now.figures.year_name(year))
+  published = published_amounts(before.figures, now.figures, year)
   var entries = List<Reclassified>()
   for done, figure in now.figures.all {
     invariant every each in now.figures.all[..done] {
@@ -99,17 +99,17 @@ fn reclassified_in(before: Statement, now: Statement, year: Year) -> List<Reclas
   entries
 }
 
-// The last edition's amounts for the year of this name, by account, leaving out zeros.
-fn published_amounts(file: Figures, year_name: Str) -> Map<Text, Money> {
+// The last edition's amounts for this one's `year`, by account, leaving out zeros.
+fn published_amounts(before: Figures, now: Figures, year: Year) -> Map<Text, Money> {
   claim every account: Text {
-    was = if file.year_named(year_name) is some(year) { amount_in(file, account, year) } else { 0 }
+    was = amount_before(before, now, account, year)
     result.get(account) == if was == 0 { none } else { was }
   }
 
   var amounts = Map<Text, Money>()
-  year = file.year_named(year_name) else return amounts
-  for figure in file.all {
-    if figure.amount(year) != 0 { amounts[figure.account] = figure.amount(year) }
+  earlier = before.same_year(now, year) else return amounts
+  for figure in before.all {
+    if figure.amount(earlier) != 0 { amounts[figure.account] = figure.amount(earlier) }
   }
 
   amounts
@@ -192,8 +192,8 @@ fn restated_in(before: Figures, now: Figures, year: Year) -> List<Restated> {
   claim every entry in result { entry.year == year and is_true_change(before, now, entry) }
 
   var entries = List<Restated>()
-  earlier = before.year_named(now.year_name(year)) else return entries
-  published = published_amounts(before, now.year_name(year))
+  earlier = before.same_year(now, year) else return entries
+  published = published_amounts(before, now, year)
   proof amounts_are_found(now, year)
   proof amounts_are_found(before, earlier)
   for done, figure in now.all {
@@ -248,4 +248,9 @@ pub proof fn nothing_changes_unnoted(
 
   amounts_are_found(before.figures, earlier)
   amounts_are_found(now.figures, year)
+  prove amount_before(before.figures, now.figures, figure.account, year) == amount
+  prove is_restated(before.figures, now.figures, figure.account, year)
+    or any each in now.figures.all {
+      each.account == figure.account and each.amount(year) == amount
+    }
 }

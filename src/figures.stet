@@ -39,10 +39,22 @@ pub fn Figures.year_name(self, year: Year) -> Str {
   }
 }
 
-pub fn Figures.year_named(self, name: Str) -> Year? {
-  claim every year: Year { (result == year) == (@year_name(year) == name) }
+// Which of this file's years is the same as `year` of the other.
+pub fn Figures.same_year(self, other: Figures, year: Year) -> Year? {
+  claim every mine: Year { (result == mine) == is_same_year(self, mine, other, year) }
 
-  if name == @current_year { :current } else if name == @previous_year { :previous } else { none }
+  name = other.year_name(year)
+  if name == @current_year { return :current }
+  if name == @previous_year { return :previous }
+  if @has_alike_years() or other.has_alike_years() { return none }
+  if have_same_digits(name, @current_year) { return :current }
+  if have_same_digits(name, @previous_year) { :previous } else { none }
+}
+
+fn Figures.has_alike_years(self) -> Bool { have_same_digits(@current_year, @previous_year) }
+
+fn have_same_digits(a: Str, b: Str) -> Bool {
+  a.bytes.filter(byte => byte.is_digit()) == b.bytes.filter(byte => byte.is_digit())
 }
 
 // Two files' years are the same if their names are. Failing that, they're the same if their names
@@ -50,7 +62,9 @@ pub fn Figures.year_named(self, name: Str) -> Year? {
 pub spec fn is_same_year(a: Figures, a_year: Year, b: Figures, b_year: Year) -> Bool {
   digits = digits_in(a.year_name(a_year))
   a.year_name(a_year) == b.year_name(b_year)
-    or (digits == digits_in(b.year_name(b_year)) and not has_twice(a, digits) and not has_twice(b, digits))
+    or (digits == digits_in(b.year_name(b_year))
+      and not has_twice(a, digits)
+      and not has_twice(b, digits))
 }
 
 spec fn digits_in(name: Str) -> [u8] { name.bytes.filter(byte => '0' <= byte <= '9') }

@@ -109,3 +109,21 @@ test "damaged text is refused or read, and never panics" (at: u8, byte: u8) {
   bytes[Int(at) % bytes.size] = byte
   _ = parse(bytes.utf8_lossy()) catch _ { return }
 }
+
+// The earlier file's years that are the same as the later one's first and second.
+fn matched(earlier: Str, later: Str) -> List<Year?> {
+  (before, now) = (parse("account,name,{earlier}"), parse("account,name,{later}"))
+  Year.all.map(year => before.same_year(now, year))
+}
+
+test "years with the same digits in the same order are the same" {
+  expect matched("2026,2025", "2027,2026 restated") == [none, :current]
+  expect matched("2025/26,2024/25", "FY 2025-26,År 2024–25") == [:current, :previous]
+  expect matched("2026,2025", "2062,02025") == [none, none]
+}
+
+test "a file with the same digits in both columns is matched by whole names alone" {
+  expect matched("2026 restated,2026", "2027,2026") == [none, :previous]
+  expect matched("2026 actual,2026 budget", "2027,2026") == [none, none]
+  expect matched("2026,2025", "2026 budget,2026") == [none, :current]
+}

@@ -396,7 +396,8 @@ test "each changed number can be found in the statement, whatever titles the hea
   header = lines.first() else return
   for row in lines[1..] {
     cells = row.split_text("  ").map(cell => Text(cell.trim())).filter(cell => not cell.is_empty())
-    year = now.figures.year_named(cells[1]) else panic("the second cell is a year")
+    year = Year.all.first_where(each => now.figures.year_name(each) == cells[1])
+      else panic("the second cell is a year")
 
     // A row that ends early is for a heading that only the last edition has.
     is_removed = row.size < header.size

@@ -16,7 +16,5 @@ spec fn lists_restated(
 }
 
 proof fn amounts_are_found(file: Figures, year: Year) {
-  claim every figure in file.all {
-    amount_in(file, figure.account, year) == figure.amount(year)
-  }
+  claim every figure in file.all { amount_in(file, figure.account, year) == figure.amount(year) }
 }
