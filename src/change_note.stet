@@ -1,4 +1,4 @@
-// The note of everything that has been reclassified since the last edition.
+// The notes of everything that has been reclassified since the last edition, and since last year's.
 import ./changes { Pairing, Reclassified }
 import ./edition { Edition, Printed }
 import ./figures { Year }
@@ -9,6 +9,11 @@ import ./statement { Statement }
 
 pub fn since(last: Frozen<Edition>?, now: Statement) -> Text {
   published = last else return "This is the first edition, so nothing has been reclassified.\n"
+  text(published.value, now)
+}
+
+pub fn since_last_year(last_year: Frozen<Edition>?, now: Statement) -> Text {
+  published = last_year else return "There is no earlier edition for {now.figures.previous_year}.\n"
   text(published.value, now)
 }
 

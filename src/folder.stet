@@ -1,16 +1,16 @@
 // The folder that holds a company's outline, and a folder for each edition:
 //
 //     outline.json
-//     edition-1/statement.txt, reclassified.txt
+//     edition-1/statement.txt, reclassified.txt, reclassified-since-last-year.txt
 //     edition-1/outline.json, figures.csv           what it was made from
-//     edition-1/printed.json                        its numbers, for the next edition's note
+//     edition-1/printed.json                        its numbers, for later editions' notes
 import file_trees
 import io
 import json
 import system
 import ./change_note
 import ./edition { Edition, Printed }
-import ./figures
+import ./figures { Figures }
 import ./outline { Outline }
 import ./printing
 import ./statement { Statement }
@@ -72,10 +72,12 @@ pub fn publish(folder: Path, statement: Statement, source: Str) -> Edition {
 
   // This is read again, since a save that was reported as failed may have been made after all.
   last = load_last_edition(folder)
+  last_year = load_last_year(folder, last, statement.figures)
   next = Edition.new(edition.next_number(last), statement)
   files: List<(Text, Text)> = [
     ("statement.txt", printing.statement_text(statement)),
     ("reclassified.txt", change_note.since(last, statement)),
+    ("reclassified-since-last-year.txt", change_note.since_last_year(last_year, statement)),
     ("outline.json", statement.outline.to_json()),
     ("figures.csv", source),
     ("printed.json", next.printed.to_json()),
@@ -95,18 +97,44 @@ fn edition_number(name: Str) -> Int? {
   if number >= 1 and name == edition_name(number) { number } else { none }
 }
 
+fn edition_numbers(folder: Path) -> List<Int> {
+  io.list_names(folder).filter_map(name => edition_number(name)).sorted()
+}
+
 fn load_last_edition(folder: Path) -> Frozen<Edition>? {
-  number = try io.list_names(folder).filter_map(name => edition_number(name)).max()
-  name = edition_name(number)
-  outline = decode_outline(io.read("{folder}/{name}/outline.json"), "{name}/outline.json")
-  source = io.read_text("{folder}/{name}/figures.csv")
-  published = figures.parse(source) catch e {
-    fail Damaged { name: "{name}/figures.csv", reason: "{e}" }
+  load_edition(folder, try edition_numbers(folder).last())
+}
+
+// The edition with the highest number whose first year is the second of `now`. Only its figures say
+// which year an edition is for, so if they can't be read, it can't be passed over.
+fn load_last_year(folder: Path, last: Frozen<Edition>?, now: Figures) -> Frozen<Edition>? {
+  latest = try last
+  if is_year_before(latest.statement.figures, now) { return latest }
+  for number in edition_numbers(folder).filter(each => each < latest.number).reversed() {
+    published = load_figures(folder, edition_name(number))
+    if is_year_before(published, now) { return load_edition(folder, number) }
   }
 
-  statement = Statement.new(outline, published)
+  none
+}
+
+fn is_year_before(published: Figures, now: Figures) -> Bool {
+  published.same_year(now, :previous) == :current
+}
+
+fn load_edition(folder: Path, number: Int) -> Frozen<Edition> {
+  name = edition_name(number)
+  outline = decode_outline(io.read("{folder}/{name}/outline.json"), "{name}/outline.json")
+  statement = Statement.new(outline, load_figures(folder, name))
   printed = load_printed(folder, name, statement)
   Frozen.of(Edition { number, statement, printed })
+}
+
+fn load_figures(folder: Path, edition_folder: Str) -> Figures {
+  source = io.read_text("{folder}/{edition_folder}/figures.csv")
+  figures.parse(source) catch e {
+    fail Damaged { name: "{edition_folder}/figures.csv", reason: "{e}" }
+  }
 }
 
 // Only the editions of this program's first version have no printed.json.

@@ -77,6 +77,8 @@ fn check_second_edition(start_fault: fn(), end_fault: fn()) -> Bool {
     expect files_in("work/edition-2") == whole
     expect io.read_text("work/edition-2/statement.txt").contains("Stock")
     expect io.read_text("work/edition-2/reclassified.txt").contains("Renamed: Cash")
+    expect io.read_text("work/edition-2/reclassified-since-last-year.txt")
+      == "There is no earlier edition for 2025.\n"
   }
 
   expect publish_with_line("Dams") == if is_saved { 3 } else { 2 }
@@ -144,6 +146,78 @@ test "an edition is loaded as it was published, whatever its titles and accounts
   loaded = load("work").last_edition else panic("there's an edition")
   expect loaded.value == published
   expect io.read_text("work/edition-1/statement.txt") == printing.statement_text(loaded.statement)
+}
+
+// Each edition has the account on a line of its own, and an amount that's its number.
+fn publish_draft(edit outline: Outline, number: Int, years: Str) {
+  _ = outline.add(0, :line, "Line{number}")
+  put(edit outline, "1920", "Line{number}")
+  text = "account,name,{years}\n1920,Bank,{number},{number}\n"
+  _ = publish("work", Statement.new(outline, figures.parse(text)), text)
+}
+
+type DraftYear = Int where 2025 <= it <= 2028
+type Draft { year: DraftYear, is_fiscal: Bool, withdraws: u8? }
+type Drafts = List<Draft> where it.size <= 12
+
+test "the note since last year is about that year's latest edition, whatever came between" (
+  drafts: Drafts,
+) with Fs, Disk, FileInfo, FileControl = FakeDisk.new(), Process = FakeProcess.new() {
+  run_as_written()
+  io.make_folders("work")
+  var outline = Outline.new(), years = List<(Int, Int)>()  // each edition's number and first year
+  for draft in drafts {
+    if draft.withdraws is some(choice) and Int(choice) < years.size {
+      io.remove_tree("work/edition-{years.remove(choice).0}")
+    }
+
+    number = (years.last()?.0 else 0) + 1
+    comparative = if draft.is_fiscal { "FY{draft.year - 1}" } else { "{draft.year - 1}" }
+    publish_draft(edit outline, number, "{draft.year},{comparative}")
+    note = io.read_text("work/edition-{number}/reclassified-since-last-year.txt")
+    if years.last_where(each => each.1 == draft.year - 1) is some((earlier, _)) {
+      expect note.starts_with("Reclassified since edition {earlier}\n")
+      expect note.contains("From: Line{earlier}, in Income statement\nTo:   Line{number}, in")
+      expect note.contains("{comparative}  {earlier}.00 Dr  {number}.00 Dr\n")
+    } else {
+      expect note == "There is no earlier edition for {comparative}.\n"
+    }
+
+    years.push((number, draft.year))
+  }
+}
+
+// Edition 2 is last year's, and editions 3 and 4 are drafts of this year's.
+fn publish_with_damage(name: Str) {
+  run_as_written()
+  io.make_folders("work")
+  var outline = Outline.new()
+  for at, years in ["2026,2025", "2026,2025", "2027,2026", "2027,2026"] {
+    publish_draft(edit outline, at + 1, years)
+  }
+
+  io.Folder.open_to_edit("work").save(name, "\{")
+  publish_draft(edit outline, 5, "2027,2026")
+}
+
+test "a damaged edition that is or could be last year's is named, and isn't skipped"
+    with Fs, Disk, FileInfo, FileControl = FakeDisk.new(), Process = FakeProcess.new() {
+  name = each(
+    "edition-2/outline.json",
+    "edition-2/figures.csv",
+    "edition-2/printed.json",
+    "edition-3/figures.csv",
+  )
+  var message = ""
+  publish_with_damage(name) catch e { message = "{e}" }
+  expect message.starts_with("{name} is damaged") and not io.exists("work/edition-5")
+}
+
+test "damage to a file that neither note needs doesn't stop an edition"
+    with Fs, Disk, FileInfo, FileControl = FakeDisk.new(), Process = FakeProcess.new() {
+  publish_with_damage(each("edition-1/figures.csv", "edition-3/outline.json"))
+  expect io.read_text("work/edition-5/reclassified-since-last-year.txt")
+    .starts_with("Reclassified since edition 2\n")
 }
 
 test "only an edition's own name counts" {

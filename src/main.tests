@@ -5,6 +5,7 @@ import tasks
 import unix { FakeProcess, FakeTerminal }
 import extra/tui
 import ./outline { Outline }
+import ./samples { outline_of, position, put }
 
 fn disk_with_figures() -> FakeDisk {
   var disk = FakeDisk.new()
@@ -225,4 +226,118 @@ test "an edition's damaged numbers aren't taken for missing ones" {
   run_with_keys("lCash\rpy")
   io.save("work/edition-1/printed.json", each("nonsense", `{"by_heading":{}}`))
   expect main() == 1 and Log.lines[0].contains("edition-1/printed.json is damaged")
+}
+
+const figures_2026 = """
+  account,name,2026,2025
+  3000,Power,-900000,-800000
+  3100,Certificates,-50000,-40000
+  3900,Rent,-10000,-10000
+  """
+
+const figures_2027 = """
+  account,name,2027,2026
+  3000,Power,-950000,-900000
+  3100,Certificates,-60000,-50000
+  3900,Rent,-10000,-10000
+  """
+
+fn publish_from(source: Str, keys: Str = "") {
+  io.save("figures.csv", source)
+  run_with_keys(keys + "py")
+}
+
+fn publish_first_edition(source: Str = figures_2026) {
+  run_as_written()
+  var outline = outline_of("Sales Other")
+  for (account, line) in [("3000", "Sales"), ("3100", "Sales"), ("3900", "Other")] {
+    put(edit outline, account, line)
+  }
+
+  for title in ["Sales", "Other"] { outline.flip_signs(position(outline, title)) }
+  outline.rename(position(outline, "Other"), "Other revenue")
+  io.make_folders("work")
+  folder.save_outline("work", outline)
+  publish_from(source)
+}
+
+fn note(number: Int) -> Text { io.read_text("work/edition-{number}/reclassified.txt") }
+
+fn yearly_note(number: Int) -> Text {
+  io.read_text("work/edition-{number}/reclassified-since-last-year.txt")
+}
+
+test "the year's first draft has the same two notes, however last year is headed" {
+  publish_first_edition()
+  expect yearly_note(1) == "There is no earlier edition for 2025.\n"
+
+  name = each("2026 restated", "FY2026")
+  publish_from(figures_2027.replace("2026", name).replace("-900000", "-880000"))
+  expect yearly_note(2) == note(2)
+  expect note(2).contains("{name} is compared with edition 1's 2026.\n")
+    and note(2).contains("3000 Power  {name}  900,000.00 Cr  880,000.00 Cr\n")
+    and note(2).contains("Sales         {name}  950  930\n")
+  expect io.read_text("work/edition-2/statement.txt").contains("{name}\n")
+}
+
+test "a year that matches no edition's first has no earlier edition" {
+  (first_years, name) = each(("2026,2025", "31.12.2026"), ("2026 actual,2026 budget", "2026"))
+  publish_first_edition(figures_2026.replace("2026,2025", first_years))
+  publish_from(figures_2027.replace("2026", name))
+  expect yearly_note(2) == "There is no earlier edition for {name}.\n"
+  expect note(2).count("Not compared: ") == 4
+}
+
+// Editions 2 and 3 are for 2027, and both have the certificates under Other revenue.
+fn publish_two_drafts() {
+  publish_first_edition()
+  publish_from(figures_2027, "/3100\rmother\r")
+  publish_from(figures_2027)
+}
+
+test "a second draft still discloses what was reclassified since last year" {
+  publish_two_drafts()
+  expect note(3).count("None.") == 4
+  expect yearly_note(3) == """
+    Reclassified since edition 1
+
+    Figures that moved
+    ==================
+    From: Sales, in Income statement
+    To:   Other revenue, in Income statement
+    Figure             Year        Amount
+    -------------------------------------
+    3100 Certificates  2027  60,000.00 Cr
+    3100 Certificates  2026  50,000.00 Cr
+
+    Headings that changed
+    =====================
+    None.
+
+    Source figures that changed
+    ===========================
+    None.
+    Not compared: 2027, since edition 1 has no year of that name.
+
+    Printed numbers that changed
+    ============================
+    In thousands   Year  Was  Now
+    -----------------------------
+    Sales          2026  950  900
+    Other revenue  2026   10   60
+    Not compared: 2027, since edition 1 has no year of that name.
+
+    """
+}
+
+test "a move that's reversed isn't disclosed, and last year can be published again" {
+  publish_two_drafts()
+  publish_from(figures_2027, "/3100\rmsales\r")
+  expect note(4).contains("From: Other revenue, in Income statement\nTo:   Sales, in")
+  expect yearly_note(4).starts_with("Reclassified since edition 1\n")
+    and yearly_note(4).count("None.") == 4
+
+  publish_from(figures_2026)
+  publish_from(figures_2027)
+  expect yearly_note(6).starts_with("Reclassified since edition 5\n")
 }
