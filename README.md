@@ -2,7 +2,7 @@
 
 A full-screen terminal program that arranges year-end figures into a statement in thousands. You
 move the figures under lines, subtotals and notes. It groups last year's the same way, shares out
-the rounding so that the columns add up, and saves each edition with a note of what was reclassified.
+the rounding so that the columns add up, and saves each edition with notes of what was reclassified.
 
 ## Try it
     stet build
@@ -16,7 +16,10 @@ That's a small hydropower company's finished outline. Name a new folder to start
 3. Press `w` to see what that reclassifies, then Esc, `p` and `y` to publish again, and `q` to quit.
 4. Read statement.txt and reclassified.txt in tmp/hydro/edition-2.
 
-Next year, run it on the same folder with the new figures. The outline carries over.
+Next year, run it on the same folder with the new figures. The outline carries over. Every publish
+is an edition, with two notes. reclassified.txt covers what changed since the last edition, and
+reclassified-since-last-year.txt what changed since last year's, however many drafts came between.
+Last year's edition is the latest one whose first year is this file's second.
 
 Two editions' years are the same if their names are. Failing that, they're the same if their names
 have the same digits in the same order, unless either file has those digits in both of its columns.
@@ -45,7 +48,8 @@ positive and credits are negative. A blank is zero. Semicolons and decimal comma
 | `c` `d` | Mark the line that a figure goes under in a year when it's a credit, or a debit |
 | `-` | Print a section's credits as positive, as for income or liabilities |
 | `x` `u` `U` | Remove, undo and redo |
-| `v` `w` `p` | Preview the statement, preview the note, and publish both |
+| `v` `w` `W` | Preview the statement, the note since the last edition, or the one since last year |
+| `p` | Publish all three |
 
 ## What's proved
 **The figures.** If a file is accepted, each row below its first that isn't blank is one figure, in
@@ -72,7 +76,7 @@ A section is a heading that's directly on a page. Memo lines between the assets 
 the run, so those two may then print 1 apart. So may an amount that stands in two places, as the
 year's profit can. Laying these numbers out as text is only tested.
 
-**What the note finds,** with the two editions' years matched by the rule above:
+**What each note finds,** with the two editions' years matched by the rule above:
 - The reclassified amounts are just those whose line has changed, in either year. Each is found
   once, with the line that it left and the line that it's on.
 - The restated figures are just those that differ in a year that both editions show.
@@ -80,8 +84,8 @@ year's profit can. Laying these numbers out as text is only tested.
   found.
 - Each heading of either edition is found to be kept, added or removed.
 
-Saying how a kept heading has changed, listing the printed numbers that differ, naming the years
-that couldn't be compared, and writing the note's text are only tested.
+Finding last year's edition, saying how a kept heading has changed, listing the printed numbers that
+differ, naming the years that were matched or left out, and writing the note's text are only tested.
 
 **The folder.** The program only creates and locks it, saves outline.json, and publishes. Publishing
 asks the library for one new folder, synced to disk, and never to replace one. That the library
@@ -92,6 +96,7 @@ then saves it whole or not at all is only tested.
   50,000 figures.
 - The note's text. A test reads all of it back for generated pairs of editions, with the year rolled
   over or not, and compares it with a plain model and with the two printed statements.
+- Which edition is last year's, for generated series of drafts, some of them withdrawn.
 - Which way each number is rounded, within the rules above.
 - The screen, the keys and undo, including that they make the edit that was asked for.
 - Saving and loading, including a kill, a full disk, a failed sync, a power cut while publishing,

@@ -39,6 +39,7 @@ pub type App {
   pub save_failure: Text? = none,  // why the outline isn't saved, for as long as that lasts
   pub readonly revision: Int = 0,  // goes up whenever the outline changes
   pub last_edition: Frozen<Edition>? = none,
+  pub last_year: Frozen<Edition>? = none,
   wants_to_publish: Bool = false,
   past: List<Frozen<Version>> = [],
   future: List<Frozen<Version>> = [],
@@ -95,6 +96,11 @@ pub fn App.preview_statement(edit self) {
 
 pub fn App.preview_note(edit self) {
   @open_document("The note", change_note.since(@last_edition, @statement.value))
+}
+
+pub fn App.preview_note_since_last_year(edit self) {
+  note = change_note.since_last_year(@last_year, @statement.value)
+  @open_document("The note since last year", note)
 }
 
 // Publishing needs the disk, so it's left for main to do.

@@ -22,7 +22,10 @@ Damaged is Shown {
   fn text(self) -> LogLine { "{system.unquoted_line("{@name} is damaged: {@reason}")}" }
 }
 
-pub data Contents { outline: Outline, last_edition: Frozen<Edition>? }
+pub data Contents { outline: Outline, last_edition: Frozen<Edition>?, last_year: Frozen<Edition>? }
+
+// A new edition, and the one that it was compared with as last year's.
+pub data Published { edition: Edition, last_year: Frozen<Edition>? }
 
 // Creates the folder if it's new, and keeps other runs out of it until the result is dropped.
 pub fn lock(folder: Path) -> io.Lock {
@@ -32,17 +35,19 @@ pub fn lock(folder: Path) -> io.Lock {
   io.lock("{folder}/", 0s)
 }
 
-// If the outline has been deleted, work starts again from the last edition's.
-pub fn load(folder: Path) -> Contents {
+// If the outline has been deleted, work starts again from the last edition's. `now` says which year
+// is last year.
+pub fn load(folder: Path, now: Figures) -> Contents {
   last_edition = load_last_edition(folder)
+  last_year = load_last_year(folder, last_edition, now)
   published = if last_edition is some(last) { last.statement.outline } else { Outline.new() }
   saved = io.read(outline_path(folder)) catch io.Error { reason: :missing, .. } {
-    return Contents { outline: published, last_edition }
+    return Contents { outline: published, last_edition, last_year }
   }
 
   var outline = decode_outline(saved, "outline.json")
   outline.reserve_ids(published)  // It may have been restored from before that edition.
-  Contents { outline, last_edition }
+  Contents { outline, last_edition, last_year }
 }
 
 fn outline_path(folder: Path) -> Path { "{folder}/outline.json" }
@@ -56,7 +61,7 @@ pub fn save_outline(folder: Path, outline: Outline) {
 
 // Saves the next edition, whose folder appears whole or not at all. `source` is the text that the
 // statement's figures were read from.
-pub fn publish(folder: Path, statement: Statement, source: Str) -> Edition {
+pub fn publish(folder: Path, statement: Statement, source: Str) -> Published {
   // It writes once, by a call that's all or nothing and that refuses a name which is taken.
   claim never uses files except [
     files.read,
@@ -87,7 +92,7 @@ pub fn publish(folder: Path, statement: Statement, source: Str) -> Edition {
     for (name, text) in files { tree.add_file(name, add => add(text)) }
   })
 
-  next
+  Published { edition: next, last_year }
 }
 
 pub fn edition_name(number: Int) -> Text { "edition-{number}" }

@@ -47,7 +47,7 @@ test "a second run is kept out, and a kill doesn't lose what the first had done"
 const source = "account,name,2026,2025\n1920,Bank,1500,-2400\n"
 
 fn publish_with_line(title: Str) -> Int {
-  publish("work", Statement.new(outline_of(title), figures.parse(source)), source).number
+  publish("work", Statement.new(outline_of(title), figures.parse(source)), source).edition.number
 }
 
 // The names and contents of an edition's files.
@@ -143,8 +143,8 @@ test "an edition is loaded as it was published, whatever its titles and accounts
 
   io.make_folders("work")
   published = publish("work", Statement.new(outline, closing), text)
-  loaded = load("work").last_edition else panic("there's an edition")
-  expect loaded.value == published
+  loaded = load_last_edition("work") else panic("there's an edition")
+  expect loaded.value == published.edition
   expect io.read_text("work/edition-1/statement.txt") == printing.statement_text(loaded.statement)
 }
 
@@ -235,7 +235,7 @@ test "an edition that didn't save its numbers is loaded with those in its statem
   io.make_folders("work/edition-1")
   for (name, bytes) in old_edition { io.save("work/edition-1/{name}", bytes) }
 
-  last = load("work").last_edition else panic("there's an edition")
+  last = load_last_edition("work") else panic("there's an edition")
   text = io.read_text("work/edition-1/statement.txt")
   for each in last.statement.outline.headings[1..] {
     row = text.lines().first_where(line => line.trim().starts_with(each.title))
@@ -257,6 +257,6 @@ test "an edition that didn't save its numbers is loaded with the rounding of its
     "account,name,2026,2025\nAssets,,1400,\nClaims,,-1400,\nPledged,,400,\nGuarantees,,400,\n",
   )
 
-  last = load("work").last_edition else panic("there's an edition")
+  last = load_last_edition("work") else panic("there's an edition")
   expect outline.headings[1..5].map(each => last.printed.number(each.id, :current)) == [2, -1, 0, 0]
 }

@@ -26,7 +26,8 @@ pub const text = """
   The statement
     v            Preview the statement.
     w            Preview the note of what's been reclassified.
-    p            Publish both as a new edition.
+    W            Preview the note of what's been reclassified since last year.
+    p            Publish all three as a new edition.
     u, U         Undo, and redo.
     q            Quit. The outline is saved as you go.
 

@@ -58,9 +58,10 @@ fn State.publish(edit self, path: Path) {
   }
 
   @app.say(
-    "Published in {folder.edition_name(published.number)}, with the note of what was reclassified."
+    "Published in {folder.edition_name(published.edition.number)}, with the note of what was reclassified."
   )
-  @app.last_edition = Frozen.of(published)
+  @app.last_edition = Frozen.of(published.edition)
+  @app.last_year = published.last_year
 }
 
 // Takes over the terminal, runs the view until it ends, and then puts the terminal back.
@@ -96,9 +97,13 @@ fn run(figures_path: Path, path: Path) -> ui.Ending {
     fail Failure { message: "can't use the folder: {e}" }
   }
 
-  saved = folder.load(path) catch e { fail Failure { message: "can't read the folder: {e}" } }
+  saved = folder.load(path, closing_figures) catch e {
+    fail Failure { message: "can't read the folder: {e}" }
+  }
+
   var state = State { app: App.new(saved.outline, closing_figures), source: Frozen.of(source) }
   state.app.last_edition = saved.last_edition
+  state.app.last_year = saved.last_year
   ending = run_on_screen(edit state, path)
   state.save(path) catch e {
     Console.print(state.app.statement.outline.to_json())

@@ -30,7 +30,7 @@ test "q quits, and the terminal is put back" {
   expect Stdout.out.contains("1920 Bank")
 }
 
-fn saved_outline() -> Outline { folder.load("work").outline }
+fn saved_outline() -> Outline { folder.load("work", figures.parse(figures_2026)).outline }
 
 test "Ctrl-C isn't a success, but the work is saved" {
   run_as_written()
@@ -340,4 +340,56 @@ test "a move that's reversed isn't disclosed, and last year can be published aga
   publish_from(figures_2026)
   publish_from(figures_2027)
   expect yearly_note(6).starts_with("Reclassified since edition 5\n")
+}
+
+// Runs the program, and returns the screen's lines after the keys and then W, without the scroll
+// bar.
+fn previewed(keys: Str, meanwhile: fn()) -> List<Text> {
+  Stdin.after(2s, keys + "W")
+  Stdin.after(4s, "\x03")
+  (_, shown) = tasks.all(
+    () => main(),
+    () => {
+      _ = tasks.sleep(1s)
+      meanwhile()
+      _ = tasks.sleep(2s)
+      screen()
+    },
+  )
+
+  shown.lines().map(line => Text(line.first_bytes(79).trim_end()))
+}
+
+test "W shows the note since last year that's then published" {
+  publish_first_edition()
+  publish_from(figures_2027, "/3100\rmother\r")
+  shown = previewed(each("", "py"), () => {})
+  publish_from(figures_2027)
+  expect shown[1..21] == yearly_note(3).lines()[..20].map(line => Text(line))
+  expect shown.has("3100 Certificates  2026  50,000.00 Cr")
+}
+
+test "once publishing has found last year's edition withdrawn, W agrees" {
+  publish_two_drafts()
+  shown = previewed("py", () => io.remove_tree("work/edition-1"))
+  expect shown.has("There is no earlier edition for 2026.")
+  expect yearly_note(4) == "There is no earlier edition for 2026.\n"
+}
+
+test "a damaged edition of last year stops the program, and nothing is changed" {
+  publish_two_drafts()
+  io.save("work/edition-1/outline.json", "\{")
+  before = copy Fs.files
+  Stdin.after(1s, "pyq")
+  expect main() == 1 and Log.lines[0].contains("edition-1/outline.json is damaged")
+  expect Fs.files == before
+}
+
+test "an edition from before there were two notes can be last year's" {
+  publish_first_edition()
+  io.remove("work/edition-1/reclassified-since-last-year.txt")
+  if each(false, true) { io.remove("work/edition-1/printed.json") }
+  publish_from(figures_2027, "/3100\rmother\r")
+  publish_from(figures_2027)
+  expect yearly_note(3) == note(2) and note(2).contains("Sales          2026  950  900")
 }

@@ -238,6 +238,7 @@ test "whatever is pressed, undoing it all brings back the outline" (choices: Lis
     "U",
     "v",
     "w",
+    "W",
     "?",
     "p",
   ]
@@ -255,6 +256,7 @@ test "the statement and the note are previewed, and keys don't edit the outline 
   expect screen_after("v").has("Stock 3 0")
   expect screen_after("v" + right).has("tatement")
   expect screen_after("w").has("This is the first edition, so nothing has been reclassified.")
+  expect screen_after("W").has("There is no earlier edition for 2025.")
   expect page_after(down + "vx" + escape + "]") == "Debts(Overdraft) Assets(Cash Stock)"
 }
 
@@ -262,6 +264,11 @@ test "the statement and the keys fit an ordinary terminal" {
   var desk = Desk.new((80, 24))
   screen = desk.press(each("", "v", "?", "?" + end))
   expect not screen.any(line => line.contains("…"))
+}
+
+test "the keys include the preview of the note since last year" {
+  var desk = Desk.new((80, 40))
+  expect desk.press("?").has("W Preview the note of what's been reclassified since last year.")
 }
 
 test "publishing warns of unplaced figures" {
