@@ -1,5 +1,5 @@
 #!/usr/bin/env python3
-"""Publishes two editions of a very large ledger with the built program, $PROGRAM, on a
+"""Publishes four editions of a very large ledger with the built program, $PROGRAM, on a
 pseudo-terminal, and checks the files against sums that are worked out here."""
 import fcntl
 import json
@@ -28,37 +28,41 @@ for group in range(GROUPS):
 cents = {str(100_000 + n): [random.randint(-10**13, 10**13) for _ in range(2)] for n in range(FIGURES)}
 lines = {account: [random.randrange(LINES), random.randrange(LINES)] for account in cents}
 
-with open("figures.csv", "w") as file:
-    print("account,name,2026,2025", file=file)
-    for account, pair in cents.items():
-        amounts = [f"{'-' * (n < 0)}{abs(n) // 100}.{abs(n) % 100:02}" for n in pair]
-        print(account, "Account", *amounts, sep=",", file=file)
+
+def write_figures(years):
+    with open("figures.csv", "w") as file:
+        print("account,name", *years, sep=",", file=file)
+        for account, pair in cents.items():
+            amounts = [f"{'-' * (n < 0)}{abs(n) // 100}.{abs(n) % 100:02}" for n in pair]
+            print(account, "Account", *amounts, sep=",", file=file)
+
 
 os.mkdir("work")
 with open("work/outline.json", "w") as file:
     rules = {account: {"debit": line_ids[d], "credit": line_ids[c]} for account, (d, c) in lines.items()}
     json.dump({"headings": headings, "rules": rules, "next_id": len(headings) + 1}, file)
 
-started = time.monotonic()
-keyboard, terminal = pty.openpty()
-fcntl.ioctl(terminal, termios.TIOCSWINSZ, struct.pack("4H", 24, 80, 0, 0))
-program = subprocess.Popen([os.environ["PROGRAM"], "figures.csv", "work"], stdin=terminal, stdout=terminal)
-os.close(terminal)
 
-screen = b""
-while b"group0" not in screen:
-    screen += os.read(keyboard, 65536)
+def run(keys):
+    started = time.monotonic()
+    keyboard, terminal = pty.openpty()
+    fcntl.ioctl(terminal, termios.TIOCSWINSZ, struct.pack("4H", 24, 80, 0, 0))
+    program = subprocess.Popen([os.environ["PROGRAM"], "figures.csv", "work"], stdin=terminal, stdout=terminal)
+    os.close(terminal)
 
-# Publish, move the 10,000 accounts that begin with 12 under one line, publish again and quit.
-os.write(keyboard, b"py/12\rmline7\rpyq")
-try:
-    while os.read(keyboard, 65536):
-        pass
-except OSError:
-    pass  # On Linux, this is how a read says that the program has closed the terminal.
+    screen = b""
+    while b"group0" not in screen:
+        screen += os.read(keyboard, 65536)
 
-assert program.wait() == 0
-print(f"took {time.monotonic() - started:.1f} s")
+    os.write(keyboard, keys)
+    try:
+        while os.read(keyboard, 65536):
+            pass
+    except OSError:
+        pass  # On Linux, this is how a read says that the program has closed the terminal.
+
+    assert program.wait() == 0
+    print(f"took {time.monotonic() - started:.1f} s")
 
 
 def check_statement(edition):
@@ -79,17 +83,36 @@ def check_statement(edition):
             assert all(abs(printed[f"line{n}"][year] * 100_000 - exact[n]) < 100_000 for n in parts)
 
 
+def move(prefix, line, years):
+    """Follows a move of the accounts that begin with the prefix, and returns what it reclassifies."""
+    moved = []
+    for account in cents:
+        if account.startswith(prefix):
+            for year, amount in zip(years, cents[account]):
+                if lines[account][amount < 0] != line:
+                    moved.append((account, year))
+            lines[account] = [line, line]
+    return sorted(moved)
+
+
+def noted(edition, name):
+    with open(f"work/edition-{edition}/{name}.txt") as file:
+        return sorted((row.split()[0], row.split()[2]) for row in file if " Account " in row)
+
+
+# Publish, move the 10,000 accounts that begin with 12 under one line, publish again and quit.
+write_figures(["2026", "2025"])
+run(b"py/12\rmline7\rpyq")
 check_statement(1)
-
-moved = set()
-for account in cents:
-    if account.startswith("12"):
-        for year, amount in zip(["2026", "2025"], cents[account]):
-            if lines[account][amount < 0] != 7:
-                moved.add((account, year))
-        lines[account] = [7, 7]
+moved = move("12", 7, ["2026", "2025"])
 check_statement(2)
+assert noted(2, "reclassified") == moved
 
-with open("work/edition-2/reclassified.txt") as file:
-    noted = [(row.split()[0], row.split()[2]) for row in file if " Account " in row]
-assert sorted(noted) == sorted(moved)
+# Next year, move 10,000 others, preview the note since last year, and publish two drafts.
+cents = {account: [random.randint(-10**13, 10**13), pair[0]] for account, pair in cents.items()}
+write_figures(["2027", "FY2026"])
+run(b"/13\rmline8\rWqpypyq")
+moved = move("13", 8, ["2027", "FY2026"])
+check_statement(4)
+assert noted(4, "reclassified") == []
+assert noted(4, "reclassified-since-last-year") == moved
