@@ -194,7 +194,6 @@ fn restated_in(before: Figures, now: Figures, year: Year) -> List<Restated> {
   var entries = List<Restated>()
   earlier = before.same_year(now, year) else return entries
   published = published_amounts(before, now, year)
-  proof amounts_are_found(now, year)
   proof amounts_are_found(before, earlier)
   for done, figure in now.all {
     invariant lists_restated(entries, now.all[..done], before, now, year)
@@ -246,9 +245,7 @@ pub proof fn nothing_changes_unnoted(
       })
   }
 
-  amounts_are_found(before.figures, earlier)
   amounts_are_found(now.figures, year)
-  prove amount_before(before.figures, now.figures, figure.account, year) == amount
   prove is_restated(before.figures, now.figures, figure.account, year)
     or any each in now.figures.all {
       each.account == figure.account and each.amount(year) == amount

@@ -116,9 +116,7 @@ pub fn round(edit cells: List<Cell>, keeps_balance: Bool = true) {
   claim if keeps_balance { runs_balance(cells) }
 
   round_by_page(edit cells, keeps_balance)
-  proof same_column(cells, old cells)
   if keeps_balance and not is_balanced(cells) { round_by_running_total(edit cells) }
-  proof same_column(cells, old cells)
   spec settled = cells
   share_out_sections(edit cells)
   proof same_sections_balance(cells, settled)
@@ -187,7 +185,6 @@ fn share_out_sections(edit cells: List<Cell>) {
     }
 
     if cells[at].depth == 0 or not cells[at].is_subtotal { continue }
-    proof same_volume(cells, old cells, at)
     share_out(edit cells, at, cells[at].rounded)
   }
 }

@@ -63,14 +63,3 @@ proof fn totals_split(cells: [Cell], start: Size, end: Size, parent: Size?) {
     == rounded_under(cells[..start], parent) + rounded_under(cells[start..end], parent)
   claim volume_under(cells[start..end], parent) <= volume_under(cells, parent)
 }
-
-proof fn same_column(a: [Cell], b: [Cell]) {
-  require same_amounts(a, b)
-  require is_in_reading_order(b) and is_exactly_added_up(b) and is_within_limit(b)
-  claim is_in_reading_order(a) and is_exactly_added_up(a) and is_within_limit(a)
-  claim exact_under(a, none) == exact_under(b, none)
-
-  prove every parent: Size? { volume_under(a, parent) == volume_under(b, parent) } by {
-    same_volume(a, b, parent)
-  }
-}

@@ -31,8 +31,6 @@ proof fn same_depth_tracks(a: [Cell], b: [Cell], depth: Size, half: Int) {
   }
 
   claim tracks(a, depth, half)
-
-  same_depth_totals(a, b, depth)
 }
 
 // Where the next page begins, or else the end.
@@ -55,10 +53,6 @@ proof fn page_is_a_run(cells: [Cell], page: Size, end: Size) {
   claim rounded_at(cells[..end], 1) == rounded_at(cells[..page], 1) + rounded_under(cells, page)
   claim exact_at(cells[..end], 0) == exact_at(cells[..page], 0) + cells[page].exact.units
   claim rounded_at(cells[..end], 0) == rounded_at(cells[..page], 0) + cells[page].rounded
-
-  prove every at, cell in cells {
-    (cell.parent == page) == (page < at < end and cell.depth == 1)
-  }
 
   parts_so_far(cells, page, end, cells.size)
 }
@@ -90,8 +84,6 @@ proof fn pages_meet_sections(cells: [Cell], end: Size) {
   if cells[..end].find_last_where(cell => cell.depth == 0) is some(page) {
     pages_meet_sections(cells, page)
     page_is_a_run(cells, page, end)
-  } else {
-    prove end == 0 or cells[0].depth == 0
   }
 }
 
@@ -103,10 +95,7 @@ proof fn page_adds_up(cells: [Cell], half: Int, page: Size) {
 
   spec end = page_end(cells, page + 1)
   pages_meet_sections(cells, page)
-  pages_meet_sections(cells, end)
   page_is_a_run(cells, page, end)
-  prove rounded_at(cells[..page], 0) == rounded_at(cells[..page], 1)
-  prove rounded_at(cells[..end], 0) == rounded_at(cells[..end], 1)
 }
 
 proof fn tracking_adds_up(cells: [Cell], half: Int) {

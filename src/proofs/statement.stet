@@ -129,10 +129,6 @@ proof fn volume_grows(figures: [Figure], done: Size, year: Year) {
 proof fn follows_outline(cells: [Cell], outline: Outline) {
   require mirrors(cells, outline.headings)
   claim rounding.is_in_reading_order(cells)
-
-  prove every cell in cells {
-    if cell.parent is some(parent) { cells[parent + 1].depth <= cells[parent].depth + 1 }
-  }
 }
 
 proof fn turned_run(turned: [Cell], cells: [Cell], headings: [Heading], start: Size, end: Size) {

@@ -75,10 +75,8 @@ fn round_by_running_total(edit cells: List<Cell>) {
   carry_remainders(edit cells, 0, half)
   spec paged = cells
   carry_remainders(edit cells, 1, half)
-  proof same_column(cells, old cells)
   proof same_depth_tracks(cells, paged, 0, half)
   proof tracking_adds_up(cells, half)
-  proof same_totals(cells, old cells, none)
 }
 
 // The running total of the cells at this depth is printed as the true one is, when `half` is added
