@@ -16,8 +16,9 @@ That's a small hydropower company's finished outline. Name a new folder to start
 3. Press `w` to see what that reclassifies, then Esc, `p` and `y` to publish again, and `q` to quit.
 4. Read statement.txt and reclassified.txt in tmp/hydro/edition-2.
 
-Next year, run it on the same folder with the new figures. The outline carries over. Every publish
-is an edition, with two notes. reclassified.txt covers what changed since the last edition, and
+## Next year
+Run it on the same folder with the new figures. The outline carries over. Every publish is an
+edition, with two notes. reclassified.txt covers what changed since the last edition, and
 reclassified-since-last-year.txt what changed since last year's, however many drafts came between.
 Last year's edition is the latest one whose first year is this file's second.
 
@@ -76,7 +77,7 @@ A section is a heading that's directly on a page. Memo lines between the assets 
 the run, so those two may then print 1 apart. So may an amount that stands in two places, as the
 year's profit can. Laying these numbers out as text is only tested.
 
-**What each note finds,** with the two editions' years matched by the rule above:
+**What each note finds,** with the two editions' years matched by the rule under "Next year":
 - The reclassified amounts are just those whose line has changed, in either year. Each is found
   once, with the line that it left and the line that it's on.
 - The restated figures are just those that differ in a year that both editions show.
@@ -97,7 +98,8 @@ then saves it whole or not at all is only tested.
 - The note's text. A test reads all of it back for generated pairs of editions, with the year rolled
   over or not, and compares it with a plain model and with the two printed statements.
 - Which edition is last year's, for generated series of drafts, some of them withdrawn.
-- Which way each number is rounded, within the rules above.
+- Which way each number is rounded, within the rules above. A plain model checks that a year which
+  balances when it's rounded page by page keeps those numbers.
 - The screen, the keys and undo, including that they make the edit that was asked for.
 - Saving and loading, including a kill, a full disk, a failed sync, a power cut while publishing,
   and two runs at once. An edition that's loaded is the one that was published, with its numbers.
