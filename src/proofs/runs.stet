@@ -54,6 +54,11 @@ proof fn page_is_a_run(cells: [Cell], page: Size, end: Size) {
   claim exact_at(cells[..end], 0) == exact_at(cells[..page], 0) + cells[page].exact.units
   claim rounded_at(cells[..end], 0) == rounded_at(cells[..page], 0) + cells[page].rounded
 
+  // This is what reading order gives, and the rest is adding up.
+  prove every at, cell in cells {
+    (cell.parent == page) == (page < at < end and cell.depth == 1)
+  }
+
   parts_so_far(cells, page, end, cells.size)
 }
 
