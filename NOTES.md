@@ -4,7 +4,7 @@
 None.
 
 ## Rules that must always hold
-1. Every source figure is counted exactly once, or is listed as unplaced.
+1. Every source figure is counted exactly once, or is listed as unplaced, however far it's carried.
 2. Each printed subtotal equals the printed lines beneath it.
 3. No printed number is a full thousand from its true value.
 4. Both years are grouped by the same rules.
@@ -12,8 +12,13 @@ None.
    everything since last year's is in reclassified-since-last-year.txt, however many drafts came
    between.
 6. An edition is saved whole, with both notes, or not at all, and is never overwritten.
-7. Any unbroken run of sections that balances exactly also balances in print, on whatever pages.
+7. Any run of sections that balances exactly also balances in print, on whatever pages. A run is
+   taken among the sections that go to the same place: those that aren't carried, or those carried
+   to one line. Other sections between them don't break it.
 8. A change to the headings leaves each account on its lines, unless it removes one of them.
+9. A line's printed number, less the printed sections carried to it, is under a thousand from its
+   own figures. So a carried amount prints the same where it stands and where it arrives.
+10. Only a section is carried, and only to a line. No section ends up in itself.
 
 ## Other rules
 **Figures**
@@ -34,19 +39,38 @@ None.
 - Removing a line unplaces its figures, including a marked one that has either side there.
 - Undo goes back as far as the start of the run, and doesn't withdraw an edition.
 
+**Carries**
+- `=` lists every line. One that would make a loop is refused when it's chosen, with the reason.
+- A carry follows its section and its line through every edit. Removing either ends it, and says so.
+  The parts of a removed subtotal don't inherit its carry.
+- An edit that would make a loop, or put a carried section under a subtotal or a note, is refused.
+  A saved outline with such a carry, or with one to a line that it lacks, is damaged.
+- The number beside a line on the screen counts its figures, and not the sections that it receives.
+  Those are listed below its figures, and no key edits them there.
+
 **The statement**
 - A subtotal is printed above its lines. Pages have no total, and are separated by form feeds.
 - Two pages isn't a limit. A new outline has two, she can add more, and the notes follow them.
 - Notes are numbered in the order of the outline.
-- No key ties two headings together, so each is rounded to make its own column add up.
+- Dashes replace the blank row above a section only if it's the very line that the section before
+  it is carried to, and not if it's a subtotal that holds that line.
+- Only a carry ties two headings together. Any other is rounded to make its own column add up.
 - Each year is rounded by itself, from the top down. A half goes away from zero. The parts that were
   closest to halfway give way first, and a tie goes to the earlier one. So a change to the outline
   can change another of last year's printed numbers by 1, and the note then lists it.
-- Sections that balance, counting from the top of their page, give way only among themselves.
-- If that leaves any run of sections out of balance, all of that year's sections are rounded again,
-  in reading order. Each prints whatever keeps the running total, with debits positive, at its
-  nearest thousand. A half goes up if the first section that isn't zero is a debit, and else down.
-  Their parts then give way as above.
+- Of the sections that aren't carried, those that balance, counting from the top of their page, give
+  way only among themselves.
+- If that leaves any run of them out of balance, they're all rounded again for that year, in reading
+  order. Each prints whatever keeps the running total, with debits positive, at its nearest
+  thousand. A half goes up if the first section that isn't zero is a debit, and else down. Their
+  parts then give way as above.
+- A line is rounded before the sections that are carried to it. Its parts are those sections, in
+  reading order, and last its own figures as one amount. They give way as a subtotal's parts do.
+- If that leaves a run of those sections out of balance, just that line's parts are rounded again,
+  by their running total as above. If they'd then miss the line's number, the point where the
+  running total goes up to the next thousand is moved from the half, by the least that meets it.
+- A statement can be published with a page that doesn't net to zero, after a warning. That names the
+  first such page, and this year if it's out in both.
 - A statement can be published with unplaced figures, after a warning. They're listed in exact
   amounts on a last page.
 
@@ -62,6 +86,8 @@ None.
   side is. A zero is never listed as moved.
 - It also lists headings that were added, removed, renamed, moved to another parent, or made or
   unmade a note, and sections that were turned in sign. A mere change of order isn't listed.
+- After those come the carries that ended, and then those that began, even if the section or the
+  line was removed or added. A change of line is one of each. A carry moves no figure.
 - For the years that both editions show, it lists each source figure and printed number that differs.
   "Was" is the number that the last edition saved in its printed.json. If it has no such file, as
   the first version's editions don't, its numbers are worked out again, with that version's
