@@ -260,3 +260,19 @@ test "an edition that didn't save its numbers is loaded with the rounding of its
   last = load_last_edition("work") else panic("there's an edition")
   expect outline.headings[1..5].map(each => last.printed.number(each.id, :current)) == [2, -1, 0, 0]
 }
+
+// This is the example, as the last version without carries published it. Never regenerate it.
+const edition_before_carries = embed "golden/before-carries/"
+
+fn load_edition_before_carries() -> Frozen<Edition> {
+  run_as_written()
+  io.make_folders("work/edition-1")
+  for (name, bytes) in edition_before_carries { io.save("work/edition-1/{name}", bytes) }
+  load_last_edition("work") else panic("there's an edition")
+}
+
+test "an outline from before there were carries prints as it did"
+    with Fs, Disk, FileInfo, FileControl = FakeDisk.new() {
+  last = load_edition_before_carries()
+  expect printing.statement_text(last.statement) == io.read_text("work/edition-1/statement.txt")
+}
