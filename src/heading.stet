@@ -14,6 +14,7 @@ pub data Heading {
   title: Text,
   depth: Size,
   positive_side: Side = :debit,  // the side that's printed without a minus sign
+  carried_to: Id? = none,        // the line that counts this section, in place of its page
 }
 
 pub table Refusal | message: Str {
@@ -25,6 +26,9 @@ pub table Refusal | message: Str {
   no_neighbor     | "There's no heading that way at the same level."
   not_a_group     | "Only a subtotal can become a note, or a note a subtotal."
   page_signs      | "Signs are turned for a section of a page, and not for the whole page."
+  not_a_section   | "Only a section can be carried, which is a heading that's directly on a page."
+  carried_inside  | "A carried section can't go under a subtotal or a note. = ends its carry."
+  carry_loop      | "That would make a loop, in which a section is carried into itself."
 }
 
 pub spec fn is_well_formed(headings: [Heading]) -> Bool {
@@ -135,7 +139,9 @@ pub fn has_unique_ids(headings: [Heading]) -> Bool {
 pub fn follow_sections(edit headings: List<Heading>) {
   claim headings.size == (old headings).size
   claim every at, each in headings {
-    each.id == (old headings)[at].id and each.kind == (old headings)[at].kind
+    each.id == (old headings)[at].id
+      and each.kind == (old headings)[at].kind
+      and each.carried_to == (old headings)[at].carried_to
   }
 
   claim every at in 1..headings.size {

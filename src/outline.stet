@@ -1,6 +1,7 @@
-// The grouping rules: the headings, and the line that each account goes under. Nothing here knows
-// about years, so the rules can't differ between them.
+// The grouping rules: the headings, their carries, and the line that each account goes under.
+// Nothing here knows about years, so the rules can't differ between them.
 import json { Json }
+import ./carry
 import ./heading { Heading, Id, Kind, Refusal, depth_after, end_of, has_unique_ids }
 import ./money { Money, Side }
 
@@ -36,10 +37,16 @@ pub type Outline { pub readonly headings: List<Heading>, rules: Map<Text, Rule>,
     "a heading is signed differently from its section"
   claim has_unique_ids(@headings), "two headings have the same id"
   claim every each in @headings { each.id < @next_id }, "a heading's id is past next_id"
+  claim carry.only_from_sections(@headings), "a heading that isn't a section is carried"
+  claim carry.only_to_lines(@headings), "a section is carried to something that isn't a line"
+  claim not carry.has_loop(@headings), "a section is carried into itself"
 
   // A change to the headings leaves each account on its lines, or unplaced if it was. The methods
   // that are left out have claims of their own.
   claim every pub method except [place, unplace, remove] { same_lines(old self, self) }
+
+  // A carry follows its section and its line through every other edit.
+  claim every pub method except [carry, remove] { same_carries((old self).headings, @headings) }
 
 // The line that counts this side of the account, by its id, which lasts when its position changes.
 pub spec fn Outline.line_id(self, account: Str, side: Side) -> Id? {
@@ -48,6 +55,14 @@ pub spec fn Outline.line_id(self, account: Str, side: Side) -> Id? {
 
 pub spec fn same_lines(a: Outline, b: Outline) -> Bool {
   every account: Text, side: Side { a.line_id(account, side) == b.line_id(account, side) }
+}
+
+pub spec fn has_carry(headings: [Heading], section: Id, line: Id) -> Bool {
+  any each in headings { each.id == section and each.carried_to == line }
+}
+
+pub spec fn same_carries(a: [Heading], b: [Heading]) -> Bool {
+  every section: Id, line: Id { has_carry(a, section, line) == has_carry(b, section, line) }
 }
 
 pub Outline is Json { is_saved = true }
@@ -159,7 +174,25 @@ pub fn Outline.toggle_note(edit self, at: Size) {
   @replace_headings(headings)
 }
 
-// The headings beneath it take its place. If it's a line, its accounts become unplaced.
+// Carries a section to a line, or ends its carry if that's none.
+pub fn Outline.carry(edit self, at: Size, line: Size?) {
+  require at < @headings.size
+  require if line is some(to) { @is_line(to) }
+  claim if fails { identical(self, old self) }
+  claim if succeeds { carry.line_of(@headings, at) == line }
+  claim @headings.size == (old @headings).size and every other, each in @headings {
+    each.id == (old @headings)[other].id
+      and (other == at or each.carried_to == (old @headings)[other].carried_to)
+  }
+
+  if @headings[at].depth != 1 { fail Refusal.not_a_section }
+  var headings = copy @headings
+  headings[at].carried_to = line.map(to => @headings[to].id)
+  @replace_headings(headings)
+}
+
+// The headings beneath it take its place. If it's a line, its accounts become unplaced. Any carry
+// from it or to it ends.
 pub fn Outline.remove(edit self, at: Size) {
   require at < @headings.size
   claim if fails { identical(self, old self) }
@@ -173,11 +206,24 @@ pub fn Outline.remove(edit self, at: Size) {
     }
   }
 
+  claim if succeeds {
+    every section: Id, line: Id {
+      has_carry(@headings, section, line)
+        == (has_carry(old @headings, section, line)
+          and section != (old @headings)[at].id
+          and line != (old @headings)[at].id)
+    }
+  }
+
   var headings = copy @headings
   for part in at + 1..end_of(headings, at) { headings[part].depth -= 1 }
   _ = headings.remove(at)
+  carry.end_all_to(edit headings, @headings[at].id)
   proof removal_takes_one_id(@headings, headings, at)
+  proof removal_keeps_other_lines(@headings, headings, at)
+  proof removal_ends_its_carries(@headings, headings, at)
   @replace_headings(headings)
+  proof removal_keeps_other_accounts(old self, self, at)
 }
 
 pub type Step = up | down | inward | outward
@@ -214,7 +260,7 @@ pub fn Outline.move_under(edit self, at: Size, parent: Size) -> Size {
 }
 
 fn Outline.move_before(edit self, at: Size, before: Size, depth: Size) -> Size {
-  claim same_lines(old self, self)
+  claim same_lines(old self, self) and same_carries(old @headings, @headings)
 
   end = end_of(@headings, at)
   block = @headings[at..end].map(each => Heading {
@@ -225,6 +271,7 @@ fn Outline.move_before(edit self, at: Size, before: Size, depth: Size) -> Size {
   others = @headings[..at] + @headings[end..]
   new_at = if before <= at { before } else { before - block.size }
   proof moving_keeps_lines(@headings, at, end, block, new_at)
+  proof moving_keeps_carries(@headings, at, end, block, new_at)
   @replace_headings(others[..new_at] + block + others[new_at..])
   new_at
 }
@@ -246,8 +293,13 @@ fn Outline.replace_headings(edit self, take headings: List<Heading>) {
     every id: Id { has_line(@headings, id) == has_line(old headings, id) }
   }
 
+  claim if succeeds { same_carries(@headings, old headings) }
+
   heading.follow_sections(edit headings)
   if heading.shape_refusal(headings) is some(refusal) { fail refusal }
+  if not carry.only_from_sections(headings) { fail Refusal.carried_inside }
+  if carry.has_loop(headings) { fail Refusal.carry_loop }
+  if not carry.only_to_lines(headings) { panic("a carry ends when its line is removed") }
   if not has_unique_ids(headings) or headings.any(each => each.id >= @next_id) {
     panic("an edit never repeats or invents an id")
   }

@@ -1,4 +1,6 @@
-import ./samples { drawn, outline_of, position, put }
+import ./samples {
+  carried_outline, carries_in, carry_to, drawn, outline_of, position, profit_carries, put,
+}
 
 test "a heading is added inside a subtotal, after a line, or after a whole page" {
   var outline = Outline.new()
@@ -122,5 +124,100 @@ test "moving headings loses none, and every account stays with its line" (
 
     expect outline.headings[moved_to].id == before.headings[at].id and outline.headings.size == 12
     for line in lines { expect outline.line_for(line, 1) == position(outline, line) }
+  }
+}
+
+test "only a section is carried, and never into itself" {
+  var outline = carried_outline()
+  expect carry_to(
+    edit outline,
+    each("Capital", "Balance sheet"),
+    "Assets",
+  ) fails Refusal.not_a_section
+  expect carry_to(
+    edit outline,
+    "Equity",
+    each("Result", "Profit", "Sales"),
+  ) fails Refusal.carry_loop
+  expect carry_to(edit outline, "Assets", "Assets") fails Refusal.carry_loop
+  expect outline == carried_outline()
+}
+
+test "a move can't put a carried section under a subtotal or a note, or make a loop" {
+  var outline = carried_outline()
+  equity = position(outline, "Equity")
+  total = outline.add(position(outline, "Balance sheet"), :line, "Total")
+  carry_to(edit outline, "Equity", "Total")
+  if each(false, true) { outline.toggle_note(equity) }
+
+  before = copy outline
+  expect outline.move_under(position(outline, "Profit"), equity) fails Refusal.carried_inside
+  expect outline.move_under(total, equity) fails Refusal.carry_loop
+  expect outline.shift(total, :inward) fails Refusal.carry_loop
+  expect outline == before
+}
+
+test "a carry follows its section and its line" {
+  var outline = outline_of("A(a)", "B(b c)")
+  carry_to(edit outline, "A", "c")
+  outline.rename(outline.shift(position(outline, "c"), :up), "d")
+  outline.rename(outline.move_under(1, position(outline, "Balance sheet")), "C")
+  for title in ["B", "C"] {
+    outline.flip_signs(position(outline, title))
+    outline.toggle_note(position(outline, title))
+  }
+
+  expect drawn(outline) == "Income statement() Balance sheet(B(d b) C(a))"
+  expect carries_in(outline) == "C>d"
+}
+
+fn carries_without(title: Str) -> Text {
+  var outline = carried_outline()
+  carry_to(edit outline, "Equity", "Assets")
+  outline.remove(position(outline, title))
+  carries_in(outline)
+}
+
+test "removing a heading ends just the carries from it and to it" {
+  expect carries_without("Sales") == "Wages>Profit Profit>Result Equity>Assets"
+  expect carries_without("Profit") == "Equity>Assets"
+  expect carries_without("Result") == "Sales>Profit Wages>Profit Equity>Assets"
+  expect carries_without("Equity") == profit_carries
+}
+
+test "carries are saved, and an outline with a bad one isn't loaded" {
+  outline = carried_outline()
+  expect json.decode_saved<Outline>(outline.to_json()) == outline
+
+  // These are a subtotal, a heading that isn't there, and a line that's carried to Profit.
+  result = outline.headings[position(outline, "Result")].id
+  id = each(outline.headings[position(outline, "Equity")].id, Id(99), outline.headings[1].id)
+  bad_line = outline.to_json().replace(`"carried_to": ` + "{result}", `"carried_to": ` + "{id}")
+  expect json.decode_saved<Outline>(bad_line) fails _
+
+  // This makes a carried section a part of the subtotal above it.
+  var nested = outline_of("A() b c")
+  carry_to(edit nested, "b", "c")
+  saved = json.encode(nested).replace(`"title":"b","depth":1`, `"title":"b","depth":2`)
+  expect json.decode_saved<Outline>(saved) fails _
+}
+
+test "a carry is refused just when it would lead back to its section" (tries: List<(u8, u8)>) {
+  var outline = outline_of("A(a B(b)) c d", "#E(e) f g")
+  sections = ["A", "c", "d", "E", "f", "g"]
+  lines = [("a", 0), ("b", 0), ("c", 1), ("d", 2), ("e", 3), ("f", 4), ("g", 5)]
+  var goes_to = List<Int?>.filled(sections.size, none)  // the section that has each one's line
+  for (from, to) in tries {
+    section = Int(from) % sections.size
+    (line, its_section) = lines[Int(to) % lines.size]
+    var reached: Int? = its_section
+    while reached is some(other) and other != section { reached = goes_to[other] }
+
+    if reached is none {
+      carry_to(edit outline, sections[section], line)
+      goes_to[section] = its_section
+    } else {
+      expect carry_to(edit outline, sections[section], line) fails Refusal.carry_loop
+    }
   }
 }

@@ -56,6 +56,48 @@ pub fn put(edit outline: Outline, account: Str, line: Str, if_credit: Str? = non
   outline.place(account, Placement { debit: position(outline, line), credit })
 }
 
+pub fn carry_to(edit outline: Outline, section: Str, line: Str) {
+  outline.carry(position(outline, section), position(outline, line))
+}
+
+// Lists an outline's carries, as in "Sales>Profit Profit>Result".
+pub fn carries_in(outline: Outline) -> Text {
+  outline.headings
+    .filter_map(section => {
+      line = try outline.headings.first_where(each => each.id == section.carried_to)
+      "{section.title}>{line.title}"
+    })
+    .join(" ")
+}
+
+// The books of a year that hasn't been closed, so its profit isn't among the equity's figures.
+pub const open_year: List<Text> = [
+  "1920,Bank,1500800,900000",
+  "2000,Share capital,-1000350,-1000000",
+  "3000,Power,-900700,-300000",
+  "5000,Pay,400250,400000",
+]
+
+pub fn uncarried_outline() -> Outline {
+  var outline = outline_of("Sales Wages Profit", "Assets Equity(Capital Result)")
+  put(edit outline, "1920", "Assets")
+  put(edit outline, "2000", "Capital")
+  put(edit outline, "3000", "Sales")
+  put(edit outline, "5000", "Wages")
+  for title in ["Sales", "Profit", "Equity"] { outline.flip_signs(position(outline, title)) }
+  outline
+}
+
+pub const profit_carries = "Sales>Profit Wages>Profit Profit>Result"
+
+pub fn carried_outline() -> Outline {
+  var outline = uncarried_outline()
+  carry_to(edit outline, "Sales", "Profit")
+  carry_to(edit outline, "Wages", "Profit")
+  carry_to(edit outline, "Profit", "Result")
+  outline
+}
+
 // Reads the exact amounts in a printed row, such as "1,000.00 Cr" and "0.00", as signed cents.
 pub fn exact_cents(row: Str) -> List<Int> {
   words = row.words().list()
