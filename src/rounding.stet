@@ -4,6 +4,9 @@
 // subtotal are made to meet it, by rounding the other way those that were closest to halfway.
 // A page's parts, which are sections, also have to balance wherever they do so exactly. If sharing
 // out page by page doesn't achieve that, they're rounded by their running total instead.
+//
+// A carried section is a part of its line, and not of its page. Whatever else a line comes to is
+// its own figures, which are one more part.
 import ./money { Money, max_volume }
 
 part rounding/runs, proofs/rounding, proofs/runs
@@ -11,8 +14,8 @@ part rounding/runs, proofs/rounding, proofs/runs
 const cents_per_unit = 100_000
 
 pub data Cell {
-  parent: Size?,  // the subtotal that it's part of, or none at the top
-  depth: Size,    // 0 for a page, and 1 for a section
+  parent: Size?,  // the subtotal or line that it's part of, or none at the top
+  depth: Size,    // 0 for a page, and 1 for a section that isn't carried
   is_subtotal: Bool,
   exact: Money,
   rounded: Int = 0,
@@ -31,22 +34,35 @@ pub spec fn volume_under(cells: [Cell], parent: Size?) -> Int {
   cells.sum(cell => if cell.parent == parent { cell.exact.units.abs() } else { 0 })
 }
 
-pub spec fn is_within_limit(cells: [Cell]) -> Bool {
-  every parent: Size? { volume_under(cells, parent) <= max_volume.units }
+// The cents in a cell that aren't in its parts.
+pub spec fn own_cents(cells: [Cell], at: Size) -> Int {
+  require at < cells.size
+
+  cells[at].exact.units - exact_under(cells, at)
 }
+
+pub spec fn is_within(cells: [Cell], limit: Int) -> Bool {
+  (every parent: Size? { volume_under(cells, parent) <= limit }) and every at in 0..cells.size {
+    volume_under(cells, at) + own_cents(cells, at).abs() <= limit
+  }
+}
+
+pub spec fn is_within_limit(cells: [Cell]) -> Bool { is_within(cells, max_volume.units) }
 
 // The number is less than a thousand from the true value, which is in cents.
 pub spec fn is_close(thousands: Int, cents: Int) -> Bool {
   -100_000 < thousands * 100_000 - cents < 100_000
 }
 
-// The cells at the top are pages, and any other is part of the nearest one above that's less deep.
+// The cells at the top are pages, and any other is one deeper than its parent. A page's parts come
+// after it, and before the next page.
 pub spec fn is_in_reading_order(cells: [Cell]) -> Bool {
   every at, cell in cells {
     if cell.parent is some(parent) {
-      parent < at
+      parent < cells.size
         and cell.depth == cells[parent].depth + 1
-        and every between in parent + 1..at { cells[between].depth >= cell.depth }
+        and (cell.depth > 1
+          or (parent < at and every between in parent + 1..at { cells[between].depth > 0 }))
     } else {
       cell.depth == 0 and cell.is_subtotal
     }
@@ -62,6 +78,18 @@ pub spec fn is_exactly_added_up(cells: [Cell]) -> Bool {
 spec fn pages_add_up(cells: [Cell]) -> Bool {
   every at, cell in cells {
     if cell.depth == 0 { cell.rounded == rounded_under(cells, at) }
+  }
+}
+
+// A subtotal prints the sum of its parts. What a line prints beyond its parts is close to its own
+// figures.
+pub spec fn is_settled(cells: [Cell], at: Size) -> Bool {
+  require at < cells.size
+
+  if cells[at].is_subtotal {
+    cells[at].rounded == rounded_under(cells, at)
+  } else {
+    is_close(cells[at].rounded - rounded_under(cells, at), own_cents(cells, at))
   }
 }
 
@@ -108,10 +136,7 @@ pub fn round(edit cells: List<Cell>, keeps_balance: Bool = true) {
   claim terminates
   claim same_amounts(cells, old cells)
   claim every cell in cells { is_close(cell.rounded, cell.exact.units) }
-  claim every at, cell in cells {
-    if cell.is_subtotal { cell.rounded == rounded_under(cells, at) }
-  }
-
+  claim every at in 0..cells.size { is_settled(cells, at) }
   claim is_close(rounded_under(cells, none), exact_under(old cells, none))
   claim if keeps_balance { runs_balance(cells) }
 
@@ -167,26 +192,31 @@ fn share_out_sections(edit cells: List<Cell>) {
   claim terminates
   claim same_amounts(cells, old cells)
   claim every cell in cells { is_close(cell.rounded, cell.exact.units) }
-  claim every at, cell in cells {
-    if cell.is_subtotal { cell.rounded == rounded_under(cells, at) }
-  }
-
+  claim every at in 0..cells.size { is_settled(cells, at) }
   claim rounded_under(cells, none) == rounded_under(old cells, none)
   claim every at, cell in cells {
     if cell.depth <= 1 { cell.rounded == (old cells)[at].rounded }
   }
 
-  for at in 0..cells.size {
-    invariant same_amounts(cells, old cells) and pages_add_up(cells)
-
-    // A subtotal is settled before its parts are, so those above this one stay added up.
-    invariant every done in 0..at {
-      if cells[done].is_subtotal { cells[done].rounded == rounded_under(cells, done) }
+  // A cell is settled before its parts are, so those that are done stay settled.
+  order = List.filled_by(cells.size, at => Size(at)).sorted_by(at => cells[at].depth)
+  for at in order {
+    if cells[at].depth == 0 { continue }
+    if cells[at].is_subtotal {
+      share_out(edit cells, at, cells[at].rounded)
+    } else {
+      share_out_line(edit cells, at)
     }
-
-    if cells[at].depth == 0 or not cells[at].is_subtotal { continue }
-    share_out(edit cells, at, cells[at].rounded)
   }
+}
+
+// Makes the sections that are carried to a line, and its own figures, meet it.
+fn share_out_line(edit cells: List<Cell>, line: Size) {
+  section = cells.first_where(cell => cell.parent == line) else return
+  own = cells[line].exact - total_under(cells, line)
+  cells.push(Cell { ..section, is_subtotal: false, exact: own, rounded: nearest(own) })
+  share_out(edit cells, line, cells[line].rounded)
+  _ = cells.pop()
 }
 
 // Each run of sections that comes to zero is settled by itself, and the rest meet `total`.

@@ -1,9 +1,10 @@
 // Applies an outline to both years' figures, which gives every number that's printed.
+import ./carry
 import ./figures { Figure, Figures, Year, volume }
 import ./heading { Heading }
-import ./money { max_volume }
+import ./money { Money, max_volume }
 import ./outline { Outline }
-import ./rounding { Cell, exact_under, is_close, rounded_under, volume_under }
+import ./rounding { Cell, exact_under, is_close, own_cents, rounded_under, volume_under }
 
 part proofs/statement
 
@@ -18,6 +19,8 @@ pub type Statement {
   claim counts_each_figure_once(@current, @outline, @figures.all, :current)
   claim counts_each_figure_once(@previous, @outline, @figures.all, :previous)
   claim adds_up(@current, @outline.headings) and adds_up(@previous, @outline.headings)
+  claim carries_add_up(@current, @outline, @figures.all, :current)
+  claim carries_add_up(@previous, @outline, @figures.all, :previous)
   claim stays_close(@current) and stays_close(@previous)
   claim balances(@current, @outline.headings) and balances(@previous, @outline.headings)
 
@@ -73,11 +76,12 @@ spec fn counts_each_figure_once(
   figures: [Figure],
   year: Year,
 ) -> Bool {
-  // Each line has just the figures that the rules send to it.
+  // Each line has just the figures that the rules send to it, and the sections carried to it.
   mirrors(cells, outline.headings)
     and (every at, each in outline.headings {
       if each.kind is :line {
-        cells[at].exact.units == signed(each, line_total(outline, figures, year, at))
+        signed(each, cells[at].exact.units)
+          == line_total(outline, figures, year, at) + exact_net(cells, outline.headings, at)
       }
     })
     // Not a cent is lost or counted twice: the pages and the unplaced figures come to the whole.
@@ -97,14 +101,26 @@ spec fn adds_up(cells: [Cell], headings: [Heading]) -> Bool {
   }
 }
 
+// A line's number, less those of the sections carried to it, is close to its own figures.
+spec fn carries_add_up(cells: [Cell], outline: Outline, figures: [Figure], year: Year) -> Bool {
+  cells.size == outline.headings.size and every at, each in outline.headings {
+    if each.kind is :line {
+      is_close(
+        signed(each, cells[at].rounded) - rounded_net(cells, outline.headings, at),
+        line_total(outline, figures, year, at),
+      )
+    }
+  }
+}
+
 // Each number is less than a thousand from its true value, and so are all the pages together.
 spec fn stays_close(cells: [Cell]) -> Bool {
   (every cell in cells { is_close(cell.rounded, cell.exact.units) })
     and is_close(rounded_under(cells, none), exact_under(cells, none))
 }
 
-// Any unbroken run of sections that balances exactly also does in print, wherever it starts and
-// whatever pages it's on.
+// Any run of the sections that aren't carried that balances exactly also does in print, wherever it
+// starts and whatever pages it's on.
 spec fn balances(cells: [Cell], headings: [Heading]) -> Bool {
   cells.size == headings.size and every end in 0..=cells.size {
     every start in 0..=end {
@@ -118,26 +134,35 @@ spec fn balances(cells: [Cell], headings: [Heading]) -> Bool {
 // The sections among the headings from `start` up to `end`, with debits positive.
 spec fn exact_run(cells: [Cell], headings: [Heading], start: Size, end: Size) -> Int {
   range_list(start, min(end, min(cells.size, headings.size))).sum(at => {
-    if headings[at].depth == 1 { signed(headings[at], cells[at].exact.units) } else { 0 }
+    if headings[at].depth == 1 and carry.line_of(headings, at) is none {
+      signed(headings[at], cells[at].exact.units)
+    } else {
+      0
+    }
   })
 }
 
 spec fn rounded_run(cells: [Cell], headings: [Heading], start: Size, end: Size) -> Int {
   range_list(start, min(end, min(cells.size, headings.size))).sum(at => {
-    if headings[at].depth == 1 { signed(headings[at], cells[at].rounded) } else { 0 }
+    if headings[at].depth == 1 and carry.line_of(headings, at) is none {
+      signed(headings[at], cells[at].rounded)
+    } else {
+      0
+    }
   })
 }
 
-// A page's sections may be signed differently, so these add them up with debits positive.
-spec fn exact_net(cells: [Cell], headings: [Heading], page: Size) -> Int {
+// The sections that a page or a line counts may be signed differently, so these add them up with
+// debits positive.
+spec fn exact_net(cells: [Cell], headings: [Heading], parent: Size) -> Int {
   range_list(0, min(cells.size, headings.size)).sum(at => {
-    if cells[at].parent == page { signed(headings[at], cells[at].exact.units) } else { 0 }
+    if cells[at].parent == parent { signed(headings[at], cells[at].exact.units) } else { 0 }
   })
 }
 
-spec fn rounded_net(cells: [Cell], headings: [Heading], page: Size) -> Int {
+spec fn rounded_net(cells: [Cell], headings: [Heading], parent: Size) -> Int {
   range_list(0, min(cells.size, headings.size)).sum(at => {
-    if cells[at].parent == page { signed(headings[at], cells[at].rounded) } else { 0 }
+    if cells[at].parent == parent { signed(headings[at], cells[at].rounded) } else { 0 }
   })
 }
 
@@ -167,8 +192,8 @@ spec fn signed(heading: Heading, number: Int) -> Int {
 // The cells are those of these headings.
 spec fn mirrors(cells: [Cell], headings: [Heading]) -> Bool {
   cells.size == headings.size and every at, cell in cells {
-    cell.parent == heading.parent_of(headings, at)
-      and cell.depth == headings[at].depth
+    cell.parent == carry.counted_in(headings, at)
+      and cell.depth == (if cell.parent is some(parent) { cells[parent].depth + 1 } else { 0 })
       and cell.is_subtotal == (headings[at].kind is not :line)
   }
 }
@@ -180,6 +205,7 @@ fn printed_column(outline: Outline, figures: [Figure], year: Year) -> List<Cell>
   claim terminates
   claim counts_each_figure_once(result, outline, figures, year)
   claim adds_up(result, outline.headings)
+  claim carries_add_up(result, outline, figures, year)
   claim stays_close(result)
   claim balances(result, outline.headings)
 
@@ -202,85 +228,46 @@ fn exact_column(outline: Outline, figures: [Figure], year: Year) -> List<Cell> {
   claim never panics
   claim terminates
   claim mirrors(result, outline.headings) and rounding.is_within_limit(result)
-  claim every at, cell in result {
-    cell.exact.units
-      == if cell.is_subtotal {
-        exact_under(result, at)
-      } else {
-        line_total(outline, figures, year, at)
-      }
+  claim rounding.is_exactly_added_up(result)
+  claim every at in 0..result.size {
+    own_cents(result, at) == line_total(outline, figures, year, at)
   }
 
   claim exact_under(result, none) + unplaced_total(outline, figures, year)
     == figures.sum(figure => figure.amount(year).units)
 
-  var cells = empty_cells(outline.headings)
-  count_figures(edit cells, outline, figures, year)
-  add_up(edit cells)
-  proof top_equals_lines(cells)
+  var cells = empty_cells(outline)
+  for done, figure in figures {
+    invariant rounding.is_within(cells, volume(figures[..done], year))
+
+    proof volume_grows(figures, done, year)
+    amount = figure.amount(year)
+    if outline.line_for(figure.account, amount) is some(line) { count(edit cells, line, amount) }
+  }
+
   cells
 }
 
-fn empty_cells(headings: [Heading]) -> List<Cell> {
-  claim mirrors(result, headings)
+fn empty_cells(outline: Outline) -> List<Cell> {
+  claim mirrors(result, outline.headings)
   claim every cell in result { cell.exact == 0 }
 
+  headings = outline.headings
+  levels = carry.levels(headings) else panic("an outline has no loop")
   List.filled_by(headings.size, at => Cell {
-    parent: heading.parent_of(headings, at),
-    depth: headings[at].depth,
+    parent: carry.counted_in(headings, at),
+    depth: levels[at],
     is_subtotal: headings[at].kind is not :line,
     exact: 0,
   })
 }
 
-fn count_figures(edit cells: List<Cell>, outline: Outline, figures: [Figure], year: Year) {
-  proved require mirrors(cells, outline.headings)
-  proved require every cell in cells { cell.exact == 0 }
-  proved require volume(figures, year) <= max_volume.units
-  claim never panics
-  claim mirrors(cells, outline.headings)
-  claim all_volume(cells) <= volume(figures, year)
-  claim every at, cell in cells { cell.exact.units == line_total(outline, figures, year, at) }
-  claim all_lines(cells) + unplaced_total(outline, figures, year)
-    == figures.sum(figure => figure.amount(year).units)
-
-  for done, figure in figures {
-    invariant all_lines(cells) + unplaced_total(outline, figures[..done], year)
-      == figures[..done].sum(each => each.amount(year).units)
-    invariant all_volume(cells) <= volume(figures[..done], year)
-
-    proof each_is_in_volume(cells)
-    proof volume_grows(figures, done, year)
-    amount = figure.amount(year)
-    if outline.line_for(figure.account, amount) is some(line) { cells[line].exact += amount }
-  }
-}
-
-// Works from the bottom, so that a subtotal's parts are known before it is.
-fn add_up(edit cells: List<Cell>) {
-  proved require parents_are_subtotals(cells)
-  proved require all_volume(cells) <= max_volume.units
-  proved require every cell in cells {
-    if cell.is_subtotal { cell.exact == 0 }
-  }
-
-  claim never panics
-  claim rounding.is_within_limit(cells)
-  claim same_lines(cells, old cells)
-  claim all_lines(cells) == all_lines(old cells)
-  claim every at, cell in cells {
-    if cell.is_subtotal { cell.exact.units == exact_under(cells, at) }
-  }
-
-  for at in reverse 0..cells.size {
-    invariant volume_before(cells, at) <= max_volume.units
-    invariant every later in at..cells.size { volume_under(cells, later) <= max_volume.units }
-    invariant every cell in cells[..at] {
-      if cell.is_subtotal { cell.exact == 0 }
-    }
-
-    proof volume_splits(cells, at)
-    if cells[at].is_subtotal { cells[at].exact = rounding.total_under(cells, at) }
+// Adds an amount to a line, and to each heading on its way from there to a page.
+fn count(edit cells: List<Cell>, line: Size, amount: Money) {
+  var next: Size? = line
+  while next is some(at) {
+    cells[at].exact += amount
+    next = cells[at].parent
   }
 }
 

@@ -1,4 +1,6 @@
-import ./samples { figures_of, outline_of, position, put }
+import ./samples {
+  carried_outline, carry_to, figures_of, open_year, outline_of, position, put, uncarried_outline,
+}
 
 fn Statement.numbers(self, title: Str) -> (Int, Int) {
   at = position(@outline, title)
@@ -191,4 +193,58 @@ test "the largest amounts that a file may have don't overflow" {
   rows = ["1,,9999999999999500,-9999999999999500", "2,,500,-500"]
   expect Statement.new(outline, figures_of(rows)).numbers("Total")
     == (10_000_000_000_000, -10_000_000_000_000)
+}
+
+fn open_books(outline: Outline) -> Statement {
+  Statement.new(outline, figures_of(open_year.map(row => row[..])))
+}
+
+test "with no carries, an open year's profit is missing from its equity" {
+  statement = open_books(uncarried_outline())
+  expect statement.numbers("Sales") == (900, 300) and statement.numbers("Profit") == (0, 0)
+  expect statement.numbers("Assets") == (1501, 900) and statement.numbers("Equity") == (1001, 1000)
+}
+
+test "a profit that's carried into equity prints the same in both places" {
+  statement = open_books(carried_outline())
+  expect statement.numbers("Sales") == (901, 300) and statement.numbers("Wages") == (400, 400)
+  expect statement.numbers(each("Profit", "Result")) == (501, -100)
+  expect statement.numbers("Capital") == (1000, 1000)
+  expect statement.numbers(each("Assets", "Equity")) == (1501, 900)
+
+  page = position(statement.outline, each("Income statement", "Balance sheet"))
+  expect statement.column(each(Year.all))[page].exact == 0
+}
+
+test "a line comes to its own figures and what's carried to it" {
+  var outline = carried_outline()
+  carry_to(edit outline, "Profit", "Capital")
+  statement = open_books(outline)
+  expect statement.numbers("Capital") == (1501, 900) and statement.numbers("Result") == (0, 0)
+  expect statement.numbers("Profit") == (501, -100)
+}
+
+// Returns what's printed for a line, and then for the sections carried to it. All of them have
+// debits positive. `beside` is on another line of the same subtotal, which can make this one give
+// way.
+fn printed_parts(sections: [Int], own: Int, beside: Int = 0) -> List<Int> {
+  var outline = outline_of("", "Total(Line Other)")
+  var rows: List<Text> = ["Line,,{own},", "Other,,{beside},"]
+  for title in ["Line", "Other"] { put(edit outline, title, title) }
+  for at, amount in sections {
+    _ = outline.add(0, :line, "s{at}")
+    put(edit outline, "s{at}", "s{at}")
+    carry_to(edit outline, "s{at}", "Line")
+    rows.push("s{at},,{amount},")
+  }
+
+  statement = Statement.new(outline, figures_of(rows.map(row => row[..])))
+  [statement.numbers("Line").0] + List.filled_by(sections.size, at => statement.numbers("s{at}").0)
+}
+
+test "carried sections and a line's own figures give way as a subtotal's parts do" {
+  expect printed_parts([1300, 1450], 1400) == [4, 1, 2]
+  expect printed_parts([1300, 1400], 1450) == [4, 1, 1]
+  expect printed_parts([400, 400], 400) == [1, 1, 0]
+  expect printed_parts([400, 450], -450, beside: 300) == [1, 0, 1]
 }

@@ -1,20 +1,6 @@
 // Terms and lemmas for the claims in statement.stet.
 part of statement
 
-spec fn all_lines(cells: [Cell]) -> Int {
-  cells.sum(cell => if cell.is_subtotal { 0 } else { cell.exact.units })
-}
-
-// The lists differ only in their subtotals' amounts.
-spec fn same_lines(a: [Cell], b: [Cell]) -> Bool {
-  a.size == b.size and every at in 0..a.size {
-    a[at].parent == b[at].parent
-      and a[at].depth == b[at].depth
-      and a[at].is_subtotal == b[at].is_subtotal
-      and (a[at].is_subtotal or a[at].exact == b[at].exact)
-  }
-}
-
 spec fn is_turned(turned: [Cell], cells: [Cell], headings: [Heading]) -> Bool {
   turned.size == cells.size and cells.size == headings.size and every at, cell in cells {
     turned[at].parent == cell.parent
@@ -23,47 +9,6 @@ spec fn is_turned(turned: [Cell], cells: [Cell], headings: [Heading]) -> Bool {
       and turned[at].exact.units == signed(headings[at], cell.exact.units)
       and turned[at].rounded == signed(headings[at], cell.rounded)
   }
-}
-
-spec fn parents_are_subtotals(cells: [Cell]) -> Bool {
-  every at, cell in cells {
-    if cell.parent is some(parent) { parent < at and cells[parent].is_subtotal }
-  }
-}
-
-// The cents in the cells that are at the top, or whose parents are before `from`.
-spec fn hanging_before(cells: [Cell], from: Int) -> Int {
-  cells.sum(cell => if cell.parent is some(parent) and parent >= from {
-    0
-  } else {
-    cell.exact.units
-  })
-}
-
-// Opening the first subtotals, one at a time, leaves the total as it was.
-proof fn opening_keeps_total(cells: [Cell], count: Size) {
-  require count <= cells.size and parents_are_subtotals(cells)
-  require every at, cell in cells {
-    if cell.is_subtotal { cell.exact.units == exact_under(cells, at) }
-  }
-
-  claim hanging_before(cells, count)
-    == exact_under(cells, none)
-      + cells[..count].sum(cell => cell.exact.units)
-      - all_lines(cells[..count])
-
-  if count > 0 { opening_keeps_total(cells, count - 1) }
-}
-
-proof fn top_equals_lines(cells: [Cell]) {
-  require parents_are_subtotals(cells)
-  require every at, cell in cells {
-    if cell.is_subtotal { cell.exact.units == exact_under(cells, at) }
-  }
-
-  claim exact_under(cells, none) == all_lines(cells)
-
-  opening_keeps_total(cells, cells.size)
 }
 
 proof fn turned_sums(
@@ -98,26 +43,6 @@ proof fn turning_keeps_sums(turned: [Cell], cells: [Cell], outline: Outline, par
 
   top = outline.headings[parent]
   if top.kind is not :page { turned_sums(turned, cells, outline.headings, parent, top) }
-}
-
-spec fn all_volume(cells: [Cell]) -> Int { cells.sum(cell => cell.exact.units.abs()) }
-
-// As `hanging_before`, but ignoring signs. Adding up a subtotal can only make this smaller.
-spec fn volume_before(cells: [Cell], from: Int) -> Int {
-  cells.sum(cell => if cell.parent is some(parent) and parent >= from {
-    0
-  } else {
-    cell.exact.units.abs()
-  })
-}
-
-proof fn volume_splits(cells: [Cell], at: Size) {
-  claim volume_before(cells, at + 1) == volume_before(cells, at) + volume_under(cells, at)
-  claim volume_before(cells, at) >= 0 and volume_under(cells, at) >= 0
-}
-
-proof fn each_is_in_volume(cells: [Cell]) {
-  claim every cell in cells { cell.exact.units.abs() <= all_volume(cells) }
 }
 
 proof fn volume_grows(figures: [Figure], done: Size, year: Year) {
