@@ -66,9 +66,9 @@ None.
   parts then give way as above.
 - A line is rounded before the sections that are carried to it. Its parts are those sections, in
   reading order, and last its own figures as one amount. They give way as a subtotal's parts do.
-- If that leaves a run of those sections out of balance, just that line's parts are rounded again,
-  by their running total as above. If they'd then miss the line's number, the point where the
-  running total goes up to the next thousand is moved from the half, by the least that meets it.
+- If that leaves a run of those sections out of balance, just they are rounded again, by their
+  running total as above, and the line's own figures take the rest. If those would then be a
+  thousand off, the running total goes up at the nearest point to the half that avoids it.
 - A statement can be published with a page that doesn't net to zero, after a warning. That names the
   first such page, and this year if it's out in both.
 - A statement can be published with unplaced figures, after a warning. They're listed in exact

@@ -82,7 +82,7 @@ spec fn pages_add_up(cells: [Cell]) -> Bool {
 }
 
 // A subtotal prints the sum of its parts. What a line prints beyond its parts is close to its own
-// figures.
+// figures, and the sections that are carried to it balance wherever they do so exactly.
 pub spec fn is_settled(cells: [Cell], at: Size) -> Bool {
   require at < cells.size
 
@@ -90,6 +90,7 @@ pub spec fn is_settled(cells: [Cell], at: Size) -> Bool {
     cells[at].rounded == rounded_under(cells, at)
   } else {
     is_close(cells[at].rounded - rounded_under(cells, at), own_cents(cells, at))
+      and runs_balance(cells, :parts_of(at))
   }
 }
 
@@ -138,10 +139,10 @@ pub fn round(edit cells: List<Cell>, keeps_balance: Bool = true) {
   claim every cell in cells { is_close(cell.rounded, cell.exact.units) }
   claim every at in 0..cells.size { is_settled(cells, at) }
   claim is_close(rounded_under(cells, none), exact_under(old cells, none))
-  claim if keeps_balance { runs_balance(cells) }
+  claim if keeps_balance { runs_balance(cells, uncarried) }
 
   round_by_page(edit cells, keeps_balance)
-  if keeps_balance and not is_balanced(cells) { round_by_running_total(edit cells) }
+  if keeps_balance and not is_balanced(cells, uncarried) { round_by_running_total(edit cells) }
   spec settled = cells
   share_out_sections(edit cells)
   proof same_sections_balance(cells, settled)
@@ -217,6 +218,7 @@ fn share_out_line(edit cells: List<Cell>, line: Size) {
   cells.push(Cell { ..section, is_subtotal: false, exact: own, rounded: nearest(own) })
   share_out(edit cells, line, cells[line].rounded)
   _ = cells.pop()
+  if not is_balanced(cells, :parts_of(line)) { round_carried_by_running_total(edit cells, line) }
 }
 
 // Each run of sections that comes to zero is settled by itself, and the rest meet `total`.

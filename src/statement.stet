@@ -119,37 +119,46 @@ spec fn stays_close(cells: [Cell]) -> Bool {
     and is_close(rounded_under(cells, none), exact_under(cells, none))
 }
 
-// Any run of the sections that aren't carried that balances exactly also does in print, wherever it
-// starts and whatever pages it's on.
+// Any run of sections that go to the same place, and that balances exactly, also does in print,
+// wherever it starts and whatever pages it's on.
 spec fn balances(cells: [Cell], headings: [Heading]) -> Bool {
+  balances_at(cells, headings, none) and every line, each in headings {
+    if each.kind is :line { balances_at(cells, headings, line) }
+  }
+}
+
+// This covers the sections that are carried to `line`, or that aren't carried if it's none.
+spec fn balances_at(cells: [Cell], headings: [Heading], line: Size?) -> Bool {
   cells.size == headings.size and every end in 0..=cells.size {
     every start in 0..=end {
-      if exact_run(cells, headings, start, end) == 0 {
-        rounded_run(cells, headings, start, end) == 0
+      if exact_run(cells, headings, line, start, end) == 0 {
+        rounded_run(cells, headings, line, start, end) == 0
       }
     }
   }
 }
 
-// The sections among the headings from `start` up to `end`, with debits positive.
-spec fn exact_run(cells: [Cell], headings: [Heading], start: Size, end: Size) -> Int {
+// Those of the sections that are among the headings from `start` up to `end`, with debits positive.
+spec fn exact_run(cells: [Cell], headings: [Heading], line: Size?, start: Size, end: Size) -> Int {
   range_list(start, min(end, min(cells.size, headings.size))).sum(at => {
-    if headings[at].depth == 1 and carry.line_of(headings, at) is none {
-      signed(headings[at], cells[at].exact.units)
-    } else {
-      0
-    }
+    if goes_to(headings, at, line) { signed(headings[at], cells[at].exact.units) } else { 0 }
   })
 }
 
-spec fn rounded_run(cells: [Cell], headings: [Heading], start: Size, end: Size) -> Int {
+spec fn rounded_run(
+  cells: [Cell],
+  headings: [Heading],
+  line: Size?,
+  start: Size,
+  end: Size,
+) -> Int {
   range_list(start, min(end, min(cells.size, headings.size))).sum(at => {
-    if headings[at].depth == 1 and carry.line_of(headings, at) is none {
-      signed(headings[at], cells[at].rounded)
-    } else {
-      0
-    }
+    if goes_to(headings, at, line) { signed(headings[at], cells[at].rounded) } else { 0 }
   })
+}
+
+spec fn goes_to(headings: [Heading], at: Size, line: Size?) -> Bool {
+  at < headings.size and headings[at].depth == 1 and carry.line_of(headings, at) == line
 }
 
 // The sections that a page or a line counts may be signed differently, so these add them up with
@@ -218,7 +227,7 @@ fn printed_column(outline: Outline, figures: [Figure], year: Year) -> List<Cell>
   turn_signs(edit cells, outline.headings)
   proof turned_column_adds_up(cells, unturned, outline)
   proof turning_keeps_pages(cells, unturned, outline)
-  proof turned_runs_balance(cells, unturned, outline.headings)
+  proof turned_runs_balance(cells, unturned, outline)
   cells
 }
 

@@ -248,3 +248,50 @@ test "carried sections and a line's own figures give way as a subtotal's parts d
   expect printed_parts([400, 400], 400) == [1, 1, 0]
   expect printed_parts([400, 450], -450, beside: 300) == [1, 0, 1]
 }
+
+test "in a closed year, the profit and its transfer print the same" {
+  var outline = carried_outline()
+  _ = outline.add(position(outline, "Profit"), :line, "Transferred")
+  put(edit outline, "2050", "Result")
+  put(edit outline, "8960", "Transferred")
+  carry_to(edit outline, "Transferred", "Result")
+  rows = open_year.map(row => row.replace("1500800", "1700770"))
+    + ["2050,Retained,-700420,", "8960,Transfer,500450,"]
+  statement = Statement.new(outline, figures_of(rows.map(row => row[..])))
+  expect statement.numbers(each("Assets", "Equity")) == (1701, 900)
+  expect statement.numbers("Result") == (701, -100) and statement.numbers("Capital") == (1000, 1000)
+  expect statement.numbers("Profit") == (500, -100) and statement.numbers("Transferred") == (500, 0)
+  expect statement.numbers("Sales") == (900, 300) and statement.numbers("Wages") == (400, 400)
+}
+
+test "if a run of carried sections would be out of balance, they follow their running total" {
+  expect printed_parts([300, 1450, -1450], 300) == [1, 0, 2, -2]
+
+  // The line gives way here. Its own figures take that if they can, and else its sections do.
+  expect printed_parts([1450, -1450], 400, beside: 300) == [1, 1, -1]
+  expect printed_parts([1450, -1450, 400], 0, beside: 300) == [1, 2, -2, 1]
+}
+
+type Fifties = Int where -30 <= it <= 30
+type Carried = List<Fifties> where it.size <= 12
+
+test "a line's parts keep their shares unless that unbalances a run, and credits are as debits" (
+  fifties: Carried,
+  own: Fifties,
+  beside: Fifties,
+) {
+  // Each section is followed by its opposite in half of the runs.
+  sections = if each(false, true) {
+    fifties.flat_map(count => [count * 50, count * -50])
+  } else {
+    fifties.map(count => count * 50)
+  }
+
+  printed = printed_parts(sections, own * 50, beside * 50)
+  expect not has_unbalanced_run(sections, printed[1..])
+  expect printed_parts(sections.map(amount => -amount), own * -50, beside * -50)
+    == printed.map(number => -number)
+
+  shares = shared_out(sections + [own * 50], printed[0])[..sections.size]
+  if not has_unbalanced_run(sections, shares) { expect printed[1..] == shares }
+}

@@ -1,15 +1,15 @@
 // Lemmas for the claims in rounding/runs.stet.
 part of rounding
 
-proof fn same_depth_totals(a: [Cell], b: [Cell], depth: Size) {
+proof fn same_group_totals(a: [Cell], b: [Cell], group: Group) {
   require same_amounts(a, b)
   require every at, cell in a {
-    if cell.depth == depth { cell.rounded == b[at].rounded }
+    if cell.is_in(group) { cell.rounded == b[at].rounded }
   }
 
   claim every end in 0..=a.size {
-    exact_at(a[..end], depth) == exact_at(b[..end], depth)
-      and rounded_at(a[..end], depth) == rounded_at(b[..end], depth)
+    exact_in(a[..end], group) == exact_in(b[..end], group)
+      and rounded_in(a[..end], group) == rounded_in(b[..end], group)
   }
 }
 
@@ -19,18 +19,18 @@ proof fn same_sections_balance(a: [Cell], b: [Cell]) {
     if cell.depth == 1 { cell.rounded == b[at].rounded }
   }
 
-  claim if runs_balance(b) { runs_balance(a) }
+  claim if runs_balance(b, uncarried) { runs_balance(a, uncarried) }
 
-  same_depth_totals(a, b, 1)
+  same_group_totals(a, b, uncarried)
 }
 
-proof fn same_depth_tracks(a: [Cell], b: [Cell], depth: Size, half: Int) {
-  require same_amounts(a, b) and tracks(b, depth, half)
+proof fn same_group_tracks(a: [Cell], b: [Cell], group: Group, half: Int) {
+  require same_amounts(a, b) and tracks(b, group, half)
   require every at, cell in a {
-    if cell.depth == depth { cell.rounded == b[at].rounded }
+    if cell.is_in(group) { cell.rounded == b[at].rounded }
   }
 
-  claim tracks(a, depth, half)
+  claim tracks(a, group, half)
 }
 
 // Where the next page begins, or else the end.
@@ -49,10 +49,12 @@ proof fn page_is_a_run(cells: [Cell], page: Size, end: Size) {
   require is_in_reading_order(cells) and page < end <= cells.size and cells[page].depth == 0
   require every at in page + 1..end { cells[at].depth > 0 }
   require end == cells.size or cells[end].depth == 0
-  claim exact_at(cells[..end], 1) == exact_at(cells[..page], 1) + exact_under(cells, page)
-  claim rounded_at(cells[..end], 1) == rounded_at(cells[..page], 1) + rounded_under(cells, page)
-  claim exact_at(cells[..end], 0) == exact_at(cells[..page], 0) + cells[page].exact.units
-  claim rounded_at(cells[..end], 0) == rounded_at(cells[..page], 0) + cells[page].rounded
+  claim exact_in(cells[..end], uncarried)
+    == exact_in(cells[..page], uncarried) + exact_under(cells, page)
+  claim rounded_in(cells[..end], uncarried)
+    == rounded_in(cells[..page], uncarried) + rounded_under(cells, page)
+  claim exact_in(cells[..end], pages) == exact_in(cells[..page], pages) + cells[page].exact.units
+  claim rounded_in(cells[..end], pages) == rounded_in(cells[..page], pages) + cells[page].rounded
 
   // This is what reading order gives, and the rest is adding up.
   prove every at, cell in cells {
@@ -70,11 +72,12 @@ proof fn parts_so_far(cells: [Cell], page: Size, end: Size, count: Size) {
   }
 
   spec stop = min(count, end)
-  claim exact_at(cells[..stop], 1) == exact_at(cells[..page], 1) + exact_under(cells[..count], page)
-  claim rounded_at(cells[..stop], 1)
-    == rounded_at(cells[..page], 1) + rounded_under(cells[..count], page)
-  claim exact_at(cells[..stop], 0) == exact_at(cells[..page], 0) + cells[page].exact.units
-  claim rounded_at(cells[..stop], 0) == rounded_at(cells[..page], 0) + cells[page].rounded
+  claim exact_in(cells[..stop], uncarried)
+    == exact_in(cells[..page], uncarried) + exact_under(cells[..count], page)
+  claim rounded_in(cells[..stop], uncarried)
+    == rounded_in(cells[..page], uncarried) + rounded_under(cells[..count], page)
+  claim exact_in(cells[..stop], pages) == exact_in(cells[..page], pages) + cells[page].exact.units
+  claim rounded_in(cells[..stop], pages) == rounded_in(cells[..page], pages) + cells[page].rounded
 
   if count > page + 1 { parts_so_far(cells, page, end, count - 1) }
 }
@@ -83,7 +86,7 @@ proof fn parts_so_far(cells: [Cell], page: Size, end: Size, count: Size) {
 proof fn pages_meet_sections(cells: [Cell], end: Size) {
   require is_in_reading_order(cells) and is_exactly_added_up(cells) and end <= cells.size
   require end == cells.size or cells[end].depth == 0
-  claim exact_at(cells[..end], 0) == exact_at(cells[..end], 1)
+  claim exact_in(cells[..end], pages) == exact_in(cells[..end], uncarried)
   decreases end
 
   if cells[..end].find_last_where(cell => cell.depth == 0) is some(page) {
@@ -94,7 +97,7 @@ proof fn pages_meet_sections(cells: [Cell], end: Size) {
 
 proof fn page_adds_up(cells: [Cell], half: Int, page: Size) {
   require is_in_reading_order(cells) and is_exactly_added_up(cells)
-  require tracks(cells, 0, half) and tracks(cells, 1, half)
+  require tracks(cells, pages, half) and tracks(cells, uncarried, half)
   require page < cells.size and cells[page].depth == 0
   claim cells[page].rounded == rounded_under(cells, page)
 
@@ -105,8 +108,8 @@ proof fn page_adds_up(cells: [Cell], half: Int, page: Size) {
 
 proof fn tracking_adds_up(cells: [Cell], half: Int) {
   require is_in_reading_order(cells) and is_exactly_added_up(cells) and 0 <= half < 100_000
-  require tracks(cells, 0, half) and tracks(cells, 1, half)
-  claim pages_add_up(cells) and runs_balance(cells)
+  require tracks(cells, pages, half) and tracks(cells, uncarried, half)
+  claim pages_add_up(cells) and runs_balance(cells, uncarried)
   claim is_close(rounded_under(cells, none), exact_under(cells, none))
 
   prove every at, cell in cells {
@@ -115,6 +118,6 @@ proof fn tracking_adds_up(cells: [Cell], half: Int) {
     page_adds_up(cells, half, at)
   }
 
-  prove exact_under(cells, none) == exact_at(cells[..cells.size], 0)
-  prove rounded_under(cells, none) == rounded_at(cells[..cells.size], 0)
+  prove exact_under(cells, none) == exact_in(cells[..cells.size], pages)
+  prove rounded_under(cells, none) == rounded_in(cells[..cells.size], pages)
 }

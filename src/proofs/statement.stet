@@ -56,30 +56,61 @@ proof fn follows_outline(cells: [Cell], outline: Outline) {
   claim rounding.is_in_reading_order(cells)
 }
 
-proof fn turned_run(turned: [Cell], cells: [Cell], headings: [Heading], start: Size, end: Size) {
-  require is_turned(turned, cells, headings) and mirrors(cells, headings)
-  require start <= end <= cells.size
-  claim exact_run(turned, headings, start, end)
-    == rounding.exact_at(cells[..end], 1) - rounding.exact_at(cells[..start], 1)
-  claim rounded_run(turned, headings, start, end)
-    == rounding.rounded_at(cells[..end], 1) - rounding.rounded_at(cells[..start], 1)
-
-  if end > start { turned_run(turned, cells, headings, start, end - 1) }
+spec fn group_for(line: Size?) -> rounding.Group {
+  if line is some(at) { :parts_of(at) } else { rounding.uncarried }
 }
 
-proof fn turned_runs_balance(turned: [Cell], cells: [Cell], headings: [Heading]) {
-  require is_turned(turned, cells, headings) and mirrors(cells, headings)
-  require rounding.runs_balance(cells)
-  claim balances(turned, headings)
+spec fn is_group(cells: [Cell], headings: [Heading], line: Size?) -> Bool {
+  every at, cell in cells { cell.is_in(group_for(line)) == goes_to(headings, at, line) }
+}
+
+proof fn turned_run(
+  turned: [Cell],
+  cells: [Cell],
+  headings: [Heading],
+  line: Size?,
+  start: Size,
+  end: Size,
+) {
+  require is_turned(turned, cells, headings) and is_group(cells, headings, line)
+  require start <= end <= cells.size
+
+  spec group = group_for(line)
+  claim exact_run(turned, headings, line, start, end)
+    == rounding.exact_in(cells[..end], group) - rounding.exact_in(cells[..start], group)
+  claim rounded_run(turned, headings, line, start, end)
+    == rounding.rounded_in(cells[..end], group) - rounding.rounded_in(cells[..start], group)
+
+  if end > start { turned_run(turned, cells, headings, line, start, end - 1) }
+}
+
+proof fn turned_group_balances(turned: [Cell], cells: [Cell], headings: [Heading], line: Size?) {
+  require is_turned(turned, cells, headings) and is_group(cells, headings, line)
+  require rounding.runs_balance(cells, group_for(line))
+  claim balances_at(turned, headings, line)
 
   prove every end in 0..=cells.size {
     every start in 0..=end {
-      if exact_run(turned, headings, start, end) == 0 {
-        rounded_run(turned, headings, start, end) == 0
+      if exact_run(turned, headings, line, start, end) == 0 {
+        rounded_run(turned, headings, line, start, end) == 0
       }
     }
   } by {
-    turned_run(turned, cells, headings, start, end)
+    turned_run(turned, cells, headings, line, start, end)
+  }
+}
+
+proof fn turned_runs_balance(turned: [Cell], cells: [Cell], outline: Outline) {
+  require is_turned(turned, cells, outline.headings) and mirrors(cells, outline.headings)
+  require rounding.runs_balance(cells, rounding.uncarried)
+  require every at in 0..cells.size { rounding.is_settled(cells, at) }
+  claim balances(turned, outline.headings)
+
+  turned_group_balances(turned, cells, outline.headings, none)
+  prove every line, each in outline.headings {
+    if each.kind is :line { balances_at(turned, outline.headings, line) }
+  } by {
+    if each.kind is :line { turned_group_balances(turned, cells, outline.headings, line) }
   }
 }
 
