@@ -73,6 +73,7 @@ pub fn App.close_selected(edit self) {
       @select(:heading(parent))
     }
     :figure(row) => @select(if row.line is some(line) { :heading(line) } else { :unplaced_title })
+    :received(_, line) => @select(:heading(line))
     :unplaced_title => {}
   }
 }

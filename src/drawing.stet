@@ -4,6 +4,7 @@ import unicode
 import extra/term_ui as ui
 import extra/tui { Style }
 import ./app { App }
+import ./carry
 import ./figures { Year }
 import ./money
 import ./printing
@@ -33,6 +34,7 @@ pub fn row(app: App, listed: Row) {
   ui.row(() => match listed {
     :heading(at) => heading_row(app, at)
     :figure(figure) => figure_row(app, figure)
+    :received(section, line) => received_row(app, section, line)
     :unplaced_title => ui.label("Unplaced figures ({app.listing.unplaced_count})", style: alert)
   })
 }
@@ -47,7 +49,17 @@ fn heading_row(app: App, at: Size) {
     :line => (" ({app.listing.figure_counts[at]})", plain)
   }
 
-  ui.label("{"  ".repeat(each.depth)}{arrow} {each.title}{suffix}", style: style, width: :fill)
+  carried = if carry.line_of(app.headings(), at) is some(line) {
+    " → {app.name_of(line)}"
+  } else {
+    ""
+  }
+
+  ui.label(
+    "{"  ".repeat(each.depth)}{arrow} {each.title}{suffix}{carried}",
+    style: style,
+    width: :fill,
+  )
 
   if each.kind is :page {
     amounts(muted, year => net_amount(app, at, year))
@@ -83,6 +95,12 @@ fn figure_row(app: App, listed: FigureRow) {
   })
 }
 
+fn received_row(app: App, section: Size, line: Size) {
+  indent = "  ".repeat(app.headings()[line].depth + 1)
+  ui.label("{indent}← {app.name_of(section)}", style: muted, width: :fill)
+  amounts(muted, year => money.exact_text(app.statement.balance(section, year)))
+}
+
 // These take only the room that they need, and leave the rest for the title.
 fn amounts(style: Style, text_for: fn(Year) -> Text) {
   last_year = unicode.pad_start(text_for(:previous), last_column_width)
@@ -98,6 +116,7 @@ pub fn details(app: App) -> Text {
   match app.selected() {
     :heading(at) => heading_details(app, at)
     :figure(listed) => figure_details(app, listed.figure)
+    :received(section, line) => "{app.name_of(section)} is carried to {app.name_of(line)}."
     :unplaced_title => "These aren't counted anywhere, and the statement lists them."
   }
 }
@@ -107,7 +126,9 @@ fn heading_details(app: App, at: Size) -> Text {
   if each.kind is :page { return "A page. Its net amount isn't printed." }
 
   exact = Year.all.map(year => app.statement.column(year)[at].exact.text().with_commas())
-  "A {each.kind}, with {each.positive_side}s positive. Exactly {exact.join(" and ")}."
+  rest = "with {each.positive_side}s positive. Exactly {exact.join(" and ")}."
+  line = carry.line_of(app.headings(), at) else return "A {each.kind}, {rest}"
+  "Carried to {app.name_of(line)}, {rest}"
 }
 
 fn figure_details(app: App, at: Size) -> Text {

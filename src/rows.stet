@@ -1,11 +1,16 @@
-// The rows of the list on the screen: the headings, each line's figures, and then the unplaced
-// ones.
+// The rows of the list on the screen: the headings, each line's figures and the sections that it
+// receives, and then the unplaced figures.
+import ./carry
 import ./heading { Heading, Id }
 import ./money { Side }
 import ./statement { Statement }
 
 // Headings and figures are given by their positions.
-pub type Row = heading(Size) | figure(FigureRow) | unplaced_title
+pub type Row =
+  | heading(Size)
+  | figure(FigureRow)
+  | received(section: Size, line: Size)
+  | unplaced_title
 
 // A marked figure has a row under each of its two lines, and `only_if` says which this is.
 pub data FigureRow { figure: Size, line: Size?, only_if: Side? = none }
@@ -43,11 +48,13 @@ pub data Listing {
 pub fn list(statement: Statement, folds: Folds) -> Listing {
   headings = statement.outline.headings
   (by_line, unplaced) = group_figures(statement)
+  received = group_carries(headings)
   var rows = List<Row>(), at = 0
   while at < headings.size {
     rows.push(:heading(at))
     if folds.is_open(headings[at]) {
       rows.extend(by_line[at])
+      rows.extend(received[at])
       at += 1
     } else {
       at = heading.end_of(headings, at)
@@ -78,6 +85,17 @@ fn group_figures(statement: Statement) -> (List<List<Row>>, List<Row>) {
   }
 
   (by_line, unplaced)
+}
+
+fn group_carries(headings: [Heading]) -> List<List<Row>> {
+  var by_line = List.filled(headings.size, List<Row>())
+  for section in 0..headings.size {
+    if carry.line_of(headings, section) is some(line) {
+      by_line[line].push(:received(section, line))
+    }
+  }
+
+  by_line
 }
 
 // What stays the same about a row when its figure is marked or unmarked.

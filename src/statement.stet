@@ -45,6 +45,15 @@ pub fn Statement.column(self, year: Year) -> [Cell] {
   }
 }
 
+// A heading's exact amount with debits positive, however its section is signed.
+pub fn Statement.balance(self, at: Size, year: Year) -> Money {
+  require at < @outline.headings.size
+
+  each = @outline.headings[at]
+  exact = @column(year)[at].exact
+  if each.positive_side is :credit and each.kind is not :page { -exact } else { exact }
+}
+
 // The column as this program's first version rounded it, when any section of a page could give way.
 pub fn Statement.first_version_column(self, year: Year) -> List<Cell> {
   claim result.size == @outline.headings.size

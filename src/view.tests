@@ -1,11 +1,13 @@
 // A Session runs the view with no terminal.
-import ./samples { drawn, figures_of, outline_of, put }
+import ./outline { Outline }
+import ./samples { carried_outline, drawn, figures_of, open_year, outline_of, put }
 
 const up = "\x1b[A"
 const down = "\x1b[B"
 const right = "\x1b[C"
 const left = "\x1b[D"
 const escape = "\x1b"
+const home = "\x1b[H"
 const end = "\x1b[F"
 
 type Desk { app: App, session: ui.Session }
@@ -299,4 +301,42 @@ test "lines with the same title are told apart when a figure is moved or marked"
   expect desk.press("/1\r" + escape).has("1 Swap is under Swaps, in Current, in Assets.")
   expect desk.press("cdebts\r" + escape)
     .has("1 Swap: Swaps, in Current, in Assets if debit, Swaps, in Current, in Debts if credit.")
+}
+
+fn Desk.with_open_year(take outline: Outline = carried_outline()) -> Desk {
+  figures = figures_of(open_year.map(row => row[..]))
+  Desk { app: App.new(outline, figures), session: ui.Session.new((80, 24)) }
+}
+
+// These go from the first row.
+const to_profit = down + down + down
+
+test "a carried section names its line, and an open line lists what it receives" {
+  var desk = Desk.with_open_year()
+  expect desk.press(end + right + home + to_profit + right)[1..13] == [
+    "▾ Income statement nets to 0 nets to 0",
+    "▸ Sales (1) → Profit 901 300",
+    "▸ Wages (1) → Profit 400 400",
+    "▾ Profit (0) → Result 501 * -100",
+    "← Sales 900,700.00 Cr 300,000.00 Cr",
+    "← Wages 400,250.00 Dr 400,000.00 Dr",
+    "▾ Balance sheet nets to 0 nets to 0",
+    "▸ Assets (1) 1,501 900",
+    "▾ Equity 1,501 900",
+    "▸ Capital (1) 1,000 1,000",
+    "▾ Result (0) 501 * -100",
+    "← Profit 500,450.00 Cr 100,000.00 Dr",
+  ]
+  expect desk.press("")
+    .has("Carried to Result, with credits positive. Exactly 500,450.00 and -100,000.00.")
+  expect desk.press(end).has("Profit is carried to Result.")
+}
+
+test "a received section's row leads to its line, and no key edits the section there" {
+  var desk = Desk.with_open_year()
+  _ = desk.press(end + right + down)
+  _ = desk.press(each("x", "m", "c", "r", "t", "-", "[", "<", " "))
+  expect not desk.app.notice.is_empty() and desk.app.statement.outline == carried_outline()
+  expect desk.press(left + left)[9] == "▸ Result (0) 501 * -100"
+  expect desk.press(right + down + "lReserves\r")[11] == "▸ Reserves (0) 0 0"
 }

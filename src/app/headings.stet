@@ -2,8 +2,12 @@
 part of app
 
 pub fn App.start_heading(edit self, kind: Kind) {
-  near = (if @selected() is :figure(row) { row.line } else { @selected_heading() })
-    else return @ask_for_heading()
+  near = match @selected() {
+    :heading(at) | :received(_, at) => at
+    :figure(row) => row.line else return @ask_for_heading()
+    :unplaced_title => return @ask_for_heading()
+  }
+
   @open_dialog(:new_title(near, kind))
 }
 

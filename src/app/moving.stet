@@ -11,7 +11,7 @@ pub fn App.start_move(edit self) {
       return @say(heading.Refusal.page_inside.message)
     :heading(at) => :heading(at)
     :figure(row) => :figures([row.figure], row.only_if)
-    :unplaced_title => return @say("Select a figure or a heading first.")
+    :received(_, _) | :unplaced_title => return @say("Select a figure or a heading first.")
   }
 
   @open_dialog(:destination(move))
@@ -91,6 +91,7 @@ pub fn App.remove_selected(edit self) {
   match @selected() {
     :heading(at) => @remove_heading(at)
     :figure(row) => @remove_figure(row)
+    :received(_, _) => @say("To end this carry, press = on its section's own row.")
     :unplaced_title => {}
   }
 }
