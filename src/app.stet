@@ -1,4 +1,5 @@
 // The state of the interface, and what the user can do to it. This module uses no ports.
+import ./carry
 import ./change_note
 import ./edition { Edition }
 import ./figures { Figures }
@@ -10,13 +11,13 @@ import ./rows { Folds, Listing, Row }
 import ./search
 import ./statement { Statement }
 
-part app/headings, app/moving, app/picking
+part app/carrying, app/headings, app/moving, app/picking
 
 // What the user is being asked or shown, over the outline.
 pub type Dialog = new_title(near: Size, kind: Kind) | rename | destination(Move) | find | publish
 
 // What's waiting for a place to go. With `only_if`, just the balances on that side are moved.
-pub type Move = heading(Size) | figures(chosen: List<Size>, only_if: Side?)
+pub type Move = heading(Size) | carry(section: Size) | figures(chosen: List<Size>, only_if: Side?)
 
 // A text that fills the screen in place of the outline.
 pub data Document { title: Text, lines: Frozen<List<Text>>, first_column: Size = 0 }

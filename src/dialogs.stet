@@ -63,6 +63,7 @@ fn destination_row(app: App, at: Size) {
 fn move_question(app: App, move: Move) -> Text {
   match move {
     :heading(at) => "Move {app.name_of(at)} under"
+    :carry(at) => "Carry {app.name_of(at)} to"
     :figures(chosen, none) => "Move {app.describe(chosen)} under"
     :figures(chosen, some(side)) => "When it's a {side}, show {app.describe(chosen)} under"
   }

@@ -21,6 +21,7 @@ pub const text = """
     <, >         Move it out of its heading, or into the one above.
     t            Turn a subtotal into a note, or back.
     -            Print credits as positive in this section, or debits again.
+    =            Carry this section to a line on any page, or end its carry.
     x            Remove it. Its parts stay, and a line's figures are unplaced.
 
   The statement

@@ -1,6 +1,10 @@
 // A Session runs the view with no terminal.
+import ./heading
 import ./outline { Outline }
-import ./samples { carried_outline, drawn, figures_of, open_year, outline_of, put }
+import ./samples {
+  carried_outline, carries_in, drawn, figures_of, open_year, outline_of, profit_carries, put,
+  uncarried_outline,
+}
 
 const up = "\x1b[A"
 const down = "\x1b[B"
@@ -232,6 +236,8 @@ test "whatever is pressed, undoing it all brings back the outline" (choices: Lis
     "rE\r",
     "t",
     "-",
+    "=\r",
+    "=over\r",
     "[",
     "]",
     "<",
@@ -310,6 +316,7 @@ fn Desk.with_open_year(take outline: Outline = carried_outline()) -> Desk {
 
 // These go from the first row.
 const to_profit = down + down + down
+const to_equity = end + up + up
 
 test "a carried section names its line, and an open line lists what it receives" {
   var desk = Desk.with_open_year()
@@ -339,4 +346,73 @@ test "a received section's row leads to its line, and no key edits the section t
   expect not desk.app.notice.is_empty() and desk.app.statement.outline == carried_outline()
   expect desk.press(left + left)[9] == "▸ Result (0) 501 * -100"
   expect desk.press(right + down + "lReserves\r")[11] == "▸ Reserves (0) 0 0"
+}
+
+fn Desk.carries(self) -> Text { carries_in(@app.statement.outline) }
+
+test "= carries a section to a line on any page, and ends that, each in one step" {
+  var desk = Desk.with_open_year(uncarried_outline())
+  _ = desk.press(down + "=profit\r" + down + "=profit\r" + down)
+  expect desk.press("=").any(line => line.contains("Carry Profit to"))
+  expect desk.press("result\r").has("Carried Profit to Result.")
+  expect desk.app.statement.outline == carried_outline()
+
+  expect desk.press("=").has("Profit is no longer carried to Result.")
+  expect desk.carries() == "Sales>Profit Wages>Profit"
+  _ = desk.press("u")
+  expect desk.carries() == profit_carries
+  _ = desk.press("uuU")
+  expect desk.carries() == "Sales>Profit Wages>Profit"
+}
+
+test "the cursor stays on a section that's carried to an open line above it" {
+  var desk = Desk.with_open_year(uncarried_outline())
+  _ = desk.press(down + right + to_equity + "=sales\r")
+  expect desk.press("=").has("Equity is no longer carried to Sales.")
+  expect desk.app.selected() == :heading(6)
+}
+
+test "a refused carry or move says why, and changes nothing" {
+  (keys, refusal) = each<(Text, heading.Refusal)>(
+    (end + up + "=", :not_a_section),
+    ("=", :not_a_section),
+    (down + right + down + "=", :not_a_section),
+    (to_profit + right + down + "=", :not_a_section),
+    (to_profit + "mequity\r", :carried_inside),
+    (to_equity + "=result\r", :carry_loop),
+    (to_equity + "=profit\r", :carry_loop),
+    (to_equity + "=sales\r", :carry_loop),
+  )
+  var desk = Desk.with_open_year()
+  expect desk.press(keys).has(refusal.message)
+  expect desk.app.statement.outline == carried_outline() and desk.app.revision == 0
+}
+
+test "a carry goes on down the page, and follows a line that's moved and renamed" {
+  var desk = Desk.with_open_year()
+  screen = desk.press(to_profit + down + "lTotal\r-" + to_equity + up + "=total\r")
+  expect screen.has("▸ Assets (1) 1,501 900") and screen.has("▸ Total (0) 1,501 900")
+  expect desk.press(end + each(">", "mequity\r")).has(heading.Refusal.carry_loop.message)
+  expect desk.press(up + "[r so far\r").has("▸ Profit (0) → Result so far 501 * -100")
+}
+
+test "removing a line or a section says which carries ended, and u brings them back" {
+  var desk = Desk.with_open_year()
+  screen = desk.press(end + "x")
+  expect screen.has("Removed Result. Profit is no longer carried to Result.")
+    and screen.has("▾ Equity 1,001 * 1,000")
+  _ = desk.press("u")
+  expect desk.app.statement.outline == carried_outline()
+
+  _ = desk.press(home + down + "x")
+  expect desk.app.notice
+    == "Removed Sales, so 1 figure became unplaced. Sales is no longer carried to Profit."
+  _ = desk.press(down + "x")
+  expect desk.app.notice
+    == "Removed Profit. Wages is no longer carried to Profit. Profit is no longer carried to Result."
+}
+
+test "the keys include the carry" {
+  var desk = Desk.new((80, 40))
+  expect desk.press("?").has("= Carry this section to a line on any page, or end its carry.")
 }

@@ -40,12 +40,17 @@ pub fn App.shift(edit self, step: Step) {
 fn App.remove_heading(edit self, at: Size) {
   name = @name_of(at)
   count = @listing.figure_counts[at]
+  ended = @carries_ended_with(at)
   var outline = copy @statement.outline
   outline.remove(at) catch refusal { return @say(refusal.message) }
   @commit(outline)
   if count > 0 {
     @say("Removed {name}, so {count.with_noun("figure", "figures")} became unplaced.")
+  } else if not ended.is_empty() {
+    @say("Removed {name}.")
   }
+
+  for sentence in ended { @notice.add(" {sentence}") }
 }
 
 fn App.selected_heading(self) -> Size? {

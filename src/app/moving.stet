@@ -45,7 +45,7 @@ pub fn App.destinations(self, move: Move) -> List<Size> {
     can_take = match move {
       :heading(moved) =>
         each.kind is not :line and not (moved <= at < heading.end_of(headings, moved))
-      :figures(_, _) => each.kind is :line
+      :carry(_) | :figures(_, _) => each.kind is :line
     }
 
     if can_take and search.has_words(heading.path_of(headings, at), @typed) { places.push(at) }
@@ -58,6 +58,7 @@ pub fn App.finish_move(edit self, move: Move, place: Size) {
   @close_dialog()
   match move {
     :heading(at) => @edit_headings((edit outline) => outline.move_under(at, place))
+    :carry(at) => @carry(at, place, "Carried {@name_of(at)} to {@name_of(place)}.")
     :figures(chosen, only_if) => {
       @clear_picks()
       @move_figures(chosen, only_if, place)
