@@ -42,18 +42,34 @@ fn table_under(statement: Statement, top: Size) -> Text {
   headings = statement.outline.headings
   is_page = headings[top].kind is :page
   margin = if is_page { 1 } else { headings[top].depth }
-  var rows = List<List<Text>>(), at = top + 1
+  var rows = List<List<Text>>(), dashed = List<Size>(), at = top + 1
   if not is_page { rows.push(table_row(statement, top, 0, "")) }
 
   end = end_of(headings, top)
   while at < end {
     indent = headings[at].depth - margin
-    if indent == 0 and not rows.is_empty() { rows.push(["", "", "", ""]) }
+    if indent == 0 and not rows.is_empty() {
+      if receives_section_above(headings, at) { dashed.push(rows.size) }
+      rows.push(["", "", "", ""])
+    }
+
     rows.push(table_row(statement, at, indent, note_number(headings, at)))
     at = if headings[at].kind is :note { end_of(headings, at) } else { at + 1 }
   }
 
-  layout.ruled_table(table_header(statement), rows)
+  header = table_header(statement)
+  for column in [2, 3] {
+    width = rows.map(row => row[column].size).max() else 0
+    dashes = "-".repeat(max(width, unicode.display_width(header[column])))
+    for row in dashed { rows[row][column] = dashes }
+  }
+
+  layout.ruled_table(header, rows)
+}
+
+fn receives_section_above(headings: [Heading], at: Size) -> Bool {
+  heading.previous_sibling(headings, at) is some(above)
+    and headings[above].carried_to == headings[at].id
 }
 
 fn table_header(statement: Statement) -> List<Text> {

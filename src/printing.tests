@@ -1,6 +1,6 @@
 import ./heading { Kind }
 import ./outline { Outline, Placement }
-import ./samples { figures_of, outline_of, position, put }
+import ./samples { carried_outline, carry_to, figures_of, open_year, outline_of, position, put }
 
 test "pages, notes and unplaced figures are laid out" {
   var outline = outline_of("Profit(#Sales(Spot Fixed) Wages)", "Cash Equity")
@@ -50,15 +50,65 @@ test "pages, notes and unplaced figures are laid out" {
     """
 }
 
-// What follows reads the printed text as an auditor would, knowing only where each figure was put.
+test "dashes lead from a section to the line that it's carried to, if that's next" {
+  var outline = carried_outline()
+  _ = outline.add(position(outline, "Balance sheet"), :line, "Total")
+  outline.flip_signs(position(outline, "Total"))
+  carry_to(edit outline, "Equity", "Total")
+  expect statement_text(Statement.new(outline, figures_of(open_year.map(row => row[..])))) == """
+    Income statement
+
+    Amounts in thousands                              Note        2026        2025
+    ------------------------------------------------------------------------------
+    Sales                                                          901         300
+
+    Wages                                                          400         400
+                                                            ----------  ----------
+    Profit                                                         501        -100
+    \x0c
+    Balance sheet
+
+    Amounts in thousands                              Note        2026        2025
+    ------------------------------------------------------------------------------
+    Assets                                                       1,501         900
+
+    Equity                                                       1,501         900
+      Capital                                                    1,000       1,000
+      Result                                                       501        -100
+                                                            ----------  ----------
+    Total                                                        1,501         900
+
+    """
+}
+
+// The rows of dashes that the statement has once section a is carried to line b.
+fn dashes_in(first_page: Str, second_page: Str = "") -> List<Text> {
+  var outline = outline_of(first_page, second_page)
+  put(edit outline, "1", "b")
+  carry_to(edit outline, "a", "b")
+  text =
+    statement_text(Statement.new(outline, figures_of(["1,,123456789000,0"], "2026,2025 restated")))
+  text.lines()
+    .filter(line => line.starts_with(" ") and line.contains("--"))
+    .map(line => Text(line.trim()))
+}
+
+test "dashes are as wide as their columns, and no other carry has any" {
+  expect dashes_in(each("a b", "#a(c) b")) == ["-----------  -------------"]
+  expect dashes_in(each("b a", "a c b", "a C(b)", "a #C(b)")).is_empty()
+  expect dashes_in("a", "b").is_empty()
+}
+
+// What follows reads the printed text as an auditor would, knowing only where each figure was put
+// and where each section was carried.
 
 type NewHeading { near: u8, kind: Kind, flips: Bool }
 type NewFigure { current: i16, previous: i16, line: u8?, credit_line: u8? }
 type PrintedRow { title: Text, indent: Int, has_note: Bool, numbers: [Int; 2] }
 
-// Headings are titled h0, h1 and so on.
+// Every title begins with h.
 fn grown(additions: [NewHeading]) -> Outline {
-  var outline = outline_of("h0(h1 #h2(h3))")
+  var outline = outline_of("h0(h1 #h2(h3))", "ha hb(hc) hd")
   for index, addition in additions.first_items(30) {
     at = outline.add(Int(addition.near) % outline.headings.size, addition.kind, "h{index + 4}")
     if addition.flips and addition.kind is not :page { outline.flip_signs(at) }
@@ -86,15 +136,45 @@ fn is_within(headings: [Heading], line: Size, top: Size) -> Bool {
   top <= line and headings[top + 1..line + 1].all(each => each.depth > headings[top].depth)
 }
 
+// Tries each carry, and returns the line of each section that ends up with one.
+fn carry_some(edit outline: Outline, lines: [Size], tries: [(u8, u8)]) -> Map<Size, Size> {
+  sections = List
+    .filled_by(outline.headings.size, at => Size(at))
+    .filter(at => outline.headings[at].depth == 1)
+  var carried = Map<Size, Size>()
+  for (from, to) in tries {
+    (section, line) = (sections[Int(from) % sections.size], lines[Int(to) % lines.size])
+    outline.carry(section, line) catch _ { continue }
+    carried[section] = line
+  }
+
+  carried
+}
+
+// Whether a line's figures are part of a heading, directly or by being carried there.
+fn reaches(headings: [Heading], carried: Map<Size, Size>, line: Size, top: Size) -> Bool {
+  is_within(headings, line, top)
+    or carried.any(
+      (section, next) => is_within(headings, line, section)
+        and reaches(headings, carried, next, top)
+    )
+}
+
+fn sign_of(each: Heading) -> Int {
+  if each.positive_side is :credit { -1 } else { 1 }
+}
+
 test "the printed text adds up, and is close to the figures" (
   additions: List<NewHeading>,
   entries: List<NewFigure>,
+  carries: List<(u8, u8)>,
 ) {
   var outline = grown(additions), rows = List<Text>(), lines = List<Size>()
   for at, each in outline.headings {
     if each.kind is :line { lines.push(at) }
   }
 
+  carried = carry_some(edit outline, lines, if each(false, true) { carries } else { [] })
   var counted = List<(Size, Size, Int)>()  // the year, the line and the amount
   for account, entry in entries {
     amounts = [Int(entry.current) * 50, Int(entry.previous) * 137]
@@ -135,15 +215,27 @@ test "the printed text adds up, and is close to the figures" (
 
   for index, row in printed {
     at = position(outline, row.title)
-    sign = if outline.headings[at].positive_side is :credit { -1 } else { 1 }
+    sign = sign_of(outline.headings[at])
     below = printed[index + 1..]
     beneath = below[..below.find_where(other => other.indent <= row.indent) else below.size]
     for year in 0..2 {
       truth = counted.sum(item => {
-        if item.0 == year and is_within(outline.headings, item.1, at) { item.2 } else { 0 }
+        if item.0 == year and reaches(outline.headings, carried, item.1, at) { item.2 } else { 0 }
       })
 
       expect (row.numbers[year] * 1000 - sign * truth).abs() < 1000
+      if outline.is_line(at) {
+        own = counted.sum(item => if item.0 == year and item.1 == at { item.2 } else { 0 })
+        received = carried.keys().filter(from => carried[from] == at).sum(from => {
+          section = outline.headings[from]
+          shown =
+            printed.first_where(other => other.title == section.title) else panic("it's printed")
+          sign_of(section) * shown.numbers[year]
+        })
+
+        expect ((sign * row.numbers[year] - received) * 1000 - own).abs() < 1000
+      }
+
       if outline.is_line(at) or row.has_note { continue }
       expect row.numbers[year]
         == beneath.sum(part => if part.indent == row.indent + 2 { part.numbers[year] } else { 0 })
