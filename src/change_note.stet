@@ -1,4 +1,5 @@
 // The notes of everything that has been reclassified since the last edition, and since last year's.
+import ./carry
 import ./changes { Pairing, Reclassified }
 import ./edition { Edition, Printed }
 import ./figures { Year }
@@ -25,7 +26,9 @@ fn text(last: Edition, now: Statement) -> Text {
     section("Figures that moved", moved_figures(before, now)),
     section(
       "Headings that changed",
-      pairings.map(each => heading_changes(before, now, each)).join(""),
+      pairings.map(each => heading_changes(before, now, each)).join("")
+        + changed_carries("No longer carried", before, now)
+        + changed_carries("Now carried", now, before),
     ),
     comparison("Source figures that changed", restated_figures(before, now), last, now),
     comparison("Printed numbers that changed", changed_numbers(last, now, pairings), last, now),
@@ -114,6 +117,17 @@ fn heading_changes(before: Statement, now: Statement, pairing: Pairing) -> Text 
       lines
     }
   }
+}
+
+// An entry for each carry that this statement has and the other doesn't.
+fn changed_carries(label: Str, statement: Statement, other: Statement) -> Text {
+  headings = statement.outline.headings
+  changes.carries_only_in(headings, other.outline.headings)
+    .map(at => {
+      line = carry.line_of(headings, at)
+      "{label}: {place(statement, at)}\n{"to".pad_start(label.size)}: {place(statement, line)}\n"
+    })
+    .join("")
 }
 
 fn restated_figures(before: Statement, now: Statement) -> Text {

@@ -1,5 +1,5 @@
 import ./outline { Outline, Placement }
-import ./samples { figures_of, outline_of, position, put }
+import ./samples { carried_outline, carry_to, figures_of, open_year, outline_of, position, put }
 
 fn first_outline() -> Outline {
   var outline = outline_of("Sales(Spot Other) Costs(Grid Spare)")
@@ -177,4 +177,39 @@ test "a changed number says which of two lines with the same title it's on" {
     Swaps, in Debts   2026    0    5
 
     """)
+}
+
+test "a change of line ends one carry and begins another, and moves no figure" {
+  figures = figures_of(open_year.map(row => row[..]))
+  var outline = carried_outline()
+  before = Statement.new(outline, figures)
+  carry_to(edit outline, "Profit", "Capital")
+  expect text(Edition.new(1, before), Statement.new(outline, figures)) == """
+    Reclassified since edition 1
+
+    Figures that moved
+    ==================
+    None.
+
+    Headings that changed
+    =====================
+    No longer carried: Profit, in Income statement
+                   to: Result, in Equity, in Balance sheet
+    Now carried: Profit, in Income statement
+             to: Capital, in Equity, in Balance sheet
+
+    Source figures that changed
+    ===========================
+    None.
+
+    Printed numbers that changed
+    ============================
+    In thousands  Year    Was    Now
+    --------------------------------
+    Capital       2026  1,000  1,501
+    Result        2026    501      0
+    Capital       2025  1,000    900
+    Result        2025   -100      0
+
+    """
 }

@@ -5,7 +5,7 @@
 import ./figures { Figure, Figures, Year, is_same_year }
 import ./heading { Heading, Id }
 import ./money { Money }
-import ./outline { Outline }
+import ./outline { Outline, has_carry }
 import ./statement { Statement }
 
 part proofs/changes
@@ -151,6 +151,27 @@ pub fn pair_headings(before: [Heading], now: [Heading]) -> List<Pairing> {
 pub fn has_moved(before: Outline, was: Size, now: Outline, at: Size) -> Bool {
   id_at(before, heading.parent_of(before.headings, was))
     != id_at(now, heading.parent_of(now.headings, at))
+}
+
+// The positions of the sections whose carries the other edition doesn't have. So this finds the
+// carries that began, or with the editions the other way around, those that ended.
+pub fn carries_only_in(headings: [Heading], other: [Heading]) -> List<Size> {
+  claim every at: Size {
+    result.has(at)
+      == (headings.get(at) is some(section)
+        and section.carried_to is some(line)
+        and not has_carry(other, section.id, line))
+  }
+
+  var sections = List<Size>()
+  for at, section in headings {
+    line = section.carried_to else continue
+    if not other.any(each => each.id == section.id and each.carried_to == line) {
+      sections.push(at)
+    }
+  }
+
+  sections
 }
 
 // A source figure that both editions have a column for, and that differs between them. `figure` is

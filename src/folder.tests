@@ -5,7 +5,7 @@ import extra/tui
 import server/scenarios { HostProcess, becomes_true, start_command }
 import ./main
 import ./money { Money }
-import ./samples { outline_of, put }
+import ./samples { carry_to, outline_of, put }
 
 // Runs the real main on a simulated machine, where it can be killed or run twice.
 fn with_figures(scene: fn()) {
@@ -275,4 +275,29 @@ test "an outline from before there were carries prints as it did"
     with Fs, Disk, FileInfo, FileControl = FakeDisk.new() {
   last = load_edition_before_carries()
   expect printing.statement_text(last.statement) == io.read_text("work/edition-1/statement.txt")
+}
+
+test "the old example can do without its closing entry, once its profit is carried"
+    with Fs, Disk, FileInfo, FileControl = FakeDisk.new(), Process = FakeProcess.new() {
+  var outline = copy load_edition_before_carries().statement.outline
+  carry_to(edit outline, "Profit for the year", "Retained earnings")
+  text = io.read_text("work/edition-1/figures.csv")
+    .replace("8960,Transferred to equity,218073347.74,157065132.58\n", "")
+    .replace("-681849950.39,-441516658.86", "-463776602.65,-284451526.28")
+  _ = publish("work", Statement.new(outline, figures.parse(text)), text)
+
+  rows =
+    io.read_text("work/edition-2/statement.txt").lines().map(row => row.words().list().join(" "))
+  expect rows.has(
+    each(
+      "Assets 3,590,789 3,297,179",
+      "Equity and liabilities 3,590,789 3,297,179",
+      "Retained earnings 681,850 441,517",
+      "Profit for the year 218,073 157,065",
+    )
+  )
+  expect io.read_text("work/edition-2/reclassified.txt").contains("""
+    Now carried: Profit for the year, in Blue Fell Hydro: income statement
+             to: Retained earnings, in Equity, in Equity and liabilities,
+    """)
 }

@@ -5,7 +5,7 @@ import tasks
 import unix { FakeProcess, FakeTerminal }
 import extra/tui
 import ./outline { Outline }
-import ./samples { outline_of, position, put }
+import ./samples { carried_outline, open_year, outline_of, position, put }
 
 fn disk_with_figures() -> FakeDisk {
   var disk = FakeDisk.new()
@@ -392,4 +392,31 @@ test "an edition from before there were two notes can be last year's" {
   publish_from(figures_2027, "/3100\rmother\r")
   publish_from(figures_2027)
   expect yearly_note(3) == note(2) and note(2).contains("Sales          2026  950  900")
+}
+
+const to_last_row = "\x1b[F"
+
+test "a carry is saved, and lasts into next year, whose note lists it only if it changes" {
+  run_as_written()
+  io.make_folders("work")
+  folder.save_outline("work", carried_outline())
+  io.save("figures.csv", "account,name,2026,2025\n" + open_year.join("\n"))
+  run_with_keys(to_last_row + "xu")
+  expect saved_outline() == carried_outline()
+  run_with_keys("py")
+
+  next_year = open_year.map(row => {
+    cells = row.split(',').list()
+    "{cells[0]},{cells[1]},0,{cells[2]}"
+  })
+
+  publish_from("account,name,2027,2026\n" + next_year.join("\n"))
+  expect yearly_note(2).count("None.") == 4
+  expect io.read_text("work/edition-2/statement.txt")
+    .lines()
+    .any(line => line.words().list() == ["Result", "0", "501"])
+
+  run_with_keys(to_last_row + "xpypy")
+  ended = "No longer carried: Profit, in Income statement\n               to: Result, in Equity,"
+  expect note(3).contains(ended) and yearly_note(4).contains(ended) and not note(4).contains(ended)
 }

@@ -23,14 +23,21 @@ type Edit =
   | move_under(at: u8, parent: u8)
   | place(account: u8, debit: u8, credit: u8?)
   | unplace(account: u8)
+  | carry(section: u8, line: u8?)
 
 type Edits = List<Edit> where it.size <= 12
 
 // A heading is known by its key, such as h3. Renaming it adds an apostrophe to its title.
 fn key_of(title: Str) -> Text { title.replace("'", "") }
 
-// `lines` has the keys of each placed account's lines, for a debit and for a credit.
-type Books { outline: Outline, lines: Map<Text, (Text, Text)> = Map(), next_key: Int = 11 }
+// `lines` has the keys of each placed account's lines, for a debit and for a credit. `carries` has
+// the key of each carried section's line.
+type Books {
+  outline: Outline,
+  lines: Map<Text, (Text, Text)> = Map(),
+  carries: Map<Text, Text> = Map(),
+  next_key: Int = 11,
+}
 
 fn Books.new() -> Books {
   var books = Books { outline: outline_of("h1(h2 #h3(h4 h5))", "h7(h8 h9) h10") }
@@ -53,6 +60,22 @@ fn Books.place(edit self, account: Int, debit: Int, credit: Int) {
   @lines["a{account % account_count}"] = (@key(placement.debit), @key(placement.credit))
 }
 
+fn Books.carry(edit self, section: u8, line: u8?) {
+  all = List.filled_by(@outline.headings.size, at => Size(at))
+  sections = all.filter(at => @outline.headings[at].depth == 1)
+  lines = all.filter(at => @outline.is_line(at))
+  if lines.is_empty() { return }
+
+  from = sections[Int(section) % sections.size]
+  to = line.map(choice => lines[Int(choice) % lines.size])
+  @outline.carry(from, to)
+  if to is some(at) {
+    @carries[@key(from)] = @key(at)
+  } else {
+    _ = @carries.swap_remove(@key(from))
+  }
+}
+
 fn Books.apply(edit self, change: Edit) {
   match change {
     :add(near, kind) => {
@@ -64,6 +87,7 @@ fn Books.apply(edit self, change: Edit) {
       key = @key(@at(at))
       @outline.remove(@at(at))
       @lines.retain((_, lines) => lines.0 != key and lines.1 != key)
+      @carries.retain((section, line) => section != key and line != key)
     }
     :toggle_note(at) => @outline.toggle_note(@at(at))
     :flip_signs(at) => @outline.flip_signs(@at(at))
@@ -74,6 +98,7 @@ fn Books.apply(edit self, change: Edit) {
       @outline.unplace("a{account % account_count}")
       _ = @lines.swap_remove("a{account % account_count}")
     }
+    :carry(section, line) => @carry(section, line)
   }
 }
 
@@ -201,6 +226,16 @@ fn expected_headings(before: Draft, now: Draft) -> List<Text> {
     if was.side != place.side and place.is_section {
       entries.push("Now with {place.side}s positive: {place.path}")
     }
+  }
+
+  for key, line in before.books.carries {
+    if now.books.carries.get(key) == line { continue }
+    entries.push("No longer carried: {old_places[key].path} to: {old_places[line].path}")
+  }
+
+  for key, line in now.books.carries {
+    if before.books.carries.get(key) == line { continue }
+    entries.push("Now carried: {new_places[key].path} to: {new_places[line].path}")
   }
 
   entries.sorted()
