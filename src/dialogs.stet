@@ -3,6 +3,7 @@ import extra/term_ui as ui
 import ./app { App, Move }
 import ./edition
 import ./heading
+import ./money
 
 const width: ui.Length = :percent(85)
 
@@ -72,8 +73,18 @@ fn move_question(app: App, move: Move) -> Text {
 fn confirm_publishing(edit app: App) {
   ui.dialog("publish", "Publish edition {edition.next_number(app.last_edition)}?", gap: 1, () => {
     ui.text(
-      "This saves the statement, and a note of what's been reclassified since the last edition."
+      "This saves the statement, and both notes of what's been reclassified: since the last edition, and since last year."
     )
+    if app.statement.first_unbalanced_page() is some((page, year)) {
+      // The amount has its own row, so that it isn't parted from its side.
+      name = app.statement.figures.year_name(year)
+      amount = money.exact_text(app.statement.balance(page, year))
+      ui.text(
+        "{app.name_of(page)} doesn't net to zero in {name}.\nIt nets to {amount}.",
+        style: ui.theme().error,
+      )
+    }
+
     if app.listing.unplaced_count > 0 {
       count = app.listing.unplaced_count.with_noun("figure", "figures")
       ui.text("It will list {count} as unplaced.", style: ui.theme().error)

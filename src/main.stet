@@ -58,7 +58,7 @@ fn State.publish(edit self, path: Path) {
   }
 
   @app.say(
-    "Published in {folder.edition_name(published.edition.number)}, with the note of what was reclassified."
+    "Published in {folder.edition_name(published.edition.number)}, with both notes of what was reclassified."
   )
   @app.last_edition = Frozen.of(published.edition)
   @app.last_year = published.last_year

@@ -165,6 +165,21 @@ fn screens_on_full_disk(keys: Str) -> (Text, Text) {
   screens
 }
 
+test "the message after publishing speaks of both notes" {
+  run_as_written()
+  Stdin.after(1s, "py")
+  Stdin.after(3s, "q")
+  (_, shown) = tasks.all(
+    () => main(),
+    () => {
+      _ = tasks.sleep(2s)
+      screen()
+    },
+  )
+
+  expect shown.contains("Published in edition-1, with both notes of what was reclassified.")
+}
+
 test "news of the outline's save doesn't hide that an edition wasn't published" {
   run_as_written()
   (while_full, afterward) = screens_on_full_disk("lCash\rpy")

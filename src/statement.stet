@@ -79,6 +79,29 @@ pub fn Statement.unplaced(self) -> List<Figure> {
   @figures.all.filter(figure => @outline.placement(figure.account) is none)
 }
 
+// The first page that doesn't net to zero, and the first of the two columns where it doesn't.
+pub fn Statement.first_unbalanced_page(self) -> (Size, Year)? {
+  claim every at, each in @outline.headings {
+    if each.kind is :page and (@current[at].exact != 0 or @previous[at].exact != 0) {
+      result is some((page, _)) and page <= at
+    }
+  }
+
+  claim if result is some((page, year)) {
+    @outline.headings[page].kind is :page
+      and @column(year)[page].exact != 0
+      and (year is :current or @current[page].exact == 0)
+  }
+
+  for at, each in @outline.headings {
+    if each.kind is not :page { continue }
+    if @current[at].exact != 0 { return (at, :current) }
+    if @previous[at].exact != 0 { return (at, :previous) }
+  }
+
+  none
+}
+
 spec fn counts_each_figure_once(
   cells: [Cell],
   outline: Outline,

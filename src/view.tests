@@ -416,3 +416,30 @@ test "the keys include the carry" {
   var desk = Desk.new((80, 40))
   expect desk.press("?").has("= Carry this section to a line on any page, or end its carry.")
 }
+
+fn Desk.publish_dialog(edit self) -> Text { @press("p").join("\n") }
+
+test "publishing warns of a page that doesn't net to zero, but goes ahead" {
+  var desk = Desk.with_open_year(uncarried_outline())
+  dialog = desk.publish_dialog()
+  expect dialog.contains("Income statement doesn't net to zero in 2026.")
+    and dialog.contains("It nets to 500,450.00 Cr.")
+  _ = desk.press("y")
+  expect desk.app.take_request_to_publish()
+
+  desk = Desk.with_open_year()
+  balanced = desk.publish_dialog()
+  expect balanced.contains("both notes") and not balanced.contains("net to zero")
+}
+
+test "the warning is about the first page that's out, even if that's only last year" {
+  var outline = outline_of("a", "b")
+  for title in ["a", "b"] { put(edit outline, title, title) }
+  (row, warning) = each(
+    ("a,,0,-0.01", "Income statement doesn't net to zero in 2025."),
+    ("a,,0,0", "Balance sheet doesn't net to zero in 2026."),
+  )
+  app = App.new(outline, figures_of([row, "b,,5,5"]))
+  var desk = Desk { app, session: ui.Session.new((80, 24)) }
+  expect desk.publish_dialog().contains(warning)
+}
