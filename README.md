@@ -16,6 +16,28 @@ That's a small hydropower company's finished outline. Name a new folder to start
 3. Press `w` to see what that reclassifies, then Esc, `p` and `y` to publish again, and `q` to quit.
 4. Read statement.txt and reclassified.txt in tmp/hydro/edition-2.
 
+## Carrying the profit into equity
+A trial balance usually comes before the year is closed, so its profit isn't in its equity yet. The
+example has no closing entry, and carries the profit there instead.
+
+A section is a heading that's directly on a page. Select one, press `=`, and choose a line on any
+page. The section still prints where it stands, but it counts only in that line, beside any figures
+that the line has. `=` again ends the carry. The example has seven:
+
+| These sections | are carried to this line |
+|-|-|
+| Revenue, Operating costs | Operating profit |
+| Operating profit, Net finance costs | Profit before tax |
+| Profit before tax, Tax | Profit for the year |
+| Profit for the year | Retained earnings, on the balance sheet |
+
+The first three lines are sections too, with no figures, so the page reads from Revenue down to the
+profit. Dashes are printed above a line that the section just before it is carried to.
+
+To see what the last carry does, select Profit for the year and press `=`. Neither page nets to zero
+now, and `p` warns of that. Press Esc, and then `=`, `retained` and Enter to carry it again. If your
+year has been closed, give the closing entry a section of its own, and carry that to the same line.
+
 ## Next year
 Run it on the same folder with the new figures. The outline carries over. Every publish is an
 edition, with two notes. reclassified.txt covers what changed since the last edition, and
@@ -48,6 +70,7 @@ positive and credits are negative. A blank is zero. Semicolons and decimal comma
 | `m` | Move the picked figures, or else the selected figure or heading |
 | `c` `d` | Mark the line that a figure goes under in a year when it's a credit, or a debit |
 | `-` | Print a section's credits as positive, as for income or liabilities |
+| `=` | Carry a section to a line, or end its carry |
 | `x` `u` `U` | Remove, undo and redo |
 | `v` `w` `W` | Preview the statement, the note since the last edition, or the one since last year |
 | `p` | Publish all three |

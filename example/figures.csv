@@ -16,7 +16,7 @@ account,name,2026,2025
 1950,Withheld tax account,2924149.06,2916563.87
 2000,Share capital,-500000000.00,-500000000.00
 2020,Share premium,-240000000.00,-240000000.00
-2050,Retained earnings,-681849950.39,-441516658.86
+2050,Retained earnings,-463776602.65,-284451526.28
 2120,Deferred tax,-380374720.49,-352968946.65
 2200,Bonds,-1100000000.00,-1100000000.00
 2220,Bank loans,-290370033.11,-285525484.69
@@ -54,4 +54,3 @@ account,name,2026,2025
 8155,Interest on loans,15051747.38,14562853.67
 8300,Income tax,115894734.00,110763717.50
 8310,Resource rent tax,208251228.24,205479783.19
-8960,Transferred to equity,218073347.74,157065132.58

@@ -8,144 +8,151 @@
       "positive_side": "debit"
     },
     {
-      "id": 3,
-      "kind": "subtotal",
-      "title": "Profit for the year",
-      "depth": 1,
-      "positive_side": "credit"
-    },
-    {
-      "id": 4,
-      "kind": "subtotal",
-      "title": "Profit before tax",
-      "depth": 2,
-      "positive_side": "credit"
-    },
-    {
-      "id": 5,
-      "kind": "subtotal",
-      "title": "Operating profit",
-      "depth": 3,
-      "positive_side": "credit"
-    },
-    {
       "id": 6,
       "kind": "note",
       "title": "Revenue",
-      "depth": 4,
-      "positive_side": "credit"
+      "depth": 1,
+      "positive_side": "credit",
+      "carried_to": 5
     },
     {
       "id": 7,
       "kind": "line",
       "title": "Power sales",
-      "depth": 5,
+      "depth": 2,
       "positive_side": "credit"
     },
     {
       "id": 8,
       "kind": "line",
       "title": "System services and certificates",
-      "depth": 5,
+      "depth": 2,
       "positive_side": "credit"
     },
     {
       "id": 9,
       "kind": "line",
       "title": "Other revenue",
-      "depth": 5,
+      "depth": 2,
       "positive_side": "credit"
+    },
+    {
+      "id": 46,
+      "kind": "subtotal",
+      "title": "Operating costs",
+      "depth": 1,
+      "positive_side": "credit",
+      "carried_to": 5
     },
     {
       "id": 10,
       "kind": "line",
       "title": "Energy and grid costs",
-      "depth": 4,
+      "depth": 2,
       "positive_side": "credit"
     },
     {
       "id": 11,
       "kind": "line",
       "title": "Staff costs",
-      "depth": 4,
+      "depth": 2,
       "positive_side": "credit"
     },
     {
       "id": 12,
       "kind": "line",
       "title": "Depreciation",
-      "depth": 4,
+      "depth": 2,
       "positive_side": "credit"
     },
     {
       "id": 13,
       "kind": "note",
       "title": "Other operating costs",
-      "depth": 4,
+      "depth": 2,
       "positive_side": "credit"
     },
     {
       "id": 14,
       "kind": "line",
       "title": "Maintenance and insurance",
-      "depth": 5,
+      "depth": 3,
       "positive_side": "credit"
     },
     {
       "id": 15,
       "kind": "line",
       "title": "Property tax and license fees",
-      "depth": 5,
+      "depth": 3,
       "positive_side": "credit"
+    },
+    {
+      "id": 5,
+      "kind": "line",
+      "title": "Operating profit",
+      "depth": 1,
+      "positive_side": "credit",
+      "carried_to": 4
     },
     {
       "id": 16,
       "kind": "subtotal",
       "title": "Net finance costs",
-      "depth": 3,
-      "positive_side": "credit"
+      "depth": 1,
+      "positive_side": "credit",
+      "carried_to": 4
     },
     {
       "id": 17,
       "kind": "line",
       "title": "Interest",
-      "depth": 4,
+      "depth": 2,
       "positive_side": "credit"
     },
     {
       "id": 18,
       "kind": "line",
       "title": "Currency gains and losses",
-      "depth": 4,
+      "depth": 2,
       "positive_side": "credit"
+    },
+    {
+      "id": 4,
+      "kind": "line",
+      "title": "Profit before tax",
+      "depth": 1,
+      "positive_side": "credit",
+      "carried_to": 3
     },
     {
       "id": 19,
       "kind": "note",
       "title": "Tax",
-      "depth": 2,
-      "positive_side": "credit"
+      "depth": 1,
+      "positive_side": "credit",
+      "carried_to": 3
     },
     {
       "id": 20,
       "kind": "line",
       "title": "Income tax",
-      "depth": 3,
+      "depth": 2,
       "positive_side": "credit"
     },
     {
       "id": 21,
       "kind": "line",
       "title": "Resource rent tax",
-      "depth": 3,
+      "depth": 2,
       "positive_side": "credit"
     },
     {
-      "id": 22,
+      "id": 3,
       "kind": "line",
-      "title": "Transferred to equity",
+      "title": "Profit for the year",
       "depth": 1,
-      "positive_side": "credit"
+      "positive_side": "credit",
+      "carried_to": 37
     },
     {
       "id": 2,
@@ -433,10 +440,6 @@
       "debit": 21,
       "credit": 21
     },
-    "8960": {
-      "debit": 22,
-      "credit": 22
-    },
     "1000": {
       "debit": 25,
       "credit": 25
@@ -542,5 +545,5 @@
       "credit": 45
     }
   },
-  "next_id": 46
+  "next_id": 47
 }

@@ -1,3 +1,4 @@
+import json
 import ./heading { Kind }
 import ./outline { Outline, Placement }
 import ./samples { carried_outline, carry_to, figures_of, open_year, outline_of, position, put }
@@ -97,6 +98,28 @@ test "dashes are as wide as their columns, and no other carry has any" {
   expect dashes_in(each("a b", "#a(c) b")) == ["-----------  -------------"]
   expect dashes_in(each("b a", "a c b", "a C(b)", "a #C(b)")).is_empty()
   expect dashes_in("a", "b").is_empty()
+}
+
+const example_outline: [u8] = embed "../example/outline.json"
+const example_figures: [u8] = embed "../example/figures.csv"
+
+test "the example reads down to a profit that's carried into equity" {
+  closing = figures.parse(example_figures.utf8_lossy())
+  statement = Statement.new(json.decode_saved<Outline>(example_outline), closing)
+  expect statement.first_unbalanced_page() is none and statement.unplaced().is_empty()
+
+  rows = statement_text(statement).lines().map(row => row.words().list().join(" "))
+
+  // 902,232,703.32 gives way to the operating profit.
+  expect rows[4] == "Revenue 1 902,232 797,355"
+  expect rows.has(
+    each(
+      "Profit for the year 218,073 157,065",
+      "Retained earnings 681,850 441,517",
+      "Assets 3,590,789 3,297,179",
+      "Equity and liabilities 3,590,789 3,297,179",
+    )
+  )
 }
 
 // What follows reads the printed text as an auditor would, knowing only where each figure was put
