@@ -1,5 +1,5 @@
 #!/usr/bin/env python3
-"""Publishes four editions of a very large ledger with the built program, $PROGRAM, on a
+"""Publishes five editions of a very large ledger with the built program, $PROGRAM, on a
 pseudo-terminal, and checks the files against sums that are worked out here."""
 import fcntl
 import json
@@ -65,6 +65,14 @@ def run(keys):
     print(f"took {time.monotonic() - started:.1f} s")
 
 
+def exact_cents(year):
+    """Each line's own figures."""
+    exact = [0] * LINES
+    for account, pair in cents.items():
+        exact[lines[account][pair[year] < 0]] += pair[year]
+    return exact
+
+
 def check_statement(edition):
     with open(f"work/edition-{edition}/statement.txt") as file:
         rows = [row.split() for row in file if row.lstrip().startswith(("group", "line"))]
@@ -72,9 +80,7 @@ def check_statement(edition):
     assert len(rows) == GROUPS + LINES
 
     for year in range(2):
-        exact = [0] * LINES
-        for account, pair in cents.items():
-            exact[lines[account][pair[year] < 0]] += pair[year]
+        exact = exact_cents(year)
         for group in range(GROUPS):
             parts = range(group * LINES_PER_GROUP, (group + 1) * LINES_PER_GROUP)
             total = printed[f"group{group}"][year]
@@ -116,3 +122,30 @@ moved = move("13", 8, ["2027", "FY2026"])
 check_statement(4)
 assert noted(4, "reclassified") == []
 assert noted(4, "reclassified-since-last-year") == moved
+
+# Make each line a section that's carried to the one above, so that the chain is as long as it can
+# be. The groups are left empty.
+chain = [dict(each, depth=1) for each in headings if each["kind"] == "line"]
+for above, section in zip(chain, chain[1:]):
+    section["carried_to"] = above["id"]
+with open("work/outline.json") as file:
+    outline = json.load(file)
+with open("work/outline.json", "w") as file:
+    json.dump(dict(outline, headings=[each for each in headings if each["kind"] != "line"] + chain), file)
+
+run(b"pyq")
+with open("work/edition-5/statement.txt") as file:
+    rows = [row.split() for row in file if row.startswith("line")]
+assert len(rows) == LINES
+for year in range(2):
+    own, carried, printed_below = exact_cents(year), 0, 0
+    for n in reversed(range(LINES)):
+        printed = int(rows[n][1 + year].replace(",", ""))
+        carried += own[n]
+        assert abs(printed * 100_000 - carried) < 100_000
+        assert abs((printed - printed_below) * 100_000 - own[n]) < 100_000
+        printed_below = printed
+
+with open("work/edition-5/reclassified.txt") as file:
+    assert file.read().count("Now carried: ") == LINES - 1
+assert noted(5, "reclassified") == []
