@@ -22,6 +22,10 @@ pub fn line_of(headings: [Heading], at: Size) -> Size? {
 // Returns the position of the heading that this one's amount is added to. A page has none.
 pub fn counted_in(headings: [Heading], at: Size) -> Size? {
   require at < headings.size
+  claim if headings[at].carried_to is none { result == parent_of(headings, at) }
+  claim if headings[at].carried_to is some(id) and only_to_lines(headings) {
+    result is some(line) and headings[line].id == id and headings[line].kind is :line
+  }
 
   line_of(headings, at) else parent_of(headings, at)
 }

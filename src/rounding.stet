@@ -81,16 +81,20 @@ spec fn pages_add_up(cells: [Cell]) -> Bool {
   }
 }
 
-// A subtotal prints the sum of its parts. What a line prints beyond its parts is close to its own
-// figures, and the sections that are carried to it balance wherever they do so exactly.
+// What a line prints beyond the sections that are carried to it is close to its own figures.
+pub spec fn meets_own_figures(cells: [Cell], line: Size) -> Bool {
+  line < cells.size
+    and is_close(cells[line].rounded - rounded_under(cells, line), own_cents(cells, line))
+}
+
+// A cell's parts agree with its number, and a line's balance wherever they do so exactly.
 pub spec fn is_settled(cells: [Cell], at: Size) -> Bool {
   require at < cells.size
 
   if cells[at].is_subtotal {
     cells[at].rounded == rounded_under(cells, at)
   } else {
-    is_close(cells[at].rounded - rounded_under(cells, at), own_cents(cells, at))
-      and runs_balance(cells, :parts_of(at))
+    meets_own_figures(cells, at) and runs_balance(cells, :parts_of(at))
   }
 }
 
@@ -142,8 +146,10 @@ pub fn round(edit cells: List<Cell>, keeps_balance: Bool = true) {
   claim if keeps_balance { runs_balance(cells, uncarried) }
 
   round_by_page(edit cells, keeps_balance)
+  proof same_limits(cells, old cells)
   if keeps_balance and not is_balanced(cells, uncarried) { round_by_running_total(edit cells) }
   spec settled = cells
+  proof same_limits(cells, old cells)
   share_out_sections(edit cells)
   proof same_sections_balance(cells, settled)
 }
@@ -200,24 +206,72 @@ fn share_out_sections(edit cells: List<Cell>) {
   }
 
   // A cell is settled before its parts are, so those that are done stay settled.
-  order = List.filled_by(cells.size, at => Size(at)).sorted_by(at => cells[at].depth)
-  for at in order {
+  order = shallowest_first(cells)
+  for count, at in order {
+    invariant same_amounts(cells, old cells) and pages_add_up(cells)
+    invariant every cell in cells { is_close(cell.rounded, cell.exact.units) }
+    invariant every done in order[..count] { is_settled(cells, done) }
+    invariant every index, cell in cells {
+      if cell.depth <= 1 { cell.rounded == (old cells)[index].rounded }
+    }
+
+    invariant rounded_under(cells, none) == rounded_under(old cells, none)
+
     if cells[at].depth == 0 { continue }
+    spec before = cells
+    proof same_limits(cells, old cells)
     if cells[at].is_subtotal {
       share_out(edit cells, at, cells[at].rounded)
     } else {
       share_out_line(edit cells, at)
     }
+
+    proof others_stay_settled(cells, before, at)
   }
+}
+
+// The positions of all the cells, in order of depth.
+fn shallowest_first(cells: [Cell]) -> List<Size> {
+  claim never panics
+  claim every at in result { at < cells.size }
+  claim every at in 0..cells.size { result.has(at) }
+  claim every count, at in result {
+    every done in result[..count] { cells[done].depth <= cells[at].depth }
+  }
+
+  List.filled_by(cells.size, at => Size(at)).sorted_by(at => cells[at].depth)
 }
 
 // Makes the sections that are carried to a line, and its own figures, meet it.
 fn share_out_line(edit cells: List<Cell>, line: Size) {
-  section = cells.first_where(cell => cell.parent == line) else return
+  proved require line < cells.size and cells[line].parent != line and is_within_limit(cells)
+  proved require every cell in cells { is_close(cell.rounded, cell.exact.units) }
+  claim never panics
+  claim terminates
+  claim same_amounts(cells, old cells)
+  claim every cell in cells { is_close(cell.rounded, cell.exact.units) }
+  claim meets_own_figures(cells, line) and runs_balance(cells, :parts_of(line))
+  claim every at, cell in cells {
+    if cell.parent != line { cell.rounded == (old cells)[at].rounded }
+  }
+
+  section = cells.first_where(cell => cell.parent == line) else {
+    proof no_parts_balance(cells, line)
+    return
+  }
+
+  proof each_is_within_limit(cells)
   own = cells[line].exact - total_under(cells, line)
   cells.push(Cell { ..section, is_subtotal: false, exact: own, rounded: nearest(own) })
   share_out(edit cells, line, cells[line].rounded)
+  spec with_own = cells
   _ = cells.pop()
+
+  prove same_amounts(cells, old cells)
+  proof same_limits(cells, old cells)
+  proof same_totals(cells, old cells, line)
+  prove rounded_under(with_own, line) == rounded_under(cells, line) + with_own[cells.size].rounded
+  prove meets_own_figures(cells, line)
   if not is_balanced(cells, :parts_of(line)) { round_carried_by_running_total(edit cells, line) }
 }
 

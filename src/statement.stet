@@ -102,6 +102,22 @@ pub fn Statement.first_unbalanced_page(self) -> (Size, Year)? {
   none
 }
 
+// This must never happen: the profit is one number on its own page, and another in the equity.
+pub proof fn arrives_as_it_left(statement: Statement, year: Year, section: Size, line: Size) {
+  spec headings = statement.outline.headings
+
+  require section < headings.size and statement.outline.is_line(line)
+  require every at in 0..headings.size { (carry.line_of(headings, at) == line) == (at == section) }
+  require line_total(statement.outline, statement.figures.all, year, line) == 0
+
+  spec cells = statement.column(year)
+  claim signed(headings[line], cells[line].rounded)
+    == signed(headings[section], cells[section].rounded)
+
+  lines_have_only_carries(cells, statement.outline, line)
+  one_part_is_all(cells, headings, line, section)
+}
+
 spec fn counts_each_figure_once(
   cells: [Cell],
   outline: Outline,
@@ -253,11 +269,14 @@ fn printed_column(outline: Outline, figures: [Figure], year: Year) -> List<Cell>
   var cells = exact_column(outline, figures, year)
   proof rounding.each_is_within_limit(cells)
   proof follows_outline(cells, outline)
+  spec exact = cells
   rounding.round(edit cells)
+  proof rounding.same_own_cents(cells, exact)
   spec unturned = cells
 
   turn_signs(edit cells, outline.headings)
   proof turned_column_adds_up(cells, unturned, outline)
+  proof turned_lines_add_up(cells, unturned, outline)
   proof turning_keeps_pages(cells, unturned, outline)
   proof turned_runs_balance(cells, unturned, outline)
   cells
@@ -278,18 +297,35 @@ fn exact_column(outline: Outline, figures: [Figure], year: Year) -> List<Cell> {
     == figures.sum(figure => figure.amount(year).units)
 
   var cells = empty_cells(outline)
+  proof zeros_add_up(cells)
   for done, figure in figures {
+    invariant mirrors(cells, outline.headings)
     invariant rounding.is_within(cells, volume(figures[..done], year))
+    invariant every at in 0..cells.size {
+      own_cents(cells, at) == line_total(outline, figures[..done], year, at)
+    }
+
+    invariant exact_under(cells, none) + unplaced_total(outline, figures[..done], year)
+      == figures[..done].sum(each => each.amount(year).units)
 
     proof volume_grows(figures, done, year)
     amount = figure.amount(year)
-    if outline.line_for(figure.account, amount) is some(line) { count(edit cells, line, amount) }
+    if outline.line_for(figure.account, amount) is some(line) {
+      proof follows_outline(cells, outline)
+      proof within_larger(cells, volume(figures[..done], year), max_volume.units)
+      proof rounding.each_is_within_limit(cells)
+      count(edit cells, line, amount)
+    }
   }
+
+  proof subtotals_have_no_figures(outline, figures, year)
 
   cells
 }
 
 fn empty_cells(outline: Outline) -> List<Cell> {
+  claim never panics
+  claim terminates
   claim mirrors(result, outline.headings)
   claim every cell in result { cell.exact == 0 }
 
@@ -305,9 +341,32 @@ fn empty_cells(outline: Outline) -> List<Cell> {
 
 // Adds an amount to a line, and to each heading on its way from there to a page.
 fn count(edit cells: List<Cell>, line: Size, amount: Money) {
+  proved require line < cells.size and rounding.is_in_reading_order(cells)
+  proved require amount.units.abs() <= max_volume.units
+  proved require every cell in cells { cell.exact.units.abs() <= max_volume.units }
+  claim never panics
+  claim terminates
+  claim same_shape(cells, old cells)
+  claim exact_under(cells, none) == exact_under(old cells, none) + amount.units
+  claim every at in 0..cells.size {
+    own_cents(cells, at) == own_cents(old cells, at) + if at == line { amount.units } else { 0 }
+  }
+
+  // It's added to one part of each heading at most, and to no part of the line.
+  claim every parent: Size? {
+    volume_under(cells, parent)
+      <= volume_under(old cells, parent) + if parent == line { 0 } else { amount.units.abs() }
+  }
+
   var next: Size? = line
   while next is some(at) {
+    invariant same_shape(cells, old cells)
+      and is_counted_up_to(cells, old cells, line, next, amount.units)
+    decreases if next is some(pending) { cells[pending].depth + 1 } else { 0 }
+
+    spec before = cells
     cells[at].exact += amount
+    proof one_step_up(cells, before, old cells, line, at, amount.units)
     next = cells[at].parent
   }
 }

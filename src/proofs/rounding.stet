@@ -63,3 +63,39 @@ proof fn totals_split(cells: [Cell], start: Size, end: Size, parent: Size?) {
     == rounded_under(cells[..start], parent) + rounded_under(cells[start..end], parent)
   claim volume_under(cells[start..end], parent) <= volume_under(cells, parent)
 }
+
+pub proof fn same_own_cents(a: [Cell], b: [Cell]) {
+  require same_amounts(a, b)
+  claim every at in 0..a.size { own_cents(a, at) == own_cents(b, at) } by { same_totals(a, b, at) }
+}
+
+proof fn same_limits(a: [Cell], b: [Cell]) {
+  require same_amounts(a, b) and is_within_limit(b)
+  claim is_within_limit(a)
+
+  prove every parent: Size? { volume_under(a, parent) == volume_under(b, parent) } by {
+    same_volume(a, b, parent)
+  }
+
+  same_own_cents(a, b)
+}
+
+// Only the parts of `parent` differ between the lists.
+proof fn others_stay_settled(a: [Cell], b: [Cell], parent: Size) {
+  require same_amounts(a, b)
+  require every at, cell in a {
+    if cell.parent != parent { cell.rounded == b[at].rounded }
+  }
+
+  claim rounded_under(a, none) == rounded_under(b, none)
+  claim every at, cell in b {
+    if at != parent and cell.parent != parent {
+      rounded_under(a, at) == rounded_under(b, at) and is_settled(a, at) == is_settled(b, at)
+    }
+  } by {
+    if at != parent {
+      same_totals(a, b, at)
+      same_group_totals(a, b, :parts_of(at))
+    }
+  }
+}

@@ -92,6 +92,18 @@ fn round_by_running_total(edit cells: List<Cell>) {
 // its number to its own figures. If those would be a thousand off, the point where the running
 // total goes up is moved from the half, by the least that will do.
 fn round_carried_by_running_total(edit cells: List<Cell>, line: Size) {
+  proved require line < cells.size and cells[line].parent != line and is_within_limit(cells)
+  proved require every cell in cells { is_close(cell.rounded, cell.exact.units) }
+  claim never panics
+  claim terminates
+  claim same_amounts(cells, old cells)
+  claim every cell in cells { is_close(cell.rounded, cell.exact.units) }
+  claim meets_own_figures(cells, line) and runs_balance(cells, :parts_of(line))
+  claim every at, cell in cells {
+    if cell.parent != line { cell.rounded == (old cells)[at].rounded }
+  }
+
+  proof each_is_within_limit(cells)
   carried = total_under(cells, line).units
   own = cells[line].exact.units - carried
   fewest = cells[line].rounded - own.ceil_div(cents_per_unit)
@@ -99,6 +111,9 @@ fn round_carried_by_running_total(edit cells: List<Cell>, line: Size) {
   half = half_for(cells, :parts_of(line))
     .clamp(fewest * cents_per_unit - carried, (most + 1) * cents_per_unit - carried - 1)
   carry_remainders(edit cells, :parts_of(line), half)
+  proof same_totals(cells, old cells, line)
+  proof tracking_parts(cells, line, half)
+  prove fewest <= rounded_under(cells, line) <= most
 }
 
 // Every half has to go the same way, or 1,000 between running totals of -500 and 500 would print
