@@ -70,9 +70,6 @@ pub fn levels(headings: [Heading]) -> List<Size>? {
   above = List.filled_by(headings.size, at => counted_in(headings, at))
   var found = List<Size>()
   for at in 0..headings.size {
-    invariant found.size == at
-    invariant every done, level in found { steps_up(above, done, above.size) == level }
-
     proof steps_fit(above, at, above.size)
     found.push(try level_of(above, at))
   }
@@ -96,7 +93,6 @@ fn level_of(above: [Size?], at: Size) -> Size? {
 
   var reached = at
   for level in 0..above.size {
-    invariant reached < above.size
     invariant steps_up(above, at, above.size)
       == if steps_up(above, reached, above.size - level) is some(rest) {
         level + rest

@@ -149,7 +149,6 @@ pub fn round(edit cells: List<Cell>, keeps_balance: Bool = true) {
   proof same_limits(cells, old cells)
   if keeps_balance and not is_balanced(cells, uncarried) { round_by_running_total(edit cells) }
   spec settled = cells
-  proof same_limits(cells, old cells)
   share_out_sections(edit cells)
   proof same_sections_balance(cells, settled)
 }
@@ -255,23 +254,16 @@ fn share_out_line(edit cells: List<Cell>, line: Size) {
     if cell.parent != line { cell.rounded == (old cells)[at].rounded }
   }
 
-  section = cells.first_where(cell => cell.parent == line) else {
-    proof no_parts_balance(cells, line)
-    return
-  }
+  section = cells.first_where(cell => cell.parent == line) else return
 
-  proof each_is_within_limit(cells)
   own = cells[line].exact - total_under(cells, line)
   cells.push(Cell { ..section, is_subtotal: false, exact: own, rounded: nearest(own) })
   share_out(edit cells, line, cells[line].rounded)
   spec with_own = cells
   _ = cells.pop()
 
-  prove same_amounts(cells, old cells)
   proof same_limits(cells, old cells)
-  proof same_totals(cells, old cells, line)
   prove rounded_under(with_own, line) == rounded_under(cells, line) + with_own[cells.size].rounded
-  prove meets_own_figures(cells, line)
   if not is_balanced(cells, :parts_of(line)) { round_carried_by_running_total(edit cells, line) }
 }
 

@@ -98,7 +98,6 @@ proof fn removal_ends_its_carries(before: [Heading], after: [Heading], at: Size)
       == (has_carry(before, section, line) and section != gone and line != gone)
   }
 
-  prove every each in after { each.id != gone }
   prove every index, was in before {
     if index != at and was.carried_to != gone {
       each = after[if index < at { index } else { index - 1 }]

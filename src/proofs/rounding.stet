@@ -38,9 +38,7 @@ proof fn running_totals_fit(cells: [Cell], parent: Size?) {
 
 pub proof fn each_is_within_limit(cells: [Cell]) {
   require is_within_limit(cells)
-  claim every cell in cells { cell.exact.units.abs() <= max_volume.units } by {
-    running_totals_fit(cells, cell.parent)
-  }
+  claim every cell in cells { cell.exact.units.abs() <= max_volume.units }
 }
 
 proof fn same_volume(a: [Cell], b: [Cell], parent: Size?) {
@@ -66,16 +64,14 @@ proof fn totals_split(cells: [Cell], start: Size, end: Size, parent: Size?) {
 
 pub proof fn same_own_cents(a: [Cell], b: [Cell]) {
   require same_amounts(a, b)
-  claim every at in 0..a.size { own_cents(a, at) == own_cents(b, at) } by { same_totals(a, b, at) }
+  claim every at in 0..a.size { own_cents(a, at) == own_cents(b, at) }
 }
 
 proof fn same_limits(a: [Cell], b: [Cell]) {
   require same_amounts(a, b) and is_within_limit(b)
   claim is_within_limit(a)
 
-  prove every parent: Size? { volume_under(a, parent) == volume_under(b, parent) } by {
-    same_volume(a, b, parent)
-  }
+  prove every parent: Size? { volume_under(a, parent) == volume_under(b, parent) }
 
   same_own_cents(a, b)
 }

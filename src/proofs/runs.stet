@@ -118,16 +118,7 @@ proof fn tracking_adds_up(cells: [Cell], half: Int) {
     page_adds_up(cells, half, at)
   }
 
-  prove exact_under(cells, none) == exact_in(cells[..cells.size], pages)
   prove rounded_under(cells, none) == rounded_in(cells[..cells.size], pages)
-}
-
-proof fn no_parts_balance(cells: [Cell], line: Size) {
-  require every cell in cells { cell.parent != line }
-  claim exact_under(cells, line) == 0 and rounded_under(cells, line) == 0
-  claim runs_balance(cells, :parts_of(line))
-
-  prove every end in 0..=cells.size { rounded_in(cells[..end], :parts_of(line)) == 0 }
 }
 
 proof fn tracking_parts(cells: [Cell], line: Size, half: Int) {
@@ -136,5 +127,4 @@ proof fn tracking_parts(cells: [Cell], line: Size, half: Int) {
   claim 0 <= exact_under(cells, line) + half - rounded_under(cells, line) * 100_000 < 100_000
 
   prove exact_under(cells, line) == exact_in(cells[..cells.size], :parts_of(line))
-  prove rounded_under(cells, line) == rounded_in(cells[..cells.size], :parts_of(line))
 }

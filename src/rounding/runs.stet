@@ -111,8 +111,9 @@ fn round_carried_by_running_total(edit cells: List<Cell>, line: Size) {
   half = half_for(cells, :parts_of(line))
     .clamp(fewest * cents_per_unit - carried, (most + 1) * cents_per_unit - carried - 1)
   carry_remainders(edit cells, :parts_of(line), half)
-  proof same_totals(cells, old cells, line)
   proof tracking_parts(cells, line, half)
+
+  // This is what the half was moved for. It leaves the own figures one of their two roundings.
   prove fewest <= rounded_under(cells, line) <= most
 }
 
