@@ -85,20 +85,31 @@ valid file are only tested.
 account on its lines. Removing one unplaces just the accounts that had it as a line. Placing or
 unplacing an account changes no other. Where a moved heading ends up is only tested.
 
-**The numbers,** for any outline and any accepted file, in both years:
-- Each line has exactly the figures that the outline sends to it, and the rest are the unplaced
-  ones. The pages and the unplaced figures together come to the whole file, to the cent.
+Carrying a section changes no account's lines and no other carry. Removing a heading ends just the
+carries from it and to it, and every other edit keeps them all. That a carry is refused only if it
+would make a loop, or isn't from a section, is only tested.
+
+**The numbers,** for any outline, any chain of carries and any accepted file, in both years:
+- Each line has exactly the figures that the outline sends to it, and the sections carried to it.
+  The other figures are the unplaced ones. A page nets the sections on it that aren't carried, and
+  the pages and the unplaced figures together come to the whole file, to the cent.
+- A line's number, less those of the sections carried to it, is under a thousand from its own
+  figures, allowing for signs. So a line with no figures has exactly their sum.
 - Each subtotal and note equals the lines beneath it, both exactly and in thousands.
 - Every number is less than a thousand from its true value, and so are all the pages together.
-- If the debits of any unbroken run of sections equal its credits, they also do in thousands, even
-  across a page break. So memo lines above or below a balance sheet can't unbalance it.
+- If the debits of any run of sections equal its credits, they also do in thousands, even across a
+  page break. So memo lines above or below a balance sheet can't unbalance it.
 - Both years are worked out from the same outline, in which a figure's line depends only on its
   account and its sign.
 - Working them out always finishes, and can't overflow.
 
-A section is a heading that's directly on a page. Memo lines between the assets and the claims break
-the run, so those two may then print 1 apart. So may an amount that stands in two places, as the
-year's profit can. Laying these numbers out as text is only tested.
+A run is taken among the sections that go to the same place: those that aren't carried, or those
+carried to one line. Memo lines between the assets and the claims break the run, so those two may
+then print 1 apart. So may an amount that stands in two places with no carry between them. These
+proofs take the standard library's sort on trust. Laying the numbers out as text is only tested.
+
+**The warning.** The page that's found not to net to zero is the first such, with its first such
+year, and none is missed. Showing it and its amount in the dialog is only tested.
 
 **What each note finds,** with the two editions' years matched by the rule under "Next year":
 - The reclassified amounts are just those whose line has changed, in either year. Each is found
@@ -107,6 +118,7 @@ year's profit can. Laying these numbers out as text is only tested.
 - So in such a year, a published amount other than zero can't change, go or move without being
   found.
 - Each heading of either edition is found to be kept, added or removed.
+- The carries that are found to have begun or ended are just those that only one edition has.
 
 Finding last year's edition, saying how a kept heading has changed, listing the printed numbers that
 differ, naming the years that were matched or left out, and writing the note's text are only tested.
@@ -116,17 +128,19 @@ asks the library for one new folder, synced to disk, and never to replace one. T
 then saves it whole or not at all is only tested.
 
 ## What's only tested
-- The statement's text. Tests read it back and add it up, for generated outlines and for a ledger of
-  50,000 figures.
+- The statement's text. Tests read it back and add it up, for generated outlines and carries, and
+  for a ledger of 50,000 figures, also along a chain of 1,000 carries.
 - The note's text. A test reads all of it back for generated pairs of editions, with the year rolled
   over or not, and compares it with a plain model and with the two printed statements.
 - Which edition is last year's, for generated series of drafts, some of them withdrawn.
 - Which way each number is rounded, within the rules above. A plain model checks that a year which
-  balances when it's rounded page by page keeps those numbers.
+  balances when it's rounded page by page keeps those numbers, and the same for the sections that
+  are carried to a line.
 - The screen, the keys and undo, including that they make the edit that was asked for.
 - Saving and loading, including a kill, a full disk, a failed sync, a power cut while publishing,
   and two runs at once. An edition that's loaded is the one that was published, with its numbers.
 
 ## What's checked as it runs
-The outline's shape and ids are checked after every edit to its headings, and when it's loaded. An
-edition's saved numbers are checked to be for its headings when it's loaded.
+The outline's shape and ids are checked after every edit to its headings, and when it's loaded. So
+are its carries: each is from a section to a line, and there's no loop. An edition's saved numbers
+are checked to be for its headings when it's loaded.
