@@ -1,7 +1,10 @@
 # Notes
 
 ## Open questions
-None.
+- **What should happen when pins can't all hold?** The ticket says that a pinned heading prints its
+  nearest thousand, but that can clash with rules 2, 3, 7 and 9. Three pinned lines of 400 would
+  print 0 each, under a subtotal of 1,200 that has to print 1 or 2. For now those rules win: a pin
+  gives way in that year, and she's warned. Should `!` or publishing be refused instead?
 
 ## Rules that must always hold
 1. Every source figure is counted exactly once, or is listed as unplaced, however far it's carried.
@@ -19,6 +22,11 @@ None.
 9. A line's printed number, less the printed sections carried to it, is under a thousand from its
    own figures. So a carried amount prints the same where it stands and where it arrives.
 10. Only a section is carried, and only to a line. No section ends up in itself.
+11. A pin changes no exact amount, and moves no figure.
+12. Every pinned heading prints its nearest thousand, unless no rounding of that year allows that
+    within rules 2, 3, 7 and 9.
+13. A year in which every pinned heading would print its nearest anyway prints as it would with no
+    pins.
 
 ## Other rules
 **Figures**
@@ -47,6 +55,22 @@ None.
   A saved outline with such a carry, or with one to a line that it lacks, is damaged.
 - The number beside a line on the screen counts its figures, and not the sections that it receives.
   Those are listed below its figures, and no key edits them there.
+
+**Pins**
+- A pin follows its heading through every edit. The parts of a removed subtotal don't inherit its
+  pin. A saved outline with a pinned page is damaged.
+- A year is first rounded as if it had no pins. Its numbers are then settled in this order, each as
+  far as rules 2, 3, 7 and 9 and those before it allow:
+  1. Each pinned heading takes its nearest thousand.
+  2. Each page's net, and then that of all the pages, stays within a thousand. These aren't printed,
+     so no pin gives way to them, unless they're zero and rule 7 applies.
+  3. Each subtotal, note or line that counts a pinned heading keeps its number, from the top down.
+  4. So does everything else, from the top down. A line's own figures are its last part.
+- Among the pins, and at each level of steps 3 and 4, a number that had given way goes back to its
+  nearest first. Then those closest to halfway give way, and a tie goes to the earlier one.
+- A pin that has to give way stays on its heading, whose number has a `*` in that year. `!` says so
+  if that's the case once it has pinned a heading, and the statement can be published after a
+  warning. Both name the first such heading, and this year if it gives way in both.
 
 **The statement**
 - A subtotal is printed above its lines. Pages have no total, and are separated by form feeds.
@@ -85,7 +109,8 @@ None.
   figure that changes sides between years isn't reclassified, but one that's corrected to the other
   side is. A zero is never listed as moved.
 - It also lists headings that were added, removed, renamed, moved to another parent, or made or
-  unmade a note, and sections that were turned in sign. A mere change of order isn't listed.
+  unmade a note, and sections that were turned in sign. A mere change of order isn't listed,
+  and nor is a pin.
 - After those come the carries that ended, and then those that began, even if the section or the
   line was removed or added. A change of line is one of each. A carry moves no figure.
 - For the years that both editions show, it lists each source figure and printed number that differs.
