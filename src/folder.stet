@@ -160,5 +160,10 @@ fn load_printed(folder: Path, edition_folder: Str, statement: Statement) -> Prin
 }
 
 fn decode_outline(saved: [u8], name: Str) -> Outline {
-  json.decode_saved<Outline>(saved) catch e { fail Damaged { name, reason: "{e}" } }
+  outline = json.decode_saved<Outline>(saved) catch e { fail Damaged { name, reason: "{e}" } }
+  if outline.headings.any(each => each.kind is :page and each.is_pinned) {
+    fail Damaged { name, reason: "a page is pinned" }
+  }
+
+  outline
 }

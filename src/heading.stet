@@ -15,6 +15,7 @@ pub data Heading {
   depth: Size,
   positive_side: Side = :debit,  // the side that's printed without a minus sign
   carried_to: Id? = none,        // the line that counts this section, in place of its page
+  is_pinned: Bool = false,       // it prints its nearest thousand, and others give way instead
 }
 
 pub table Refusal | message: Str {
@@ -29,6 +30,7 @@ pub table Refusal | message: Str {
   not_a_section   | "Only a section can be carried, which is a heading that's directly on a page."
   carried_inside  | "A carried section can't go under a subtotal or a note. = ends its carry."
   carry_loop      | "That would make a loop, in which a section is carried into itself."
+  no_number       | "Only a line, a subtotal or a note can be pinned."
 }
 
 pub spec fn is_well_formed(headings: [Heading]) -> Bool {

@@ -103,6 +103,7 @@ test "a damaged outline is left alone" {
     good.replace(`"id": 2`, `"id": 1`),
     good.replace(`"next_id": 3`, `"next_id": 2`),
     good.replace(`"depth": 0`, `"depth": 1`),
+    good.replace(`"is_pinned": false`, `"is_pinned": true`),
     `{"headings":[],"rules":{},"next_id":1}`,
   )
   io.make_folders("work")

@@ -174,6 +174,15 @@ pub fn Outline.toggle_note(edit self, at: Size) {
   @replace_headings(headings)
 }
 
+pub fn Outline.toggle_pin(edit self, at: Size) {
+  require at < @headings.size
+
+  if @headings[at].kind is :page { fail Refusal.no_number }
+  var headings = copy @headings
+  headings[at].is_pinned = not headings[at].is_pinned
+  @replace_headings(headings)
+}
+
 // Carries a section to a line, or ends its carry if that's none.
 pub fn Outline.carry(edit self, at: Size, line: Size?) {
   require at < @headings.size

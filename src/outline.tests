@@ -1,5 +1,6 @@
 import ./samples {
-  carried_outline, carries_in, carry_to, drawn, outline_of, position, profit_carries, put,
+  carried_outline, carries_in, carry_to, drawn, outline_of, pins_in, position, profit_carries, put,
+  with_pins,
 }
 
 test "a heading is added inside a subtotal, after a line, or after a whole page" {
@@ -220,4 +221,35 @@ test "a carry is refused just when it would lead back to its section" (tries: Li
       expect carry_to(edit outline, sections[section], line) fails Refusal.carry_loop
     }
   }
+}
+
+test "a line, a subtotal or a note is pinned and unpinned, but a page isn't" {
+  plain = outline_of("A(a #B(b))")
+  title = each("A", "a", "B")
+  expect pins_in(with_pins(plain, [title])) == [title]
+  expect with_pins(plain, [title, title]) == plain
+  expect with_pins(plain, ["Balance sheet"]) fails Refusal.no_number
+}
+
+test "a pin follows its heading, and goes when that's removed" {
+  var outline = with_pins(outline_of("A(a)", "B(b c)"), ["A", "c"])
+  outline.rename(outline.shift(position(outline, "c"), :up), "d")
+  outline.rename(outline.move_under(1, position(outline, "Balance sheet")), "C")
+  outline.flip_signs(position(outline, "C"))
+  outline.toggle_note(position(outline, "C"))
+  carry_to(edit outline, "C", "d")
+  expect pins_in(outline) == ["d", "C"]
+
+  outline.remove(position(outline, "C"))
+  _ = outline.add(0, :subtotal, "C")
+  expect pins_in(outline) == ["d"]
+}
+
+test "pins are saved, and an old outline has none" {
+  outline = with_pins(carried_outline(), ["Profit"])
+  saved = json.encode(outline)
+  expect json.decode_saved<Outline>(saved) == outline
+
+  before_pins = saved.replace(`,"is_pinned":false`, "").replace(`,"is_pinned":true`, "")
+  expect json.decode_saved<Outline>(before_pins) == carried_outline()
 }

@@ -70,6 +70,16 @@ pub fn carries_in(outline: Outline) -> Text {
     .join(" ")
 }
 
+// Returns the outline with the headings of these titles pinned.
+pub fn with_pins(take outline: Outline, titles: [Str]) -> Outline {
+  for title in titles { outline.toggle_pin(position(outline, title)) }
+  outline
+}
+
+pub fn pins_in(outline: Outline) -> List<Text> {
+  outline.headings.filter(each => each.is_pinned).map(each => each.title)
+}
+
 // The books of a year that hasn't been closed, so its profit isn't among the equity's figures.
 pub const open_year: List<Text> = [
   "1920,Bank,1500800,900000",
