@@ -62,12 +62,13 @@
 - A year is first rounded as if it had no pins. Its numbers are then settled in this order, each as
   far as rules 2, 3, 7 and 9 and those before it allow:
   1. Each pinned heading takes its nearest thousand.
-  2. Each page's net, and then that of all the pages, stays within a thousand. These aren't printed,
-     so no pin gives way to them, unless they're zero and rule 7 applies.
-  3. Each subtotal, note or line that counts a pinned heading keeps its number, from the top down.
-  4. So does everything else, from the top down. A line's own figures are its last part.
-- Among the pins, and at each level of steps 3 and 4, a number that had given way goes back to its
-  nearest first. Then those closest to halfway give way, and a tie goes to the earlier one.
+  2. Each subtotal, note or line that counts a pinned heading keeps its number, from the top down.
+  3. Each page's net, and then that of all the pages, stays within a thousand. These aren't printed,
+     so no pin gives way to them. A net of zero is a run that balances, which rule 7 covers.
+  4. Everything else keeps its number, from the top down. A line's own figures are its last part.
+- At each level of steps 2 and 4, a number that had given way goes back to its nearest first. Then
+  those closest to halfway give way, and a tie goes to the earlier one. So it does among pins that
+  can't all hold.
 - A pin that has to give way stays on its heading, whose number has a `*` in that year. `!` says so
   if that's the case once it has pinned a heading, and the statement can be published after a
   warning. Both name the first such heading, and this year if it gives way in both.

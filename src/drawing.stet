@@ -8,7 +8,6 @@ import ./carry
 import ./figures { Year }
 import ./money
 import ./printing
-import ./rounding
 import ./rows { FigureRow, Row }
 
 const plain = Style {}
@@ -75,7 +74,7 @@ fn net_amount(app: App, page: Size, year: Year) -> Text {
 
 fn starred_number(app: App, at: Size, year: Year) -> Text {
   cell = app.statement.column(year)[at]
-  star = if cell.rounded == rounding.nearest(cell.exact) { " " } else { "*" }
+  star = if cell.is_nearest() { " " } else { "*" }
   "{printing.number_text(app.statement.value, at, year)} {star} "
 }
 

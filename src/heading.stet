@@ -132,6 +132,11 @@ pub fn name_of(headings: [Heading], at: Size) -> Text {
   name
 }
 
+// The positions of the headings that are pinned.
+pub fn pinned(headings: [Heading]) -> List<Size> {
+  List.filled_by(headings.size, at => Size(at)).filter(at => headings[at].is_pinned)
+}
+
 pub fn has_unique_ids(headings: [Heading]) -> Bool {
   headings.all(heading => headings.count(other => other.id == heading.id) == 1)
 }

@@ -8,8 +8,9 @@
 // A carried section is a part of its line, and not of its page. Whatever else a line comes to is
 // its own figures, which are one more part.
 import ./money { Money, max_volume }
+import ./spans { Goal, Span }
 
-part rounding/runs, proofs/rounding, proofs/runs
+part rounding/pins, rounding/runs, proofs/rounding, proofs/runs
 
 const cents_per_unit = 100_000
 

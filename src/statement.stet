@@ -271,6 +271,7 @@ fn printed_column(outline: Outline, figures: [Figure], year: Year) -> List<Cell>
   proof follows_outline(cells, outline)
   spec exact = cells
   rounding.round(edit cells)
+  rounding.hold_pins(edit cells, heading.pinned(outline.headings))
   proof rounding.same_own_cents(cells, exact)
   spec unturned = cells
 

@@ -1,5 +1,6 @@
 import ./samples {
   carried_outline, carry_to, figures_of, open_year, outline_of, position, put, uncarried_outline,
+  with_pins,
 }
 
 fn Statement.numbers(self, title: Str) -> (Int, Int) {
@@ -294,4 +295,60 @@ test "a line's parts keep their shares unless that unbalances a run, and credits
 
   shares = shared_out(sections + [own * 50], printed[0])[..sections.size]
   if not has_unbalanced_run(sections, shares) { expect printed[1..] == shares }
+}
+
+// The numbers of the open year's headings in reading order, from Sales to Result.
+fn open_year_with(pins: [Str], year: Year) -> List<Int> {
+  open_books(with_pins(carried_outline(), pins))
+    .column(year)
+    .filter(cell => cell.depth > 0)
+    .map(cell => cell.rounded)
+}
+
+test "a pinned profit prints its nearest in both places, and the capital gives way" {
+  expect open_year_with(["Profit"], :current) == [900, 400, 500, 1501, 1501, 1001, 500]
+  expect open_year_with(["Profit"], :previous) == open_year_with([], :previous)
+}
+
+test "with the capital pinned too, both sides of the balance sheet have to change" {
+  expect open_year_with(["Profit", "Capital"], :current) == [900, 400, 500, 1500, 1500, 1000, 500]
+}
+
+// The lines of the two pages have these amounts, in order. Returns what all their headings print.
+fn printed_with(pins: [Str], amounts: [Int], first_page: Str, second_page: Str = "") -> List<Int> {
+  var outline = outline_of(first_page, second_page), rows = List<Text>()
+  for at, line in outline.headings.filter(each => each.kind is :line) {
+    put(edit outline, line.title, line.title)
+    rows.push("{line.title},,{amounts[at]},")
+  }
+
+  statement = Statement.new(with_pins(outline, pins), figures_of(rows.map(row => row[..])))
+  statement.current.filter(cell => cell.depth > 0).map(cell => cell.rounded)
+}
+
+test "a pinned half goes away from zero" {
+  sign = each(1, -1)
+  expect printed_with([], [500 * sign, 600 * sign], "T(a b)") == [sign, 0, sign]
+  expect printed_with(["a"], [500 * sign, 600 * sign], "T(a b)") == [sign, sign, 0]
+}
+
+test "a total with a pin beneath it doesn't give way if something else can" {
+  expect printed_with(["a"], [450, 400, 0, 300], "T(a B(b c) d)") == [1, 0, 1, 1, 0, 0]
+  expect printed_with(["a", "c"], [450, 400, 0, 300], "T(a B(b c) d)") == [1, 0, 0, 0, 0, 1]
+}
+
+test "if pins can't all hold, the one that's closest to halfway gives way" {
+  expect printed_with(["a", "b", "c"], [400, 450, 400], "T(a b c)") == [1, 0, 1, 0]
+  expect printed_with(["a", "b", "c"], [400, 400, 400], "T(a b c)") == [1, 1, 0, 0]
+  expect printed_with(["T", "a", "b"], [700, 750], "T(a b)") == [2, 1, 1]
+}
+
+test "pins don't put a balance sheet out of balance" {
+  expect printed_with(["a", "b", "c"], [800, -400, -400], "a", "b c") == [1, -1, 0]
+}
+
+test "another page gives way to a pin, but no pin gives way to a net that isn't printed" {
+  expect printed_with([], [1400, 1300], "a", "b") == [2, 1]
+  expect printed_with(["a"], [1400, 1300], "a", "b") == [1, 2]
+  expect printed_with(["a", "b", "c"], [400, 400, 400], "a b c") == [0, 0, 0]
 }
