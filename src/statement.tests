@@ -352,3 +352,14 @@ test "another page gives way to a pin, but no pin gives way to a net that isn't 
   expect printed_with(["a"], [1400, 1300], "a", "b") == [1, 2]
   expect printed_with(["a", "b", "c"], [400, 400, 400], "a b c") == [0, 0, 0]
 }
+
+test "the other lines of a subtotal are shared out as if the pinned one weren't there" (
+  fifties: Carried,
+  pinned: Fifties,
+) {
+  others = fifties.map(count => count * 50)
+  titles = List.filled_by(others.size, at => "s{at}").join(" ")
+  printed = printed_with(["p"], [pinned * 50] + others, "T(p {titles})")
+  expect printed[1] == nearest_thousand(pinned * 50)
+  expect printed[2..] == shared_out(others, printed[0] - printed[1])
+}
