@@ -60,6 +60,9 @@ fn heading_row(app: App, at: Size) {
     width: :fill,
   )
 
+  // This has a label of its own, so that a long title can't push it off the row.
+  if each.is_pinned { ui.label(" [pinned]", style: style) }
+
   if each.kind is :page {
     amounts(muted, year => net_amount(app, at, year))
   } else {

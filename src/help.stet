@@ -22,6 +22,7 @@ pub const text = """
     t            Turn a subtotal into a note, or back.
     -            Print credits as positive in this section, or debits again.
     =            Carry this section to a line on any page, or end its carry.
+    !            Pin its number to the nearest thousand, or unpin it.
     x            Remove it. Its parts stay, and a line's figures are unplaced.
 
   The statement

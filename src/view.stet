@@ -94,6 +94,7 @@ fn heading_keys(edit app: App) {
   if ui.is_pressed(:char('t')) { app.toggle_note() }
   if ui.is_pressed(:char('-')) { app.flip_signs() }
   if ui.is_pressed(:char('=')) { app.toggle_carry() }
+  if ui.is_pressed(:char('!')) { app.toggle_pin() }
   if ui.is_pressed(:char('[')) { app.shift(:up) }
   if ui.is_pressed(:char(']')) { app.shift(:down) }
   if ui.is_pressed(:char('>')) { app.shift(:inward) }

@@ -1,10 +1,13 @@
 // A Session runs the view with no terminal.
+import json
+import ./figures
 import ./heading
 import ./outline { Outline }
 import ./samples {
-  carried_outline, carries_in, drawn, figures_of, open_year, outline_of, profit_carries, put,
-  uncarried_outline,
+  carried_outline, carries_in, drawn, figures_of, open_year, outline_of, pins_in, profit_carries,
+  put, uncarried_outline,
 }
+import ./printing
 
 const up = "\x1b[A"
 const down = "\x1b[B"
@@ -238,6 +241,7 @@ test "whatever is pressed, undoing it all brings back the outline" (choices: Lis
     "-",
     "=\r",
     "=over\r",
+    "!",
     "[",
     "]",
     "<",
@@ -442,4 +446,105 @@ test "the warning is about the first page that's out, even if that's only last y
   app = App.new(outline, figures_of([row, "b,,5,5"]))
   var desk = Desk { app, session: ui.Session.new((80, 24)) }
   expect desk.publish_dialog().contains(warning)
+}
+
+const example_outline: [u8] = embed "../example/outline.json"
+const example_figures: [u8] = embed "../example/figures.csv"
+
+fn Desk.with_example() -> Desk {
+  outline = json.decode_saved<Outline>(example_outline)
+  app = App.new(outline, figures.parse(example_figures.utf8_lossy()))
+  Desk { app, session: ui.Session.new((80, 60)) }  // Every row fits, so there's no scroll bar.
+}
+
+// Selects a heading, and then types the keys.
+fn Desk.press_on(edit self, title: Str, keys: Str) -> List<Text> {
+  row = @app.listing.rows.find(:heading(samples.position(@app.statement.outline, title)))
+  @press(home + down.repeat(row else panic("it's listed")) + keys)
+}
+
+// The rows of the statement that aren't in the example's as it comes.
+fn Desk.changed_rows(self) -> List<Text> {
+  before = printing.statement_text(Desk.with_example().app.statement.value)
+  now = printing.statement_text(@app.statement.value)
+  expect now.size == before.size
+  now.lines().filter(row => not before.lines().has(row)).map(row => row.words().list().join(" "))
+}
+
+test "a pinned heading's row says so and loses its star, and the statement has no mark" {
+  var desk = Desk.with_example()
+  expect desk.press(down)[2] == "▾ Revenue [note 1] → Operating profit 902,232 * 797,355"
+  screen = desk.press("!")
+  expect screen[2].starts_with("▾ Revenue [note 1] → Operating")
+    and screen[2].ends_with(" [pinned] 902,233 797,355")
+  expect screen.count(line => line.contains("[pinned]")) == 1
+  expect desk.changed_rows() == [
+    "Revenue 1 902,233 797,355",
+    "Operating costs -300,614 -272,625",
+    "Depreciation -71,576 -66,032",
+    "Revenue 902,233 797,355",
+    "System services and certificates 41,890 29,168",
+  ]
+}
+
+test "a long title doesn't hide its pin" {
+  var desk = Desk.with_example()
+  expect desk.press_on("System services and certificates", "!")[4]
+    .ends_with("… [pinned] 41,890 29,168")
+}
+
+test "pinning the operating profit changes only last year, where it had given way" {
+  var desk = Desk.with_example()
+  _ = desk.press_on("Operating profit", "!")
+  expect desk.changed_rows() == [
+    "Revenue 1 902,232 797,354",
+    "Operating profit 601,619 524,729",
+    "Net finance costs -59,400 -51,420",
+    "Interest -62,485 -54,164",
+    "Revenue 902,232 797,354",
+    "Power sales 858,335 766,228",
+  ]
+}
+
+test "a pin is one step to undo, and ! takes it away again" {
+  var desk = Desk.with_example()
+  _ = desk.press_on("Spare parts", "!")
+  changed = desk.changed_rows()
+  expect changed == ["Spare parts 11,239 10,991", "Cash 190,662 135,236"]
+
+  _ = desk.press("u")
+  expect pins_in(desk.app.statement.outline).is_empty() and desk.changed_rows().is_empty()
+  _ = desk.press("U")
+  expect pins_in(desk.app.statement.outline) == ["Spare parts"] and desk.changed_rows() == changed
+  _ = desk.press("!")
+  expect pins_in(desk.app.statement.outline).is_empty() and desk.changed_rows().is_empty()
+}
+
+test "pinning a number that's at its nearest changes nothing in the statement" {
+  var desk = Desk.with_example()
+  before = printing.statement_text(desk.app.statement.value)
+  _ = desk.press_on("Cash", "!")
+  expect pins_in(desk.app.statement.outline) == ["Cash"]
+  expect printing.statement_text(desk.app.statement.value) == before
+}
+
+test "! is refused on a page, a figure or a received section" {
+  var desk = Desk.with_example()
+  (title, keys) = each<(Text, Text)>(
+    ("Blue Fell Hydro: balance sheet", ""),
+    ("Cash", right + down),
+    ("Retained earnings", right + down + down),
+  )
+  expect desk.press_on(title, keys + "!").has(heading.Refusal.no_number.message)
+  expect desk.app.revision == 0
+  expect (desk.app.selected() is :received(_, _)) == (title == "Retained earnings")
+}
+
+test "! is refused among the unplaced figures" {
+  expect screen_after(end + each("", left) + "!").has(heading.Refusal.no_number.message)
+}
+
+test "the keys include the pin" {
+  var desk = Desk.new((80, 40))
+  expect desk.press("?").has("! Pin its number to the nearest thousand, or unpin it.")
 }

@@ -32,6 +32,11 @@ pub fn App.toggle_note(edit self) {
 
 pub fn App.flip_signs(edit self) { @edit_selected((edit outline, at) => outline.flip_signs(at)) }
 
+pub fn App.toggle_pin(edit self) {
+  if @selected_heading() is none { return @say(heading.Refusal.no_number.message) }
+  @edit_selected((edit outline, at) => outline.toggle_pin(at))
+}
+
 pub fn App.shift(edit self, step: Step) {
   at = @selected_heading() else return @ask_for_heading()
   @edit_headings((edit outline) => outline.shift(at, step))
