@@ -5,7 +5,7 @@ import tasks
 import unix { FakeProcess, FakeTerminal }
 import extra/tui
 import ./outline { Outline }
-import ./samples { carried_outline, open_year, outline_of, position, put }
+import ./samples { carried_outline, open_year, outline_of, pins_in, position, put }
 
 fn disk_with_figures() -> FakeDisk {
   var disk = FakeDisk.new()
@@ -435,4 +435,89 @@ test "a carry is saved, and lasts into next year, whose note lists it only if it
   run_with_keys(to_last_row + "xpypy")
   ended = "No longer carried: Profit, in Income statement\n               to: Result, in Equity,"
   expect note(3).contains(ended) and yearly_note(4).contains(ended) and not note(4).contains(ended)
+}
+
+const example_outline: [u8] = embed "../example/outline.json"
+const example_figures: [u8] = embed "../example/figures.csv"
+
+fn start_from_example() {
+  run_as_written()
+  io.make_folders("work")
+  io.save("work/outline.json", example_outline)
+  io.save("figures.csv", example_figures)
+}
+
+fn rows_of(text: Str) -> List<Text> { text.lines().map(row => row.words().list().join(" ")) }
+
+fn statement_rows(number: Int) -> List<Text> {
+  rows_of(io.read_text("work/edition-{number}/statement.txt"))
+}
+
+const down = "\x1b[B"
+const pin_revenue = down + "!"
+
+test "a pin isn't a reclassification, so the note lists just the numbers that it changed" {
+  start_from_example()
+  run_with_keys("py" + pin_revenue + "py")
+  expect statement_rows(2).has("Operating profit 601,619 524,730")
+  expect note(2) == """
+    Reclassified since edition 1
+
+    Figures that moved
+    ==================
+    None.
+
+    Headings that changed
+    =====================
+    None.
+
+    Source figures that changed
+    ===========================
+    None.
+
+    Printed numbers that changed
+    ============================
+    In thousands                      Year       Was       Now
+    ----------------------------------------------------------
+    Revenue                           2026   902,232   902,233
+    System services and certificates  2026    41,889    41,890
+    Operating costs                   2026  -300,613  -300,614
+    Depreciation                      2026   -71,575   -71,576
+
+    """
+}
+
+test "a pin lasts through a new title and a restart" {
+  start_from_example()
+  to_spare_parts = down.repeat(position(saved_outline(), "Spare parts"))
+  run_with_keys(to_spare_parts + "!r in store\r")
+  expect pins_in(saved_outline()) == ["Spare parts in store"]
+
+  run_with_keys("py" + to_spare_parts + "!py")
+  expect statement_rows(1).has("Spare parts in store 11,239 10,991")
+    and statement_rows(1).has("Cash 190,662 135,236")
+  expect statement_rows(2).has("Spare parts in store 11,240 10,991")
+    and statement_rows(2).has("Cash 190,661 135,236")
+}
+
+test "a pin lasts into next year, whose comparatives are then as they were published" {
+  start_from_example()
+  run_with_keys(pin_revenue + "py")
+  next_year = example_figures.utf8_lossy().lines()[1..].map(row => {
+    cells = row.split(',').list()
+    "{cells[0]},name,0,{cells[cells.size - 2]}"
+  })
+
+  publish_from("account,name,2027,2026\n" + next_year.join("\n"))
+  expect pins_in(saved_outline()) == ["Revenue"]
+  expect yearly_note(2).count("None.") == 4
+  expect statement_rows(2).has(
+    each(
+      "Revenue 1 0 902,233",
+      "System services and certificates 0 41,890",
+      "Operating costs 0 -300,614",
+      "Depreciation 0 -71,576",
+      "Operating profit 0 601,619",
+    )
+  )
 }

@@ -18,6 +18,7 @@ type Edit =
   | rename(at: u8)
   | remove(at: u8)
   | toggle_note(at: u8)
+  | toggle_pin(at: u8)
   | flip_signs(at: u8)
   | shift(at: u8, step: Step)
   | move_under(at: u8, parent: u8)
@@ -90,6 +91,7 @@ fn Books.apply(edit self, change: Edit) {
       @carries.retain((section, line) => section != key and line != key)
     }
     :toggle_note(at) => @outline.toggle_note(@at(at))
+    :toggle_pin(at) => @outline.toggle_pin(@at(at))
     :flip_signs(at) => @outline.flip_signs(@at(at))
     :shift(at, step) => _ = @outline.shift(@at(at), step)
     :move_under(at, parent) => _ = @outline.move_under(@at(at), @at(parent))

@@ -125,7 +125,7 @@ test "the example reads down to a profit that's carried into equity" {
 // What follows reads the printed text as an auditor would, knowing only where each figure was put
 // and where each section was carried.
 
-type NewHeading { near: u8, kind: Kind, flips: Bool }
+type NewHeading { near: u8, kind: Kind, flips: Bool, is_pinned: Bool }
 type NewFigure { current: i16, previous: i16, line: u8?, credit_line: u8? }
 type PrintedRow { title: Text, indent: Int, has_note: Bool, numbers: [Int; 2] }
 
@@ -135,6 +135,7 @@ fn grown(additions: [NewHeading]) -> Outline {
   for index, addition in additions.first_items(30) {
     at = outline.add(Int(addition.near) % outline.headings.size, addition.kind, "h{index + 4}")
     if addition.flips and addition.kind is not :page { outline.flip_signs(at) }
+    if addition.is_pinned and addition.kind is not :page { outline.toggle_pin(at) }
   }
 
   outline
