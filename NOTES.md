@@ -71,7 +71,8 @@
   can't all hold.
 - A pin that has to give way stays on its heading, whose number has a `*` in that year. `!` says so
   if that's the case once it has pinned a heading, and the statement can be published after a
-  warning. Both name the first such heading, and this year if it gives way in both.
+  warning. Both name the first such heading, and this year if it gives way in both, and count the
+  other such numbers.
 
 **The statement**
 - A subtotal is printed above its lines. Pages have no total, and are separated by form feeds.

@@ -85,6 +85,8 @@ fn confirm_publishing(edit app: App) {
       )
     }
 
+    if app.pin_warning() is some(warning) { ui.text(warning, style: ui.theme().error) }
+
     if app.listing.unplaced_count > 0 {
       count = app.listing.unplaced_count.with_noun("figure", "figures")
       ui.text("It will list {count} as unplaced.", style: ui.theme().error)

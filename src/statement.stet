@@ -102,6 +102,18 @@ pub fn Statement.first_unbalanced_page(self) -> (Size, Year)? {
   none
 }
 
+// The pinned numbers that had to give way, in reading order.
+pub fn Statement.unheld_pins(self) -> List<(Size, Year)> {
+  var unheld = List<(Size, Year)>()
+  for at, each in @outline.headings {
+    if not each.is_pinned { continue }
+    if not @current[at].is_nearest() { unheld.push((at, :current)) }
+    if not @previous[at].is_nearest() { unheld.push((at, :previous)) }
+  }
+
+  unheld
+}
+
 // This must never happen: the profit is one number on its own page, and another in the equity.
 pub proof fn arrives_as_it_left(statement: Statement, year: Year, section: Size, line: Size) {
   spec headings = statement.outline.headings

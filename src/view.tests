@@ -548,3 +548,39 @@ test "the keys include the pin" {
   var desk = Desk.new((80, 40))
   expect desk.press("?").has("! Pin its number to the nearest thousand, or unpin it.")
 }
+
+// The lines a, b and c have these amounts for the two years. With a and b pinned, c is selected.
+fn Desk.with_two_pins(amounts: Str) -> Desk {
+  var outline = outline_of("Total(a b c)")
+  for title in ["a", "b", "c"] { put(edit outline, title, title) }
+  closing = figures_of(["a,,{amounts}", "b,,{amounts}", "c,,{amounts}", "unplaced,,1,1"])
+  var desk = Desk { app: App.new(outline, closing), session: ui.Session.new((80, 24)) }
+  _ = desk.press(down + down + "!" + down + "!")
+  expect desk.app.notice.is_empty()
+  _ = desk.press(down)
+  desk
+}
+
+test "! says when pins can't all hold, and the one that gives way keeps its star" {
+  var desk = Desk.with_two_pins("1000,400")
+  screen = desk.press("!")
+  expect screen.has("a is pinned, but gives way in 2025 so that the statement adds up.")
+  expect screen[2..6]
+    == ["▾ Total 3 1", "▸ a (1) [pinned] 1 1 *", "▸ b (1) [pinned] 1 0", "▸ c (1) [pinned] 1 0"]
+
+  _ = desk.press("!")
+  expect desk.app.notice.is_empty() and not desk.publish_dialog().contains("is pinned")
+}
+
+test "publishing warns of pins that give way, beside its other warnings, but goes ahead" {
+  var desk = Desk.with_two_pins("400,400")
+  _ = desk.press("!")
+  dialog = desk.publish_dialog()
+  expect desk.app.pin_warning()
+    == "a is pinned, but gives way in 2026 so that the statement adds up. The same goes for 1 other pinned number."
+  expect dialog.contains(
+    each("a is pinned, but gives way in 2026", "net to zero", "as unplaced.", "y publish")
+  )
+  _ = desk.press("y")
+  expect desk.app.take_request_to_publish()
+}

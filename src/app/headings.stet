@@ -33,8 +33,19 @@ pub fn App.toggle_note(edit self) {
 pub fn App.flip_signs(edit self) { @edit_selected((edit outline, at) => outline.flip_signs(at)) }
 
 pub fn App.toggle_pin(edit self) {
-  if @selected_heading() is none { return @say(heading.Refusal.no_number.message) }
+  selected = @selected_heading() else return @say(heading.Refusal.no_number.message)
   @edit_selected((edit outline, at) => outline.toggle_pin(at))
+  if @headings()[selected].is_pinned and @pin_warning() is some(warning) { @say(warning) }
+}
+
+// Returns none if every pinned heading prints its nearest thousand.
+pub fn App.pin_warning(self) -> Text? {
+  unheld = @statement.unheld_pins()
+  (at, year) = try unheld.first()
+  name = @statement.figures.year_name(year)
+  others = (unheld.size - 1).with_noun("other pinned number", "other pinned numbers")
+  "{@name_of(at)} is pinned, but gives way in {name} so that the statement adds up."
+    + if unheld.size > 1 { " The same goes for {others}." } else { "" }
 }
 
 pub fn App.shift(edit self, step: Step) {
