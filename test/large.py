@@ -1,5 +1,5 @@
 #!/usr/bin/env python3
-"""Publishes five editions of a very large ledger with the built program, $PROGRAM, on a
+"""Publishes seven editions of a very large ledger with the built program, $PROGRAM, on a
 pseudo-terminal, and checks the files against sums that are worked out here."""
 import fcntl
 import json
@@ -128,24 +128,55 @@ assert noted(4, "reclassified-since-last-year") == moved
 chain = [dict(each, depth=1) for each in headings if each["kind"] == "line"]
 for above, section in zip(chain, chain[1:]):
     section["carried_to"] = above["id"]
-with open("work/outline.json") as file:
-    outline = json.load(file)
-with open("work/outline.json", "w") as file:
-    json.dump(dict(outline, headings=[each for each in headings if each["kind"] != "line"] + chain), file)
+chained = [each for each in headings if each["kind"] != "line"] + chain
 
-run(b"pyq")
-with open("work/edition-5/statement.txt") as file:
-    rows = [row.split() for row in file if row.startswith("line")]
-assert len(rows) == LINES
-for year in range(2):
-    own, carried, printed_below = exact_cents(year), 0, 0
-    for n in reversed(range(LINES)):
-        printed = int(rows[n][1 + year].replace(",", ""))
-        carried += own[n]
-        assert abs(printed * 100_000 - carried) < 100_000
-        assert abs((printed - printed_below) * 100_000 - own[n]) < 100_000
-        printed_below = printed
 
+def publish_with(new_headings):
+    with open("work/outline.json") as file:
+        outline = json.load(file)
+    with open("work/outline.json", "w") as file:
+        json.dump(dict(outline, headings=new_headings), file)
+    run(b"pyq")
+
+
+def check_chain(edition):
+    """Returns each line's number and true cents, in each year."""
+    with open(f"work/edition-{edition}/statement.txt") as file:
+        rows = [row.split() for row in file if row.startswith("line")]
+    assert len(rows) == LINES
+
+    numbers = []
+    for year in range(2):
+        own, carried, printed_below = exact_cents(year), 0, 0
+        for n in reversed(range(LINES)):
+            printed = int(rows[n][1 + year].replace(",", ""))
+            carried += own[n]
+            assert abs(printed * 100_000 - carried) < 100_000
+            assert abs((printed - printed_below) * 100_000 - own[n]) < 100_000
+            printed_below = printed
+            numbers.append((printed, carried))
+    return numbers
+
+
+def is_nearest(thousands, amount):
+    return abs(thousands) == (abs(amount) + 50_000) // 100_000
+
+
+def all_pinned(some_headings):
+    return [dict(each, is_pinned=each["kind"] != "page") for each in some_headings]
+
+
+publish_with(chained)
+assert not all(is_nearest(*pair) for pair in check_chain(5))
 with open("work/edition-5/reclassified.txt") as file:
     assert file.read().count("Now carried: ") == LINES - 1
 assert noted(5, "reclassified") == []
+
+# Along the chain every pin can hold, since each line's own figures can take up the difference.
+publish_with(all_pinned(chained))
+assert all(is_nearest(*pair) for pair in check_chain(6))
+assert noted(6, "reclassified") == []
+
+# In the groups many can't, and the statement still has to add up.
+publish_with(all_pinned(headings))
+check_statement(7)
