@@ -134,6 +134,12 @@ pub fn name_of(headings: [Heading], at: Size) -> Text {
 
 // The positions of the headings that are pinned.
 pub fn pinned(headings: [Heading]) -> List<Size> {
+  claim never panics
+  claim every at in result { at < headings.size and headings[at].is_pinned }
+  claim every at, each in headings {
+    if each.is_pinned { result.has(at) }
+  }
+
   List.filled_by(headings.size, at => Size(at)).filter(at => headings[at].is_pinned)
 }
 
@@ -149,6 +155,7 @@ pub fn follow_sections(edit headings: List<Heading>) {
     each.id == (old headings)[at].id
       and each.kind == (old headings)[at].kind
       and each.carried_to == (old headings)[at].carried_to
+      and each.is_pinned == (old headings)[at].is_pinned
   }
 
   claim every at in 1..headings.size {

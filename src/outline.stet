@@ -48,6 +48,9 @@ pub type Outline { pub readonly headings: List<Heading>, rules: Map<Text, Rule>,
   // A carry follows its section and its line through every other edit.
   claim every pub method except [carry, remove] { same_carries((old self).headings, @headings) }
 
+  // So does a pin follow its heading.
+  claim every pub method except [toggle_pin, remove] { same_pins((old self).headings, @headings) }
+
 // The line that counts this side of the account, by its id, which lasts when its position changes.
 pub spec fn Outline.line_id(self, account: Str, side: Side) -> Id? {
   @headings[(try @placement(account)).line(side)].id
@@ -63,6 +66,14 @@ pub spec fn has_carry(headings: [Heading], section: Id, line: Id) -> Bool {
 
 pub spec fn same_carries(a: [Heading], b: [Heading]) -> Bool {
   every section: Id, line: Id { has_carry(a, section, line) == has_carry(b, section, line) }
+}
+
+pub spec fn has_pin(headings: [Heading], id: Id) -> Bool {
+  any each in headings { each.id == id and each.is_pinned }
+}
+
+pub spec fn same_pins(a: [Heading], b: [Heading]) -> Bool {
+  every id: Id { has_pin(a, id) == has_pin(b, id) }
 }
 
 pub Outline is Json { is_saved = true }
@@ -176,6 +187,11 @@ pub fn Outline.toggle_note(edit self, at: Size) {
 
 pub fn Outline.toggle_pin(edit self, at: Size) {
   require at < @headings.size
+  claim if fails { identical(self, old self) }
+  claim @headings.size == (old @headings).size and every other, each in @headings {
+    was = (old @headings)[other]
+    each.id == was.id and (each.is_pinned != was.is_pinned) == (succeeds and other == at)
+  }
 
   if @headings[at].kind is :page { fail Refusal.no_number }
   var headings = copy @headings
@@ -224,6 +240,12 @@ pub fn Outline.remove(edit self, at: Size) {
     }
   }
 
+  claim if succeeds {
+    every id: Id {
+      has_pin(@headings, id) == (has_pin(old @headings, id) and id != (old @headings)[at].id)
+    }
+  }
+
   var headings = copy @headings
   for part in at + 1..end_of(headings, at) { headings[part].depth -= 1 }
   _ = headings.remove(at)
@@ -231,6 +253,7 @@ pub fn Outline.remove(edit self, at: Size) {
   proof removal_takes_one_id(@headings, headings, at)
   proof removal_keeps_other_lines(@headings, headings, at)
   proof removal_ends_its_carries(@headings, headings, at)
+  proof removal_takes_its_pin(@headings, headings, at)
   @replace_headings(headings)
   proof removal_keeps_other_accounts(old self, self, at)
 }
@@ -270,6 +293,7 @@ pub fn Outline.move_under(edit self, at: Size, parent: Size) -> Size {
 
 fn Outline.move_before(edit self, at: Size, before: Size, depth: Size) -> Size {
   claim same_lines(old self, self) and same_carries(old @headings, @headings)
+  claim same_pins(old @headings, @headings)
 
   end = end_of(@headings, at)
   block = @headings[at..end].map(each => Heading {
@@ -281,6 +305,7 @@ fn Outline.move_before(edit self, at: Size, before: Size, depth: Size) -> Size {
   new_at = if before <= at { before } else { before - block.size }
   proof moving_keeps_lines(@headings, at, end, block, new_at)
   proof moving_keeps_carries(@headings, at, end, block, new_at)
+  proof moving_keeps_pins(@headings, at, end, block, new_at)
   @replace_headings(others[..new_at] + block + others[new_at..])
   new_at
 }
@@ -302,7 +327,9 @@ fn Outline.replace_headings(edit self, take headings: List<Heading>) {
     every id: Id { has_line(@headings, id) == has_line(old headings, id) }
   }
 
-  claim if succeeds { same_carries(@headings, old headings) }
+  claim if succeeds {
+    same_carries(@headings, old headings) and same_pins(@headings, old headings)
+  }
 
   heading.follow_sections(edit headings)
   if heading.shape_refusal(headings) is some(refusal) { fail refusal }

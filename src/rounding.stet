@@ -8,9 +8,9 @@
 // A carried section is a part of its line, and not of its page. Whatever else a line comes to is
 // its own figures, which are one more part.
 import ./money { Money, max_volume }
-import ./spans { Goal, Span }
+import ./spans { Goal, Shifts, Span }
 
-part rounding/pins, rounding/runs, proofs/rounding, proofs/runs
+part rounding/pins, rounding/runs, proofs/pins, proofs/rounding, proofs/runs
 
 const cents_per_unit = 100_000
 
@@ -116,10 +116,17 @@ pub spec fn same_amounts(a: [Cell], b: [Cell]) -> Bool {
   }
 }
 
+// No other number is nearer to the true value, and one that's as near is nearer to zero.
+pub spec fn is_nearest_to(thousands: Int, cents: Int) -> Bool {
+  error = (thousands * 100_000 - cents).abs()
+  error < 50_000 or (error == 50_000 and (thousands * 100_000).abs() > cents.abs())
+}
+
 // A half goes away from zero, so that a debit and a credit of the same size print the same.
 pub fn nearest(amount: Money) -> Int {
   require -max_volume <= amount <= max_volume
   claim -50_000 <= result * 100_000 - amount.units <= 50_000
+  claim is_nearest_to(result, amount.units)
 
   amount.units.sign() * ((amount.units.abs() + cents_per_unit / 2) / cents_per_unit)
 }

@@ -21,7 +21,7 @@ pub type Statement {
   claim adds_up(@current, @outline.headings) and adds_up(@previous, @outline.headings)
   claim carries_add_up(@current, @outline, @figures.all, :current)
   claim carries_add_up(@previous, @outline, @figures.all, :previous)
-  claim stays_close(@current) and stays_close(@previous)
+  claim stays_close(@current, @outline.headings) and stays_close(@previous, @outline.headings)
   claim balances(@current, @outline.headings) and balances(@previous, @outline.headings)
 
 pub fn Statement.new(take outline: Outline, take figures: Figures) -> Statement {
@@ -104,6 +104,13 @@ pub fn Statement.first_unbalanced_page(self) -> (Size, Year)? {
 
 // The pinned numbers that had to give way, in reading order.
 pub fn Statement.unheld_pins(self) -> List<(Size, Year)> {
+  claim every at: Size, year: Year {
+    result.has((at, year))
+      == (at < @outline.headings.size
+        and @outline.headings[at].is_pinned
+        and not rounding.is_nearest_to(@column(year)[at].rounded, @column(year)[at].exact.units))
+  }
+
   var unheld = List<(Size, Year)>()
   for at, each in @outline.headings {
     if not each.is_pinned { continue }
@@ -173,10 +180,15 @@ spec fn carries_add_up(cells: [Cell], outline: Outline, figures: [Figure], year:
   }
 }
 
-// Each number is less than a thousand from its true value, and so are all the pages together.
-spec fn stays_close(cells: [Cell]) -> Bool {
-  (every cell in cells { is_close(cell.rounded, cell.exact.units) })
-    and is_close(rounded_under(cells, none), exact_under(cells, none))
+// Each printed number is less than a thousand from its true value. So is each page's net, and that
+// of all the pages, unless there are pins, which don't give way to a number that isn't printed.
+spec fn stays_close(cells: [Cell], headings: [Heading]) -> Bool {
+  has_pins = any each in headings { each.is_pinned }
+  cells.size == headings.size
+    and (every at, cell in cells {
+      (has_pins and headings[at].kind is :page) or is_close(cell.rounded, cell.exact.units)
+    })
+    and (has_pins or is_close(rounded_under(cells, none), exact_under(cells, none)))
 }
 
 // Any run of sections that go to the same place, and that balances exactly, also does in print,
@@ -275,7 +287,7 @@ fn printed_column(outline: Outline, figures: [Figure], year: Year) -> List<Cell>
   claim counts_each_figure_once(result, outline, figures, year)
   claim adds_up(result, outline.headings)
   claim carries_add_up(result, outline, figures, year)
-  claim stays_close(result)
+  claim stays_close(result, outline.headings)
   claim balances(result, outline.headings)
 
   var cells = exact_column(outline, figures, year)
@@ -283,8 +295,10 @@ fn printed_column(outline: Outline, figures: [Figure], year: Year) -> List<Cell>
   proof follows_outline(cells, outline)
   spec exact = cells
   rounding.round(edit cells)
+  proof rounding.same_shape_and_limits(cells, exact)
   rounding.hold_pins(edit cells, heading.pinned(outline.headings))
   proof rounding.same_own_cents(cells, exact)
+  proof pages_are_at_the_top(cells, outline)
   spec unturned = cells
 
   turn_signs(edit cells, outline.headings)
@@ -386,8 +400,9 @@ fn count(edit cells: List<Cell>, line: Size, amount: Money) {
 
 fn turn_signs(edit cells: List<Cell>, headings: [Heading]) {
   proved require cells.size == headings.size
-  proved require every cell in cells {
-    cell.exact.units.abs() <= max_volume.units and is_close(cell.rounded, cell.exact.units)
+  proved require every at, cell in cells {
+    cell.exact.units.abs() <= max_volume.units
+      and (headings[at].kind is :page or is_close(cell.rounded, cell.exact.units))
   }
 
   claim never panics

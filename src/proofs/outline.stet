@@ -105,3 +105,33 @@ proof fn removal_ends_its_carries(before: [Heading], after: [Heading], at: Size)
     }
   }
 }
+
+proof fn moving_keeps_pins(headings: [Heading], at: Size, end: Size, block: [Heading], to: Int) {
+  require at <= end <= headings.size and block.size == end - at
+  require every index, each in block {
+    each.id == headings[at + index].id and each.is_pinned == headings[at + index].is_pinned
+  }
+
+  spec others = headings[..at] + headings[end..]
+  claim if 0 <= to <= others.size { same_pins(others[..to] + block + others[to..], headings) }
+}
+
+proof fn removal_takes_its_pin(before: [Heading], after: [Heading], at: Size) {
+  require at < before.size and after.size == before.size - 1
+  require every each in before { before.count(other => other.id == each.id) == 1 }
+  require every kept, each in after {
+    was = before[if kept < at { kept } else { kept + 1 }]
+    each.id == was.id and each.is_pinned == was.is_pinned
+  }
+
+  claim every id: Id {
+    has_pin(after, id) == (has_pin(before, id) and id != before[at].id)
+  }
+
+  prove every index, was in before {
+    if index != at {
+      each = after[if index < at { index } else { index - 1 }]
+      each.id == was.id and each.is_pinned == was.is_pinned
+    }
+  }
+}

@@ -95,3 +95,13 @@ proof fn others_stay_settled(a: [Cell], b: [Cell], parent: Size) {
     }
   }
 }
+
+pub proof fn same_shape_and_limits(a: [Cell], b: [Cell]) {
+  require same_amounts(a, b)
+  require is_in_reading_order(b) and is_exactly_added_up(b) and is_within_limit(b)
+  claim is_in_reading_order(a) and is_exactly_added_up(a) and is_within_limit(a)
+  claim exact_under(a, none) == exact_under(b, none)
+
+  same_limits(a, b)
+  same_own_cents(a, b)
+}

@@ -301,3 +301,8 @@ proof fn one_part_is_all(cells: [Cell], headings: [Heading], parent: Size, only:
   claim rounded_net(cells, headings, parent)
     == if only < cells.size { signed(headings[only], cells[only].rounded) } else { 0 }
 }
+
+proof fn pages_are_at_the_top(cells: [Cell], outline: Outline) {
+  require mirrors(cells, outline.headings)
+  claim every at, cell in cells { (cell.depth == 0) == (outline.headings[at].kind is :page) }
+}

@@ -5,20 +5,65 @@
 // run of sections has to balance, it ends at the point where it began.
 part of rounding
 
-pub fn Cell.is_nearest(self) -> Bool { @rounded == nearest(@exact) }
+pub fn Cell.is_nearest(self) -> Bool {
+  claim result == is_nearest_to(@rounded, @exact.units)
+
+  @rounded == nearest(@exact)
+}
+
+// These are the rules that a pin has to give way to.
+pub spec fn keeps_rules(cells: [Cell]) -> Bool {
+  (every cell in cells { cell.depth == 0 or is_close(cell.rounded, cell.exact.units) })
+    and (every at in 0..cells.size { is_settled(cells, at) })
+    and runs_balance(cells, uncarried)
+}
 
 pub fn hold_pins(edit cells: List<Cell>, pinned: [Size]) {
+  proved require is_in_reading_order(cells) and is_exactly_added_up(cells)
+  proved require is_within_limit(cells) and keeps_rules(cells)
+  proved require every cell in cells { is_close(cell.rounded, cell.exact.units) }
+  proved require is_close(rounded_under(cells, none), exact_under(cells, none))
+  proved require every at in pinned { at < cells.size }
+  claim never panics
+  claim terminates
+  claim same_amounts(cells, old cells) and keeps_rules(cells)
+
+  // If every pin holds anyway, as when there are none, no number changes.
+  claim if every at in pinned {
+    is_nearest_to((old cells)[at].rounded, (old cells)[at].exact.units)
+  } {
+    cells == old cells
+  }
+
+  proof each_is_within_limit(cells)
   if pinned.all(at => cells[at].is_nearest()) { return }
 
   owns = List.filled_by(cells.size, at => own_figures(cells, at))
+  places = List.filled_by(cells.size, at => place_of(cells, at))
   whole = grand_total(cells)
-  var laid_out = lay_out(cells, owns, whole)
+  var laid_out = lay_out(cells, owns, whole, places)
+  spec before = laid_out
+  spec own_parts = owns
   spans.settle(edit laid_out, 2 * cells.size + 1, goals(cells + owns + [whole], pinned))
   for at in 0..cells.size { cells[at].rounded = laid_out[at].number }
+
+  prove every shifts: Shifts {
+    if spans.is_shifted(laid_out, before, shifts) { keeps_rules(cells) }
+  } by {
+    shifting_keeps_rules(cells, old cells, own_parts, places, before, laid_out, shifts)
+  }
 }
 
 // What a cell comes to beyond its parts, as one more part. That's zero unless it's a line.
 fn own_figures(cells: [Cell], at: Size) -> Cell {
+  proved require at < cells.size and is_within_limit(cells) and is_exactly_added_up(cells)
+  proved require is_in_reading_order(cells) and is_settled(cells, at)
+  proved require every cell in cells { is_close(cell.rounded, cell.exact.units) }
+  claim never panics
+  claim is_own_part(result, cells, at)
+
+  proof each_is_within_limit(cells)
+  proof has_a_cell_at_each_depth(cells, at)
   Cell {
     parent: at,
     depth: cells[at].depth + 1,
@@ -29,17 +74,38 @@ fn own_figures(cells: [Cell], at: Size) -> Cell {
 }
 
 fn grand_total(cells: [Cell]) -> Cell {
+  proved require is_within_limit(cells)
+    and is_close(rounded_under(cells, none), exact_under(cells, none))
+  proved require every cell in cells { is_close(cell.rounded, cell.exact.units) }
+  claim never panics
+  claim result.parent is none and is_in_range(result)
+
   exact = total_under(cells, none)
   Cell { parent: none, depth: 0, is_subtotal: true, exact, rounded: printed_under(cells, none) }
 }
 
 fn printed_under(cells: [Cell], parent: Size?) -> Int {
+  proved require volume_under(cells, parent) <= max_volume.units
+  proved require every cell in cells { is_close(cell.rounded, cell.exact.units) }
+  claim never panics
+  claim result == rounded_under(cells, parent)
+
+  proof running_totals_fit(cells, parent)
   cells.sum(cell => if cell.parent == parent { cell.rounded } else { 0 })
 }
 
 // What's wanted of the amounts, most important first. They're the cells, their own figures and
 // last the grand total.
 fn goals(amounts: [Cell], pinned: [Size]) -> List<Goal> {
+  proved require amounts.size > 0 and every at in pinned { at < amounts.size }
+  proved require every amount in amounts {
+    is_in_range(amount) and (amount.parent else 0) < amounts.size
+  }
+
+  claim never panics
+  claim terminates
+  claim every goal in result { goal.span < amounts.size and goal.least <= goal.most }
+
   positions = List.filled_by(amounts.size, at => Size(at))
   top_down = positions.sorted_by(at => (amounts[at].depth, readiness(amounts[at], at)))
   var has_pin = List.filled(amounts.size, false)
@@ -77,8 +143,16 @@ fn Cell.ceil(self) -> Int { @exact.units.ceil_div(cents_per_unit) }
 
 // Returns a span for each of the amounts, in the order that `goals` has them, and then those that
 // make each cell begin where its first part does.
-fn lay_out(cells: [Cell], owns: [Cell], whole: Cell) -> List<Span> {
-  places = List.filled_by(cells.size, at => place_of(cells, at))
+fn lay_out(cells: [Cell], owns: [Cell], whole: Cell, places: [Place]) -> List<Span> {
+  proved require owns.size == cells.size and places.size == cells.size and is_in_range(whole)
+  proved require every at in 0..cells.size {
+    is_in_range(cells[at]) and is_in_range(owns[at]) and places[at].fits(cells.size)
+  }
+
+  claim never panics
+  claim is_laid_out(result, cells, owns, places)
+  claim every span in result { span.fits(2 * cells.size + 1) }
+
   List.filled_by(cells.size, at => span_of(cells[at], places[at].from, places[at].to))
     + List.filled_by(cells.size, at => span_of(owns[at], places[at].parts_to, places[at].to))
     + [span_of(whole, 0, point(cells, pages, cells.size))]
@@ -93,6 +167,9 @@ fn lay_out(cells: [Cell], owns: [Cell], whole: Cell) -> List<Span> {
 
 // The pages' nets aren't printed, so they have no limit that a pin would have to give way to.
 fn span_of(amount: Cell, from: Size, to: Size) -> Span {
+  proved require is_in_range(amount)
+  claim is_span_of(result, amount, from, to)
+
   if amount.depth == 0 {
     Span { from, to, number: amount.rounded, least: Int.min_value(), most: Int.max_value() }
   } else {
@@ -104,6 +181,11 @@ fn span_of(amount: Cell, from: Size, to: Size) -> Span {
 data Place { from: Size, to: Size, parts_from: Size, parts_to: Size }
 
 fn place_of(cells: [Cell], at: Size) -> Place {
+  proved require at < cells.size and is_in_reading_order(cells)
+  claim never panics
+  claim terminates
+  claim is_place_of(result, cells, at) and result.fits(cells.size)
+
   group = cells[at].group()
   (parts, start, end) = if cells[at].depth == 0 {
     (uncarried, at, next_page(cells, at))
@@ -125,6 +207,9 @@ fn Cell.group(self) -> Group {
 
 // Where the next page begins, or else the end.
 fn next_page(cells: [Cell], page: Size) -> Size {
+  proved require page < cells.size
+  claim result == page_end(cells, page + 1)
+
   var end = page + 1
   while end < cells.size and cells[end].depth > 0 { end += 1 }
   end
@@ -133,9 +218,21 @@ fn next_page(cells: [Cell], page: Size) -> Size {
 // The point that a group has come to, after those of its cells that are before `end`. It's numbered
 // by the end where the group first came to it. Each cell's parts start from a point of their own.
 fn point(cells: [Cell], group: Group, end: Size) -> Size {
+  proved require end <= cells.size and if group is :parts_of(parent) { parent < cells.size }
+  claim never panics
+  claim result == point_at(cells, group, end) and result <= 2 * cells.size
+
   keeps_runs = has_runs(cells, group)
   var first = end, since: i128 = 0
   for at in reverse 0..end {
+    invariant since == distance_at(cells, group, end) - distance_at(cells, group, at)
+    invariant since.abs() <= (end - at) * (1 << 63)
+    invariant at <= first <= end
+      and distance_at(cells, group, first) == distance_at(cells, group, end)
+    invariant every other in at..first {
+      distance_at(cells, group, other) != distance_at(cells, group, end)
+    }
+
     if cells[at].is_in(group) {
       since += if keeps_runs { cells[at].exact.units } else { 1 }
     }
