@@ -39,8 +39,6 @@ pub fn settle(edit spans: List<Span>, point_count: Size, goals: [Goal]) {
 
   spec var shifts = Shifts { by_point: [] }
   for goal in goals {
-    invariant is_shifted(spans, old spans, shifts)
-
     while moves_toward(spans, point_count, goal) is some(moves) {
       invariant is_shifted(spans, old spans, shifts)
       decreases max(goal.least - spans[goal.span].number, 0)

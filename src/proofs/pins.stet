@@ -97,14 +97,7 @@ proof fn running_total_follows(now: [Cell], was: [Cell], shifts: Shifts, group: 
       + shift_at(was, shifts, group, end)
       - shift_at(was, shifts, group, 0)
 
-  if end > 0 {
-    running_total_follows(now, was, shifts, group, end - 1)
-    if not was[end - 1].is_in(group) { same_point(was, group, end - 1, end) }
-  }
-}
-
-proof fn distance_is_running_total(cells: [Cell], group: Group) {
-  claim distance(cells, group, true) == exact_in(cells, group)
+  if end > 0 { running_total_follows(now, was, shifts, group, end - 1) }
 }
 
 proof fn runs_still_balance(now: [Cell], was: [Cell], shifts: Shifts, group: Group) {
@@ -125,8 +118,6 @@ proof fn runs_still_balance(now: [Cell], was: [Cell], shifts: Shifts, group: Gro
   } by {
     running_total_follows(now, was, shifts, group, start)
     running_total_follows(now, was, shifts, group, end)
-    distance_is_running_total(was[..start], group)
-    distance_is_running_total(was[..end], group)
     same_point(was, group, start, end)
   }
 }
@@ -145,8 +136,6 @@ proof fn parts_follow(now: [Cell], was: [Cell], shifts: Shifts, at: Size, place:
     running_total_follows(now, was, shifts, uncarried, end)
   } else {
     running_total_follows(now, was, shifts, :parts_of(at), was.size)
-    prove rounded_under(now, at) == rounded_in(now[..was.size], :parts_of(at))
-    prove rounded_under(was, at) == rounded_in(was[..was.size], :parts_of(at))
   }
 }
 
@@ -224,8 +213,6 @@ proof fn shifting_keeps_rules(
   require same_amounts(now, was) and every at, cell in now { cell.rounded == after[at].number }
   claim keeps_rules(now)
 
-  prove follows_points(now, was, shifts)
-
   runs_still_balance(now, was, shifts, uncarried)
   prove every at in 0..was.size { is_settled(now, at) } by {
     prove fits_parts(was, shifts, at, places[at])
@@ -243,13 +230,5 @@ proof fn has_a_cell_at_each_depth(cells: [Cell], at: Size) {
   claim cells[at].depth < cells.count(cell => cell.depth <= cells[at].depth)
   decreases cells[at].depth
 
-  if cells[at].parent is some(parent) {
-    has_a_cell_at_each_depth(cells, parent)
-    counts_one_more(cells, cells[parent].depth, at)
-  }
-}
-
-proof fn counts_one_more(cells: [Cell], depth: Int, at: Size) {
-  require at < cells.size and cells[at].depth == depth + 1
-  claim cells.count(cell => cell.depth <= depth) < cells.count(cell => cell.depth <= depth + 1)
+  if cells[at].parent is some(parent) { has_a_cell_at_each_depth(cells, parent) }
 }

@@ -103,5 +103,4 @@ pub proof fn same_shape_and_limits(a: [Cell], b: [Cell]) {
   claim exact_under(a, none) == exact_under(b, none)
 
   same_limits(a, b)
-  same_own_cents(a, b)
 }

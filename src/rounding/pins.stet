@@ -62,7 +62,6 @@ fn own_figures(cells: [Cell], at: Size) -> Cell {
   claim never panics
   claim is_own_part(result, cells, at)
 
-  proof each_is_within_limit(cells)
   proof has_a_cell_at_each_depth(cells, at)
   Cell {
     parent: at,
