@@ -38,6 +38,18 @@ To see what the last carry does, select Profit for the year and press `=`. Neith
 now, and `p` warns of that. Press Esc, and then `=`, `retained` and Enter to carry it again. If your
 year has been closed, give the closing entry a section of its own, and carry that to the same line.
 
+## Pinning a number
+A number that's also quoted elsewhere has to be rounded the plain way. In the example, Revenue is
+902,232,703.32, but it prints as 902,232, and its `*` on the screen says that it gave way.
+
+Select Revenue and press `!`. Its row says `[pinned]`, and it prints 902,233. Operating costs gives
+way instead, so Operating profit is still 601,619. `!` again unpins it. Any line, subtotal or note
+can be pinned, and the pin covers both years and lasts into the next. The statement shows no mark.
+
+Pins can ask for the impossible, as when three pinned lines of 400 have a subtotal of 1,200. The
+statement still has to add up, so the pin that's closest to halfway gives way in that year. It keeps
+its `*`, and `!` and `p` warn of it.
+
 ## Next year
 Run it on the same folder with the new figures. The outline carries over. Every publish is an
 edition, with two notes. reclassified.txt covers what changed since the last edition, and
@@ -71,6 +83,7 @@ positive and credits are negative. A blank is zero. Semicolons and decimal comma
 | `c` `d` | Mark the line that a figure goes under in a year when it's a credit, or a debit |
 | `-` | Print a section's credits as positive, as for income or liabilities |
 | `=` | Carry a section to a line, or end its carry |
+| `!` | Pin a number to its nearest thousand, or unpin it |
 | `x` `u` `U` | Remove, undo and redo |
 | `v` `w` `W` | Preview the statement, the note since the last edition, or the one since last year |
 | `p` | Publish all three |
@@ -89,14 +102,20 @@ Carrying a section changes no account's lines and no other carry. Removing a hea
 carries from it and to it, and every other edit keeps them all. That a carry is refused only if it
 would make a loop, or isn't from a section, is only tested.
 
-**The numbers,** for any outline, any chain of carries and any accepted file, in both years:
+Pinning or unpinning a heading changes no account's lines, no carry and no other pin. Removing a
+heading takes away just its own pin, and every other edit keeps them all.
+
+**The numbers,** for any outline, any carries and pins, and any accepted file, in both years:
 - Each line has exactly the figures that the outline sends to it, and the sections carried to it.
   The other figures are the unplaced ones. A page nets the sections on it that aren't carried, and
   the pages and the unplaced figures together come to the whole file, to the cent.
 - A line's number, less those of the sections carried to it, is under a thousand from its own
   figures, allowing for signs. So a line with no figures has exactly their sum.
 - Each subtotal and note equals the lines beneath it, both exactly and in thousands.
-- Every number is less than a thousand from its true value, and so are all the pages together.
+- Every printed number is less than a thousand from its true value. With no pins, so is each page's
+  net, and that of all the pages together.
+- Pins change no exact amount. They change no number in a year where each pinned heading would print
+  its nearest anyway. That they hold in other years is only tested.
 - If the debits of any run of sections equal its credits, they also do in thousands, even across a
   page break. So memo lines above or below a balance sheet can't unbalance it.
 - Both years are worked out from the same outline, in which a figure's line depends only on its
@@ -108,8 +127,9 @@ carried to one line. Memo lines between the assets and the claims break the run,
 then print 1 apart. So may an amount that stands in two places with no carry between them. These
 proofs take the standard library's sort on trust. Laying the numbers out as text is only tested.
 
-**The warning.** The page that's found not to net to zero is the first such, with its first such
-year, and none is missed. Showing it and its amount in the dialog is only tested.
+**The warnings.** The page that's found not to net to zero is the first such, with its first such
+year, and none is missed. The pinned numbers that are found to have given way are just those that
+aren't their nearest thousand. Showing either warning is only tested.
 
 **What each note finds,** with the two editions' years matched by the rule under "Next year":
 - The reclassified amounts are just those whose line has changed, in either year. Each is found
@@ -128,19 +148,22 @@ asks the library for one new folder, synced to disk, and never to replace one. T
 then saves it whole or not at all is only tested.
 
 ## What's only tested
-- The statement's text. Tests read it back and add it up, for generated outlines and carries, and
-  for a ledger of 50,000 figures, also along a chain of 1,000 carries.
+- The statement's text. Tests read it back and add it up, for generated outlines, carries and pins,
+  and for a ledger of 50,000 figures, also along a chain of 1,000 carries and with every heading
+  pinned.
 - The note's text. A test reads all of it back for generated pairs of editions, with the year rolled
   over or not, and compares it with a plain model and with the two printed statements.
 - Which edition is last year's, for generated series of drafts, some of them withdrawn.
 - Which way each number is rounded, within the rules above. A plain model checks that a year which
   balances when it's rounded page by page keeps those numbers, and the same for the sections that
   are carried to a line.
+- That a pin holds whenever the rules and the other pins allow, and which numbers give way to it. A
+  slow model tries every rounding of small generated years, and has to choose the same one.
 - The screen, the keys and undo, including that they make the edit that was asked for.
 - Saving and loading, including a kill, a full disk, a failed sync, a power cut while publishing,
   and two runs at once. An edition that's loaded is the one that was published, with its numbers.
 
 ## What's checked as it runs
 The outline's shape and ids are checked after every edit to its headings, and when it's loaded. So
-are its carries: each is from a section to a line, and there's no loop. An edition's saved numbers
-are checked to be for its headings when it's loaded.
+are its carries: each is from a section to a line, and there's no loop. A loaded outline is
+checked to have no pinned page, and an edition's saved numbers to be for its headings.
