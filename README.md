@@ -113,39 +113,46 @@ heading takes away just its own pin, and every other edit keeps them all.
   figures, allowing for signs. So a line with no figures has exactly their sum.
 - Each subtotal and note equals the lines beneath it, both exactly and in thousands.
 - Every printed number is less than a thousand from its true value. With no pins, so is each page's
-  net, and that of all the pages together.
-- Pins change no exact amount. They change no number in a year where each pinned heading would print
-  its nearest anyway. That they hold in other years is only tested.
+  net, and that of all the pages together, though neither is printed.
+- Pins change no exact amount. The step that applies them changes no number in a year where each
+  pinned heading would print its nearest anyway. That a pinned heading prints its nearest whenever
+  it can is only tested.
 - If the debits of any run of sections equal its credits, they also do in thousands, even across a
   page break. So memo lines above or below a balance sheet can't unbalance it.
 - Both years are worked out from the same outline, in which a figure's line depends only on its
   account and its sign.
 - Working them out always finishes, and can't overflow.
 
-A run is taken among the sections that go to the same place: those that aren't carried, or those
-carried to one line. Memo lines between the assets and the claims break the run, so those two may
-then print 1 apart. So may an amount that stands in two places with no carry between them. These
-proofs take the standard library's sort on trust. Laying the numbers out as text is only tested.
+A run is a series of sections that follow one another, counting only those that aren't carried, or
+only those carried to one line. Memo lines between the assets and the claims break the run, so those
+two may then print 1 apart, with no warning. So may an amount that stands in two places with no carry
+between them. These proofs take the standard library's sort on trust. Laying the numbers out as text
+is only tested.
 
-**The warnings.** The page that's found not to net to zero is the first such, with its first such
-year, and none is missed. The pinned numbers that are found to have given way are just those that
-aren't their nearest thousand. Showing either warning is only tested.
+**The warnings.** If any page doesn't net to zero, the first such page is found, with a year in which
+it's out. Every pinned number that isn't its nearest thousand is found, and no other. Showing either
+warning is only tested.
 
 **What each note finds,** with the two editions' years matched by the rule under "Next year":
-- The reclassified amounts are just those whose line has changed, in either year. Each is found
-  once, with the line that it left and the line that it's on.
+- The reclassified amounts are just those, other than zero, whose line has changed, in either year.
+  Each is found once, with the line that it left and the line that it's on.
 - The restated figures are just those that differ in a year that both editions show.
 - So in such a year, a published amount other than zero can't change, go or move without being
   found.
 - Each heading of either edition is found to be kept, added or removed.
 - The carries that are found to have begun or ended are just those that only one edition has.
 
+All of these take the earlier edition to be what its outline.json and figures.csv say today. If
+either has been changed or cut short since it was published, a note can miss a change or list a false
+one, with no warning.
+
 Finding last year's edition, saying how a kept heading has changed, listing the printed numbers that
 differ, naming the years that were matched or left out, and writing the note's text are only tested.
 
 **The folder.** The program only creates and locks it, saves outline.json, and publishes. Publishing
 asks the library for one new folder, synced to disk, and never to replace one. That the library
-then saves it whole or not at all is only tested.
+then saves it whole or not at all is only tested. None of this protects an edition if you give its
+own folder, such as tmp/hydro/edition-1, to the program: an edit then overwrites its outline.json.
 
 ## What's only tested
 - The statement's text. Tests read it back and add it up, for generated outlines, carries and pins,
@@ -161,7 +168,7 @@ then saves it whole or not at all is only tested.
   slow model tries every rounding of small generated years, and has to choose the same one.
 - The screen, the keys and undo, including that they make the edit that was asked for.
 - Saving and loading, including a kill, a full disk, a failed sync, a power cut while publishing,
-  and two runs at once. An edition that's loaded is the one that was published, with its numbers.
+  and two runs at once. An edition whose files haven't been touched is loaded as it was published.
 
 ## What's checked as it runs
 The outline's shape and ids are checked after every edit to its headings, and when it's loaded. So
