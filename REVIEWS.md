@@ -66,3 +66,75 @@ All of it was through the built program, on a terminal.
   a linked folder and a linked outline.json, and a pin into next year.
 - 200,000 figures under 500 pinned lines, 1,000 lines with one title, and notes 200 deep. Each run
   took under a second.
+
+## 2027-01-09, a second review, at 58c8381
+Two more bugs: one in the notes, after saved work is put back, and a small one in `/`. The code
+hasn't changed since the review above, so its two bugs are still open.
+
+### Bugs
+**1. Once a kept copy of the outline is put back, the note takes one line for another.** It then
+misses a move, and lists changes that never happened. Here she tries two treatments of one account.
+1. In a new folder, `hydro`, with a copy of example/outline.json, run on example/figures.csv and
+   publish edition 1.
+2. Select Revenue, add the line Hedging with `l`, and move 3200 there. Quit, and keep a copy of
+   hydro/outline.json.
+3. Copy edition-1/outline.json over hydro/outline.json, and run again. Select Net finance costs, add
+   the line Derivatives, and move 3200 there. Publish edition 2, and quit.
+4. Put the kept copy back as hydro/outline.json, run again, and publish edition 3.
+
+*Right:* edition 3's note lists 3200 as moved from Derivatives to Hedging, with 13,658,238.07 Dr in
+2026 and 12,472,397.86 Dr in 2025. Derivatives was removed, and Hedging was added. That's rule 5 in
+NOTES.md. No edition was touched, and no file was changed while the program ran.
+
+*Seen:* there's no warning, and "Figures that moved" says "None". The note says that Derivatives was
+moved and renamed to Hedging, and that Hedging "was" -13,658, though edition 2 has no such line.
+
+It also goes wrong when she only does the same work twice, as after mislaying the file. In step 2,
+add Hedging (3200) under Revenue and then Fish stocking (7720) under Operating costs. In step 3, add
+the same two in the other order. Editions 2 and 3 then have the same statement.txt, to the byte. But
+the note lists both figures as moved, each from its line to that same line, and says that each line
+was renamed to the other. It also lists four printed numbers as changed, such as Hedging from -1,583
+to -13,659. Copying the example's outline over one that she has published gives the like: her line
+Sales is "renamed" to Profit for the year.
+
+**2. Typing a figure's name after `/` picks a different figure, if the name has a number in it.**
+
+    account,name,2026,2025
+    1201,Turbine 1,5000,5000
+    1202,Turbine 2,7000,7000
+    2210,Loan for turbine 1,-12000,-12000
+
+Start a new folder on that file, add a line, and type `/Turbine 2` and Enter.
+
+*Right:* 1202 Turbine 2 is picked. README.md, `?` and the prompt all say that `/` picks by name, and
+that's its whole name.
+
+*Seen:* just 2210 Loan for turbine 1 is picked, and `m` then moves the loan. `/Turbine 1` picks both
+turbines, and `/Loan for turbine 1` says "No figure matches." The screen does show what's picked. It's
+deliberate that a bare `3` doesn't find "Turbine 3", but neither NOTES.md nor README.md says so.
+
+### For the owner to decide
+- **`w` can show a different note from the one that's then published.** Publish, move 3200, publish,
+  and withdraw edition 2 by deleting its folder while the program runs. `w` still says "None" since
+  edition 2, and `p` asks "Publish edition 3?". `y` saves edition 2, whose note rightly lists the move.
+- **A corrected export isn't noticed during a run.** Change an amount in the figures' file, and `p`
+  publishes the old one with no warning. NOTES.md says that the file is read once. Should `p` warn?
+- **A link out of the folder stops the program.** That happens if last year's edition is archived
+  elsewhere and linked back, or if the figures' file is a link that's kept in the folder. Nothing is
+  lost, but the message tells her to edit package.stet, and README.md doesn't give the limit.
+
+### What was tried
+All of it was through the built program, on a terminal. The rounding was read, but not searched again.
+- 144 runs of 60 random actions, with clicks and the wheel. Each gave the same outline and statement
+  whether it was typed slowly or all at once, and undoing it all gave the example's statement.
+- Clicks, arrows and Tab while a dialog is open, function keys, and `p`'s three warnings together at
+  three screen sizes.
+- Edition files that are missing or not UTF-8, stray and half-saved folders, 19 ways to name the
+  folder and the file, figures from a pipe, and a file with no figures. Each worked or was refused
+  with a message. An edition number or a next_id of 2^63 - 1 overflows, but no user would have one.
+- Ctrl-Z just after an edit, followed by a hang-up or a second run, and the folder renamed during a
+  run and renamed back. No edit was lost.
+- A closed year, set up as README.md says and rolled into the next. Wide, invisible and very long
+  titles, and ones that look like the statement's own text.
+- 2,000 edits to 800 lines, 200 edits to 50,000 figures, 3,000 lines, and 300 editions. An edit took
+  under a tenth of a second on average. The run with 50,000 figures grew to 863 MB.
