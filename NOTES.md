@@ -1,11 +1,5 @@
 # Notes
 
-## Open questions
-- **What should happen when pins can't all hold?** The ticket says that a pinned heading prints its
-  nearest thousand, but that can clash with rules 2, 3, 7 and 9. Three pinned lines of 400 would
-  print 0 each, under a subtotal of 1,200 that has to print 1 or 2. For now those rules win: a pin
-  gives way in that year, and she's warned. Should `!` or publishing be refused instead?
-
 ## Rules that must always hold
 1. Every source figure is counted exactly once, or is listed as unplaced, however far it's carried.
 2. Each printed subtotal equals the printed lines beneath it.
@@ -69,6 +63,8 @@
 - At each level of steps 2 and 4, a number that had given way goes back to its nearest first. Then
   those closest to halfway give way, and a tie goes to the earlier one. So it does among pins that
   can't all hold.
+- With pins, a page's net needn't stay within a thousand, and nor need that of all the pages.
+- Neither `!` nor publishing is refused for a pin that can't hold.
 - A pin that has to give way stays on its heading, whose number has a `*` in that year. `!` says so
   if that's the case once it has pinned a heading, and the statement can be published after a
   warning. Both name the first such heading, and this year if it gives way in both, and count the
