@@ -521,3 +521,76 @@ test "a pin lasts into next year, whose comparatives are then as they were publi
     )
   )
 }
+
+fn publish_example() {
+  start_from_example()
+  run_with_keys("py")
+}
+
+const move_hedging = "/3200\rmother rev\r"
+
+fn copy_edition(number: Int, to: Path) {
+  io.make_folders(to)
+  for name in io.list_names("work/edition-{number}") {
+    io.save("{to}/{name}", io.read("work/edition-{number}/{name}"))
+  }
+}
+
+// For a run that may not start. Keys that it doesn't read aren't left for the next one.
+fn try_with_keys(keys: Str) -> u8 {
+  Log.lines.clear()
+  Stdin.input.extend(keys + "q")
+  exit_code = main()
+  Stdin.input.clear()
+  exit_code
+}
+
+// Returns what the program says as it refuses to start, having changed nothing.
+fn refusal_to_start() -> Text {
+  before = copy Fs.files
+  expect try_with_keys(move_hedging + "py") == 1 and Fs.files == before
+  Log.lines.join("\n")
+}
+
+test "an edition's folder is refused, and the one that holds it is named" {
+  publish_example()
+  Env.arguments = ["work/edition-1/figures.csv", each("work/edition-1", "work/edition-1/.")]
+  message = refusal_to_start()
+  expect message.contains("is a published edition") and message.ends_with("instead: /here/work")
+
+  Env.arguments = ["figures.csv", "work"]
+  run_with_keys(move_hedging + "py")
+  expect note(2).contains("""
+    From: Power sales, in Revenue, in Blue Fell Hydro: income statement
+    To:   Other revenue, in Revenue, in Blue Fell Hydro: income statement
+    Figure               Year            Amount
+    -------------------------------------------
+    3200 Hedging result  2026  13,658,238.07 Dr
+    """)
+}
+
+test "a copy of an edition is refused too, even from inside it" {
+  publish_example()
+  copy_edition(1, "final")
+  copy_edition(1, ".")
+  Env.arguments = ["figures.csv", each("final", ".")]
+  message = refusal_to_start()
+  expect message.contains("is a published edition")
+    and message.contains("Give the folder that it was published in instead")
+}
+
+test "a folder with copies of an edition's outline, figures and statement isn't an edition" {
+  publish_example()
+  for name in ["figures.csv", "statement.txt"] {
+    io.save("work/{name}", io.read("work/edition-1/{name}"))
+  }
+
+  run_with_keys("py")
+  expect note(2).count("None.") == 4
+
+  io.make_folders("new")
+  io.save("new/outline.json", io.read("work/edition-1/outline.json"))
+  Env.arguments = ["figures.csv", "new"]
+  run_with_keys("py")
+  expect io.read("new/edition-1/statement.txt") == io.read("work/edition-1/statement.txt")
+}
