@@ -1,4 +1,5 @@
 // These tests run the real main on a fake terminal. Time is simulated, so waiting takes no time.
+import file_details
 import sockets { FakeSignals }
 import system { FakeDisk, FakeEnv, FakeLog, FakeStdin, FakeStdout }
 import tasks
@@ -593,4 +594,65 @@ test "a folder with copies of an edition's outline, figures and statement isn't 
   Env.arguments = ["figures.csv", "new"]
   run_with_keys("py")
   expect io.read("new/edition-1/statement.txt") == io.read("work/edition-1/statement.txt")
+}
+
+// Which version of the program published an edition. The older ones are kept in golden/.
+type Vintage = first | before_carries | current
+
+const first_version_files = embed "golden/edition-1/"
+const before_carries_files = embed "golden/before-carries/"
+
+// Leaves the example's figures to run on, and an edition 1 of that vintage.
+fn publish_vintage(vintage: Vintage) {
+  if vintage is :current { return publish_example() }
+  start_from_example()
+  io.make_folders("work/edition-1")
+  files = if vintage is :first { first_version_files[..] } else { before_carries_files[..] }
+  for (name, bytes) in files { io.save("work/edition-1/{name}", bytes) }
+}
+
+type Route = own_name | roundabout | linked_folder | renamed | linked_outline | working_folder
+
+// Returns the folder to give the program, and the one where edition 1 then is.
+fn Route.prepare(self) -> (Text, Path) {
+  match self {
+    :own_name => ("work/edition-1", "work/edition-1")
+    :roundabout => ("/here/work/edition-1/../edition-1/", "work/edition-1")
+    :linked_folder => {
+      file_details.make_symlink("work/edition-1", "latest")
+      ("latest", "work/edition-1")
+    }
+    :renamed => {
+      io.rename("work/edition-1", "final")
+      ("final", "final")
+    }
+    :linked_outline => {
+      io.remove("work/outline.json")
+      file_details.make_symlink("edition-1/outline.json", "work/outline.json")
+      ("work", "work/edition-1")
+    }
+    :working_folder => ("work", "work/edition-1")
+  }
+}
+
+fn files_in(path: Path) -> List<(Text, List<u8>?)> {
+  io.list(path).map(entry => {
+    (entry.name, if entry.stat.kind is :file { io.read("{path}/{entry.name}") } else { none })
+  })
+}
+
+test "no run changes an edition, however it's reached, and even if it has lost a file" {
+  publish_vintage(each(Vintage.all))
+  lost = each<Text?>(none, "figures.csv", "outline.json", "printed.json")
+  if lost is some(name) { io.remove("work/edition-1/{name}") }
+  route = each(Route.all)
+  (given, published) = route.prepare()
+  before = files_in(published)
+
+  Env.arguments = ["figures.csv", given]
+  exit_code = try_with_keys("lNew\rpy")
+  expect files_in(published) == before
+  if lost is none {
+    expect exit_code == if route is :working_folder { 0 } else { 1 }
+  }
 }
