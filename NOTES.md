@@ -8,7 +8,8 @@
 5. Everything that was reclassified or restated since the last edition is in reclassified.txt, and
    everything since last year's is in reclassified-since-last-year.txt, however many drafts came
    between.
-6. An edition is saved whole, with both notes, or not at all, and is never overwritten.
+6. An edition is saved whole, with both notes, or not at all. The program never changes it after
+   that.
 7. Any run of sections that balances exactly also balances in print, on whatever pages. A run is
    taken among the sections that go to the same place: those that aren't carried, or those carried
    to one line. Other sections between them don't break it.
@@ -123,6 +124,7 @@
   figures.csv of each edition after last year's, or of every edition if there's no such one.
 - A damaged file among those stops the program, or the publishing. It's named and left as it is,
   and its edition is never skipped. The folder's own outline.json stops the program in the same way.
+- The folder is checked for being an edition at the start, and again before each save and publish.
 - Only one run can use a folder at a time.
 - An edit is saved a quarter of a second later, or on the way out. Ctrl-Z holds that up. While saves
   fail, a line of the screen says so, and they're tried again.

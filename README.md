@@ -62,6 +62,15 @@ So `2026 restated` and `FY2026` are compared with `2026`, and the note says so u
 limit is that only digits count: `31.12.2026` and `FY26` aren't matched with `2026`, though
 `2026 budget` is. The note names any year that it couldn't compare.
 
+## Keeping editions as they were published
+The program won't start on an edition's folder, and says which folder to give instead. It knows one
+by its files, whatever it's called or however you reach it: an edition is any folder that has a
+printed.json, or both a statement.txt and a reclassified.txt. So don't keep copies of those in your
+working folder. To work from an edition's outline, copy its outline.json. A link to it is refused.
+
+The program can't see above the folder that you give it. If you name a new folder inside an edition's,
+it's made there, beside the edition's files.
+
 ## The figures
 A CSV file in UTF-8, with the two years named in its first row. As in a trial balance, debits are
 positive and credits are negative. A blank is zero. Semicolons and decimal commas work too.
@@ -151,8 +160,8 @@ differ, naming the years that were matched or left out, and writing the note's t
 
 **The folder.** The program only creates and locks it, saves outline.json, and publishes. Publishing
 asks the library for one new folder, synced to disk, and never to replace one. That the library
-then saves it whole or not at all is only tested. None of this protects an edition if you give its
-own folder, such as tmp/hydro/edition-1, to the program: an edit then overwrites its outline.json.
+then saves it whole or not at all is only tested. The folder is never created, saved in or published
+in until it has passed the check for an edition. That the check knows an edition is only tested.
 
 ## What's only tested
 - The statement's text. Tests read it back and add it up, for generated outlines, carries and pins,

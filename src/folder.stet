@@ -4,6 +4,7 @@
 //     edition-1/statement.txt, reclassified.txt, reclassified-since-last-year.txt
 //     edition-1/outline.json, figures.csv           what it was made from
 //     edition-1/printed.json                        its numbers, for later editions' notes
+import file_details
 import file_trees
 import io
 import json
@@ -22,6 +23,31 @@ Damaged is Shown {
   fn text(self) -> LogLine { "{system.unquoted_line("{@name} is damaged: {@reason}")}" }
 }
 
+// Saving here would change a published edition. `path` is that edition's full path.
+pub type InEdition = folder(path: Text, sign: Text) | linked_outline(path: Text)
+
+InEdition is Shown {
+  fn text(self) -> LogLine {
+    message = match self {
+      :folder(path, sign) => "{path} is a published edition, since it has {sign}. {advice(path)}"
+      :linked_outline(path) =>
+        "outline.json is a link into {path}, which is a published edition. Use a copy instead."
+    }
+
+    "{system.unquoted_line(message)}"
+  }
+}
+
+// Only an edition that still has its own name says where it came from.
+fn advice(edition_path: Str) -> Text {
+  start = "Give the folder that it was published in instead"
+  if edition_path.cut_last('/') is (parent, some(name)) and edition_number(name) is not none {
+    "{start}: {parent}"
+  } else {
+    "{start}, the one that holds your edition-N folders."
+  }
+}
+
 pub data Contents { outline: Outline, last_edition: Frozen<Edition>?, last_year: Frozen<Edition>? }
 
 // A new edition, and the one that it was compared with as last year's.
@@ -29,10 +55,40 @@ pub data Published { edition: Edition, last_year: Frozen<Edition>? }
 
 // Creates the folder if it's new, and keeps other runs out of it until the result is dropped.
 pub fn lock(folder: Path) -> io.Lock {
-  claim never uses files except [io.make_folders, io.lock]
+  claim never uses files except [files.read, io.make_folders, io.lock]
+  claim before io.make_folders(_, _) { keep_out_of_editions(folder) returned _ }
 
+  keep_out_of_editions(folder)
   io.make_folders(folder)
   io.lock("{folder}/", 0s)
+}
+
+// Fails if the folder is an edition, or if a save of its outline would follow a link into one.
+fn keep_out_of_editions(folder: Path) {
+  if edition_sign(folder) is some(sign) { fail InEdition.folder(io.real_path(folder), sign) }
+
+  target = file_details.resolve_inside_text(
+    folder,
+    "outline.json",
+    :follow,
+  ) catch io.Error { reason: :missing, .. } {
+    return
+  }
+
+  (subfolder, some(_)) = target.cut_last('/') else return
+  holder = folder.inside(subfolder) else panic("the target is inside the folder")
+  if edition_sign(holder) is not none { fail InEdition.linked_outline(io.real_path(holder)) }
+}
+
+// Names the files that show a folder to be an edition, if it is one. Its own name says nothing, and
+// a working folder may well have an outline.json, a figures.csv and a copy of statement.txt.
+fn edition_sign(folder: Path) -> Text? {
+  if io.exists("{folder}/printed.json") { return "printed.json" }
+  if io.exists("{folder}/statement.txt") and io.exists("{folder}/reclassified.txt") {
+    return "both statement.txt and reclassified.txt"
+  }
+
+  none
 }
 
 // If the outline has been deleted, work starts again from the last edition's. `now` says which year
@@ -53,9 +109,12 @@ pub fn load(folder: Path, now: Figures) -> Contents {
 fn outline_path(folder: Path) -> Path { "{folder}/outline.json" }
 
 pub fn save_outline(folder: Path, outline: Outline) {
-  claim never uses files except [io.save]
-  claim before io.save(path, _, _) { path == outline_path(folder) }
+  claim never uses files except [files.read, io.save]
+  claim before io.save(path, _, _) {
+    path == outline_path(folder) and keep_out_of_editions(folder) returned _
+  }
 
+  keep_out_of_editions(folder)
   io.save(outline_path(folder), outline.to_json())
 }
 
@@ -70,10 +129,12 @@ pub fn publish(folder: Path, statement: Statement, source: Str) -> Published {
   ]
   claim file_trees.save_tree_with.calls.size <= 1
   claim before file_trees.save_tree_with(_, options, _) {
-    options.durable and not options.replace_target
+    options.durable and not options.replace_target and keep_out_of_editions(folder) returned _
   }
 
   claim if succeeds { file_trees.save_tree_with returned _ }
+
+  keep_out_of_editions(folder)
 
   // This is read again, since a save that was reported as failed may have been made after all.
   last = load_last_edition(folder)

@@ -93,7 +93,10 @@ fn run(figures_path: Path, path: Path) -> ui.Ending {
   }
 
   _lock = folder.lock(path) catch e {
-    if e.reason is :busy { fail Failure { message: "another run is using that folder" } }
+    if e is io.Error { reason: :busy, .. } {
+      fail Failure { message: "another run is using that folder" }
+    }
+
     fail Failure { message: "can't use the folder: {e}" }
   }
 

@@ -609,6 +609,12 @@ fn publish_vintage(vintage: Vintage) {
   io.make_folders("work/edition-1")
   files = if vintage is :first { first_version_files[..] } else { before_carries_files[..] }
   for (name, bytes) in files { io.save("work/edition-1/{name}", bytes) }
+
+  // Every version published this note, but golden/before-carries was kept without it.
+  io.save(
+    "work/edition-1/reclassified.txt",
+    "This is the first edition, so nothing has been reclassified.\n",
+  )
 }
 
 type Route = own_name | roundabout | linked_folder | renamed | linked_outline | working_folder
@@ -655,4 +661,29 @@ test "no run changes an edition, however it's reached, and even if it has lost a
   if lost is none {
     expect exit_code == if route is :working_folder { 0 } else { 1 }
   }
+}
+
+test "an outline that becomes a link into an edition during a run isn't saved through it" {
+  publish_example()
+  before = files_in("work/edition-1")
+  Stdin.after(2s, "lNew\rq")
+  (exit_code, _) = tasks.all(
+    () => main(),
+    () => {
+      _ = tasks.sleep(1s)
+      _ = Route.linked_outline.prepare()
+    },
+  )
+
+  expect exit_code == 1 and Log.lines[0].contains("is a link into /here/work/edition-1")
+  expect files_in("work/edition-1") == before
+}
+
+test "an outline can still be a link to a folder that isn't an edition" {
+  start_from_example()
+  io.make_folders("work/kept")
+  io.rename("work/outline.json", "work/kept/outline.json")
+  file_details.make_symlink("kept/outline.json", "work/outline.json")
+  run_with_keys("lStock\r")
+  expect io.read_text("work/kept/outline.json").contains("Stock")
 }
