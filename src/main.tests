@@ -687,3 +687,54 @@ test "an outline can still be a link to a folder that isn't an edition" {
   run_with_keys("lStock\r")
   expect io.read_text("work/kept/outline.json").contains("Stock")
 }
+
+// The keys that select a heading of the saved outline, in a run that has just started.
+fn to_heading(title: Str) -> Text { down.repeat(position(saved_outline(), title)) }
+
+// The keys that add a line and move 3200 there.
+fn hedge_in(line: Str, parent: Str) -> Text { to_heading(parent) + "l{line}\r/3200\rm{line}\r" }
+
+test "lines that were added to two copies of the outline aren't taken for one" {
+  publish_example()
+  run_with_keys(hedge_in("Hedging", "Revenue"))
+  kept = io.read("work/outline.json")
+  io.save("work/outline.json", io.read("work/edition-1/outline.json"))
+  run_with_keys(hedge_in("Derivatives", "Net finance costs") + "py")
+  io.save("work/outline.json", kept)
+  run_with_keys("py")
+
+  expect note(3).contains("""
+    From: Derivatives, in Net finance costs, in Blue Fell Hydro: income statement
+    To:   Hedging, in Revenue, in Blue Fell Hydro: income statement
+    Figure               Year            Amount
+    -------------------------------------------
+    3200 Hedging result  2026  13,658,238.07 Dr
+    3200 Hedging result  2025  12,472,397.86 Dr
+
+    Headings that changed
+    =====================
+    Added: Hedging, in Revenue, in Blue Fell Hydro: income statement
+    Removed: Derivatives, in Net finance costs, in Blue Fell Hydro: income statement
+
+    """)
+
+  // The first is in the column for "Was", and the second in that for "Now".
+  expect note(3).contains("Derivatives        2026   -13,658\n")
+    and note(3).contains("Hedging            2026             -13,659\n")
+}
+
+test "a line is the same line in every copy of the outline that it was added to" {
+  publish_example()
+  run_with_keys(hedge_in("Hedging", "Revenue") + "py")
+  kept = io.read("work/outline.json")
+  run_with_keys(to_heading("Hedging") + "r\x15Price hedges\rpy")
+  io.save("work/outline.json", kept)
+  run_with_keys("py")
+  expect note(4).count("None.") == 3 and note(4).contains("""
+    =====================
+    Renamed: Price hedges
+         to: Hedging, in Revenue, in Blue Fell Hydro: income statement
+
+    Source figures
+    """)
+}
