@@ -1,10 +1,12 @@
 // These tests run the real main on a fake terminal. Time is simulated, so waiting takes no time.
 import file_details
+import json
 import sockets { FakeSignals }
 import system { FakeDisk, FakeEnv, FakeLog, FakeStdin, FakeStdout }
 import tasks
 import unix { FakeProcess, FakeTerminal }
 import extra/tui
+import ./heading
 import ./outline { Outline }
 import ./samples { carried_outline, open_year, outline_of, pins_in, position, put }
 
@@ -737,4 +739,56 @@ test "a line is the same line in every copy of the outline that it was added to"
 
     Source figures
     """)
+}
+
+// A run that adds a heading. It starts from a kept copy of the outline, or else with none.
+type Sitting { kept_copy: u8?, kind: heading.Kind, ending: Ending }
+type Ending = quit | publish | publish_and_undo | publish_and_withdraw
+
+fn titles_in(path: Path) -> List<Text> {
+  json.decode_saved<Outline>(io.read(path)).headings.map(each => each.title)
+}
+
+// Publishes an edition, and checks that its note has just the titles that came and went.
+fn publish_and_check_headings(number: Int) {
+  run_with_keys("py")
+  if number == 1 { return }
+
+  before = titles_in("work/edition-{number - 1}/outline.json")
+  now = titles_in("work/edition-{number}/outline.json")
+  expected = now.filter(title => not before.has(title)).map(title => "Added: {title}")
+    + before.filter(title => not now.has(title)).map(title => "Removed: {title}")
+  listed = note(number).lines().filter(line => line.contains(": ")).map(line => line.cut(',').0)
+  expect listed.map(line => Text(line)) == expected
+}
+
+// Each heading gets a title of its own and keeps it, so the titles say which headings are the same.
+test "a note matches just the headings that were added once, whichever copies they've been in" (
+  sittings: [Sitting; 4],
+) {
+  run_as_written()
+  io.make_folders("work")
+  var copies: List<Text> = [Outline.new().to_json()], editions = 0
+  for at, sitting in sittings {
+    io.remove("work/outline.json")
+    if sitting.kept_copy is some(choice) {
+      io.save("work/outline.json", copies[Int(choice) % copies.size])
+    }
+
+    adding = "{["P", "s", "n", "l"][Int(sitting.kind)]}h{at}\r"
+    run_with_keys(match sitting.ending {
+      :quit => adding
+      :publish | :publish_and_withdraw => adding + "py"
+      :publish_and_undo => adding + "pyu" + adding.replace("h", "again")
+    })
+
+    if sitting.ending is :publish | :publish_and_undo { editions += 1 }
+    if sitting.ending is :publish_and_withdraw { io.remove_tree("work/edition-{editions + 1}") }
+    copies.push(io.read_text("work/outline.json"))
+  }
+
+  for at, kept in copies {
+    io.save("work/outline.json", kept)
+    publish_and_check_headings(editions + at + 1)
+  }
 }
