@@ -22,6 +22,7 @@
     within rules 2, 3, 7 and 9.
 13. A year in which every pinned heading would print its nearest anyway prints as it would with no
     pins.
+14. A note never takes two headings that were added separately for one.
 
 ## Other rules
 **Figures**

@@ -62,6 +62,16 @@ So `2026 restated` and `FY2026` are compared with `2026`, and the note says so u
 limit is that only digits count: `31.12.2026` and `FY26` aren't matched with `2026`, though
 `2026 budget` is. The note names any year that it couldn't compare.
 
+## Keeping copies of the outline
+You can keep a copy of outline.json, or take an edition's, and put it back later. A heading gets a
+random id when it's added, and the notes know it by that in every copy, however it's moved or renamed.
+The two pages that a new outline starts with are the same in all of them. There are two limits:
+- Headings that were added separately are different, even with the same title. If you remove a line
+  and add it again, the note lists it as removed and added, and its figures as moved. `u` brings
+  back the same line.
+- Headings that were saved before ids were random keep their numbers. So a note can still take two
+  of those for one, if they were added to different copies.
+
 ## Keeping editions as they were published
 The program won't start on an edition's folder, and says which folder to give instead. It knows one
 by its files, whatever it's called or however you reach it: an edition is any folder that has a
@@ -155,6 +165,10 @@ All of these take the earlier edition to be what its outline.json and figures.cs
 either has been changed or cut short since it was published, a note can miss a change or list a false
 one, with no warning.
 
+These take two headings to be the same if their ids are. A new id is proved to differ from the others
+in its outline. That it differs from those in other copies rests on chance, and is only tested: the
+odds that two given headings draw the same one are 1 in 9,000,000,000,000,000.
+
 Finding last year's edition, saying how a kept heading has changed, listing the printed numbers that
 differ, naming the years that were matched or left out, and writing the note's text are only tested.
 
@@ -169,6 +183,7 @@ in until it has passed the check for an edition. That the check knows an edition
   pinned.
 - The note's text. A test reads all of it back for generated pairs of editions, with the year rolled
   over or not, and compares it with a plain model and with the two printed statements.
+- Which headings a note matches, for generated histories in which copies of the outline are put back.
 - Which edition is last year's, for generated series of drafts, some of them withdrawn.
 - Which way each number is rounded, within the rules above. A plain model checks that a year which
   balances when it's rounded page by page keeps those numbers, and the same for the sections that

@@ -1,4 +1,4 @@
-// The state of the interface, and what the user can do to it. This module uses no ports.
+// The state of the interface, and what the user can do to it. This module does no input or output.
 import ./carry
 import ./change_note
 import ./edition { Edition }
@@ -133,11 +133,9 @@ fn App.version(self) -> Frozen<Version> {
 }
 
 fn App.restore(edit self, version: Version) {
-  var outline = copy version.outline
-  outline.reserve_ids(@statement.outline)
   @folds = version.folds
   @cursor = version.cursor
-  @show(outline)
+  @show(version.outline)
 }
 
 // Adopts an edited outline, as one step that can be undone.

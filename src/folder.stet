@@ -96,14 +96,12 @@ fn edition_sign(folder: Path) -> Text? {
 pub fn load(folder: Path, now: Figures) -> Contents {
   last_edition = load_last_edition(folder)
   last_year = load_last_year(folder, last_edition, now)
-  published = if last_edition is some(last) { last.statement.outline } else { Outline.new() }
   saved = io.read(outline_path(folder)) catch io.Error { reason: :missing, .. } {
-    return Contents { outline: published, last_edition, last_year }
+    outline = if last_edition is some(last) { last.statement.outline } else { Outline.new() }
+    return Contents { outline, last_edition, last_year }
   }
 
-  var outline = decode_outline(saved, "outline.json")
-  outline.reserve_ids(published)  // It may have been restored from before that edition.
-  Contents { outline, last_edition, last_year }
+  Contents { outline: decode_outline(saved, "outline.json"), last_edition, last_year }
 }
 
 fn outline_path(folder: Path) -> Path { "{folder}/outline.json" }

@@ -1,7 +1,8 @@
 // The headings of an outline. They're kept as a list in reading order, each with its depth.
 import ./money { Side }
 
-// A heading keeps its id when it's moved or renamed, and no other heading is ever given it.
+// A heading keeps its id when it's moved or renamed. No other heading is given it, in any copy of
+// the outline, so the notes match headings by it.
 pub type Id = distinct Int
 
 // A line holds figures, and the other kinds hold headings. A note is a subtotal whose parts are

@@ -1,5 +1,6 @@
 // The grouping rules: the headings, their carries, and the line that each account goes under.
 // Nothing here knows about years, so the rules can't differ between them.
+import clock { random_id }
 import json { Json }
 import ./carry
 import ./heading { Heading, Id, Kind, Refusal, depth_after, end_of, has_unique_ids }
@@ -22,6 +23,8 @@ pub fn Placement.line(self, side: Side) -> Size {
   }
 }
 
+// `next_id` is above every id. Earlier versions count their ids up from it, and need it in the
+// file.
 pub type Outline { pub readonly headings: List<Heading>, rules: Map<Text, Rule>, next_id: Id }
   claim @headings.size > 0, "there are no pages"
   claim every at, each in @headings {
@@ -144,13 +147,27 @@ pub fn Outline.add(edit self, near: Size, kind: Kind, title: Str) -> Size {
   anchor = if kind is :page { @ancestor_at_depth(near, 0) } else { near }
   at = end_of(headings, anchor)
   depth = if kind is :page { 0 } else { depth_after(headings[anchor]) }
-  headings.insert(at, Heading { id: @next_id, kind, title, depth })
+  id = @draw_id()
+  headings.insert(at, Heading { id, kind, title, depth })
 
-  // A file that was edited by hand may have a rule that already names this id.
-  @rules.retain((_, rule) => rule.debit != @next_id and rule.credit != @next_id)
-  @next_id += 1
+  // A rule may already name this id, as it may any that isn't a line's.
+  @rules.retain((_, rule) => rule.debit != id and rule.credit != id)
+  @next_id = max(@next_id, id + 1)
   @replace_headings(headings)
   at
+}
+
+// Other programs that read JSON may round a number that's any larger.
+const id_limit = 1 << 53
+
+// A copy of the outline can't know which ids other copies have given out, so they're random.
+fn Outline.draw_id(self) -> Id {
+  claim every each in @headings { each.id != result }
+
+  loop {
+    id = Id(random_id(id_limit))
+    if @headings.all(each => each.id != id) { return id }
+  }
 }
 
 // Turns the signs of the whole section that this heading is in.
@@ -309,10 +326,6 @@ fn Outline.move_before(edit self, at: Size, before: Size, depth: Size) -> Size {
   @replace_headings(others[..new_at] + block + others[new_at..])
   new_at
 }
-
-// Keeps new headings from taking any id that `other` has given out. Otherwise, after an undo, a new
-// line could pass for one in a published edition.
-pub fn Outline.reserve_ids(edit self, other: Outline) { @next_id = max(@next_id, other.next_id) }
 
 fn Outline.ancestor_at_depth(self, at: Size, depth: Size) -> Size {
   @headings[..at + 1].find_last_where(each => each.depth == depth)

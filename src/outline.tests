@@ -1,6 +1,6 @@
 import ./samples {
-  carried_outline, carries_in, carry_to, drawn, outline_of, pins_in, position, profit_carries, put,
-  with_pins,
+  SameDraws, carried_outline, carries_in, carry_to, drawn, outline_of, pins_in, position,
+  profit_carries, put, with_pins,
 }
 
 test "a heading is added inside a subtotal, after a line, or after a whole page" {
@@ -88,12 +88,19 @@ test "removing either line of a marked account unplaces it, and a new line doesn
 }
 
 test "a new line doesn't inherit an account whose saved rule names an id that wasn't given out" {
-  saved = Outline.new().to_json().replace(`"rules": {}`, `"rules": {"1920":{"debit":3,"credit":3}}`)
-  var outline = json.decode_saved<Outline>(saved)
+  id = outline_of("Sales").headings[1].id
+  rules = "\"rules\": \{\"1920\":\{\"debit\":{id},\"credit\":{id}}}"
+  var outline = json.decode_saved<Outline>(Outline.new().to_json().replace(`"rules": {}`, rules))
   expect outline.rules.has("1920")
 
-  _ = outline.add(0, :line, "Sales")
-  expect outline.placement("1920") is none
+  _ = with Random = SameDraws {} { outline.add(0, :line, "Sales") }
+  expect outline.headings[1].id == id and outline.placement("1920") is none
+}
+
+test "an id that's taken is drawn again" {
+  var outline = outline_of("Sales")
+  _ = with Random = SameDraws {} { outline.add(0, :line, "Rent") }
+  expect outline == outline_of("Sales Rent")
 }
 
 test "only an empty page can be removed, and not the last one" {

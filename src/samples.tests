@@ -1,13 +1,26 @@
 // Helpers that the tests of several modules share.
+import random
 import ./figures { Figures }
 import ./heading { Kind }
 import ./outline { Outline, Placement }
 
-// Fills a new outline's two pages from drawings such as "Subtotal(line #Note(line)) line".
+// Each one of these draws the same numbers.
+pub data SameDraws { rng: random.Rng = random.new(1) }
+
+pub SameDraws is Random {
+  fn below(edit self, n: Int) -> Int { @rng.below(n) }
+  fn bytes(edit self, n: Int) -> List<u8> { @rng.bytes(n) }
+}
+
+// Fills a new outline's two pages from drawings such as "Subtotal(line #Note(line)) line". The
+// headings always get the same series of ids, so two such outlines are like copies of one.
 pub fn outline_of(first_page: Str, second_page: Str = "") -> Outline {
   var outline = Outline.new()
-  fill_page(edit outline, 0, first_page)
-  fill_page(edit outline, outline.headings.size - 1, second_page)
+  with Random = SameDraws {} {
+    fill_page(edit outline, 0, first_page)
+    fill_page(edit outline, outline.headings.size - 1, second_page)
+  }
+
   outline
 }
 
