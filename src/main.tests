@@ -364,19 +364,7 @@ test "a move that's reversed isn't disclosed, and last year can be published aga
 // Runs the program, and returns the screen's lines after the keys and then W, without the scroll
 // bar.
 fn previewed(keys: Str, meanwhile: fn()) -> List<Text> {
-  Stdin.after(2s, keys + "W")
-  Stdin.after(4s, "\x03")
-  (_, shown) = tasks.all(
-    () => main(),
-    () => {
-      _ = tasks.sleep(1s)
-      meanwhile()
-      _ = tasks.sleep(2s)
-      screen()
-    },
-  )
-
-  shown.lines().map(line => Text(line.first_bytes(79).trim_end()))
+  screen_after(meanwhile, keys + "W").lines().map(line => Text(line.first_bytes(79).trim_end()))
 }
 
 test "W shows the note since last year that's then published" {
@@ -791,4 +779,66 @@ test "a note matches just the headings that were added once, whichever copies th
     io.save("work/outline.json", kept)
     publish_and_check_headings(editions + at + 1)
   }
+}
+
+fn expect_to_name_damaged(message: Str, name: Str) {
+  expect message.contains("{name} is damaged")
+    and message.contains("Restore it, or withdraw the edition")
+}
+
+fn first_lines(text: Str, count: Size) -> Text { text.lines()[..count].join("\n") + "\n" }
+
+test "an edition's figures that are cut short or out by a cent stop the program until restored" {
+  publish_example()
+  whole = io.read_text("work/edition-1/figures.csv")
+  altered = each(first_lines(whole, 54), whole.replace("60789823.68", "60789823.69"))
+  io.save("work/edition-1/figures.csv", altered)
+  expect_to_name_damaged(refusal_to_start(), "edition-1/figures.csv")
+
+  io.save("work/edition-1/figures.csv", whole)
+  run_with_keys("py")
+  expect note(2).count("None.") == 4
+}
+
+// Runs the program, and returns the screen after `meanwhile` and then the keys.
+fn screen_after(meanwhile: fn(), keys: Str) -> Text {
+  Stdin.after(2s, keys)
+  Stdin.after(4s, "\x03")
+  (_, shown) = tasks.all(
+    () => main(),
+    () => {
+      _ = tasks.sleep(1s)
+      meanwhile()
+      _ = tasks.sleep(2s)
+      screen()
+    },
+  )
+
+  shown
+}
+
+// The screen's words as one line, without any dialog's border.
+fn words_of(shown: Str) -> Text { shown.replace("│", " ").words().list().join(" ") }
+
+test "an edition's figures that are cut short during a run stop the publishing" {
+  publish_example()
+  cut = first_lines(io.read_text("work/edition-1/figures.csv"), 54)
+  shown = screen_after(() => io.save("work/edition-1/figures.csv", cut), "py")
+  expect_to_name_damaged(words_of(shown), "Not published: edition-1/figures.csv")
+  expect not io.exists("work/edition-2") and io.read_text("work/edition-1/figures.csv") == cut
+}
+
+test "an edition's lost numbers or altered outline stop the program until it's withdrawn" {
+  publish_example()
+  run_with_keys(pin_revenue + "py")
+  io.rename("work/edition-2/printed.json", "printed.json")
+  expect_to_name_damaged(refusal_to_start(), "edition-2/printed.json")
+
+  io.rename("printed.json", "work/edition-2/printed.json")
+  outline = io.read_text("work/edition-2/outline.json")
+  io.save("work/edition-2/outline.json", outline.replace("Power sales", "Sales"))
+  expect_to_name_damaged(refusal_to_start(), "edition-2/outline.json")
+
+  io.remove_tree("work/edition-2")
+  run_with_keys("")
 }
