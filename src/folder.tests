@@ -188,7 +188,7 @@ test "the note since last year is about that year's latest edition, whatever cam
 }
 
 // Edition 2 is last year's, and editions 3 and 4 are drafts of this year's.
-fn publish_with_damage(name: Str) {
+fn publish_four_drafts() -> Outline {
   run_as_written()
   io.make_folders("work")
   var outline = Outline.new()
@@ -196,6 +196,11 @@ fn publish_with_damage(name: Str) {
     publish_draft(edit outline, at + 1, years)
   }
 
+  outline
+}
+
+fn publish_with_damage(name: Str) {
+  var outline = publish_four_drafts()
   io.Folder.open_to_edit("work").save(name, "\{")
   publish_draft(edit outline, 5, "2027,2026")
 }
@@ -218,6 +223,63 @@ test "damage to a file that neither note needs doesn't stop an edition"
   publish_with_damage(each("edition-1/figures.csv", "edition-3/outline.json"))
   expect io.read_text("work/edition-5/reclassified-since-last-year.txt")
     .starts_with("Reclassified since edition 2\n")
+}
+
+type Harm = lose | cut(at: u16) | flip(at: u16, bit: u8) | add_space(at: u16)
+
+fn Harm.apply(self, edition: Path, name: Str) {
+  var bytes = io.read("{edition}/{name}")
+  match self {
+    :lose => return io.remove("{edition}/{name}")
+    :cut(at) => bytes.truncate(bytes.size - 1 - Int(at) % bytes.size)
+    :flip(at, bit) => bytes[Int(at) % bytes.size] ^= u8(1) << (bit % 8)
+    :add_space(at) => bytes.insert(Int(at) % (bytes.size + 1), ' ')
+  }
+
+  io.save("{edition}/{name}", bytes)
+}
+
+// Of edition 3, only the year is needed, which its figures give.
+fn is_needed(number: Int, name: Str) -> Bool {
+  not name.ends_with(".txt")
+    and (number is 2 | 4 or (number == 3 and name is not "outline.json" | "printed.json"))
+}
+
+test "whatever befalls a file of an edition, the notes are the same or that file is named" (
+  harm: Harm,
+) with Fs, Disk, FileInfo, FileControl = FakeDisk.new(), Process = FakeProcess.new() {
+  text = "account,name,2027,2026\n1920,Bank,9000,9000\n"
+  statement = Statement.new(publish_four_drafts(), figures.parse(text))
+  _ = publish("work", statement, text)
+  unharmed = files_in("work/edition-5")
+  io.remove_tree("work/edition-5")
+
+  for number in 1..=4 {
+    edition: Path = "work/edition-{number}"
+    for (name, whole) in files_in(edition) {
+      harm.apply(edition, name)
+      var message = ""
+      _ = publish("work", statement, text) catch e { message = "{e}" }
+      if is_needed(number, name) {
+        expect message.starts_with("edition-{number}/{name} is damaged")
+        expect not io.exists("work/edition-5")
+      } else {
+        expect message == "" and files_in("work/edition-5") == unharmed
+        io.remove_tree("work/edition-5")
+      }
+
+      io.save("{edition}/{name}", whole)
+    }
+  }
+}
+
+test "a file that's restored from the wrong edition is named"
+    with Fs, Disk, FileInfo, FileControl = FakeDisk.new(), Process = FakeProcess.new() {
+  var outline = publish_four_drafts(), message = ""
+  name = each("figures.csv", "outline.json", "printed.json")
+  io.save("work/edition-4/{name}", io.read("work/edition-3/{name}"))
+  publish_draft(edit outline, 5, "2027,2026") catch e { message = "{e}" }
+  expect message.starts_with("edition-4/{name} is damaged")
 }
 
 test "only an edition's own name counts" {
