@@ -23,6 +23,8 @@
 13. A year in which every pinned heading would print its nearest anyway prints as it would with no
     pins.
 14. A note never takes two headings that were added separately for one.
+15. A note compares with what the earlier edition really published, or there's no note and she's
+    told why.
 
 ## Other rules
 **Figures**
@@ -114,17 +116,19 @@
 - After those come the carries that ended, and then those that began, even if the section or the
   line was removed or added. A change of line is one of each. A carry moves no figure.
 - For the years that both editions show, it lists each source figure and printed number that differs.
-  "Was" is the number that the last edition saved in its printed.json. If it has no such file, as
-  the first version's editions don't, its numbers are worked out again, with that version's
-  rounding.
+  "Was" is the number that the last edition saved in its printed.json. If it has neither that nor
+  checksums, as the first version's editions don't, its numbers are worked out again, with that
+  version's rounding.
 
 **The folder**
 - The last edition is the edition-N folder with the highest number, so deleting it withdraws it.
 - If outline.json is missing, the last edition's is used.
 - The last edition and last year's are read at the start, and again to publish. So is the
   figures.csv of each edition after last year's, or of every edition if there's no such one.
-- A damaged file among those stops the program, or the publishing. It's named and left as it is,
-  and its edition is never skipped. The folder's own outline.json stops the program in the same way.
+- A damaged file among those stops the program, or the publishing. So does a damaged or missing
+  checksums.sha256 of one of those editions. It's named and left as it is, and its edition is never
+  skipped. Damage to a file that isn't read, such as a statement.txt, stops nothing.
+- If the folder's own outline.json isn't valid, it stops the program in the same way.
 - The folder is checked for being an edition at the start, and again before each save and publish.
 - Only one run can use a folder at a time.
 - An edit is saved a quarter of a second later, or on the way out. Ctrl-Z holds that up. While saves

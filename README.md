@@ -75,11 +75,21 @@ The two pages that a new outline starts with are the same in all of them. There 
 ## Keeping editions as they were published
 The program won't start on an edition's folder, and says which folder to give instead. It knows one
 by its files, whatever it's called or however you reach it: an edition is any folder that has a
-printed.json, or both a statement.txt and a reclassified.txt. So don't keep copies of those in your
-working folder. To work from an edition's outline, copy its outline.json. A link to it is refused.
+printed.json, or a checksums.sha256, or both a statement.txt and a reclassified.txt. So don't keep
+copies of those in your working folder. To work from an edition's outline, copy its outline.json. A
+link to it is refused. The program can't see above the folder that you give it, so if you name a new
+folder inside an edition's, it's made there, beside the edition's files.
 
-The program can't see above the folder that you give it. If you name a new folder inside an edition's,
-it's made there, beside the edition's files.
+The notes are worked out from an earlier edition's figures.csv, outline.json and printed.json. If one
+that's needed is missing, or has changed by so much as a byte, the program won't start or publish,
+and names it. Restore that file, or withdraw the edition by deleting its folder. The same goes for
+its checksums.sha256, which is how a change is found. `sha256sum -c checksums.sha256` in an edition's
+folder checks the statement and the notes too.
+
+Editions that were published before there were checksums can't be checked. Their files are believed
+so long as they can be read, so if one has been altered, a note can be wrong with no warning. A newer
+edition passes for one of those if it loses both its checksums.sha256 and its printed.json. Checksums
+catch accidents, and not someone who rewrites them to match.
 
 ## The figures
 A CSV file in UTF-8, with the two years named in its first row. As in a trial balance, debits are
@@ -161,11 +171,8 @@ warning is only tested.
 - Each heading of either edition is found to be kept, added or removed.
 - The carries that are found to have begun or ended are just those that only one edition has.
 
-All of these take the earlier edition to be what its outline.json and figures.csv say today. If
-either has been changed or cut short since it was published, a note can miss a change or list a false
-one, with no warning.
-
-These take two headings to be the same if their ids are. A new id is proved to differ from the others
+These start from the earlier edition as it's loaded, whose files are checked each time they're read.
+They take two headings to be the same if their ids are. A new id is proved to differ from the others
 in its outline. That it differs from those in other copies rests on chance, and is only tested: the
 odds that two given headings draw the same one are 1 in 9,000,000,000,000,000.
 
@@ -192,9 +199,11 @@ in until it has passed the check for an edition. That the check knows an edition
   slow model tries every rounding of small generated years, and has to choose the same one.
 - The screen, the keys and undo, including that they make the edit that was asked for.
 - Saving and loading, including a kill, a full disk, a failed sync, a power cut while publishing,
-  and two runs at once. An edition whose files haven't been touched is loaded as it was published.
+  and two runs at once. An edition is loaded as it was published. If any one of its files is lost, cut
+  or altered, either that file is named or the next edition is just the same.
 
 ## What's checked as it runs
 The outline's shape and ids are checked after every edit to its headings, and when it's loaded. So
 are its carries: each is from a section to a line, and there's no loop. A loaded outline is
-checked to have no pinned page, and an edition's saved numbers to be for its headings.
+checked to have no pinned page, and an edition's saved numbers to be for its headings. An edition's
+files are checked against its checksums, if it has them, whenever they're read.

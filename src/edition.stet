@@ -9,7 +9,10 @@ data Numbers { current: Int, previous: Int }
 
 // The thousands that were printed beside each heading. They're saved with an edition, since a later
 // version of this program may round differently.
-pub type Printed { by_heading: Map<Id, Numbers> }
+pub type Printed {
+  by_heading: Map<Id, Numbers>,
+  pub readonly has_checksums: Bool = false,  // the edition is saved with them, as all new ones are
+}
 
 pub Printed is Json { is_saved = true }
 
@@ -21,11 +24,12 @@ pub fn Printed.of(statement: Statement) -> Printed {
     }
   }
 
-  Printed.of_columns(
+  printed = Printed.of_columns(
     statement.outline.headings,
     statement.column(:current),
     statement.column(:previous),
   )
+  Printed { ..printed, has_checksums: true }
 }
 
 // The first version of this program didn't save its numbers, so they're worked out again.

@@ -4,6 +4,7 @@
 //     edition-1/statement.txt, reclassified.txt, reclassified-since-last-year.txt
 //     edition-1/outline.json, figures.csv           what it was made from
 //     edition-1/printed.json                        its numbers, for later editions' notes
+//     edition-1/checksums.sha256                    to tell if any of those has changed
 import file_details
 import file_trees
 import io
@@ -11,16 +12,17 @@ import json
 import system
 import ./change_note
 import ./edition { Edition, Printed }
+import ./edition_files { EditionFiles, checksums_name }
 import ./figures { Figures }
 import ./outline { Outline }
 import ./printing
 import ./statement { Statement }
 
-// A saved file isn't valid. It's left as it is, for someone to mend.
-pub data Damaged { name: Text, reason: Text }
+// The folder's own outline.json isn't valid. It's left as it is, for someone to mend.
+pub data DamagedOutline { reason: Text }
 
-Damaged is Shown {
-  fn text(self) -> LogLine { "{system.unquoted_line("{@name} is damaged: {@reason}")}" }
+DamagedOutline is Shown {
+  fn text(self) -> LogLine { "outline.json is damaged: {system.unquoted_line(@reason)}" }
 }
 
 // Saving here would change a published edition. `path` is that edition's full path.
@@ -84,6 +86,7 @@ fn keep_out_of_editions(folder: Path) {
 // a working folder may well have an outline.json, a figures.csv and a copy of statement.txt.
 fn edition_sign(folder: Path) -> Text? {
   if io.exists("{folder}/printed.json") { return "printed.json" }
+  if io.exists("{folder}/{checksums_name}") { return checksums_name }
   if io.exists("{folder}/statement.txt") and io.exists("{folder}/reclassified.txt") {
     return "both statement.txt and reclassified.txt"
   }
@@ -101,7 +104,7 @@ pub fn load(folder: Path, now: Figures) -> Contents {
     return Contents { outline, last_edition, last_year }
   }
 
-  Contents { outline: decode_outline(saved, "outline.json"), last_edition, last_year }
+  Contents { outline: decode_outline(saved), last_edition, last_year }
 }
 
 fn outline_path(folder: Path) -> Path { "{folder}/outline.json" }
@@ -138,14 +141,14 @@ pub fn publish(folder: Path, statement: Statement, source: Str) -> Published {
   last = load_last_edition(folder)
   last_year = load_last_year(folder, last, statement.figures)
   next = Edition.new(edition.next_number(last), statement)
-  files: List<(Text, Text)> = [
+  files = edition_files.with_checksums([
     ("statement.txt", printing.statement_text(statement)),
     ("reclassified.txt", change_note.since(last, statement)),
     ("reclassified-since-last-year.txt", change_note.since_last_year(last_year, statement)),
     ("outline.json", statement.outline.to_json()),
     ("figures.csv", source),
     ("printed.json", next.printed.to_json()),
-  ]
+  ])
   options = system.TreeOptions { max_total_bytes: Size.largest(), mode: 0o666 }
   file_trees.save_tree_with("{folder}/{edition_name(next.number)}", options, (edit tree) => {
     for (name, text) in files { tree.add_file(name, add => add(text)) }
@@ -175,7 +178,7 @@ fn load_last_year(folder: Path, last: Frozen<Edition>?, now: Figures) -> Frozen<
   latest = try last
   if is_year_before(latest.statement.figures, now) { return latest }
   for number in edition_numbers(folder).filter(each => each < latest.number).reversed() {
-    published = load_figures(folder, edition_name(number))
+    published = load_figures(edition_files.open(folder, edition_name(number)))
     if is_year_before(published, now) { return load_edition(folder, number) }
   }
 
@@ -187,41 +190,39 @@ fn is_year_before(published: Figures, now: Figures) -> Bool {
 }
 
 fn load_edition(folder: Path, number: Int) -> Frozen<Edition> {
-  name = edition_name(number)
-  outline = decode_outline(io.read("{folder}/{name}/outline.json"), "{name}/outline.json")
-  statement = Statement.new(outline, load_figures(folder, name))
-  printed = load_printed(folder, name, statement)
+  files = edition_files.open(folder, edition_name(number))
+  statement = Statement.new(load_outline(files), load_figures(files))
+  printed = load_printed(files, statement)
   Frozen.of(Edition { number, statement, printed })
 }
 
-fn load_figures(folder: Path, edition_folder: Str) -> Figures {
-  source = io.read_text("{folder}/{edition_folder}/figures.csv")
-  figures.parse(source) catch e {
-    fail Damaged { name: "{edition_folder}/figures.csv", reason: "{e}" }
-  }
+fn load_outline(files: EditionFiles) -> Outline {
+  saved = files.read("outline.json")
+  decode_outline(saved) catch e { fail files.damaged("outline.json", e.reason) }
+}
+
+fn load_figures(files: EditionFiles) -> Figures {
+  name = "figures.csv"
+  source = files.read(name).into_text() else fail files.damaged(name, "it isn't UTF-8")
+  figures.parse(source) catch e { fail files.damaged(name, "{e}") }
 }
 
 // Only the editions of this program's first version have no printed.json.
-fn load_printed(folder: Path, edition_folder: Str, statement: Statement) -> Printed {
-  saved = io.read(
-    "{folder}/{edition_folder}/printed.json"
-  ) catch io.Error { reason: :missing, .. } {
-    return Printed.of_first_version(statement)
-  }
-
-  name = "{edition_folder}/printed.json"
-  printed = json.decode_saved<Printed>(saved) catch e { fail Damaged { name, reason: "{e}" } }
+fn load_printed(files: EditionFiles, statement: Statement) -> Printed {
+  name = "printed.json"
+  saved = files.read_optional(name) else return Printed.of_first_version(statement)
+  printed = json.decode_saved<Printed>(saved) catch e { fail files.damaged(name, "{e}") }
   if not printed.covers(statement) {
-    fail Damaged { name, reason: "its headings aren't those of the outline" }
+    fail files.damaged(name, "its headings aren't those of the outline")
   }
 
   printed
 }
 
-fn decode_outline(saved: [u8], name: Str) -> Outline {
-  outline = json.decode_saved<Outline>(saved) catch e { fail Damaged { name, reason: "{e}" } }
+fn decode_outline(saved: [u8]) -> Outline {
+  outline = json.decode_saved<Outline>(saved) catch e { fail DamagedOutline { reason: "{e}" } }
   if outline.headings.any(each => each.kind is :page and each.is_pinned) {
-    fail Damaged { name, reason: "a page is pinned" }
+    fail DamagedOutline { reason: "a page is pinned" }
   }
 
   outline

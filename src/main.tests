@@ -223,9 +223,17 @@ test "a line that's added to an old outline doesn't pass for a published one" {
   expect io.read_text("work/edition-2/reclassified.txt").contains("From: Cash, in Income statement")
 }
 
+// Makes edition 1 like one that was published before there were checksums.
+fn take_away_checksums() {
+  io.remove("work/edition-1/checksums.sha256")
+  saved = io.read_text("work/edition-1/printed.json")
+  io.save("work/edition-1/printed.json", saved.replace(",\n  \"has_checksums\": true", ""))
+}
+
 test "a damaged edition isn't taken for a missing one" {
   run_as_written()
   run_with_keys("py")
+  take_away_checksums()
   io.save("work/edition-1/figures.csv", "nonsense")
   expect main() == 1 and Log.lines[0].contains("edition-1/figures.csv is damaged: line 1")
 }
@@ -233,6 +241,7 @@ test "a damaged edition isn't taken for a missing one" {
 test "the note says what the last edition printed, even if that would now be rounded differently" {
   run_as_written()
   run_with_keys("lCash\r/1\rm\rpy")
+  take_away_checksums()
   saved = io.read_text("work/edition-1/printed.json")
   io.save("work/edition-1/printed.json", saved.replace(`"current": 2`, `"current": 1`))
   run_with_keys("py")
@@ -243,6 +252,7 @@ test "the note says what the last edition printed, even if that would now be rou
 test "an edition's damaged numbers aren't taken for missing ones" {
   run_as_written()
   run_with_keys("lCash\rpy")
+  if each(false, true) { take_away_checksums() }
   io.save("work/edition-1/printed.json", each("nonsense", `{"by_heading":{}}`))
   expect main() == 1 and Log.lines[0].contains("edition-1/printed.json is damaged")
 }
@@ -394,6 +404,7 @@ test "a damaged edition of last year stops the program, and nothing is changed" 
 
 test "an edition from before there were two notes can be last year's" {
   publish_first_edition()
+  take_away_checksums()
   io.remove("work/edition-1/reclassified-since-last-year.txt")
   if each(false, true) { io.remove("work/edition-1/printed.json") }
   publish_from(figures_2027, "/3100\rmother\r")
@@ -841,4 +852,13 @@ test "an edition's lost numbers or altered outline stop the program until it's w
 
   io.remove_tree("work/edition-2")
   run_with_keys("")
+}
+
+test "an edition from before there were checksums is compared with, and is left without them" {
+  publish_vintage(each(Vintage.first, Vintage.before_carries))
+  before = files_in("work/edition-1")
+  io.remove("work/outline.json")
+  io.save("figures.csv", io.read("work/edition-1/figures.csv"))
+  run_with_keys("py")
+  expect note(2).count("None.") == 4 and files_in("work/edition-1") == before
 }

@@ -2,6 +2,7 @@
 """Publishes seven editions of a very large ledger with the built program, $PROGRAM, on a
 pseudo-terminal, and checks the files against sums that are worked out here."""
 import fcntl
+import hashlib
 import json
 import os
 import pty
@@ -180,3 +181,11 @@ assert noted(6, "reclassified") == []
 # In the groups many can't, and the statement still has to add up.
 publish_with(all_pinned(headings))
 check_statement(7)
+
+# README.md says that the usual tool can check an edition.
+with open("work/edition-7/checksums.sha256") as file:
+    listed = dict(reversed(row.split()) for row in file if not row.startswith("#"))
+assert sorted([*listed, "checksums.sha256"]) == sorted(os.listdir("work/edition-7"))
+for name, checksum in listed.items():
+    with open(f"work/edition-7/{name}", "rb") as file:
+        assert hashlib.sha256(file.read()).hexdigest() == checksum
