@@ -8,7 +8,7 @@ import unix { FakeProcess, FakeTerminal }
 import extra/tui
 import ./heading
 import ./outline { Outline }
-import ./samples { carried_outline, open_year, outline_of, pins_in, position, put }
+import ./samples { carried_outline, open_year, outline_of, pins_in, position, put, with_pins }
 
 fn disk_with_figures() -> FakeDisk {
   var disk = FakeDisk.new()
@@ -828,8 +828,7 @@ fn screen_after(meanwhile: fn(), keys: Str) -> Text {
   shown
 }
 
-// The screen's words as one line, without any dialog's border.
-fn words_of(shown: Str) -> Text { shown.replace("│", " ").words().list().join(" ") }
+fn words_of(shown: Str) -> Text { shown.words().list().join(" ") }
 
 test "an edition's figures that are cut short during a run stop the publishing" {
   publish_example()
@@ -861,4 +860,68 @@ test "an edition from before there were checksums is compared with, and is left 
   io.save("figures.csv", io.read("work/edition-1/figures.csv"))
   run_with_keys("py")
   expect note(2).count("None.") == 4 and files_in("work/edition-1") == before
+}
+
+// What's between the borders of the dialog that p opens, as one line.
+fn publish_dialog_after(meanwhile: fn()) -> Text {
+  rows = screen_after(meanwhile, "p").lines().filter_map(row => row.split_text("│").get(1))
+  dialog = words_of(rows.join(" "))
+  expect dialog.contains("y publish")
+  dialog
+}
+
+const changed_warning = "The figures' file has changed. To use it, quit and start again."
+const unreadable_warning = "The figures' file can't be read now. To use it, quit and start again."
+
+fn export_corrected_figures() {
+  corrected = example_figures.utf8_lossy()
+    .replace("60789823.68", "60889823.68")
+    .replace("-45892985.69", "-45992985.69")
+  io.save("figures.csv", corrected)
+}
+
+test "p warns of a corrected export, which is used after a restart" {
+  publish_example()
+  expect publish_dialog_after(() => export_corrected_figures()).contains(changed_warning)
+
+  expect not publish_dialog_after(() => {}).contains("figures' file")
+  run_with_keys("py")
+  expect statement_rows(2).any(row => row.starts_with("Staff costs -84,952 "))
+}
+
+test "y publishes the figures on the screen, and not a corrected export" {
+  publish_example()
+  _ = screen_after(() => export_corrected_figures(), "py")
+  expect statement_rows(2).any(row => row.starts_with("Staff costs -84,852 "))
+  expect io.read("work/edition-2/figures.csv") == example_figures
+}
+
+test "p doesn't warn of an export that's the same, but does of one that's gone" {
+  publish_example()
+  dialog = publish_dialog_after(() => io.save("figures.csv", example_figures))
+  expect not dialog.contains("figures' file")
+  expect publish_dialog_after(() => io.remove("figures.csv")).contains(unreadable_warning)
+}
+
+test "all four warnings can be read on an ordinary terminal" {
+  run_as_written()
+  var outline = with_pins(outline_of("Total(a b c)"), ["a", "b", "c"])
+  for title in ["a", "b", "c"] { put(edit outline, title, title) }
+  page = "Blue Fell Hydro and its subsidiaries: consolidated income statement for the year"
+  line = "Guarantees of origin, certificates and other services to the transmission system"
+  outline.rename(0, page)
+  outline.rename(2, line)
+  io.make_folders("work")
+  folder.save_outline("work", outline)
+  io.save("figures.csv", "account,name,2026,2025\na,,400,400\nb,,400,400\nc,,400,400\nd,,1,1\n")
+
+  dialog = publish_dialog_after(() => io.remove("figures.csv"))
+  expect dialog.contains(
+    each(
+      unreadable_warning,
+      "{page} doesn't net to zero in 2026. It nets to 1,200.00 Dr.",
+      "{line} is pinned, but gives way in 2026 so that the statement adds up. The same goes for 1 other pinned number.",
+      "It will list 1 figure as unplaced.",
+    )
+  )
 }
