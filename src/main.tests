@@ -863,12 +863,13 @@ test "an edition from before there were checksums is compared with, and is left 
 }
 
 // What's between the borders of the dialog that p opens, as one line.
-fn publish_dialog_after(meanwhile: fn()) -> Text {
-  rows = screen_after(meanwhile, "p").lines().filter_map(row => row.split_text("│").get(1))
-  dialog = words_of(rows.join(" "))
+fn publish_dialog_in(shown: Str) -> Text {
+  dialog = words_of(shown.lines().filter_map(row => row.split_text("│").get(1)).join(" "))
   expect dialog.contains("y publish")
   dialog
 }
+
+fn publish_dialog_after(meanwhile: fn()) -> Text { publish_dialog_in(screen_after(meanwhile, "p")) }
 
 const changed_warning = "The figures' file has changed. To use it, quit and start again."
 const unreadable_warning = "The figures' file can't be read now. To use it, quit and start again."
@@ -923,5 +924,66 @@ test "all four warnings can be read on an ordinary terminal" {
       "{line} is pinned, but gives way in 2026 so that the statement adds up. The same goes for 1 other pinned number.",
       "It will list 1 figure as unplaced.",
     )
+  )
+}
+
+// What's at the figures' path.
+type Export = same | flipped(at: u8, bit: u8) | cut(at: u8) | longer | nothing | folder | pipe
+
+fn Export.put_in_place(self) {
+  io.remove("figures.csv")
+  var bytes = copy figures_2026.bytes
+  match self {
+    :same => {}
+    :flipped(at, bit) => bytes[Int(at) % bytes.size] ^= u8(1) << (bit % 8)
+    :cut(at) => bytes.truncate(Int(at) % bytes.size)
+    :longer => bytes.push('\n')
+    :nothing => return
+    :folder => return io.make_folders("figures.csv")
+    :pipe => return file_details.make_pipe("figures.csv", 0o600)
+  }
+
+  io.save("figures.csv", bytes)
+}
+
+fn Export.warning(self) -> Text? {
+  match self {
+    :same => none
+    :flipped(_, _) | :cut(_) | :longer => changed_warning
+    :nothing | :folder | :pipe => unreadable_warning
+  }
+}
+
+test "each p warns just if the file isn't what was read, and y publishes what was" (
+  rounds: [(Export, Bool); 5],
+) {
+  run_as_written()
+  Export.same.put_in_place()
+
+  // A round takes 6 s, and the keys come between the steps below.
+  for at, (_, publishes) in rounds {
+    Stdin.after(6s * at + 3s, "p")
+    Stdin.after(6s * at + 5s, if publishes { "y" } else { "n" })
+  }
+
+  Stdin.after(6s * rounds.size + 1s, "q")
+  _ = tasks.all(
+    () => main(),
+    () => {
+      var editions = 0
+      for (export, publishes) in rounds {
+        _ = tasks.sleep(2s)
+        export.put_in_place()
+        _ = tasks.sleep(2s)
+        dialog = publish_dialog_in(screen())
+        expect dialog.contains("figures' file") == (export is not :same)
+        if export.warning() is some(warning) { expect dialog.contains(warning) }
+
+        _ = tasks.sleep(2s)
+        if not publishes { continue }
+        editions += 1
+        expect io.read_text("work/edition-{editions}/figures.csv") == figures_2026
+      }
+    },
   )
 }
