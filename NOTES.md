@@ -31,7 +31,8 @@
 - One bad row refuses the whole file: a repeated or blank account, a thousands separator or a third
   decimal place. So does a year whose amounts come to more than 10^16, ignoring their signs.
 - The two years' names must differ and each have a digit, since editions are compared by them.
-- The file is read once, at the start, and is never changed.
+- The figures are those that were read at the start, and the file is never changed. Each `p` compares
+  its bytes with those, if it was a regular file. `y` doesn't compare them again.
 - An account keeps its place in the outline while it's missing from the file.
 
 **The outline**

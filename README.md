@@ -99,6 +99,10 @@ positive and credits are negative. A blank is zero. Semicolons and decimal comma
     1920,Operating account,42187330.15,-12639488.70
     3110,Guarantees of origin,-12000000.00,
 
+The figures are read at the start. If the file has changed since, or can't be read now, `p` warns of
+that. Quit and start again to use it, since `y` still publishes the figures on the screen. A pipe
+isn't read again, and gets no warning.
+
 ## The main keys
 `?` lists them all. The outline is saved as you go.
 
@@ -197,6 +201,7 @@ in until it has passed the check for an edition. That the check knows an edition
   are carried to a line.
 - That a pin holds whenever the rules and the other pins allow, and which numbers give way to it. A
   slow model tries every rounding of small generated years, and has to choose the same one.
+- That `p` warns just when the figures' file has changed, for generated series of changes.
 - The screen, the keys and undo, including that they make the edit that was asked for.
 - Saving and loading, including a kill, a full disk, a failed sync, a power cut while publishing,
   and two runs at once. An edition is loaded as it was published. If any one of its files is lost, cut

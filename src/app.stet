@@ -34,13 +34,15 @@ pub type App {
   pub readonly picked: Set<Size> = Set(),  // figures that the next move or mark applies to
   pub readonly dialog: Dialog? = none,
   pub document: Document? = none,
-  pub typed: Text = "",            // in the dialog's input
-  pub choice: Size = 0,            // in the dialog's list
-  pub notice: Text = "",           // what the last key did
-  pub save_failure: Text? = none,  // why the outline isn't saved, for as long as that lasts
-  pub readonly revision: Int = 0,  // goes up whenever the outline changes
+  pub typed: Text = "",              // in the dialog's input
+  pub choice: Size = 0,              // in the dialog's list
+  pub notice: Text = "",             // what the last key did
+  pub save_failure: Text? = none,    // why the outline isn't saved, for as long as that lasts
+  pub source_warning: Text? = none,  // why the figures may be out of date, as of the last p
+  pub readonly revision: Int = 0,    // goes up whenever the outline changes
   pub last_edition: Frozen<Edition>? = none,
   pub last_year: Frozen<Edition>? = none,
+  wants_to_check: Bool = false,
   wants_to_publish: Bool = false,
   past: List<Frozen<Version>> = [],
   future: List<Frozen<Version>> = [],
@@ -105,7 +107,15 @@ pub fn App.preview_note_since_last_year(edit self) {
   @open_document("The note since last year", note)
 }
 
-// Publishing needs the disk, so it's left for main to do.
+// Checking the figures' file needs the disk, so it's left for main to do.
+pub fn App.start_publishing(edit self) {
+  @open_dialog(:publish)
+  @wants_to_check = true
+}
+
+pub fn App.take_request_to_check(edit self) -> Bool { replace(edit @wants_to_check, false) }
+
+// Publishing is left for main too.
 pub fn App.request_to_publish(edit self) {
   @close_dialog()
   @wants_to_publish = true

@@ -71,10 +71,13 @@ fn move_question(app: App, move: Move) -> Text {
 }
 
 fn confirm_publishing(edit app: App) {
-  ui.dialog("publish", "Publish edition {edition.next_number(app.last_edition)}?", gap: 1, () => {
+  question = "Publish edition {edition.next_number(app.last_edition)}?"
+  ui.dialog("publish", question, width: width, gap: 1, () => {
     ui.text(
       "This saves the statement, and both notes of what's been reclassified: since the last edition, and since last year."
     )
+    if app.source_warning is some(warning) { ui.text(warning, style: ui.theme().error) }
+
     if app.statement.first_unbalanced_page() is some((page, year)) {
       // The amount has its own row, so that it isn't parted from its side.
       name = app.statement.figures.year_name(year)

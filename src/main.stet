@@ -10,6 +10,7 @@ import extra/term_ui as ui
 import ./app { App }
 import ./figures
 import ./folder
+import ./source { Source }
 import ./view
 
 // Nothing else writes, so nothing else can touch an edition.
@@ -32,7 +33,7 @@ type Failure { message: LogLine }
 
 type State {
   app: App,
-  source: Frozen<Text>,     // the figures' file, as it was read
+  source: Frozen<Source>,
   saved_revision: Int = 0,  // the app's revision that the folder holds
 }
 
@@ -53,7 +54,7 @@ fn State.autosave(edit self, path: Path) {
 }
 
 fn State.publish(edit self, path: Path) {
-  published = folder.publish(path, @app.statement.value, @source.value) catch e {
+  published = folder.publish(path, @app.statement.value, @source.text) catch e {
     return @app.say("Not published: {e}")
   }
 
@@ -71,6 +72,7 @@ fn run_on_screen(edit state: State, path: Path) -> ui.Ending {
   (ending, received) = terminal.full_screen(time_to_stop, screen => with ScreenIo = screen.io() {
     ui.run(edit state, options, (edit draft, edit provider) => with ui.View = edit provider {
       view.show(edit draft.app)
+      if draft.app.take_request_to_check() { draft.app.source_warning = draft.source.warning() }
       if draft.app.take_request_to_publish() { draft.publish(path) }
       draft.autosave(path)
     })
@@ -84,11 +86,11 @@ fn run_on_screen(edit state: State, path: Path) -> ui.Ending {
 }
 
 fn run(figures_path: Path, path: Path) -> ui.Ending {
-  source = io.read_text(figures_path) catch e {
+  file = source.read(figures_path) catch e {
     fail Failure { message: "can't read the figures: {e}" }
   }
 
-  closing_figures = figures.parse(source) catch e {
+  closing_figures = figures.parse(file.text) catch e {
     fail Failure { message: "can't read the figures: {e}" }
   }
 
@@ -104,7 +106,7 @@ fn run(figures_path: Path, path: Path) -> ui.Ending {
     fail Failure { message: "can't read the folder: {e}" }
   }
 
-  var state = State { app: App.new(saved.outline, closing_figures), source: Frozen.of(source) }
+  var state = State { app: App.new(saved.outline, closing_figures), source: Frozen.of(file) }
   state.app.last_edition = saved.last_edition
   state.app.last_year = saved.last_year
   ending = run_on_screen(edit state, path)

@@ -62,7 +62,7 @@ fn show_outline(edit app: App) {
   if ui.is_pressed(:char('v'), help: "preview") { app.preview_statement() }
   if ui.is_pressed(:char('w')) { app.preview_note() }
   if ui.is_pressed(:char('W')) { app.preview_note_since_last_year() }
-  if ui.is_pressed(:char('p'), help: "publish") { app.open_dialog(:publish) }
+  if ui.is_pressed(:char('p'), help: "publish") { app.start_publishing() }
   if ui.is_pressed(:char('q'), help: "quit") { ui.quit() }
   dialogs.show(edit app)
 }
