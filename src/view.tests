@@ -203,6 +203,29 @@ test "figures that are found are picked, shown, and let go after the move" {
   expect screen_after("/30\r/dam\r").has("No figure matches.")
 }
 
+test "a search of several words finds a number in a name" {
+  closing = figures_of([
+    "1201,Turbine 1,5000,5000",
+    "1202,Turbine 2,7000,7000",
+    "1221,Turbine 21,3000,3000",
+    "2210,Loan for turbine 1,-12000,-12000",
+    "2220,2019 bond,-3000,-3000",
+  ])
+  (query, accounts) = each(
+    ("Turbine 2", "1202"),
+    ("Turbine 1", "1201 2210"),
+    ("Loan for turbine 1", "2210"),
+    ("2019 bond", "2220"),
+    ("12 turbine", "1201 1202 1221"),
+    ("turbine 12", ""),
+    ("2", "2210 2220"),
+    ("21", ""),
+  )
+  var desk = Desk { app: App.new(Outline.new(), closing), session: ui.Session.new((80, 24)) }
+  _ = desk.press("/{query}\r")
+  expect desk.app.picked.map(at => closing.all[at].account).join(" ") == accounts
+}
+
 test "picked figures are marked together, but only if they're all placed" {
   expect lines_after("/30\rmstock\r/30\rcover\r", each("3000", "3010")) == "Stock/Overdraft"
   expect screen_after("/a\rc").has("Move a figure under its usual line before you mark it.")
