@@ -121,6 +121,12 @@ isn't read again, and gets no warning.
 | `v` `w` `W` | Preview the statement, the note since the last edition, or the one since last year |
 | `p` | Publish all three |
 
+`/` picks the figures that match every word that you type. A word that doesn't begin with a digit
+can be anywhere in the account or the name, in either case. One that does, if it's alone, has to
+begin the account. Among several words, it matches where the name has it with no digit just before or
+after, and as the first word it also matches the start of the account. So `/12` picks 1201 and 1221,
+and `/turbine 2` picks Turbine 2 but not Turbine 21.
+
 ## What's proved
 **The figures.** If a file is accepted, each row below its first that isn't blank is one figure, in
 order, and no account is repeated. The proof starts from the rows that the CSV library finds.
@@ -202,6 +208,7 @@ in until it has passed the check for an edition. That the check knows an edition
 - That a pin holds whenever the rules and the other pins allow, and which numbers give way to it. A
   slow model tries every rounding of small generated years, and has to choose the same one.
 - That `p` warns just when the figures' file has changed, for generated series of changes.
+- Which figures `/` picks, for generated names with numbers in them.
 - The screen, the keys and undo, including that they make the edit that was asked for.
 - Saving and loading, including a kill, a full disk, a failed sync, a power cut while publishing,
   and two runs at once. An edition is loaded as it was published. If any one of its files is lost, cut

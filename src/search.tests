@@ -40,3 +40,9 @@ test "a figure is found by its whole name, in either case, with or without its a
   query = each(figure.name, figure.label())
   expect matches_figure(figure, query) and matches_figure(figure, unicode.lower(query))
 }
+
+test "a word that begins with a digit may have other characters, in either case" {
+  shaft = Figure { account: "1300", name: "Shaft 2B, stage 11.1.1", current: 0, previous: 0 }
+  expect matches_figure(shaft, each("shaft 2b", "shaft 2B,", "shaft 2", "stage 1.1"))
+  expect not matches_figure(shaft, each("shaft 2c", "stage 11.", "2b"))
+}
