@@ -5,7 +5,6 @@
 //     edition-1/outline.json, figures.csv           what it was made from
 //     edition-1/printed.json                        its numbers, for later editions' notes
 //     edition-1/checksums.sha256                    to tell if any of those has changed
-import file_details
 import file_trees
 import io
 import json
@@ -69,17 +68,13 @@ pub fn lock(folder: Path) -> io.Lock {
 fn keep_out_of_editions(folder: Path) {
   if edition_sign(folder) is some(sign) { fail InEdition.folder(io.real_path(folder), sign) }
 
-  target = file_details.resolve_inside_text(
-    folder,
-    "outline.json",
-    :follow,
-  ) catch io.Error { reason: :missing, .. } {
-    return
-  }
+  saved_at = io.real_path(outline_path(folder)) catch io.Error { reason: :missing, .. } { return }
+  holder = saved_at.cut_last('/').0
 
-  (subfolder, some(_)) = target.cut_last('/') else return
-  holder = folder.inside(subfolder) else panic("the target is inside the folder")
-  if edition_sign(holder) is not none { fail InEdition.linked_outline(io.real_path(holder)) }
+  // The limits keep a link from leading out of the folder, so only its subfolders matter.
+  below = holder.strip_prefix("{io.real_path(folder)}/") else return
+  subfolder = folder.inside(below) else panic("a real path has no .. in it")
+  if edition_sign(subfolder) is not none { fail InEdition.linked_outline(holder) }
 }
 
 // Names the files that show a folder to be an edition, if it is one. Its own name says nothing, and

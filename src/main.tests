@@ -684,7 +684,10 @@ test "an outline can still be a link to a folder that isn't an edition" {
   start_from_example()
   io.make_folders("work/kept")
   io.rename("work/outline.json", "work/kept/outline.json")
-  file_details.make_symlink("kept/outline.json", "work/outline.json")
+  file_details.make_symlink(
+    each("kept/outline.json", "../work/kept/outline.json"),
+    "work/outline.json",
+  )
   run_with_keys("lStock\r")
   expect io.read_text("work/kept/outline.json").contains("Stock")
 }
