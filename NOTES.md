@@ -31,8 +31,8 @@
 - One bad row refuses the whole file: a repeated or blank account, a thousands separator or a third
   decimal place. So does a year whose amounts come to more than 10^16, ignoring their signs.
 - The two years' names must differ and each have a digit, since editions are compared by them.
-- The figures are those that were read at the start, and the file is never changed. Each `p` compares
-  its bytes with those, if it was a regular file. `y` doesn't compare them again.
+- The figures are those that were read at the start, and the file is never changed. Each `p`
+  compares its bytes with those, if it was a regular file. `y` doesn't compare them again.
 - An account keeps its place in the outline while it's missing from the file.
 
 **The outline**
@@ -116,10 +116,10 @@
   and nor is a pin.
 - After those come the carries that ended, and then those that began, even if the section or the
   line was removed or added. A change of line is one of each. A carry moves no figure.
-- For the years that both editions show, it lists each source figure and printed number that differs.
-  "Was" is the number that the last edition saved in its printed.json. If it has neither that nor
-  checksums, as the first version's editions don't, its numbers are worked out again, with that
-  version's rounding.
+- For the years that both editions show, it lists each source figure and printed number that
+  differs. "Was" is the number that the last edition saved in its printed.json. If it has neither
+  that nor checksums, as the first version's editions don't, its numbers are worked out again, with
+  that version's rounding.
 
 **The folder**
 - The last edition is the edition-N folder with the highest number, so deleting it withdraws it.

@@ -64,7 +64,7 @@ limit is that only digits count: `31.12.2026` and `FY26` aren't matched with `20
 
 ## Keeping copies of the outline
 You can keep a copy of outline.json, or take an edition's, and put it back later. A heading gets a
-random id when it's added, and the notes know it by that in every copy, however it's moved or renamed.
+random id when it's added. The notes know it by that in every copy, even if it's moved or renamed.
 The two pages that a new outline starts with are the same in all of them. There are two limits:
 - Headings that were added separately are different, even with the same title. If you remove a line
   and add it again, the note lists it as removed and added, and its figures as moved. `u` brings
@@ -80,16 +80,16 @@ copies of those in your working folder. To work from an edition's outline, copy 
 link to it is refused. The program can't see above the folder that you give it, so if you name a new
 folder inside an edition's, it's made there, beside the edition's files.
 
-The notes are worked out from an earlier edition's figures.csv, outline.json and printed.json. If one
-that's needed is missing, or has changed by so much as a byte, the program won't start or publish,
-and names it. Restore that file, or withdraw the edition by deleting its folder. The same goes for
-its checksums.sha256, which is how a change is found. `sha256sum -c checksums.sha256` in an edition's
-folder checks the statement and the notes too.
+The notes are worked out from an earlier edition's figures.csv, outline.json and printed.json. If
+one that's needed is missing, or has changed by so much as a byte, the program won't start or
+publish, and names it. Restore that file, or withdraw the edition by deleting its folder. The same
+goes for its checksums.sha256, which is how a change is found. `sha256sum -c checksums.sha256` in an
+edition's folder checks the statement and the notes too.
 
 Editions that were published before there were checksums can't be checked. Their files are believed
-so long as they can be read, so if one has been altered, a note can be wrong with no warning. A newer
-edition passes for one of those if it loses both its checksums.sha256 and its printed.json. Checksums
-catch accidents, and not someone who rewrites them to match.
+so long as they can be read, so if one has been altered, a note can be wrong with no warning. A
+newer edition passes for one of those if it loses both its checksums.sha256 and its printed.json.
+Checksums catch accidents, and not someone who rewrites them to match.
 
 ## The figures
 A CSV file in UTF-8, with the two years named in its first row. As in a trial balance, debits are
@@ -123,9 +123,9 @@ isn't read again, and gets no warning.
 
 `/` picks the figures that match every word that you type. A word that doesn't begin with a digit
 can be anywhere in the account or the name, in either case. One that does, if it's alone, has to
-begin the account. Among several words, it matches where the name has it with no digit just before or
-after, and as the first word it also matches the start of the account. So `/12` picks 1201 and 1221,
-and `/turbine 2` picks Turbine 2 but not Turbine 21.
+begin the account. Among several words, it matches where the name has it with no digit just before
+or after, and as the first word it also matches the start of the account. So `/12` picks 1201 and
+1221, and `/turbine 2` picks Turbine 2 but not Turbine 21.
 
 ## What's proved
 **The figures.** If a file is accepted, each row below its first that isn't blank is one figure, in
@@ -164,13 +164,13 @@ heading takes away just its own pin, and every other edit keeps them all.
 
 A run is a series of sections that follow one another, counting only those that aren't carried, or
 only those carried to one line. Memo lines between the assets and the claims break the run, so those
-two may then print 1 apart, with no warning. So may an amount that stands in two places with no carry
-between them. These proofs take the standard library's sort on trust. Laying the numbers out as text
-is only tested.
+two may then print 1 apart, with no warning. So may an amount that stands in two places with no
+carry between them. These proofs take the standard library's sort on trust. Laying the numbers out
+as text is only tested.
 
-**The warnings.** If any page doesn't net to zero, the first such page is found, with a year in which
-it's out. Every pinned number that isn't its nearest thousand is found, and no other. Showing either
-warning is only tested.
+**The warnings.** If any page doesn't net to zero, the first such page is found, with a year in
+which it's out. Every pinned number that isn't its nearest thousand is found, and no other. Showing
+either warning is only tested.
 
 **What each note finds,** with the two editions' years matched by the rule under "Next year":
 - The reclassified amounts are just those, other than zero, whose line has changed, in either year.
@@ -181,10 +181,11 @@ warning is only tested.
 - Each heading of either edition is found to be kept, added or removed.
 - The carries that are found to have begun or ended are just those that only one edition has.
 
-These start from the earlier edition as it's loaded, whose files are checked each time they're read.
-They take two headings to be the same if their ids are. A new id is proved to differ from the others
-in its outline. That it differs from those in other copies rests on chance, and is only tested: the
-odds that two given headings draw the same one are 1 in 9,000,000,000,000,000.
+These start from the earlier edition as it's loaded. Its files are checked as they're read, unless
+it's from before there were checksums. They take two headings to be the same if their ids are. A new
+id is proved to differ from the others in its outline. That it differs from those in other copies
+rests on chance, and is only tested: the odds that two given headings draw the same one are 1 in
+9,000,000,000,000,000.
 
 Finding last year's edition, saying how a kept heading has changed, listing the printed numbers that
 differ, naming the years that were matched or left out, and writing the note's text are only tested.
@@ -200,7 +201,8 @@ in until it has passed the check for an edition. That the check knows an edition
   pinned.
 - The note's text. A test reads all of it back for generated pairs of editions, with the year rolled
   over or not, and compares it with a plain model and with the two printed statements.
-- Which headings a note matches, for generated histories in which copies of the outline are put back.
+- Which headings a note matches, for generated histories in which copies of the outline are put
+  back.
 - Which edition is last year's, for generated series of drafts, some of them withdrawn.
 - Which way each number is rounded, within the rules above. A plain model checks that a year which
   balances when it's rounded page by page keeps those numbers, and the same for the sections that
@@ -211,8 +213,8 @@ in until it has passed the check for an edition. That the check knows an edition
 - Which figures `/` picks, for generated names with numbers in them.
 - The screen, the keys and undo, including that they make the edit that was asked for.
 - Saving and loading, including a kill, a full disk, a failed sync, a power cut while publishing,
-  and two runs at once. An edition is loaded as it was published. If any one of its files is lost, cut
-  or altered, either that file is named or the next edition is just the same.
+  and two runs at once. An edition is loaded as it was published. If any one of its files is lost,
+  cut or altered, either that file is named or the next edition is just the same.
 
 ## What's checked as it runs
 The outline's shape and ids are checked after every edit to its headings, and when it's loaded. So
