@@ -10,7 +10,7 @@ fn first_outline() -> Outline {
 }
 
 fn first_statement() -> Statement {
-  rows = ["3000,Spot,-9000,-8000", "3010,Reserves,-2000,-1000", "4000,Tariff,3000,3000"]
+  rows: List<Text> = ["3000,Spot,-9000,-8000", "3010,Reserves,-2000,-1000", "4000,Tariff,3000,3000"]
   Statement.new(first_outline(), figures_of(rows))
 }
 
@@ -28,7 +28,7 @@ test "the next year's note gives each move, and what it does to the published co
   outline.toggle_note(position(outline, "Costs"))
   outline.flip_signs(position(outline, "Costs"))
   _ = outline.add(position(outline, "Costs"), :line, "Wages")
-  rows = [
+  rows: List<Text> = [
     "3000,Spot,-7000,-9000.01", "3010,Reserves,-4000,-2000", "3020,Origin,-1000,",
     "4000,Tariff,3000,3000",
   ]
@@ -93,10 +93,10 @@ fn restating_note(first_years: Str, next_years: Str) -> Text {
   }
 
   for title in ["Sales", "Other"] { outline.flip_signs(position(outline, title)) }
-  first = [
+  first: List<Text> = [
     "3000,Power,-900000,-800000", "3100,Certificates,-50000,-40000", "3900,Rent,-10000,-10000",
   ]
-  next = [
+  next: List<Text> = [
     "3000,Power,-950000,-880000", "3100,Certificates,-60000,-50000", "3900,Rent,-10000,-10000",
   ]
   before = Statement.new(outline, figures_of(first, first_years))
@@ -180,7 +180,7 @@ test "a changed number says which of two lines with the same title it's on" {
 }
 
 test "a change of line ends one carry and begins another, and moves no figure" {
-  figures = figures_of(open_year.map(row => row[..]))
+  figures = figures_of(open_year)
   var outline = carried_outline()
   before = Statement.new(outline, figures)
   carry_to(edit outline, "Profit", "Capital")

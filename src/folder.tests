@@ -5,7 +5,7 @@ import extra/tui
 import server/scenarios { HostProcess, becomes_true, start_command }
 import ./main
 import ./money { Money }
-import ./samples { carry_to, outline_of, put }
+import ./samples { OldEdition, carry_to, files_in, outline_of, put, squeezed_rows }
 
 // Runs the real main on a simulated machine, where it can be killed or run twice.
 fn with_figures(scene: fn()) {
@@ -48,11 +48,6 @@ const source = "account,name,2026,2025\n1920,Bank,1500,-2400\n"
 
 fn publish_with_line(title: Str) -> Int {
   publish("work", Statement.new(outline_of(title), figures.parse(source)), source).edition.number
-}
-
-// The names and contents of an edition's files.
-fn files_in(edition: Path) -> List<(Text, Text)> {
-  io.list_names(edition).map(name => (Text(name), io.read_text("{edition}/{name}")))
 }
 
 // Publishes a second edition under a fault, and compares it with one that was published without.
@@ -256,7 +251,8 @@ test "whatever befalls a file of an edition, the notes are the same or that file
 
   for number in 1..=4 {
     edition: Path = "work/edition-{number}"
-    for (name, whole) in files_in(edition) {
+    for name in io.list_names(edition) {
+      whole = io.read("{edition}/{name}")
       harm.apply(edition, name)
       var message = ""
       _ = publish("work", statement, text) catch e { message = "{e}" }
@@ -287,15 +283,11 @@ test "only an edition's own name counts" {
   expect edition_number(each("edition-0", "edition-02", "edition-2 copy", "outline.json")) is none
 }
 
-// The first version of the program published this, without a printed.json. Never regenerate it.
-const old_edition = embed "golden/edition-1/"
-
 // If the rounding changes, Statement.first_version_column has to stay as it is.
 test "an edition that didn't save its numbers is loaded with those in its statement"
     with Fs, Disk, FileInfo, FileControl = FakeDisk.new() {
   run_as_written()
-  io.make_folders("work/edition-1")
-  for (name, bytes) in old_edition { io.save("work/edition-1/{name}", bytes) }
+  OldEdition.first_version.save_as_edition_1()
 
   last = load_last_edition("work") else panic("there's an edition")
   text = io.read_text("work/edition-1/statement.txt")
@@ -323,13 +315,9 @@ test "an edition that didn't save its numbers is loaded with the rounding of its
   expect outline.headings[1..5].map(each => last.printed.number(each.id, :current)) == [2, -1, 0, 0]
 }
 
-// This is the example, as the last version without carries published it. Never regenerate it.
-const edition_before_carries = embed "golden/before-carries/"
-
 fn load_edition_before_carries() -> Frozen<Edition> {
   run_as_written()
-  io.make_folders("work/edition-1")
-  for (name, bytes) in edition_before_carries { io.save("work/edition-1/{name}", bytes) }
+  OldEdition.before_carries.save_as_edition_1()
   load_last_edition("work") else panic("there's an edition")
 }
 
@@ -348,8 +336,7 @@ test "the old example can do without its closing entry, once its profit is carri
     .replace("-681849950.39,-441516658.86", "-463776602.65,-284451526.28")
   _ = publish("work", Statement.new(outline, figures.parse(text)), text)
 
-  rows =
-    io.read_text("work/edition-2/statement.txt").lines().map(row => row.words().list().join(" "))
+  rows = squeezed_rows(io.read_text("work/edition-2/statement.txt"))
   expect rows.has(
     each(
       "Assets 3,590,789 3,297,179",

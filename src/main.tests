@@ -8,7 +8,10 @@ import unix { FakeProcess, FakeTerminal }
 import extra/tui
 import ./heading
 import ./outline { Outline }
-import ./samples { carried_outline, open_year, outline_of, pins_in, position, put, with_pins }
+import ./samples {
+  OldEdition, carried_outline, example_figures, example_outline, files_in, open_year, outline_of,
+  pins_in, position, put, squeezed, squeezed_rows, with_pins,
+}
 
 fn disk_with_figures() -> FakeDisk {
   var disk = FakeDisk.new()
@@ -439,9 +442,6 @@ test "a carry is saved, and lasts into next year, whose note lists it only if it
   expect note(3).contains(ended) and yearly_note(4).contains(ended) and not note(4).contains(ended)
 }
 
-const example_outline: [u8] = embed "../example/outline.json"
-const example_figures: [u8] = embed "../example/figures.csv"
-
 fn start_from_example() {
   run_as_written()
   io.make_folders("work")
@@ -449,10 +449,8 @@ fn start_from_example() {
   io.save("figures.csv", example_figures)
 }
 
-fn rows_of(text: Str) -> List<Text> { text.lines().map(row => row.words().list().join(" ")) }
-
 fn statement_rows(number: Int) -> List<Text> {
-  rows_of(io.read_text("work/edition-{number}/statement.txt"))
+  squeezed_rows(io.read_text("work/edition-{number}/statement.txt"))
 }
 
 const down = "\x1b[B"
@@ -597,19 +595,10 @@ test "a folder with copies of an edition's outline, figures and statement isn't 
   expect io.read("new/edition-1/statement.txt") == io.read("work/edition-1/statement.txt")
 }
 
-// Which version of the program published an edition. The older ones are kept in golden/.
-type Vintage = first | before_carries | current
-
-const first_version_files = embed "golden/edition-1/"
-const before_carries_files = embed "golden/before-carries/"
-
-// Leaves the example's figures to run on, and an edition 1 of that vintage.
-fn publish_vintage(vintage: Vintage) {
-  if vintage is :current { return publish_example() }
+// Leaves the example's figures to run on, with an old edition as edition 1.
+fn start_from_old(edition: OldEdition) {
   start_from_example()
-  io.make_folders("work/edition-1")
-  files = if vintage is :first { first_version_files[..] } else { before_carries_files[..] }
-  for (name, bytes) in files { io.save("work/edition-1/{name}", bytes) }
+  edition.save_as_edition_1()
 
   // Every version published this note, but golden/before-carries was kept without it.
   io.save(
@@ -642,14 +631,9 @@ fn Route.prepare(self) -> (Text, Path) {
   }
 }
 
-fn files_in(path: Path) -> List<(Text, List<u8>?)> {
-  io.list(path).map(entry => {
-    (entry.name, if entry.stat.kind is :file { io.read("{path}/{entry.name}") } else { none })
-  })
-}
-
 test "no run changes an edition, however it's reached, and even if it has lost a file" {
-  publish_vintage(each(Vintage.all))
+  old_edition = each<OldEdition?>(:first_version, :before_carries, none)
+  if old_edition is some(edition) { start_from_old(edition) } else { publish_example() }
   lost = each<Text?>(none, "figures.csv", "outline.json", "printed.json")
   if lost is some(name) { io.remove("work/edition-1/{name}") }
   route = each(Route.all)
@@ -831,13 +815,11 @@ fn screen_after(meanwhile: fn(), keys: Str) -> Text {
   shown
 }
 
-fn words_of(shown: Str) -> Text { shown.words().list().join(" ") }
-
 test "an edition's figures that are cut short during a run stop the publishing" {
   publish_example()
   cut = first_lines(io.read_text("work/edition-1/figures.csv"), 54)
   shown = screen_after(() => io.save("work/edition-1/figures.csv", cut), "py")
-  expect_to_name_damaged(words_of(shown), "Not published: edition-1/figures.csv")
+  expect_to_name_damaged(squeezed(shown), "Not published: edition-1/figures.csv")
   expect not io.exists("work/edition-2") and io.read_text("work/edition-1/figures.csv") == cut
 }
 
@@ -857,7 +839,7 @@ test "an edition's lost numbers or altered outline stop the program until it's w
 }
 
 test "an edition from before there were checksums is compared with, and is left without them" {
-  publish_vintage(each(Vintage.first, Vintage.before_carries))
+  start_from_old(each(OldEdition.all))
   before = files_in("work/edition-1")
   io.remove("work/outline.json")
   io.save("figures.csv", io.read("work/edition-1/figures.csv"))
@@ -867,7 +849,7 @@ test "an edition from before there were checksums is compared with, and is left 
 
 // What's between the borders of the dialog that p opens, as one line.
 fn publish_dialog_in(shown: Str) -> Text {
-  dialog = words_of(shown.lines().filter_map(row => row.split_text("│").get(1)).join(" "))
+  dialog = squeezed(shown.lines().filter_map(row => row.split_text("│").get(1)).join(" "))
   expect dialog.contains("y publish")
   dialog
 }

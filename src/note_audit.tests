@@ -186,10 +186,7 @@ fn Draft.statement(self) -> Statement {
     "{account},name,{amounts.join(",")}"
   })
 
-  Statement.new(
-    @books.outline,
-    figures_of(rows.map(row => row[..]), @years.map(year => @name(year)).join(",")),
-  )
+  Statement.new(@books.outline, figures_of(rows, @years.map(year => @name(year)).join(",")))
 }
 
 fn expected_moves(before: Draft, now: Draft) -> List<Text> {

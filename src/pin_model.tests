@@ -54,9 +54,7 @@ fn Books.printed(self, pins: [Size]) -> List<Int> {
   var outline = copy @outline
   for at in pins { outline.toggle_pin(at) }
   rows = positions(outline).map(at => "{at},,{@own[at]},")
-  Statement.new(outline, figures_of(rows.map(row => row[..])))
-    .column(:current)
-    .map(cell => cell.rounded)
+  Statement.new(outline, figures_of(rows)).column(:current).map(cell => cell.rounded)
 }
 
 // A heading, and then each that counts it, up to its page.

@@ -1,7 +1,9 @@
-import json
 import ./heading { Kind }
 import ./outline { Outline, Placement }
-import ./samples { carried_outline, carry_to, figures_of, open_year, outline_of, position, put }
+import ./samples {
+  carried_outline, carry_to, example, figures_of, open_year, outline_of, position, put,
+  squeezed_rows,
+}
 
 test "pages, notes and unplaced figures are laid out" {
   var outline = outline_of("Profit(#Sales(Spot Fixed) Wages)", "Cash Equity")
@@ -56,7 +58,7 @@ test "dashes lead from a section to the line that it's carried to, if that's nex
   _ = outline.add(position(outline, "Balance sheet"), :line, "Total")
   outline.flip_signs(position(outline, "Total"))
   carry_to(edit outline, "Equity", "Total")
-  expect statement_text(Statement.new(outline, figures_of(open_year.map(row => row[..])))) == """
+  expect statement_text(Statement.new(outline, figures_of(open_year))) == """
     Income statement
 
     Amounts in thousands                              Note        2026        2025
@@ -100,15 +102,12 @@ test "dashes are as wide as their columns, and no other carry has any" {
   expect dashes_in("a", "b").is_empty()
 }
 
-const example_outline: [u8] = embed "../example/outline.json"
-const example_figures: [u8] = embed "../example/figures.csv"
-
 test "the example reads down to a profit that's carried into equity" {
-  closing = figures.parse(example_figures.utf8_lossy())
-  statement = Statement.new(json.decode_saved<Outline>(example_outline), closing)
+  (outline, closing) = example()
+  statement = Statement.new(outline, closing)
   expect statement.first_unbalanced_page() is none and statement.unplaced().is_empty()
 
-  rows = statement_text(statement).lines().map(row => row.words().list().join(" "))
+  rows = squeezed_rows(statement_text(statement))
 
   // 902,232,703.32 gives way to the operating profit.
   expect rows[4] == "Revenue 1 902,232 797,355"
@@ -212,7 +211,7 @@ test "the printed text adds up, and is close to the figures" (
     }
   }
 
-  text = statement_text(Statement.new(outline, figures_of(rows.map(row => row[..]))))
+  text = statement_text(Statement.new(outline, figures_of(rows)))
   for account, entry in entries {
     expect text.count("a{account} name") == Int(entry.line is none)
     row = text.lines().first_where(line => line.starts_with("a{account} name")) else continue

@@ -1,4 +1,6 @@
 // Helpers that the tests of several modules share.
+import io
+import json
 import random
 import ./figures { Figures }
 import ./heading { Kind }
@@ -55,7 +57,7 @@ pub fn drawn(outline: Outline) -> Text {
 }
 
 // Reads rows such as "1920,Bank,10,-3".
-pub fn figures_of(rows: [Str], years: Str = "2026,2025") -> Figures {
+pub fn figures_of(rows: [Text], years: Str = "2026,2025") -> Figures {
   figures.parse("account,name,{years}\n" + rows.join("\n")) catch _ { panic("the rows are valid") }
 }
 
@@ -120,6 +122,42 @@ pub fn carried_outline() -> Outline {
   carry_to(edit outline, "Profit", "Result")
   outline
 }
+
+pub const example_outline: [u8] = embed "../example/outline.json"
+pub const example_figures: [u8] = embed "../example/figures.csv"
+
+pub fn example() -> (Outline, Figures) {
+  (json.decode_saved<Outline>(example_outline), figures.parse(example_figures.utf8_lossy()))
+}
+
+// Editions that older versions of the program published. Never regenerate them. The first version
+// saved no printed.json. The other is the example, as the last version without carries had it.
+pub type OldEdition = first_version | before_carries
+
+const first_version_files = embed "golden/first-version/"
+const before_carries_files = embed "golden/before-carries/"
+
+pub fn OldEdition.save_as_edition_1(self) {
+  files = match self {
+    :first_version => first_version_files[..]
+    :before_carries => before_carries_files[..]
+  }
+
+  io.make_folders("work/edition-1")
+  for (name, bytes) in files { io.save("work/edition-1/{name}", bytes) }
+}
+
+// The name of each thing in a folder, with its contents if it's a file.
+pub fn files_in(folder: Path) -> List<(Text, List<u8>?)> {
+  io.list(folder).map(entry => {
+    (entry.name, if entry.stat.kind is :file { io.read("{folder}/{entry.name}") } else { none })
+  })
+}
+
+// The words of a text, with single spaces between them.
+pub fn squeezed(text: Str) -> Text { text.words().list().join(" ") }
+
+pub fn squeezed_rows(text: Str) -> List<Text> { text.lines().map(row => squeezed(row)) }
 
 // Reads the exact amounts in a printed row, such as "1,000.00 Cr" and "0.00", as signed cents.
 pub fn exact_cents(row: Str) -> List<Int> {

@@ -41,7 +41,7 @@ test "a balance sheet that balances does so in print" (assets: List<i32>, debts:
 
   put(edit outline, "equity", "Equity")
   rows.push("equity,,{-balance},{balance * -100}")
-  statement = Statement.new(outline, figures_of(rows.map(row => row[..])))
+  statement = Statement.new(outline, figures_of(rows))
   expect statement.numbers("Assets") == statement.numbers("Claims")
 }
 
@@ -75,7 +75,7 @@ fn printed_sections(pages: [List<(Text, Int)>], year: Year) -> List<Int> {
     }
   }
 
-  statement = Statement.new(outline, figures_of(rows.map(row => row[..])))
+  statement = Statement.new(outline, figures_of(rows))
   statement.column(year).filter(cell => not cell.is_subtotal).map(cell => cell.rounded)
 }
 
@@ -191,14 +191,12 @@ test "the largest amounts that a file may have don't overflow" {
   var outline = outline_of("Total(a b)")
   put(edit outline, "1", "a")
   put(edit outline, "2", "b")
-  rows = ["1,,9999999999999500,-9999999999999500", "2,,500,-500"]
+  rows: List<Text> = ["1,,9999999999999500,-9999999999999500", "2,,500,-500"]
   expect Statement.new(outline, figures_of(rows)).numbers("Total")
     == (10_000_000_000_000, -10_000_000_000_000)
 }
 
-fn open_books(outline: Outline) -> Statement {
-  Statement.new(outline, figures_of(open_year.map(row => row[..])))
-}
+fn open_books(outline: Outline) -> Statement { Statement.new(outline, figures_of(open_year)) }
 
 test "with no carries, an open year's profit is missing from its equity" {
   statement = open_books(uncarried_outline())
@@ -239,7 +237,7 @@ fn printed_parts(sections: [Int], own: Int, beside: Int = 0) -> List<Int> {
     rows.push("s{at},,{amount},")
   }
 
-  statement = Statement.new(outline, figures_of(rows.map(row => row[..])))
+  statement = Statement.new(outline, figures_of(rows))
   [statement.numbers("Line").0] + List.filled_by(sections.size, at => statement.numbers("s{at}").0)
 }
 
@@ -258,7 +256,7 @@ test "in a closed year, the profit and its transfer print the same" {
   carry_to(edit outline, "Transferred", "Result")
   rows = open_year.map(row => row.replace("1500800", "1700770"))
     + ["2050,Retained,-700420,", "8960,Transfer,500450,"]
-  statement = Statement.new(outline, figures_of(rows.map(row => row[..])))
+  statement = Statement.new(outline, figures_of(rows))
   expect statement.numbers(each("Assets", "Equity")) == (1701, 900)
   expect statement.numbers("Result") == (701, -100) and statement.numbers("Capital") == (1000, 1000)
   expect statement.numbers("Profit") == (500, -100) and statement.numbers("Transferred") == (500, 0)
@@ -322,7 +320,7 @@ fn printed_with(pins: [Str], amounts: [Int], first_page: Str, second_page: Str =
     rows.push("{line.title},,{amounts[at]},")
   }
 
-  statement = Statement.new(with_pins(outline, pins), figures_of(rows.map(row => row[..])))
+  statement = Statement.new(with_pins(outline, pins), figures_of(rows))
   statement.current.filter(cell => cell.depth > 0).map(cell => cell.rounded)
 }
 

@@ -1,11 +1,9 @@
 // A Session runs the view with no terminal.
-import json
-import ./figures
 import ./heading
 import ./outline { Outline }
 import ./samples {
-  carried_outline, carries_in, drawn, figures_of, open_year, outline_of, pins_in, profit_carries,
-  put, uncarried_outline,
+  carried_outline, carries_in, drawn, example, figures_of, open_year, outline_of, pins_in,
+  profit_carries, put, squeezed, squeezed_rows, uncarried_outline,
 }
 import ./printing
 
@@ -37,7 +35,7 @@ fn Desk.new(size: (Int, Int) = (100, 24)) -> Desk {
 fn Desk.press(edit self, keys: Str) -> List<Text> {
   @session.send_keys(keys, uses_alt: false)
   frame = @session.render((edit provider) => with ui.View = edit provider { show(edit @app) })
-  frame.text().lines().map(line => line.words().list().join(" "))
+  squeezed_rows(frame.text())
 }
 
 fn screen_after(keys: Str) -> List<Text> {
@@ -337,7 +335,7 @@ test "lines with the same title are told apart when a figure is moved or marked"
 }
 
 fn Desk.with_open_year(take outline: Outline = carried_outline()) -> Desk {
-  figures = figures_of(open_year.map(row => row[..]))
+  figures = figures_of(open_year)
   Desk { app: App.new(outline, figures), session: ui.Session.new((80, 24)) }
 }
 
@@ -471,12 +469,9 @@ test "the warning is about the first page that's out, even if that's only last y
   expect desk.publish_dialog().contains(warning)
 }
 
-const example_outline: [u8] = embed "../example/outline.json"
-const example_figures: [u8] = embed "../example/figures.csv"
-
 fn Desk.with_example() -> Desk {
-  outline = json.decode_saved<Outline>(example_outline)
-  app = App.new(outline, figures.parse(example_figures.utf8_lossy()))
+  (outline, closing) = example()
+  app = App.new(outline, closing)
   Desk { app, session: ui.Session.new((80, 60)) }  // Every row fits, so there's no scroll bar.
 }
 
@@ -491,7 +486,7 @@ fn Desk.changed_rows(self) -> List<Text> {
   before = printing.statement_text(Desk.with_example().app.statement.value)
   now = printing.statement_text(@app.statement.value)
   expect now.size == before.size
-  now.lines().filter(row => not before.lines().has(row)).map(row => row.words().list().join(" "))
+  now.lines().filter(row => not before.lines().has(row)).map(row => squeezed(row))
 }
 
 test "a pinned heading's row says so and loses its star, and the statement has no mark" {
