@@ -1,11 +1,10 @@
 import system { FakeDisk }
 import tasks
 import unix { FakeProcess }
-import extra/tui
 import server/scenarios { HostProcess, becomes_true, start_command }
 import ./main
 import ./money { Money }
-import ./samples { OldEdition, carry_to, files_in, outline_of, put, squeezed_rows }
+import ./samples { OldEdition, carry_to, files_in, outline_of, put, screen_of, squeezed_rows }
 
 // Runs the real main on a simulated machine, where it can be killed or run twice.
 fn with_figures(scene: fn()) {
@@ -15,16 +14,10 @@ fn with_figures(scene: fn()) {
 
 fn start() -> HostProcess { start_command("figures.csv work", has_terminal: true) }
 
-fn screen(run: HostProcess) -> Text {
-  var pane = tui.Pane.new(80, 24, 0)
-  _ = pane.push(run.terminal_output().bytes)
-  pane.frame(0).text()
-}
-
 // Types the keys, and waits for the screen to show the text.
 fn press(run: HostProcess, keys: Str, expected: Str) {
   run.type_text(keys)
-  expect becomes_true(2s, () => screen(run).contains(expected))
+  expect becomes_true(2s, () => screen_of(run.terminal_output()).contains(expected))
 }
 
 test "a second run is kept out, and a kill doesn't lose what the first had done" with scenarios {

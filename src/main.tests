@@ -5,12 +5,11 @@ import sockets { FakeSignals }
 import system { FakeDisk, FakeEnv, FakeLog, FakeStdin, FakeStdout }
 import tasks
 import unix { FakeProcess, FakeTerminal }
-import extra/tui
 import ./heading
 import ./outline { Outline }
 import ./samples {
   OldEdition, carried_outline, example_figures, example_outline, files_in, open_year, outline_of,
-  pins_in, position, put, squeezed, squeezed_rows, with_pins,
+  pins_in, position, put, screen_of, squeezed, squeezed_rows, with_pins,
 }
 
 fn disk_with_figures() -> FakeDisk {
@@ -27,6 +26,50 @@ with Env = FakeEnv { vars: Map(), arguments: ["figures.csv", "work"] },
   Stdin = FakeStdin { input: [], stays_open: true },
   Stdout, Console = FakeStdout.new(),
   Terminal = FakeTerminal.new()
+
+// This is long enough for the program to draw the screen and to save the outline.
+const turn = 2s
+
+// Runs the program, and types one string of keys in each turn. `meanwhile` starts before the first
+// is typed, and `next_turn` takes it past each one. Returns the exit code and its result.
+fn run_while<T, E>(keys: [Text], meanwhile: concurrent fn() -> T fails E) -> (u8, T) {
+  Log.lines.clear()
+  for at, typed in keys { Stdin.after(turn * (at + 1), typed) }
+  results = tasks.all(
+    () => main(),
+    () => {
+      _ = tasks.sleep(turn / 2)
+      meanwhile()
+    },
+  )
+
+  Stdin.scheduled.clear()  // Keys that a run doesn't read aren't left for the next one.
+  results
+}
+
+fn next_turn() { _ = tasks.sleep(turn) }
+
+const ctrl_c = "\x03"
+
+// Types the keys and quits, in a run that may not start. Returns the exit code.
+fn try_with_keys(keys: Str) -> u8 {
+  run_while([keys + "q"], () => {}).0
+}
+
+fn run_with_keys(keys: Str) { expect try_with_keys(keys) == 0 }
+
+fn screen() -> Text { screen_of(Stdout.out) }
+
+// Runs the program, and returns the screen after `meanwhile` and then the keys.
+fn screen_after(meanwhile: fn(), keys: Str) -> Text {
+  (_, shown) = run_while([keys, ctrl_c], () => {
+    meanwhile()
+    next_turn()
+    screen()
+  })
+
+  shown
+}
 
 test "q quits, and the terminal is put back" {
   // If the q were lost, the program would rightly keep running.
@@ -87,18 +130,13 @@ test "an outline that can't be saved is printed at the end" {
 test "a save that failed is made once there's room, without waiting for the end" {
   run_as_written()
   Fs.free_bytes = 0
-  Stdin.after(1s, "lCash\r")
-  Stdin.after(4s, "q")
-  _ = tasks.all(
-    () => main(),
-    () => {
-      _ = tasks.sleep(2s)
-      expect not io.exists("work/outline.json")
-      Fs.free_bytes = 1_000_000
-      _ = tasks.sleep(1s)
-      expect saved_outline().headings[1].title == "Cash"
-    },
-  )
+  _ = run_while(["lCash\r", "", "q"], () => {
+    next_turn()
+    expect not io.exists("work/outline.json")
+    Fs.free_bytes = 1_000_000
+    next_turn()
+    expect saved_outline().headings[1].title == "Cash"
+  })
 }
 
 test "a damaged outline is left alone" {
@@ -116,11 +154,6 @@ test "a damaged outline is left alone" {
   io.save("work/outline.json", damaged)
   expect main() == 1 and Log.lines[0].contains("outline.json is damaged")
   expect io.read_text("work/outline.json") == damaged
-}
-
-fn run_with_keys(keys: Str) {
-  Stdin.after(1s, keys + "q")
-  expect main() == 0
 }
 
 test "each edition is kept, and its note is about the one before" {
@@ -141,49 +174,28 @@ test "each edition is kept, and its note is about the one before" {
 test "an edition that can't be saved is reported, and leaves nothing" {
   run_as_written()
   Fs.free_bytes = 0
-  Stdin.after(500ms, "py")
-  run_with_keys("")
+  expect run_while(["py", "q"], () => {}).0 == 0
   expect Stdout.out.contains("Not published") and not io.exists("work/edition-1")
-}
-
-fn screen() -> Text {
-  var pane = tui.Pane.new(80, 24, 0)
-  _ = pane.push(Stdout.out)
-  pane.frame(0).text()
 }
 
 // Types the keys on a full disk, and returns the screen a second later, and again once there's
 // room.
 fn screens_on_full_disk(keys: Str) -> (Text, Text) {
   Fs.free_bytes = 0
-  Stdin.after(1s, keys)
-  Stdin.after(4s, "\x03")
-  (_, screens) = tasks.all(
-    () => main(),
-    () => {
-      _ = tasks.sleep(2s)
-      while_full = screen()
-      Fs.free_bytes = 1_000_000
-      _ = tasks.sleep(1s)
-      (while_full, screen())
-    },
-  )
+  (_, screens) = run_while([keys, "", ctrl_c], () => {
+    next_turn()
+    while_full = screen()
+    Fs.free_bytes = 1_000_000
+    next_turn()
+    (while_full, screen())
+  })
 
   screens
 }
 
 test "the message after publishing speaks of both notes" {
   run_as_written()
-  Stdin.after(1s, "py")
-  Stdin.after(3s, "q")
-  (_, shown) = tasks.all(
-    () => main(),
-    () => {
-      _ = tasks.sleep(2s)
-      screen()
-    },
-  )
-
+  shown = screen_after(() => {}, "py")
   expect shown.contains("Published in edition-1, with both notes of what was reclassified.")
 }
 
@@ -536,15 +548,6 @@ fn copy_edition(number: Int, to: Path) {
   }
 }
 
-// For a run that may not start. Keys that it doesn't read aren't left for the next one.
-fn try_with_keys(keys: Str) -> u8 {
-  Log.lines.clear()
-  Stdin.input.extend(keys + "q")
-  exit_code = main()
-  Stdin.input.clear()
-  exit_code
-}
-
 // Returns what the program says as it refuses to start, having changed nothing.
 fn refusal_to_start() -> Text {
   before = copy Fs.files
@@ -651,15 +654,7 @@ test "no run changes an edition, however it's reached, and even if it has lost a
 test "an outline that becomes a link into an edition during a run isn't saved through it" {
   publish_example()
   before = files_in("work/edition-1")
-  Stdin.after(2s, "lNew\rq")
-  (exit_code, _) = tasks.all(
-    () => main(),
-    () => {
-      _ = tasks.sleep(1s)
-      _ = Route.linked_outline.prepare()
-    },
-  )
-
+  (exit_code, _) = run_while(["lNew\rq"], () => Route.linked_outline.prepare())
   expect exit_code == 1 and Log.lines[0].contains("is a link into /here/work/edition-1")
   expect files_in("work/edition-1") == before
 }
@@ -798,23 +793,6 @@ test "an edition's figures that are cut short or out by a cent stop the program 
   expect note(2).count("None.") == 4
 }
 
-// Runs the program, and returns the screen after `meanwhile` and then the keys.
-fn screen_after(meanwhile: fn(), keys: Str) -> Text {
-  Stdin.after(2s, keys)
-  Stdin.after(4s, "\x03")
-  (_, shown) = tasks.all(
-    () => main(),
-    () => {
-      _ = tasks.sleep(1s)
-      meanwhile()
-      _ = tasks.sleep(2s)
-      screen()
-    },
-  )
-
-  shown
-}
-
 test "an edition's figures that are cut short during a run stop the publishing" {
   publish_example()
   cut = first_lines(io.read_text("work/edition-1/figures.csv"), 54)
@@ -944,31 +922,26 @@ test "each p warns just if the file isn't what was read, and y publishes what wa
 ) {
   run_as_written()
   Export.same.put_in_place()
-
-  // A round takes 6 s, and the keys come between the steps below.
-  for at, (_, publishes) in rounds {
-    Stdin.after(6s * at + 3s, "p")
-    Stdin.after(6s * at + 5s, if publishes { "y" } else { "n" })
+  var keys = List<Text>()
+  for (_, publishes) in rounds {
+    keys += ["p", if publishes { "y" } else { "n" }]
   }
 
-  Stdin.after(6s * rounds.size + 1s, "q")
-  _ = tasks.all(
-    () => main(),
-    () => {
-      var editions = 0
-      for (export, publishes) in rounds {
-        _ = tasks.sleep(2s)
-        export.put_in_place()
-        _ = tasks.sleep(2s)
-        dialog = publish_dialog_in(screen())
-        expect dialog.contains("figures' file") == (export is not :same)
-        if export.warning() is some(warning) { expect dialog.contains(warning) }
+  keys.push("q")
 
-        _ = tasks.sleep(2s)
-        if not publishes { continue }
-        editions += 1
-        expect io.read_text("work/edition-{editions}/figures.csv") == figures_2026
-      }
-    },
-  )
+  _ = run_while(keys, () => {
+    var editions = 0
+    for (export, publishes) in rounds {
+      export.put_in_place()
+      next_turn()
+      dialog = publish_dialog_in(screen())
+      expect dialog.contains("figures' file") == (export is not :same)
+      if export.warning() is some(warning) { expect dialog.contains(warning) }
+
+      next_turn()
+      if not publishes { continue }
+      editions += 1
+      expect io.read_text("work/edition-{editions}/figures.csv") == figures_2026
+    }
+  })
 }

@@ -2,6 +2,7 @@
 import io
 import json
 import random
+import extra/tui
 import ./figures { Figures }
 import ./heading { Kind }
 import ./outline { Outline, Placement }
@@ -152,6 +153,13 @@ pub fn files_in(folder: Path) -> List<(Text, List<u8>?)> {
   io.list(folder).map(entry => {
     (entry.name, if entry.stat.kind is :file { io.read("{folder}/{entry.name}") } else { none })
   })
+}
+
+// What a terminal of 80 by 24 shows after this output.
+pub fn screen_of(output: [u8]) -> Text {
+  var pane = tui.Pane.new(80, 24, 0)
+  _ = pane.push(output)
+  pane.frame(0).text()
 }
 
 // The words of a text, with single spaces between them.
