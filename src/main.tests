@@ -1,75 +1,20 @@
 // These tests run the real main on a fake terminal. Time is simulated, so waiting takes no time.
 import file_details
 import json
-import sockets { FakeSignals }
-import system { FakeDisk, FakeEnv, FakeLog, FakeStdin, FakeStdout }
-import tasks
-import unix { FakeProcess, FakeTerminal }
 import ./heading
 import ./outline { Outline }
 import ./samples {
-  OldEdition, carried_outline, example_figures, example_outline, files_in, open_year, outline_of,
-  pins_in, position, put, screen_of, squeezed, squeezed_rows, with_pins,
+  OldEdition, carried_outline, example_figures, files_in, open_year, outline_of, pins_in, position,
+  put, squeezed, with_pins,
+}
+import ./end_to_end/runs {
+  ctrl_c, down, figures_2026, move_hedging, next_turn, note, pin_revenue, publish_example,
+  publish_from, refusal_to_start, run_while, run_with_keys, saved_outline, screen, screen_after,
+  start_from_example, start_from_old, statement_rows, take_away_checksums, try_with_keys,
+  yearly_note,
 }
 
-fn disk_with_figures() -> FakeDisk {
-  var disk = FakeDisk.new()
-  disk.files["figures.csv"] = copy "account,name,2026,2025\n1920,Bank,1500,-2400\n".bytes
-  disk
-}
-
-with Env = FakeEnv { vars: Map(), arguments: ["figures.csv", "work"] },
-  Fs, Disk, FileInfo, FileControl = disk_with_figures(),
-  Log = FakeLog.new(),
-  Process = FakeProcess.new(),
-  Signals = FakeSignals.new(),
-  Stdin = FakeStdin { input: [], stays_open: true },
-  Stdout, Console = FakeStdout.new(),
-  Terminal = FakeTerminal.new()
-
-// This is long enough for the program to draw the screen and to save the outline.
-const turn = 2s
-
-// Runs the program, and types one string of keys in each turn. `meanwhile` starts before the first
-// is typed, and `next_turn` takes it past each one. Returns the exit code and its result.
-fn run_while<T, E>(keys: [Text], meanwhile: concurrent fn() -> T fails E) -> (u8, T) {
-  Log.lines.clear()
-  for at, typed in keys { Stdin.after(turn * (at + 1), typed) }
-  results = tasks.all(
-    () => main(),
-    () => {
-      _ = tasks.sleep(turn / 2)
-      meanwhile()
-    },
-  )
-
-  Stdin.scheduled.clear()  // Keys that a run doesn't read aren't left for the next one.
-  results
-}
-
-fn next_turn() { _ = tasks.sleep(turn) }
-
-const ctrl_c = "\x03"
-
-// Types the keys and quits, in a run that may not start. Returns the exit code.
-fn try_with_keys(keys: Str) -> u8 {
-  run_while([keys + "q"], () => {}).0
-}
-
-fn run_with_keys(keys: Str) { expect try_with_keys(keys) == 0 }
-
-fn screen() -> Text { screen_of(Stdout.out) }
-
-// Runs the program, and returns the screen after `meanwhile` and then the keys.
-fn screen_after(meanwhile: fn(), keys: Str) -> Text {
-  (_, shown) = run_while([keys, ctrl_c], () => {
-    meanwhile()
-    next_turn()
-    screen()
-  })
-
-  shown
-}
+with main
 
 test "q quits, and the terminal is put back" {
   // If the q were lost, the program would rightly keep running.
@@ -78,8 +23,6 @@ test "q quits, and the terminal is put back" {
   expect main() == 0 and Terminal.mode is :normal
   expect Stdout.out.contains("1920 Bank")
 }
-
-fn saved_outline() -> Outline { folder.load("work", figures.parse(figures_2026)).outline }
 
 test "Ctrl-C isn't a success, but the work is saved" {
   run_as_written()
@@ -238,13 +181,6 @@ test "a line that's added to an old outline doesn't pass for a published one" {
   expect io.read_text("work/edition-2/reclassified.txt").contains("From: Cash, in Income statement")
 }
 
-// Makes edition 1 like one that was published before there were checksums.
-fn take_away_checksums() {
-  io.remove("work/edition-1/checksums.sha256")
-  saved = io.read_text("work/edition-1/printed.json")
-  io.save("work/edition-1/printed.json", saved.replace(",\n  \"has_checksums\": true", ""))
-}
-
 test "a damaged edition isn't taken for a missing one" {
   run_as_written()
   run_with_keys("py")
@@ -272,24 +208,12 @@ test "an edition's damaged numbers aren't taken for missing ones" {
   expect main() == 1 and Log.lines[0].contains("edition-1/printed.json is damaged")
 }
 
-const figures_2026 = """
-  account,name,2026,2025
-  3000,Power,-900000,-800000
-  3100,Certificates,-50000,-40000
-  3900,Rent,-10000,-10000
-  """
-
 const figures_2027 = """
   account,name,2027,2026
   3000,Power,-950000,-900000
   3100,Certificates,-60000,-50000
   3900,Rent,-10000,-10000
   """
-
-fn publish_from(source: Str, keys: Str = "") {
-  io.save("figures.csv", source)
-  run_with_keys(keys + "py")
-}
 
 fn publish_first_edition(source: Str = figures_2026) {
   run_as_written()
@@ -303,12 +227,6 @@ fn publish_first_edition(source: Str = figures_2026) {
   io.make_folders("work")
   folder.save_outline("work", outline)
   publish_from(source)
-}
-
-fn note(number: Int) -> Text { io.read_text("work/edition-{number}/reclassified.txt") }
-
-fn yearly_note(number: Int) -> Text {
-  io.read_text("work/edition-{number}/reclassified-since-last-year.txt")
 }
 
 test "the year's first draft has the same two notes, however last year is headed" {
@@ -454,20 +372,6 @@ test "a carry is saved, and lasts into next year, whose note lists it only if it
   expect note(3).contains(ended) and yearly_note(4).contains(ended) and not note(4).contains(ended)
 }
 
-fn start_from_example() {
-  run_as_written()
-  io.make_folders("work")
-  io.save("work/outline.json", example_outline)
-  io.save("figures.csv", example_figures)
-}
-
-fn statement_rows(number: Int) -> List<Text> {
-  squeezed_rows(io.read_text("work/edition-{number}/statement.txt"))
-}
-
-const down = "\x1b[B"
-const pin_revenue = down + "!"
-
 test "a pin isn't a reclassification, so the note lists just the numbers that it changed" {
   start_from_example()
   run_with_keys("py" + pin_revenue + "py")
@@ -534,25 +438,11 @@ test "a pin lasts into next year, whose comparatives are then as they were publi
   )
 }
 
-fn publish_example() {
-  start_from_example()
-  run_with_keys("py")
-}
-
-const move_hedging = "/3200\rmother rev\r"
-
 fn copy_edition(number: Int, to: Path) {
   io.make_folders(to)
   for name in io.list_names("work/edition-{number}") {
     io.save("{to}/{name}", io.read("work/edition-{number}/{name}"))
   }
-}
-
-// Returns what the program says as it refuses to start, having changed nothing.
-fn refusal_to_start() -> Text {
-  before = copy Fs.files
-  expect try_with_keys(move_hedging + "py") == 1 and Fs.files == before
-  Log.lines.join("\n")
 }
 
 test "an edition's folder is refused, and the one that holds it is named" {
@@ -596,18 +486,6 @@ test "a folder with copies of an edition's outline, figures and statement isn't 
   Env.arguments = ["figures.csv", "new"]
   run_with_keys("py")
   expect io.read("new/edition-1/statement.txt") == io.read("work/edition-1/statement.txt")
-}
-
-// Leaves the example's figures to run on, with an old edition as edition 1.
-fn start_from_old(edition: OldEdition) {
-  start_from_example()
-  edition.save_as_edition_1()
-
-  // Every version published this note, but golden/before-carries was kept without it.
-  io.save(
-    "work/edition-1/reclassified.txt",
-    "This is the first edition, so nothing has been reclassified.\n",
-  )
 }
 
 type Route = own_name | roundabout | linked_folder | renamed | linked_outline | working_folder
