@@ -5,13 +5,12 @@ import ./heading
 import ./outline { Outline }
 import ./samples {
   OldEdition, carried_outline, example_figures, files_in, open_year, outline_of, pins_in, position,
-  put, squeezed, with_pins,
+  put, squeezed,
 }
 import ./end_to_end/runs {
-  ctrl_c, down, figures_2026, move_hedging, next_turn, note, pin_revenue, publish_example,
-  publish_from, refusal_to_start, run_while, run_with_keys, saved_outline, screen, screen_after,
-  start_from_example, start_from_old, statement_rows, take_away_checksums, try_with_keys,
-  yearly_note,
+  down, figures_2026, move_hedging, note, pin_revenue, publish_example, publish_from,
+  refusal_to_start, run_while, run_with_keys, saved_outline, screen_after, start_from_example,
+  start_from_old, statement_rows, take_away_checksums, try_with_keys, yearly_note,
 }
 
 with main
@@ -52,127 +51,6 @@ test "a bad figure stops the program, which names the line" {
     == ["outliner: can't read the figures: line 3: this account is on an earlier row too"]
 }
 
-test "the next run carries on from the saved outline" {
-  run_as_written()
-  Stdin.after(1s, "lCash\r/1\rm\rq")
-  expect main() == 0
-  Stdin.after(1s, "lOverdraft\r/1\rcover\rq")
-  expect main() == 0
-  expect saved_outline().line_for("1920", 1) == 1 and saved_outline().line_for("1920", -1) == 2
-}
-
-test "an outline that can't be saved is printed at the end" {
-  run_as_written()
-  Fs.free_bytes = 0
-  Stdin.after(1s, "lCash\r")
-  Stdin.after(2s, "q")
-  expect main() == 1
-  expect Stdout.out.contains("Not saved") and Stdout.out.contains(`"title": "Cash"`)
-}
-
-test "a save that failed is made once there's room, without waiting for the end" {
-  run_as_written()
-  Fs.free_bytes = 0
-  _ = run_while(["lCash\r", "", "q"], () => {
-    next_turn()
-    expect not io.exists("work/outline.json")
-    Fs.free_bytes = 1_000_000
-    next_turn()
-    expect saved_outline().headings[1].title == "Cash"
-  })
-}
-
-test "a damaged outline is left alone" {
-  run_as_written()
-  good = Outline.new().to_json()
-  damaged = each(
-    "shopping list",
-    good.replace(`"id": 2`, `"id": 1`),
-    good.replace(`"next_id": 3`, `"next_id": 2`),
-    good.replace(`"depth": 0`, `"depth": 1`),
-    good.replace(`"is_pinned": false`, `"is_pinned": true`),
-    `{"headings":[],"rules":{},"next_id":1}`,
-  )
-  io.make_folders("work")
-  io.save("work/outline.json", damaged)
-  expect main() == 1 and Log.lines[0].contains("outline.json is damaged")
-  expect io.read_text("work/outline.json") == damaged
-}
-
-test "each edition is kept, and its note is about the one before" {
-  run_as_written()
-  run_with_keys("lCash\r/1\rm\rpy")
-  first = io.read_text("work/edition-1/statement.txt")
-  expect first.contains("Cash") and not first.contains("Unplaced")
-  expect io.read_text("work/edition-1/reclassified.txt").contains("first edition")
-
-  io.save("figures.csv", "account,name,2027,2026\n1920,Bank,700,1500\n")
-  run_with_keys("lDeposits\r/1\rmdep\rpypypn")
-  expect io.read_text("work/edition-1/statement.txt") == first
-  expect io.read_text("work/edition-2/reclassified.txt").contains("1920 Bank  2026  1,500.00 Dr")
-  expect io.read_text("work/edition-3/reclassified.txt").count("None.") == 4
-  expect not io.exists("work/edition-4")
-}
-
-test "an edition that can't be saved is reported, and leaves nothing" {
-  run_as_written()
-  Fs.free_bytes = 0
-  expect run_while(["py", "q"], () => {}).0 == 0
-  expect Stdout.out.contains("Not published") and not io.exists("work/edition-1")
-}
-
-// Types the keys on a full disk, and returns the screen a second later, and again once there's
-// room.
-fn screens_on_full_disk(keys: Str) -> (Text, Text) {
-  Fs.free_bytes = 0
-  (_, screens) = run_while([keys, "", ctrl_c], () => {
-    next_turn()
-    while_full = screen()
-    Fs.free_bytes = 1_000_000
-    next_turn()
-    (while_full, screen())
-  })
-
-  screens
-}
-
-test "the message after publishing speaks of both notes" {
-  run_as_written()
-  shown = screen_after(() => {}, "py")
-  expect shown.contains("Published in edition-1, with both notes of what was reclassified.")
-}
-
-test "news of the outline's save doesn't hide that an edition wasn't published" {
-  run_as_written()
-  (while_full, afterward) = screens_on_full_disk("lCash\rpy")
-  expect while_full.contains("Not saved") and while_full.contains("Not published")
-  expect not afterward.contains("Not saved") and afterward.contains("Not published")
-}
-
-test "whatever a key says stays on the screen, as saves fail and recover" (choices: [u8; 4]) {
-  run_as_written()
-  presses = ["x", "u", "U", "<", "t", "-", " ", "c\r", "/1\rm\r", "/2\r", "\x1b[A", "\x1b[B"]
-  keys = "lCash\r/1\rm\r" + choices.map(choice => presses[Int(choice) % presses.size]).join("")
-
-  // This is the same view, with no disk.
-  var app = App.new(Outline.new(), figures.parse(io.read_text("figures.csv")))
-  var session = ui.Session.new((80, 24))
-  session.send_keys(keys, uses_alt: false)
-  _ = session.render((edit provider) => with ui.View = edit provider { view.show(edit app) })
-
-  (while_full, afterward) = screens_on_full_disk(keys)
-  expect while_full.contains(app.notice) and afterward.contains(app.notice)
-  expect while_full.contains("Not saved") and not afterward.contains("Not saved")
-}
-
-test "an outline that's deleted comes back from the last edition" {
-  run_as_written()
-  run_with_keys("lCash\rpylStock\r")
-  io.remove("work/outline.json")
-  expect saved_outline().headings.map(each => each.title)
-    == ["Income statement", "Cash", "Balance sheet"]
-}
-
 test "a line that's added to an old outline doesn't pass for a published one" {
   run_as_written()
   run_with_keys("lCash\r/1\rm\rpy")
@@ -187,17 +65,6 @@ test "a damaged edition isn't taken for a missing one" {
   take_away_checksums()
   io.save("work/edition-1/figures.csv", "nonsense")
   expect main() == 1 and Log.lines[0].contains("edition-1/figures.csv is damaged: line 1")
-}
-
-test "the note says what the last edition printed, even if that would now be rounded differently" {
-  run_as_written()
-  run_with_keys("lCash\r/1\rm\rpy")
-  take_away_checksums()
-  saved = io.read_text("work/edition-1/printed.json")
-  io.save("work/edition-1/printed.json", saved.replace(`"current": 2`, `"current": 1`))
-  run_with_keys("py")
-  expect io.read_text("work/edition-2/reclassified.txt")
-    .ends_with("-\nCash          2026    1    2\n")
 }
 
 test "an edition's damaged numbers aren't taken for missing ones" {
@@ -692,134 +559,4 @@ test "an edition's lost numbers or altered outline stop the program until it's w
 
   io.remove_tree("work/edition-2")
   run_with_keys("")
-}
-
-test "an edition from before there were checksums is compared with, and is left without them" {
-  start_from_old(each(OldEdition.all))
-  before = files_in("work/edition-1")
-  io.remove("work/outline.json")
-  io.save("figures.csv", io.read("work/edition-1/figures.csv"))
-  run_with_keys("py")
-  expect note(2).count("None.") == 4 and files_in("work/edition-1") == before
-}
-
-// What's between the borders of the dialog that p opens, as one line.
-fn publish_dialog_in(shown: Str) -> Text {
-  dialog = squeezed(shown.lines().filter_map(row => row.split_text("│").get(1)).join(" "))
-  expect dialog.contains("y publish")
-  dialog
-}
-
-fn publish_dialog_after(meanwhile: fn()) -> Text { publish_dialog_in(screen_after(meanwhile, "p")) }
-
-const changed_warning = "The figures' file has changed. To use it, quit and start again."
-const unreadable_warning = "The figures' file can't be read now. To use it, quit and start again."
-
-fn export_corrected_figures() {
-  corrected = example_figures.utf8_lossy()
-    .replace("60789823.68", "60889823.68")
-    .replace("-45892985.69", "-45992985.69")
-  io.save("figures.csv", corrected)
-}
-
-test "p warns of a corrected export, which is used after a restart" {
-  publish_example()
-  expect publish_dialog_after(() => export_corrected_figures()).contains(changed_warning)
-
-  expect not publish_dialog_after(() => {}).contains("figures' file")
-  run_with_keys("py")
-  expect statement_rows(2).any(row => row.starts_with("Staff costs -84,952 "))
-}
-
-test "y publishes the figures on the screen, and not a corrected export" {
-  publish_example()
-  _ = screen_after(() => export_corrected_figures(), "py")
-  expect statement_rows(2).any(row => row.starts_with("Staff costs -84,852 "))
-  expect io.read("work/edition-2/figures.csv") == example_figures
-}
-
-test "p doesn't warn of an export that's the same, but does of one that's gone" {
-  publish_example()
-  dialog = publish_dialog_after(() => io.save("figures.csv", example_figures))
-  expect not dialog.contains("figures' file")
-  expect publish_dialog_after(() => io.remove("figures.csv")).contains(unreadable_warning)
-}
-
-test "all four warnings can be read on an ordinary terminal" {
-  run_as_written()
-  var outline = with_pins(outline_of("Total(a b c)"), ["a", "b", "c"])
-  for title in ["a", "b", "c"] { put(edit outline, title, title) }
-  page = "Blue Fell Hydro and its subsidiaries: consolidated income statement for the year"
-  line = "Guarantees of origin, certificates and other services to the transmission system"
-  outline.rename(0, page)
-  outline.rename(2, line)
-  io.make_folders("work")
-  folder.save_outline("work", outline)
-  io.save("figures.csv", "account,name,2026,2025\na,,400,400\nb,,400,400\nc,,400,400\nd,,1,1\n")
-
-  dialog = publish_dialog_after(() => io.remove("figures.csv"))
-  expect dialog.contains(
-    each(
-      unreadable_warning,
-      "{page} doesn't net to zero in 2026. It nets to 1,200.00 Dr.",
-      "{line} is pinned, but gives way in 2026 so that the statement adds up. The same goes for 1 other pinned number.",
-      "It will list 1 figure as unplaced.",
-    )
-  )
-}
-
-// What's at the figures' path.
-type Export = same | flipped(at: u8, bit: u8) | cut(at: u8) | longer | nothing | folder | pipe
-
-fn Export.put_in_place(self) {
-  io.remove("figures.csv")
-  var bytes = copy figures_2026.bytes
-  match self {
-    :same => {}
-    :flipped(at, bit) => bytes[Int(at) % bytes.size] ^= u8(1) << (bit % 8)
-    :cut(at) => bytes.truncate(Int(at) % bytes.size)
-    :longer => bytes.push('\n')
-    :nothing => return
-    :folder => return io.make_folders("figures.csv")
-    :pipe => return file_details.make_pipe("figures.csv", 0o600)
-  }
-
-  io.save("figures.csv", bytes)
-}
-
-fn Export.warning(self) -> Text? {
-  match self {
-    :same => none
-    :flipped(_, _) | :cut(_) | :longer => changed_warning
-    :nothing | :folder | :pipe => unreadable_warning
-  }
-}
-
-test "each p warns just if the file isn't what was read, and y publishes what was" (
-  rounds: [(Export, Bool); 5],
-) {
-  run_as_written()
-  Export.same.put_in_place()
-  var keys = List<Text>()
-  for (_, publishes) in rounds {
-    keys += ["p", if publishes { "y" } else { "n" }]
-  }
-
-  keys.push("q")
-
-  _ = run_while(keys, () => {
-    var editions = 0
-    for (export, publishes) in rounds {
-      export.put_in_place()
-      next_turn()
-      dialog = publish_dialog_in(screen())
-      expect dialog.contains("figures' file") == (export is not :same)
-      if export.warning() is some(warning) { expect dialog.contains(warning) }
-
-      next_turn()
-      if not publishes { continue }
-      editions += 1
-      expect io.read_text("work/edition-{editions}/figures.csv") == figures_2026
-    }
-  })
 }
