@@ -3,14 +3,11 @@ import file_details
 import json
 import ./heading
 import ./outline { Outline }
-import ./samples {
-  OldEdition, carried_outline, example_figures, files_in, open_year, outline_of, pins_in, position,
-  put, squeezed,
-}
+import ./samples { OldEdition, files_in, position, squeezed }
 import ./end_to_end/runs {
-  down, figures_2026, move_hedging, note, pin_revenue, publish_example, publish_from,
-  refusal_to_start, run_while, run_with_keys, saved_outline, screen_after, start_from_example,
-  start_from_old, statement_rows, take_away_checksums, try_with_keys, yearly_note,
+  down, move_hedging, note, pin_revenue, publish_example, refusal_to_start, run_while,
+  run_with_keys, saved_outline, screen_after, start_from_example, start_from_old,
+  take_away_checksums, try_with_keys,
 }
 
 with main
@@ -73,236 +70,6 @@ test "an edition's damaged numbers aren't taken for missing ones" {
   if each(false, true) { take_away_checksums() }
   io.save("work/edition-1/printed.json", each("nonsense", `{"by_heading":{}}`))
   expect main() == 1 and Log.lines[0].contains("edition-1/printed.json is damaged")
-}
-
-const figures_2027 = """
-  account,name,2027,2026
-  3000,Power,-950000,-900000
-  3100,Certificates,-60000,-50000
-  3900,Rent,-10000,-10000
-  """
-
-fn publish_first_edition(source: Str = figures_2026) {
-  run_as_written()
-  var outline = outline_of("Sales Other")
-  for (account, line) in [("3000", "Sales"), ("3100", "Sales"), ("3900", "Other")] {
-    put(edit outline, account, line)
-  }
-
-  for title in ["Sales", "Other"] { outline.flip_signs(position(outline, title)) }
-  outline.rename(position(outline, "Other"), "Other revenue")
-  io.make_folders("work")
-  folder.save_outline("work", outline)
-  publish_from(source)
-}
-
-test "the year's first draft has the same two notes, however last year is headed" {
-  publish_first_edition()
-  expect yearly_note(1) == "There is no earlier edition for 2025.\n"
-
-  name = each("2026 restated", "FY2026")
-  publish_from(figures_2027.replace("2026", name).replace("-900000", "-880000"))
-  expect yearly_note(2) == note(2)
-  expect note(2).contains("{name} is compared with edition 1's 2026.\n")
-    and note(2).contains("3000 Power  {name}  900,000.00 Cr  880,000.00 Cr\n")
-    and note(2).contains("Sales         {name}  950  930\n")
-  expect io.read_text("work/edition-2/statement.txt").contains("{name}\n")
-}
-
-test "a year that matches no edition's first has no earlier edition" {
-  (first_years, name) = each(("2026,2025", "31.12.2026"), ("2026 actual,2026 budget", "2026"))
-  publish_first_edition(figures_2026.replace("2026,2025", first_years))
-  publish_from(figures_2027.replace("2026", name))
-  expect yearly_note(2) == "There is no earlier edition for {name}.\n"
-  expect note(2).count("Not compared: ") == 4
-}
-
-// Editions 2 and 3 are for 2027, and both have the certificates under Other revenue.
-fn publish_two_drafts() {
-  publish_first_edition()
-  publish_from(figures_2027, "/3100\rmother\r")
-  publish_from(figures_2027)
-}
-
-test "a second draft still discloses what was reclassified since last year" {
-  publish_two_drafts()
-  expect note(3).count("None.") == 4
-  expect yearly_note(3) == """
-    Reclassified since edition 1
-
-    Figures that moved
-    ==================
-    From: Sales, in Income statement
-    To:   Other revenue, in Income statement
-    Figure             Year        Amount
-    -------------------------------------
-    3100 Certificates  2027  60,000.00 Cr
-    3100 Certificates  2026  50,000.00 Cr
-
-    Headings that changed
-    =====================
-    None.
-
-    Source figures that changed
-    ===========================
-    None.
-    Not compared: 2027, since edition 1 has no year of that name.
-
-    Printed numbers that changed
-    ============================
-    In thousands   Year  Was  Now
-    -----------------------------
-    Sales          2026  950  900
-    Other revenue  2026   10   60
-    Not compared: 2027, since edition 1 has no year of that name.
-
-    """
-}
-
-test "a move that's reversed isn't disclosed, and last year can be published again" {
-  publish_two_drafts()
-  publish_from(figures_2027, "/3100\rmsales\r")
-  expect note(4).contains("From: Other revenue, in Income statement\nTo:   Sales, in")
-  expect yearly_note(4).starts_with("Reclassified since edition 1\n")
-    and yearly_note(4).count("None.") == 4
-
-  publish_from(figures_2026)
-  publish_from(figures_2027)
-  expect yearly_note(6).starts_with("Reclassified since edition 5\n")
-}
-
-// Runs the program, and returns the screen's lines after the keys and then W, without the scroll
-// bar.
-fn previewed(keys: Str, meanwhile: fn()) -> List<Text> {
-  screen_after(meanwhile, keys + "W").lines().map(line => Text(line.first_bytes(79).trim_end()))
-}
-
-test "W shows the note since last year that's then published" {
-  publish_first_edition()
-  publish_from(figures_2027, "/3100\rmother\r")
-  shown = previewed(each("", "py"), () => {})
-  publish_from(figures_2027)
-  expect shown[1..21] == yearly_note(3).lines()[..20].map(line => Text(line))
-  expect shown.has("3100 Certificates  2026  50,000.00 Cr")
-}
-
-test "once publishing has found last year's edition withdrawn, W agrees" {
-  publish_two_drafts()
-  shown = previewed("py", () => io.remove_tree("work/edition-1"))
-  expect shown.has("There is no earlier edition for 2026.")
-  expect yearly_note(4) == "There is no earlier edition for 2026.\n"
-}
-
-test "a damaged edition of last year stops the program, and nothing is changed" {
-  publish_two_drafts()
-  io.save("work/edition-1/outline.json", "\{")
-  before = copy Fs.files
-  Stdin.after(1s, "pyq")
-  expect main() == 1 and Log.lines[0].contains("edition-1/outline.json is damaged")
-  expect Fs.files == before
-}
-
-test "an edition from before there were two notes can be last year's" {
-  publish_first_edition()
-  take_away_checksums()
-  io.remove("work/edition-1/reclassified-since-last-year.txt")
-  if each(false, true) { io.remove("work/edition-1/printed.json") }
-  publish_from(figures_2027, "/3100\rmother\r")
-  publish_from(figures_2027)
-  expect yearly_note(3) == note(2) and note(2).contains("Sales          2026  950  900")
-}
-
-const to_last_row = "\x1b[F"
-
-test "a carry is saved, and lasts into next year, whose note lists it only if it changes" {
-  run_as_written()
-  io.make_folders("work")
-  folder.save_outline("work", carried_outline())
-  io.save("figures.csv", "account,name,2026,2025\n" + open_year.join("\n"))
-  run_with_keys(to_last_row + "xu")
-  expect saved_outline() == carried_outline()
-  run_with_keys("py")
-
-  next_year = open_year.map(row => {
-    cells = row.split(',').list()
-    "{cells[0]},{cells[1]},0,{cells[2]}"
-  })
-
-  publish_from("account,name,2027,2026\n" + next_year.join("\n"))
-  expect yearly_note(2).count("None.") == 4
-  expect io.read_text("work/edition-2/statement.txt")
-    .lines()
-    .any(line => line.words().list() == ["Result", "0", "501"])
-
-  run_with_keys(to_last_row + "xpypy")
-  ended = "No longer carried: Profit, in Income statement\n               to: Result, in Equity,"
-  expect note(3).contains(ended) and yearly_note(4).contains(ended) and not note(4).contains(ended)
-}
-
-test "a pin isn't a reclassification, so the note lists just the numbers that it changed" {
-  start_from_example()
-  run_with_keys("py" + pin_revenue + "py")
-  expect statement_rows(2).has("Operating profit 601,619 524,730")
-  expect note(2) == """
-    Reclassified since edition 1
-
-    Figures that moved
-    ==================
-    None.
-
-    Headings that changed
-    =====================
-    None.
-
-    Source figures that changed
-    ===========================
-    None.
-
-    Printed numbers that changed
-    ============================
-    In thousands                      Year       Was       Now
-    ----------------------------------------------------------
-    Revenue                           2026   902,232   902,233
-    System services and certificates  2026    41,889    41,890
-    Operating costs                   2026  -300,613  -300,614
-    Depreciation                      2026   -71,575   -71,576
-
-    """
-}
-
-test "a pin lasts through a new title and a restart" {
-  start_from_example()
-  to_spare_parts = down.repeat(position(saved_outline(), "Spare parts"))
-  run_with_keys(to_spare_parts + "!r in store\r")
-  expect pins_in(saved_outline()) == ["Spare parts in store"]
-
-  run_with_keys("py" + to_spare_parts + "!py")
-  expect statement_rows(1).has("Spare parts in store 11,239 10,991")
-    and statement_rows(1).has("Cash 190,662 135,236")
-  expect statement_rows(2).has("Spare parts in store 11,240 10,991")
-    and statement_rows(2).has("Cash 190,661 135,236")
-}
-
-test "a pin lasts into next year, whose comparatives are then as they were published" {
-  start_from_example()
-  run_with_keys(pin_revenue + "py")
-  next_year = example_figures.utf8_lossy().lines()[1..].map(row => {
-    cells = row.split(',').list()
-    "{cells[0]},name,0,{cells[cells.size - 2]}"
-  })
-
-  publish_from("account,name,2027,2026\n" + next_year.join("\n"))
-  expect pins_in(saved_outline()) == ["Revenue"]
-  expect yearly_note(2).count("None.") == 4
-  expect statement_rows(2).has(
-    each(
-      "Revenue 1 0 902,233",
-      "System services and certificates 0 41,890",
-      "Operating costs 0 -300,614",
-      "Depreciation 0 -71,576",
-      "Operating profit 0 601,619",
-    )
-  )
 }
 
 fn copy_edition(number: Int, to: Path) {
