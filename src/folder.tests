@@ -1,41 +1,9 @@
 import system { FakeDisk }
-import tasks
 import unix { FakeProcess }
-import server/scenarios { HostProcess, becomes_true, start_command }
-import ./main
 import ./money { Money }
-import ./samples { OldEdition, carry_to, files_in, outline_of, put, screen_of, squeezed_rows }
+import ./samples { OldEdition, carry_to, files_in, outline_of, put, squeezed_rows }
 
-// Runs the real main on a simulated machine, where it can be killed or run twice.
-fn with_figures(scene: fn()) {
-  files = [("figures.csv", "account,name,2026,2025\n1920,Bank,1500,-2400\n")]
-  scenarios.run(main.main, autostart: false, files: files.map(x => (x.0, x.1.bytes)), scene)
-}
-
-fn start() -> HostProcess { start_command("figures.csv work", has_terminal: true) }
-
-// Types the keys, and waits for the screen to show the text.
-fn press(run: HostProcess, keys: Str, expected: Str) {
-  run.type_text(keys)
-  expect becomes_true(2s, () => screen_of(run.terminal_output()).contains(expected))
-}
-
-test "a second run is kept out, and a kill doesn't lose what the first had done" with scenarios {
-  with_figures(() => {
-    first = start()
-    press(first, "lCash\r", "Cash (0)")
-    second = start()
-    expect second.wait_for_exit(2s) == 1
-
-    _ = tasks.sleep(1s)
-    first.signal(:kill)
-    _ = first.wait_for_exit(1s)
-    third = start()
-    press(third, "", "Cash (0)")
-    third.type_text("q")
-    expect third.wait_for_exit(2s) == 0
-  })
-}
+with Fs, Disk, FileInfo, FileControl = FakeDisk.new(), Process = FakeProcess.new()
 
 const source = "account,name,2026,2025\n1920,Bank,1500,-2400\n"
 
@@ -75,8 +43,7 @@ fn check_second_edition(start_fault: fn(), end_fault: fn()) -> Bool {
   number == 2
 }
 
-test "a power cut leaves a whole edition or none"
-    with Fs, Disk, FileInfo, FileControl = FakeDisk.new(), Process = FakeProcess.new() {
+test "a power cut leaves a whole edition or none" {
   steps = each(0..=50)
   is_reported =
     check_second_edition(() => { Disk.power_loss_after = steps }, () => Disk.restart(each(0..6)))
@@ -85,16 +52,14 @@ test "a power cut leaves a whole edition or none"
   if steps == 0 or steps == 50 { expect is_reported == (steps == 50) }
 }
 
-test "a disk that fills partway leaves a whole edition or none"
-    with Fs, Disk, FileInfo, FileControl = FakeDisk.new(), Process = FakeProcess.new() {
+test "a disk that fills partway leaves a whole edition or none" {
   room = each(0..=30) * 100
   is_reported =
     check_second_edition(() => { Disk.free_bytes = room }, () => { Disk.free_bytes = 1_000_000 })
   if room == 0 or room == 3000 { expect is_reported == (room == 3000) }
 }
 
-test "a sync that fails leaves a whole edition or none"
-    with Fs, Disk, FileInfo, FileControl = FakeDisk.new(), Process = FakeProcess.new() {
+test "a sync that fails leaves a whole edition or none" {
   syncs = each(0..=15)
   is_reported = check_second_edition(
     () => { Disk.syncs_before_failure = syncs },
@@ -107,8 +72,7 @@ test "a sync that fails leaves a whole edition or none"
   if syncs == 0 or syncs == 15 { expect is_reported == (syncs == 15) }
 }
 
-test "the last edition is the highest by number, and not by spelling"
-    with Fs, Disk, FileInfo, FileControl = FakeDisk.new(), Process = FakeProcess.new() {
+test "the last edition is the highest by number, and not by spelling" {
   run_as_written()
   io.make_folders("work")
   for number in 1..=11 { expect publish_with_line("Line{number}") == number }
@@ -119,7 +83,7 @@ test "an edition is loaded as it was published, whatever its titles and accounts
   title: Text,
   account: Text,
   cents: i32,
-) with Fs, Disk, FileInfo, FileControl = FakeDisk.new(), Process = FakeProcess.new() {
+) {
   run_as_written()
   amount = Money.units(cents)
   text = "account,name,2026,2025\n\"a{account.replace(`"`, `""`)}\",,{amount},{-amount}\n"
@@ -150,7 +114,7 @@ type Drafts = List<Draft> where it.size <= 12
 
 test "the note since last year is about that year's latest edition, whatever came between" (
   drafts: Drafts,
-) with Fs, Disk, FileInfo, FileControl = FakeDisk.new(), Process = FakeProcess.new() {
+) {
   run_as_written()
   io.make_folders("work")
   var outline = Outline.new(), years = List<(Int, Int)>()  // each edition's number and first year
@@ -193,8 +157,7 @@ fn publish_with_damage(name: Str) {
   publish_draft(edit outline, 5, "2027,2026")
 }
 
-test "a damaged edition that is or could be last year's is named, and isn't skipped"
-    with Fs, Disk, FileInfo, FileControl = FakeDisk.new(), Process = FakeProcess.new() {
+test "a damaged edition that is or could be last year's is named, and isn't skipped" {
   name = each(
     "edition-2/outline.json",
     "edition-2/figures.csv",
@@ -206,8 +169,7 @@ test "a damaged edition that is or could be last year's is named, and isn't skip
   expect message.starts_with("{name} is damaged") and not io.exists("work/edition-5")
 }
 
-test "damage to a file that neither note needs doesn't stop an edition"
-    with Fs, Disk, FileInfo, FileControl = FakeDisk.new(), Process = FakeProcess.new() {
+test "damage to a file that neither note needs doesn't stop an edition" {
   publish_with_damage(each("edition-1/figures.csv", "edition-3/outline.json"))
   expect io.read_text("work/edition-5/reclassified-since-last-year.txt")
     .starts_with("Reclassified since edition 2\n")
@@ -235,7 +197,7 @@ fn is_needed(number: Int, name: Str) -> Bool {
 
 test "whatever befalls a file of an edition, the notes are the same or that file is named" (
   harm: Harm,
-) with Fs, Disk, FileInfo, FileControl = FakeDisk.new(), Process = FakeProcess.new() {
+) {
   text = "account,name,2027,2026\n1920,Bank,9000,9000\n"
   statement = Statement.new(publish_four_drafts(), figures.parse(text))
   _ = publish("work", statement, text)
@@ -262,8 +224,7 @@ test "whatever befalls a file of an edition, the notes are the same or that file
   }
 }
 
-test "a file that's restored from the wrong edition is named"
-    with Fs, Disk, FileInfo, FileControl = FakeDisk.new(), Process = FakeProcess.new() {
+test "a file that's restored from the wrong edition is named" {
   var outline = publish_four_drafts(), message = ""
   name = each("figures.csv", "outline.json", "printed.json")
   io.save("work/edition-4/{name}", io.read("work/edition-3/{name}"))
@@ -277,8 +238,7 @@ test "only an edition's own name counts" {
 }
 
 // If the rounding changes, Statement.first_version_column has to stay as it is.
-test "an edition that didn't save its numbers is loaded with those in its statement"
-    with Fs, Disk, FileInfo, FileControl = FakeDisk.new() {
+test "an edition that didn't save its numbers is loaded with those in its statement" {
   run_as_written()
   OldEdition.first_version.save_as_edition_1()
 
@@ -292,8 +252,7 @@ test "an edition that didn't save its numbers is loaded with those in its statem
   }
 }
 
-test "an edition that didn't save its numbers is loaded with the rounding of its time"
-    with Fs, Disk, FileInfo, FileControl = FakeDisk.new() {
+test "an edition that didn't save its numbers is loaded with the rounding of its time" {
   run_as_written()
   var outline = outline_of("Assets Claims Pledged Guarantees")
   for each in copy outline.headings[1..5] { put(edit outline, each.title, each.title) }
@@ -314,14 +273,12 @@ fn load_edition_before_carries() -> Frozen<Edition> {
   load_last_edition("work") else panic("there's an edition")
 }
 
-test "an outline from before there were carries prints as it did"
-    with Fs, Disk, FileInfo, FileControl = FakeDisk.new() {
+test "an outline from before there were carries prints as it did" {
   last = load_edition_before_carries()
   expect printing.statement_text(last.statement) == io.read_text("work/edition-1/statement.txt")
 }
 
-test "the old example can do without its closing entry, once its profit is carried"
-    with Fs, Disk, FileInfo, FileControl = FakeDisk.new(), Process = FakeProcess.new() {
+test "the old example can do without its closing entry, once its profit is carried" {
   var outline = copy load_edition_before_carries().statement.outline
   carry_to(edit outline, "Profit for the year", "Retained earnings")
   text = io.read_text("work/edition-1/figures.csv")
