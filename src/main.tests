@@ -1,5 +1,5 @@
 // Starting and stopping. The other tests of the whole program are in end_to_end/, by subject.
-import ./end_to_end/runs { saved_outline }
+import ./end_to_end/runs { refusal_to_start, saved_outline }
 
 with main
 
@@ -37,4 +37,10 @@ test "a bad figure stops the program, which names the line" {
   expect main() == 1
   expect Log.lines
     == ["outliner: can't read the figures: line 3: this account is on an earlier row too"]
+}
+
+test "a figures' file that doesn't exist stops the program before it makes a folder" {
+  run_as_written()
+  io.remove("figures.csv")
+  expect refusal_to_start().contains("can't read the figures") and not io.exists("work")
 }

@@ -53,6 +53,24 @@ test "pages, notes and unplaced figures are laid out" {
     """
 }
 
+test "a note inside a note takes one row there, and has a table of its own" {
+  var outline = outline_of("#Revenue(#Power(Spot Fixed) Rent)")
+  for title in ["Spot", "Fixed", "Rent"] { put(edit outline, title, title) }
+  closing = figures_of(["Spot,,1400,", "Fixed,,1400,", "Rent,,300,"])
+  rows = squeezed_rows(statement_text(Statement.new(outline, closing)))
+  expect rows.filter(row => row.ends_with(" 0") or row.starts_with("Note ")) == [
+    "Revenue 1 3 0",
+    "Note 1: Revenue",
+    "Revenue 3 0",
+    "Power 2 3 0",
+    "Rent 0 0",
+    "Note 2: Power",
+    "Power 3 0",
+    "Spot 2 0",
+    "Fixed 1 0",
+  ]
+}
+
 test "dashes lead from a section to the line that it's carried to, if that's next" {
   var outline = carried_outline()
   _ = outline.add(position(outline, "Balance sheet"), :line, "Total")

@@ -5,12 +5,10 @@ import ../main
 import ../samples { carried_outline, example_figures, open_year, pins_in, position }
 import ./runs {
   down, note, pin_revenue, publish_from, run_with_keys, saved_outline, start_from_example,
-  statement_rows, yearly_note,
+  statement_rows, to_last_row, yearly_note,
 }
 
 with main
-
-const to_last_row = "\x1b[F"
 
 test "a carry is saved, and lasts into next year, whose note lists it only if it changes" {
   run_as_written()

@@ -66,3 +66,40 @@ test "an edition's lost numbers or altered outline stop the program until it's w
   io.remove_tree("work/edition-2")
   run_with_keys("")
 }
+
+test "an edition can't lose just its checksums, but can pass for an old one without its numbers" {
+  publish_example()
+  io.remove("work/edition-1/checksums.sha256")
+  expect refusal_to_start().contains("edition-1/checksums.sha256 is damaged: it's missing.")
+
+  io.remove("work/edition-1/printed.json")
+  run_with_keys("")
+}
+
+test "a pinned page is damage, in an edition's outline and in the folder's own" {
+  publish_example()
+  for name in ["checksums.sha256", "printed.json"] { io.remove("work/edition-1/{name}") }
+  (start, some(rest)) = io.read_text("work/edition-1/outline.json").cut_text(`"is_pinned": false`)
+    else panic("the first page isn't pinned")
+  pinned = start + `"is_pinned": true` + rest
+  io.save("work/edition-1/outline.json", pinned)
+  expect refusal_to_start().contains(
+    "edition-1/outline.json is damaged: a page is pinned. Restore it, or withdraw the edition by deleting its folder."
+  )
+
+  io.save("work/outline.json", pinned)
+  io.remove_tree("work/edition-1")
+  expect refusal_to_start()
+    == "outliner: can't read the folder: outline.json is damaged: a page is pinned"
+}
+
+test "an edition with no checksums is still checked for files that make no sense" {
+  publish_example()
+  take_away_checksums()
+  (name, contents, reason) = each<(Text, List<u8>, Text)>(
+    ("figures.csv", [0xff], "it isn't UTF-8"),
+    ("printed.json", copy `{"by_heading":[]}`.bytes, "its headings aren't those of the outline"),
+  )
+  io.save("work/edition-1/{name}", contents)
+  expect refusal_to_start().contains("edition-1/{name} is damaged: {reason}. Restore it")
+}

@@ -84,6 +84,23 @@ test "a folder with copies of an edition's outline, figures and statement isn't 
   expect io.read("new/edition-1/statement.txt") == io.read("work/edition-1/statement.txt")
 }
 
+test "a working folder is refused while it has the files that mark an edition, which are named" {
+  publish_example()
+  for name in ["statement.txt", "reclassified.txt"] {
+    io.save("work/{name}", io.read("work/edition-1/{name}"))
+  }
+
+  expect refusal_to_start()
+    .contains("a published edition, since it has both statement.txt and reclassified.txt")
+
+  io.remove("work/statement.txt")
+  run_with_keys("")
+
+  mark = each("checksums.sha256", "printed.json")
+  io.save("work/{mark}", io.read("work/edition-1/{mark}"))
+  expect refusal_to_start().contains("since it has {mark}")
+}
+
 test "no run changes an edition, however it's reached, and even if it has lost a file" {
   old_edition = each<OldEdition?>(:first_version, :before_carries, none)
   if old_edition is some(edition) { start_from_old(edition) } else { publish_example() }

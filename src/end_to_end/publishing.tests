@@ -1,8 +1,11 @@
 // Each y saves an edition, with a note of what has changed since the one before.
 import io
 import ../main
-import ../samples { OldEdition, files_in }
-import ./runs { note, run_while, run_with_keys, screen_after, start_from_old, take_away_checksums }
+import ../samples { OldEdition, files_in, squeezed_rows }
+import ./runs {
+  note, pin_revenue, run_while, run_with_keys, screen_after, start_from_example, start_from_old,
+  take_away_checksums,
+}
 
 with main
 
@@ -52,4 +55,17 @@ test "an edition from before there were checksums is compared with, and is left 
   io.save("figures.csv", io.read("work/edition-1/figures.csv"))
   run_with_keys("py")
   expect note(2).count("None.") == 4 and files_in("work/edition-1") == before
+}
+
+test "undo doesn't withdraw an edition, so w lists the numbers that it changed back" {
+  start_from_example()
+  rows = squeezed_rows(screen_after(() => {}, pin_revenue + "pyuw"))
+  expect io.exists("work/edition-1") and rows.has("Reclassified since edition 1")
+  expect rows.count(row => row == "None.") == 3
+  expect rows.filter(row => row.contains(" 202")) == [
+    "Revenue 2026 902,233 902,232",
+    "System services and certificates 2026 41,890 41,889",
+    "Operating costs 2026 -300,614 -300,613",
+    "Depreciation 2026 -71,576 -71,575",
+  ]
 }

@@ -10,6 +10,7 @@ import ../samples { OldEdition, example_figures, example_outline, screen_of, squ
 with main
 
 pub const down = "\x1b[B"
+pub const to_last_row = "\x1b[F"
 pub const ctrl_c = "\x03"
 
 // These keys are for the example.

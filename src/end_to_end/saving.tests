@@ -6,7 +6,7 @@ import ../figures
 import ../main
 import ../outline { Outline }
 import ../view
-import ./runs { ctrl_c, next_turn, run_while, run_with_keys, saved_outline, screen }
+import ./runs { ctrl_c, next_turn, run_while, run_with_keys, saved_outline, screen, to_last_row }
 
 with main
 
@@ -101,4 +101,25 @@ test "an outline that's deleted comes back from the last edition" {
   io.remove("work/outline.json")
   expect saved_outline().headings.map(each => each.title)
     == ["Income statement", "Cash", "Balance sheet"]
+}
+
+test "keys that can do nothing say why, and nothing is saved" {
+  run_as_written()
+  answers: List<(Text, Text)> = [
+    ("u", "There's nothing to undo."),
+    ("U", "There's nothing to redo."),
+    (" ", "Only figures can be picked."),
+    ("c", "Select a figure first."),
+    ("m", "A page can't go under anything."),
+    (to_last_row + "x", "It's unplaced already."),
+    ("m", "Nothing matches. Press Esc, and add it to the outline first."),
+  ]
+  (exit_code, _) = run_while(answers.map(((keys, _)) => keys) + ["\x1b", "q"], () => {
+    for (_, answer) in answers {
+      next_turn()
+      expect screen().contains(answer)
+    }
+  })
+
+  expect exit_code == 0 and io.list_names("work").is_empty()
 }

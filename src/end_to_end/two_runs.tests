@@ -24,6 +24,7 @@ test "a second run is kept out, and a kill doesn't lose what the first had done"
     press(first, "lCash\r", "Cash (0)")
     second = start()
     expect second.wait_for_exit(2s) == 1
+    expect second.stderr() == "outliner: another run is using that folder\n"
 
     _ = tasks.sleep(1s)
     first.signal(:kill)

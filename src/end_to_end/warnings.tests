@@ -131,3 +131,29 @@ test "all four warnings can be read on an ordinary terminal" {
     )
   )
 }
+
+test "the warnings come in a fixed order, and y publishes in spite of them" {
+  run_as_written()
+  lines = ["a", "b", "c", "d", "e"]
+  var outline = with_pins(outline_of("Total(a b c d e)"), lines)
+  for title in lines { put(edit outline, title, title) }
+  io.make_folders("work")
+  folder.save_outline("work", outline)
+  rows = lines.map(title => "{title},,400,400\n").join("")
+  io.save("figures.csv", "account,name,2026,2025\n{rows}f,,1,1\n")
+
+  (_, dialog) = run_while(["p", "yq"], () => {
+    io.save("figures.csv", figures_2026)
+    next_turn()
+    publish_dialog_in(screen())
+  })
+
+  warnings = [
+    changed_warning,
+    "Income statement doesn't net to zero in 2026. It nets to 2,000.00 Dr.",
+    "a is pinned, but gives way in 2026 so that the statement adds up. The same goes for 3 other pinned numbers.",
+    "It will list 1 figure as unplaced.",
+  ]
+  expect dialog.contains(warnings.join(" "))
+  expect statement_rows(1)[4..10] == ["Total 2 2", "a 1 1", "b 1 1", "c 0 0", "d 0 0", "e 0 0"]
+}
