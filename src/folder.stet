@@ -99,7 +99,8 @@ pub fn load(folder: Path, now: Figures) -> Contents {
     return Contents { outline, last_edition, last_year }
   }
 
-  Contents { outline: decode_outline(saved), last_edition, last_year }
+  outline = Outline.from_json(saved) catch e { fail DamagedOutline { reason: e.reason } }
+  Contents { outline, last_edition, last_year }
 }
 
 fn outline_path(folder: Path) -> Path { "{folder}/outline.json" }
@@ -193,7 +194,7 @@ fn load_edition(folder: Path, number: Int) -> Frozen<Edition> {
 
 fn load_outline(files: EditionFiles) -> Outline {
   saved = files.read("outline.json")
-  decode_outline(saved) catch e { fail files.damaged("outline.json", e.reason) }
+  Outline.from_json(saved) catch e { fail files.damaged("outline.json", e.reason) }
 }
 
 fn load_figures(files: EditionFiles) -> Figures {
@@ -212,13 +213,4 @@ fn load_printed(files: EditionFiles, statement: Statement) -> Printed {
   }
 
   printed
-}
-
-fn decode_outline(saved: [u8]) -> Outline {
-  outline = json.decode_saved<Outline>(saved) catch e { fail DamagedOutline { reason: "{e}" } }
-  if outline.headings.any(each => each.kind is :page and each.is_pinned) {
-    fail DamagedOutline { reason: "a page is pinned" }
-  }
-
-  outline
 }

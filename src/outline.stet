@@ -54,6 +54,25 @@ pub type Outline { pub readonly headings: List<Heading>, rules: Map<Text, Rule>,
   // So does a pin follow its heading.
   claim every pub method except [toggle_pin, remove] { same_pins((old self).headings, @headings) }
 
+pub Outline is Json { is_saved = true }
+
+pub fn Outline.to_json(self) -> Text { json.pretty(json.encode(self)) + "\n" }
+
+// Why a saved outline can't be used.
+pub data Invalid { reason: Text }
+
+// Decoding tests the claims above, and this tests the one other rule. A page prints no number, so
+// it can't be pinned, and `toggle_pin` would refuse to unpin it. That isn't one of the claims, as
+// they're part of the format that saved/ records, and adding to them counts as changing it.
+pub fn Outline.from_json(saved: [u8]) -> Outline {
+  outline = json.decode_saved<Outline>(saved) catch e { fail Invalid { reason: "{e}" } }
+  if outline.headings.any(each => each.kind is :page and each.is_pinned) {
+    fail Invalid { reason: "a page is pinned" }
+  }
+
+  outline
+}
+
 // The line that counts this side of the account, by its id, which lasts when its position changes.
 pub spec fn Outline.line_id(self, account: Str, side: Side) -> Id? {
   @headings[(try @placement(account)).line(side)].id
@@ -78,10 +97,6 @@ pub spec fn has_pin(headings: [Heading], id: Id) -> Bool {
 pub spec fn same_pins(a: [Heading], b: [Heading]) -> Bool {
   every id: Id { has_pin(a, id) == has_pin(b, id) }
 }
-
-pub Outline is Json { is_saved = true }
-
-pub fn Outline.to_json(self) -> Text { json.pretty(json.encode(self)) + "\n" }
 
 pub fn Outline.new() -> Outline {
   headings: List<Heading> = [

@@ -1,6 +1,5 @@
 // Helpers that the tests of several modules share.
 import io
-import json
 import random
 import extra/tui
 import ./figures { Figures }
@@ -128,7 +127,7 @@ pub const example_outline: [u8] = embed "../example/outline.json"
 pub const example_figures: [u8] = embed "../example/figures.csv"
 
 pub fn example() -> (Outline, Figures) {
-  (json.decode_saved<Outline>(example_outline), figures.parse(example_figures.utf8_lossy()))
+  (Outline.from_json(example_outline), figures.parse(example_figures.utf8_lossy()))
 }
 
 // Editions that older versions of the program published. Never regenerate them. The first version
