@@ -1,20 +1,12 @@
-// The folder that holds a company's outline, and a folder for each edition:
-//
-//     outline.json
-//     edition-1/statement.txt, reclassified.txt, reclassified-since-last-year.txt
-//     edition-1/outline.json, figures.csv           what it was made from
-//     edition-1/printed.json                        its numbers, for later editions' notes
-//     edition-1/checksums.sha256                    to tell if any of those has changed
+// The working folder, which holds a company's outline.json and a folder for each edition. What's in
+// those is up to edition_files.stet.
 import file_trees
 import io
-import json
 import system
-import ./change_note
-import ./edition { Edition, Printed }
-import ./edition_files { EditionFiles, checksums_name }
+import ./edition { Edition }
+import ./edition_files
 import ./figures { Figures }
 import ./outline { Outline }
-import ./printing
 import ./statement { Statement }
 
 // The folder's own outline.json isn't valid. It's left as it is, for someone to mend.
@@ -42,7 +34,8 @@ InEdition is Shown {
 // Only an edition that still has its own name says where it came from.
 fn advice(edition_path: Str) -> Text {
   start = "Give the folder that it was published in instead"
-  if edition_path.cut_last('/') is (parent, some(name)) and edition_number(name) is not none {
+  if edition_path.cut_last('/') is (parent, some(name))
+      and edition_files.number_of(name) is not none {
     "{start}: {parent}"
   } else {
     "{start}, the one that holds your edition-N folders."
@@ -66,7 +59,9 @@ pub fn lock(folder: Path) -> io.Lock {
 
 // Fails if the folder is an edition, or if a save of its outline would follow a link into one.
 fn keep_out_of_editions(folder: Path) {
-  if edition_sign(folder) is some(sign) { fail InEdition.folder(io.real_path(folder), sign) }
+  if edition_files.sign_in(folder) is some(sign) {
+    fail InEdition.folder(io.real_path(folder), sign)
+  }
 
   saved_at = io.real_path(outline_path(folder)) catch io.Error { reason: :missing, .. } { return }
   holder = saved_at.cut_last('/').0
@@ -74,19 +69,7 @@ fn keep_out_of_editions(folder: Path) {
   // The limits keep a link from leading out of the folder, so only its subfolders matter.
   below = holder.strip_prefix("{io.real_path(folder)}/") else return
   subfolder = folder.inside(below) else panic("a real path has no .. in it")
-  if edition_sign(subfolder) is not none { fail InEdition.linked_outline(holder) }
-}
-
-// Names the files that show a folder to be an edition, if it is one. Its own name says nothing, and
-// a working folder may well have an outline.json, a figures.csv and a copy of statement.txt.
-fn edition_sign(folder: Path) -> Text? {
-  if io.exists("{folder}/printed.json") { return "printed.json" }
-  if io.exists("{folder}/{checksums_name}") { return checksums_name }
-  if io.exists("{folder}/statement.txt") and io.exists("{folder}/reclassified.txt") {
-    return "both statement.txt and reclassified.txt"
-  }
-
-  none
+  if edition_files.sign_in(subfolder) is not none { fail InEdition.linked_outline(holder) }
 }
 
 // If the outline has been deleted, work starts again from the last edition's. `now` says which year
@@ -137,35 +120,16 @@ pub fn publish(folder: Path, statement: Statement, source: Str) -> Published {
   last = load_last_edition(folder)
   last_year = load_last_year(folder, last, statement.figures)
   next = Edition.new(edition.next_number(last), statement)
-  files = edition_files.with_checksums([
-    ("statement.txt", printing.statement_text(statement)),
-    ("reclassified.txt", change_note.since(last, statement)),
-    ("reclassified-since-last-year.txt", change_note.since_last_year(last_year, statement)),
-    ("outline.json", statement.outline.to_json()),
-    ("figures.csv", source),
-    ("printed.json", next.printed.to_json()),
-  ])
-  options = system.TreeOptions { max_total_bytes: Size.largest(), mode: 0o666 }
-  file_trees.save_tree_with("{folder}/{edition_name(next.number)}", options, (edit tree) => {
-    for (name, text) in files { tree.add_file(name, add => add(text)) }
-  })
-
+  edition_files.save(folder, next, source, last, last_year)
   Published { edition: next, last_year }
 }
 
-pub fn edition_name(number: Int) -> Text { "edition-{number}" }
-
-fn edition_number(name: Str) -> Int? {
-  number = try (try name.strip_prefix("edition-")).to_int()
-  if number >= 1 and name == edition_name(number) { number } else { none }
-}
-
 fn edition_numbers(folder: Path) -> List<Int> {
-  io.list_names(folder).filter_map(name => edition_number(name)).sorted()
+  io.list_names(folder).filter_map(name => edition_files.number_of(name)).sorted()
 }
 
 fn load_last_edition(folder: Path) -> Frozen<Edition>? {
-  load_edition(folder, try edition_numbers(folder).last())
+  Frozen.of(edition_files.load(folder, try edition_numbers(folder).last()))
 }
 
 // The edition with the highest number whose first year is the second of `now`. Only its figures say
@@ -174,8 +138,8 @@ fn load_last_year(folder: Path, last: Frozen<Edition>?, now: Figures) -> Frozen<
   latest = try last
   if is_year_before(latest.statement.figures, now) { return latest }
   for number in edition_numbers(folder).filter(each => each < latest.number).reversed() {
-    published = load_figures(edition_files.open(folder, edition_name(number)))
-    if is_year_before(published, now) { return load_edition(folder, number) }
+    published = edition_files.load_figures(folder, number)
+    if is_year_before(published, now) { return Frozen.of(edition_files.load(folder, number)) }
   }
 
   none
@@ -183,34 +147,4 @@ fn load_last_year(folder: Path, last: Frozen<Edition>?, now: Figures) -> Frozen<
 
 fn is_year_before(published: Figures, now: Figures) -> Bool {
   published.same_year(now, :previous) == :current
-}
-
-fn load_edition(folder: Path, number: Int) -> Frozen<Edition> {
-  files = edition_files.open(folder, edition_name(number))
-  statement = Statement.new(load_outline(files), load_figures(files))
-  printed = load_printed(files, statement)
-  Frozen.of(Edition { number, statement, printed })
-}
-
-fn load_outline(files: EditionFiles) -> Outline {
-  saved = files.read("outline.json")
-  Outline.from_json(saved) catch e { fail files.damaged("outline.json", e.reason) }
-}
-
-fn load_figures(files: EditionFiles) -> Figures {
-  name = "figures.csv"
-  source = files.read(name).into_text() else fail files.damaged(name, "it isn't UTF-8")
-  figures.parse(source) catch e { fail files.damaged(name, "{e}") }
-}
-
-// Only the editions of this program's first version have no printed.json.
-fn load_printed(files: EditionFiles, statement: Statement) -> Printed {
-  name = "printed.json"
-  saved = files.read_optional(name) else return Printed.of_first_version(statement)
-  printed = json.decode_saved<Printed>(saved) catch e { fail files.damaged(name, "{e}") }
-  if not printed.covers(statement) {
-    fail files.damaged(name, "its headings aren't those of the outline")
-  }
-
-  printed
 }

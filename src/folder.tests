@@ -1,6 +1,7 @@
 import system { FakeDisk }
 import unix { FakeProcess }
 import ./money { Money }
+import ./printing
 import ./samples { OldEdition, carry_to, files_in, outline_of, put, squeezed_rows }
 
 with Fs, Disk, FileInfo, FileControl = FakeDisk.new(), Process = FakeProcess.new()
@@ -230,11 +231,6 @@ test "a file that's restored from the wrong edition is named" {
   io.save("work/edition-4/{name}", io.read("work/edition-3/{name}"))
   publish_draft(edit outline, 5, "2027,2026") catch e { message = "{e}" }
   expect message.starts_with("edition-4/{name} is damaged")
-}
-
-test "only an edition's own name counts" {
-  expect edition_number("edition-12") == 12
-  expect edition_number(each("edition-0", "edition-02", "edition-2 copy", "outline.json")) is none
 }
 
 // If the rounding changes, Statement.first_version_column has to stay as it is.

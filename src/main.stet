@@ -8,6 +8,7 @@ import screen_io { ScreenIo }
 import terminal
 import extra/term_ui as ui
 import ./app { App }
+import ./edition_files
 import ./figures
 import ./folder
 import ./source { Source }
@@ -59,7 +60,7 @@ fn State.publish(edit self, path: Path) {
   }
 
   @app.say(
-    "Published in {folder.edition_name(published.edition.number)}, with both notes of what was reclassified."
+    "Published in {edition_files.folder_name(published.edition.number)}, with both notes of what was reclassified."
   )
   @app.last_edition = Frozen.of(published.edition)
   @app.last_year = published.last_year
