@@ -9,37 +9,13 @@ import ./figures { Figures }
 import ./outline { Outline }
 import ./statement { Statement }
 
+part folder/guard
+
 // The folder's own outline.json isn't valid. It's left as it is, for someone to mend.
 pub data DamagedOutline { reason: Text }
 
 DamagedOutline is Shown {
   fn text(self) -> LogLine { "outline.json is damaged: {system.unquoted_line(@reason)}" }
-}
-
-// Saving here would change a published edition. `path` is that edition's full path.
-pub type InEdition = folder(path: Text, sign: Text) | linked_outline(path: Text)
-
-InEdition is Shown {
-  fn text(self) -> LogLine {
-    message = match self {
-      :folder(path, sign) => "{path} is a published edition, since it has {sign}. {advice(path)}"
-      :linked_outline(path) =>
-        "outline.json is a link into {path}, which is a published edition. Use a copy instead."
-    }
-
-    "{system.unquoted_line(message)}"
-  }
-}
-
-// Only an edition that still has its own name says where it came from.
-fn advice(edition_path: Str) -> Text {
-  start = "Give the folder that it was published in instead"
-  if edition_path.cut_last('/') is (parent, some(name))
-      and edition_files.number_of(name) is not none {
-    "{start}: {parent}"
-  } else {
-    "{start}, the one that holds your edition-N folders."
-  }
 }
 
 pub data Contents { outline: Outline, last_edition: Frozen<Edition>?, last_year: Frozen<Edition>? }
@@ -55,21 +31,6 @@ pub fn lock(folder: Path) -> io.Lock {
   keep_out_of_editions(folder)
   io.make_folders(folder)
   io.lock("{folder}/", 0s)
-}
-
-// Fails if the folder is an edition, or if a save of its outline would follow a link into one.
-fn keep_out_of_editions(folder: Path) {
-  if edition_files.sign_in(folder) is some(sign) {
-    fail InEdition.folder(io.real_path(folder), sign)
-  }
-
-  saved_at = io.real_path(outline_path(folder)) catch io.Error { reason: :missing, .. } { return }
-  holder = saved_at.cut_last('/').0
-
-  // The limits keep a link from leading out of the folder, so only its subfolders matter.
-  below = holder.strip_prefix("{io.real_path(folder)}/") else return
-  subfolder = folder.inside(below) else panic("a real path has no .. in it")
-  if edition_files.sign_in(subfolder) is not none { fail InEdition.linked_outline(holder) }
 }
 
 // If the outline has been deleted, work starts again from the last edition's. `now` says which year
