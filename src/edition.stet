@@ -32,16 +32,7 @@ pub fn Printed.of(statement: Statement) -> Printed {
   Printed { ..printed, has_checksums: true }
 }
 
-// The first version of this program didn't save its numbers, so they're worked out again.
-pub fn Printed.of_first_version(statement: Statement) -> Printed {
-  Printed.of_columns(
-    statement.outline.headings,
-    statement.first_version_column(:current),
-    statement.first_version_column(:previous),
-  )
-}
-
-fn Printed.of_columns(headings: [Heading], current: [Cell], previous: [Cell]) -> Printed {
+pub fn Printed.of_columns(headings: [Heading], current: [Cell], previous: [Cell]) -> Printed {
   proved require current.size == headings.size and previous.size == headings.size
   proved require headings.all_distinct(each => each.id)
   claim every at, each in headings {

@@ -14,6 +14,7 @@ import system
 import ./change_note
 import ./edition { Edition, Printed }
 import ./figures { Figures }
+import ./first_version
 import ./outline { Outline }
 import ./printing
 import ./statement { Statement }
@@ -105,7 +106,7 @@ Damaged is Shown {
 pub fn load(folder: Path, number: Int) -> Edition {
   reader = Reader.open(folder, number)
   statement = Statement.new(reader.outline(), reader.figures())
-  printed = reader.printed() else Printed.of_first_version(statement)
+  printed = reader.printed() else first_version.printed(statement)
   if not printed.covers(statement) {
     fail reader.damaged(:printed, "its headings aren't those of the outline")
   }

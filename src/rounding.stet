@@ -76,7 +76,7 @@ pub spec fn is_exactly_added_up(cells: [Cell]) -> Bool {
   }
 }
 
-spec fn pages_add_up(cells: [Cell]) -> Bool {
+pub spec fn pages_add_up(cells: [Cell]) -> Bool {
   every at, cell in cells {
     if cell.depth == 0 { cell.rounded == rounded_under(cells, at) }
   }
@@ -141,8 +141,7 @@ pub fn total_under(cells: [Cell], parent: Size?) -> Money {
   Money.units(cells.sum(cell => if cell.parent == parent { cell.exact.units } else { 0 }))
 }
 
-// Without `keeps_balance`, a page is rounded as any subtotal is.
-pub fn round(edit cells: List<Cell>, keeps_balance: Bool = true) {
+pub fn round(edit cells: List<Cell>) {
   proved require is_in_reading_order(cells) and is_exactly_added_up(cells)
   proved require is_within_limit(cells)
   claim never panics
@@ -151,18 +150,18 @@ pub fn round(edit cells: List<Cell>, keeps_balance: Bool = true) {
   claim every cell in cells { is_close(cell.rounded, cell.exact.units) }
   claim every at in 0..cells.size { is_settled(cells, at) }
   claim is_close(rounded_under(cells, none), exact_under(old cells, none))
-  claim if keeps_balance { runs_balance(cells, uncarried) }
+  claim runs_balance(cells, uncarried)
 
-  round_by_page(edit cells, keeps_balance)
+  round_by_page(edit cells)
   proof same_limits(cells, old cells)
-  if keeps_balance and not is_balanced(cells, uncarried) { round_by_running_total(edit cells) }
+  if not is_balanced(cells, uncarried) { round_by_running_total(edit cells) }
   spec settled = cells
   share_out_sections(edit cells)
   proof same_sections_balance(cells, settled)
 }
 
 // Settles the pages and their sections, and leaves every other cell at its nearest.
-fn round_by_page(edit cells: List<Cell>, keeps_balance: Bool) {
+fn round_by_page(edit cells: List<Cell>) {
   proved require is_in_reading_order(cells) and is_exactly_added_up(cells)
   proved require is_within_limit(cells)
   claim never panics
@@ -170,6 +169,28 @@ fn round_by_page(edit cells: List<Cell>, keeps_balance: Bool) {
   claim same_amounts(cells, old cells)
   claim every cell in cells { is_close(cell.rounded, cell.exact.units) }
   claim pages_add_up(cells)
+  claim is_close(rounded_under(cells, none), exact_under(old cells, none))
+
+  round_pages(edit cells)
+  for at in 0..cells.size {
+    invariant same_amounts(cells, old cells)
+    invariant every done in 0..at {
+      if cells[done].depth == 0 { cells[done].rounded == rounded_under(cells, done) }
+    }
+
+    if cells[at].depth > 0 { continue }
+    proof same_volume(cells, old cells, at)
+    share_out_page(edit cells, at, cells[at].rounded)
+  }
+}
+
+// Makes the pages meet the grand total, and leaves every other cell at its nearest.
+pub fn round_pages(edit cells: List<Cell>) {
+  proved require is_within_limit(cells)
+  claim never panics
+  claim terminates
+  claim same_amounts(cells, old cells)
+  claim every cell in cells { is_close(cell.rounded, cell.exact.units) }
   claim is_close(rounded_under(cells, none), exact_under(old cells, none))
 
   proof each_is_within_limit(cells)
@@ -180,24 +201,10 @@ fn round_by_page(edit cells: List<Cell>, keeps_balance: Bool) {
 
   proof same_volume(cells, old cells, none)
   share_out(edit cells, none, nearest(total_under(cells, none)))
-  for at in 0..cells.size {
-    invariant same_amounts(cells, old cells)
-    invariant every done in 0..at {
-      if cells[done].depth == 0 { cells[done].rounded == rounded_under(cells, done) }
-    }
-
-    if cells[at].depth > 0 { continue }
-    proof same_volume(cells, old cells, at)
-    if keeps_balance {
-      share_out_page(edit cells, at, cells[at].rounded)
-    } else {
-      share_out(edit cells, at, cells[at].rounded)
-    }
-  }
 }
 
 // Makes all that's beneath the sections meet them.
-fn share_out_sections(edit cells: List<Cell>) {
+pub fn share_out_sections(edit cells: List<Cell>) {
   proved require is_in_reading_order(cells) and is_exactly_added_up(cells)
   proved require is_within_limit(cells)
   proved require every cell in cells { is_close(cell.rounded, cell.exact.units) }
@@ -342,7 +349,7 @@ fn share_out_between(edit cells: List<Cell>, start: Size, end: Size, page: Size,
 }
 
 // Changes the parts of `parent` by one each until they come to `total`.
-fn share_out(edit cells: [Cell], parent: Size?, total: Int) {
+pub fn share_out(edit cells: [Cell], parent: Size?, total: Int) {
   proved require is_close(total, exact_under(cells, parent))
   proved require every cell in cells { is_close(cell.rounded, cell.exact.units) }
   proved require volume_under(cells, parent) <= max_volume.units

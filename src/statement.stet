@@ -54,18 +54,6 @@ pub fn Statement.balance(self, at: Size, year: Year) -> Money {
   if each.positive_side is :credit and each.kind is not :page { -exact } else { exact }
 }
 
-// The column as this program's first version rounded it, when any section of a page could give way.
-pub fn Statement.first_version_column(self, year: Year) -> List<Cell> {
-  claim result.size == @outline.headings.size
-
-  var cells = exact_column(@outline, @figures.all, year)
-  proof rounding.each_is_within_limit(cells)
-  proof follows_outline(cells, @outline)
-  rounding.round(edit cells, keeps_balance: false)
-  turn_signs(edit cells, @outline.headings)
-  cells
-}
-
 pub fn Statement.unplaced(self) -> List<Figure> {
   claim every figure in @figures.all {
     result.has(figure) == (@outline.placement(figure.account) is none)
@@ -310,7 +298,7 @@ fn printed_column(outline: Outline, figures: [Figure], year: Year) -> List<Cell>
 }
 
 // One year's true values, with debits positive.
-fn exact_column(outline: Outline, figures: [Figure], year: Year) -> List<Cell> {
+pub fn exact_column(outline: Outline, figures: [Figure], year: Year) -> List<Cell> {
   proved require volume(figures, year) <= max_volume.units
   claim never panics
   claim terminates
@@ -398,7 +386,7 @@ fn count(edit cells: List<Cell>, line: Size, amount: Money) {
   }
 }
 
-fn turn_signs(edit cells: List<Cell>, headings: [Heading]) {
+pub fn turn_signs(edit cells: List<Cell>, headings: [Heading]) {
   proved require cells.size == headings.size
   proved require every at, cell in cells {
     cell.exact.units.abs() <= max_volume.units

@@ -41,7 +41,7 @@ pub proof fn each_is_within_limit(cells: [Cell]) {
   claim every cell in cells { cell.exact.units.abs() <= max_volume.units }
 }
 
-proof fn same_volume(a: [Cell], b: [Cell], parent: Size?) {
+pub proof fn same_volume(a: [Cell], b: [Cell], parent: Size?) {
   require same_amounts(a, b)
   claim volume_under(a, parent) == volume_under(b, parent)
 }

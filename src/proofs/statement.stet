@@ -168,7 +168,7 @@ proof fn volume_grows(figures: [Figure], done: Size, year: Year) {
     <= volume(figures, year)
 }
 
-proof fn follows_outline(cells: [Cell], outline: Outline) {
+pub proof fn follows_outline(cells: [Cell], outline: Outline) {
   require mirrors(cells, outline.headings)
   claim rounding.is_in_reading_order(cells)
 }
