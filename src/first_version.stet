@@ -44,10 +44,10 @@ fn round(edit cells: List<Cell>) {
   for at in 0..cells.size {
     invariant same_amounts(cells, old cells)
     invariant every done in 0..at {
-      if cells[done].depth == 0 { cells[done].rounded == rounded_under(cells, done) }
+      if cells[done].level == 0 { cells[done].rounded == rounded_under(cells, done) }
     }
 
-    if cells[at].depth > 0 { continue }
+    if cells[at].level > 0 { continue }
     proof rounding.same_volume(cells, old cells, at)
     rounding.share_out(edit cells, at, cells[at].rounded)
   }

@@ -14,10 +14,12 @@ part rounding/pins, rounding/runs, proofs/pins, proofs/rounding, proofs/runs
 
 const cents_per_unit = 100_000
 
+// A cell's level is the number of steps that its amount takes to reach a page, as `carry.levels`
+// counts them. So it's 1 for a section, unless that's carried.
 pub data Cell {
-  parent: Size?,  // the subtotal or line that it's part of, or none at the top
-  depth: Size,    // 0 for a page, and 1 for a section that isn't carried
-  is_subtotal: Bool,
+  parent: Size?,  // the heading that counts it, or none for a page
+  level: Size,
+  is_sum_of_parts: Bool,  // true of all but a line, which may have figures of its own
   exact: Money,
   rounded: Int = 0,
 }
@@ -55,30 +57,30 @@ pub spec fn is_close(thousands: Int, cents: Int) -> Bool {
   -100_000 < thousands * 100_000 - cents < 100_000
 }
 
-// The cells at the top are pages, and any other is one deeper than its parent. A page's parts come
-// after it, and before the next page.
+// The cells at the top are pages, and any other's level is one more than its parent's. A page's
+// parts come after it, and before the next page.
 pub spec fn is_in_reading_order(cells: [Cell]) -> Bool {
   every at, cell in cells {
     if cell.parent is some(parent) {
       parent < cells.size
-        and cell.depth == cells[parent].depth + 1
-        and (cell.depth > 1
-          or (parent < at and every between in parent + 1..at { cells[between].depth > 0 }))
+        and cell.level == cells[parent].level + 1
+        and (cell.level > 1
+          or (parent < at and every between in parent + 1..at { cells[between].level > 0 }))
     } else {
-      cell.depth == 0 and cell.is_subtotal
+      cell.level == 0 and cell.is_sum_of_parts
     }
   }
 }
 
 pub spec fn is_exactly_added_up(cells: [Cell]) -> Bool {
   every at, cell in cells {
-    if cell.is_subtotal { cell.exact.units == exact_under(cells, at) }
+    if cell.is_sum_of_parts { cell.exact.units == exact_under(cells, at) }
   }
 }
 
 pub spec fn pages_add_up(cells: [Cell]) -> Bool {
   every at, cell in cells {
-    if cell.depth == 0 { cell.rounded == rounded_under(cells, at) }
+    if cell.level == 0 { cell.rounded == rounded_under(cells, at) }
   }
 }
 
@@ -92,7 +94,7 @@ pub spec fn meets_own_figures(cells: [Cell], line: Size) -> Bool {
 pub spec fn is_settled(cells: [Cell], at: Size) -> Bool {
   require at < cells.size
 
-  if cells[at].is_subtotal {
+  if cells[at].is_sum_of_parts {
     cells[at].rounded == rounded_under(cells, at)
   } else {
     meets_own_figures(cells, at) and runs_balance(cells, :parts_of(at))
@@ -110,8 +112,8 @@ spec fn stays_balanced(cells: [Cell], parent: Size?) -> Bool {
 pub spec fn same_amounts(a: [Cell], b: [Cell]) -> Bool {
   a.size == b.size and every at in 0..a.size {
     a[at].parent == b[at].parent
-      and a[at].depth == b[at].depth
-      and a[at].is_subtotal == b[at].is_subtotal
+      and a[at].level == b[at].level
+      and a[at].is_sum_of_parts == b[at].is_sum_of_parts
       and a[at].exact == b[at].exact
   }
 }
@@ -175,10 +177,10 @@ fn round_by_page(edit cells: List<Cell>) {
   for at in 0..cells.size {
     invariant same_amounts(cells, old cells)
     invariant every done in 0..at {
-      if cells[done].depth == 0 { cells[done].rounded == rounded_under(cells, done) }
+      if cells[done].level == 0 { cells[done].rounded == rounded_under(cells, done) }
     }
 
-    if cells[at].depth > 0 { continue }
+    if cells[at].level > 0 { continue }
     proof same_volume(cells, old cells, at)
     share_out_page(edit cells, at, cells[at].rounded)
   }
@@ -216,25 +218,25 @@ pub fn share_out_sections(edit cells: List<Cell>) {
   claim every at in 0..cells.size { is_settled(cells, at) }
   claim rounded_under(cells, none) == rounded_under(old cells, none)
   claim every at, cell in cells {
-    if cell.depth <= 1 { cell.rounded == (old cells)[at].rounded }
+    if cell.level <= 1 { cell.rounded == (old cells)[at].rounded }
   }
 
   // A cell is settled before its parts are, so those that are done stay settled.
-  order = shallowest_first(cells)
+  order = in_order_of_level(cells)
   for count, at in order {
     invariant same_amounts(cells, old cells) and pages_add_up(cells)
     invariant every cell in cells { is_close(cell.rounded, cell.exact.units) }
     invariant every done in order[..count] { is_settled(cells, done) }
     invariant every index, cell in cells {
-      if cell.depth <= 1 { cell.rounded == (old cells)[index].rounded }
+      if cell.level <= 1 { cell.rounded == (old cells)[index].rounded }
     }
 
     invariant rounded_under(cells, none) == rounded_under(old cells, none)
 
-    if cells[at].depth == 0 { continue }
+    if cells[at].level == 0 { continue }
     spec before = cells
     proof same_limits(cells, old cells)
-    if cells[at].is_subtotal {
+    if cells[at].is_sum_of_parts {
       share_out(edit cells, at, cells[at].rounded)
     } else {
       share_out_line(edit cells, at)
@@ -244,16 +246,16 @@ pub fn share_out_sections(edit cells: List<Cell>) {
   }
 }
 
-// The positions of all the cells, in order of depth.
-fn shallowest_first(cells: [Cell]) -> List<Size> {
+// The positions of all the cells, from the pages down.
+fn in_order_of_level(cells: [Cell]) -> List<Size> {
   claim never panics
   claim every at in result { at < cells.size }
   claim every at in 0..cells.size { result.has(at) }
   claim every count, at in result {
-    every done in result[..count] { cells[done].depth <= cells[at].depth }
+    every done in result[..count] { cells[done].level <= cells[at].level }
   }
 
-  List.filled_by(cells.size, at => Size(at)).sorted_by(at => cells[at].depth)
+  List.filled_by(cells.size, at => Size(at)).sorted_by(at => cells[at].level)
 }
 
 // Makes the sections that are carried to a line, and its own figures, meet it.
@@ -272,7 +274,7 @@ fn share_out_line(edit cells: List<Cell>, line: Size) {
   section = cells.first_where(cell => cell.parent == line) else return
 
   own = cells[line].exact - total_under(cells, line)
-  cells.push(Cell { ..section, is_subtotal: false, exact: own, rounded: nearest(own) })
+  cells.push(Cell { ..section, is_sum_of_parts: false, exact: own, rounded: nearest(own) })
   share_out(edit cells, line, cells[line].rounded)
   spec with_own = cells
   _ = cells.pop()

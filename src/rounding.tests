@@ -1,8 +1,10 @@
 // Returns the rounded subtotal of these amounts, followed by its rounded lines.
 fn rounded_with_total(amounts: [Money]) -> List<Int> {
-  var cells: List<Cell> = [Cell { parent: none, depth: 0, is_subtotal: true, exact: amounts.sum() }]
+  var cells: List<Cell> = [
+    Cell { parent: none, level: 0, is_sum_of_parts: true, exact: amounts.sum() },
+  ]
   for exact in amounts {
-    cells.push(Cell { parent: 0, depth: 1, is_subtotal: false, exact })
+    cells.push(Cell { parent: 0, level: 1, is_sum_of_parts: false, exact })
   }
 
   round(edit cells)
@@ -30,12 +32,12 @@ test "a tie goes to the earlier line, and a whole thousand never moves" {
 
 test "a subtotal that gives way passes that on to its lines" {
   var cells: List<Cell> = [
-    Cell { parent: none, depth: 0, is_subtotal: true, exact: 0 },
-    Cell { parent: 0, depth: 1, is_subtotal: true, exact: 1400 },
-    Cell { parent: 1, depth: 2, is_subtotal: false, exact: 1100 },
-    Cell { parent: 1, depth: 2, is_subtotal: false, exact: 300 },
-    Cell { parent: 0, depth: 1, is_subtotal: false, exact: 1300 },
-    Cell { parent: 0, depth: 1, is_subtotal: false, exact: -2700 },
+    Cell { parent: none, level: 0, is_sum_of_parts: true, exact: 0 },
+    Cell { parent: 0, level: 1, is_sum_of_parts: true, exact: 1400 },
+    Cell { parent: 1, level: 2, is_sum_of_parts: false, exact: 1100 },
+    Cell { parent: 1, level: 2, is_sum_of_parts: false, exact: 300 },
+    Cell { parent: 0, level: 1, is_sum_of_parts: false, exact: 1300 },
+    Cell { parent: 0, level: 1, is_sum_of_parts: false, exact: -2700 },
   ]
   round(edit cells)
   expect cells.map(cell => cell.rounded) == [0, 2, 1, 1, 1, -3]

@@ -262,8 +262,8 @@ spec fn signed(heading: Heading, number: Int) -> Int {
 spec fn mirrors(cells: [Cell], headings: [Heading]) -> Bool {
   cells.size == headings.size and every at, cell in cells {
     cell.parent == carry.counted_in(headings, at)
-      and cell.depth == (if cell.parent is some(parent) { cells[parent].depth + 1 } else { 0 })
-      and cell.is_subtotal == (headings[at].kind is not :line)
+      and cell.level == (if cell.parent is some(parent) { cells[parent].level + 1 } else { 0 })
+      and cell.is_sum_of_parts == (headings[at].kind is not :line)
   }
 }
 
@@ -348,8 +348,8 @@ fn empty_cells(outline: Outline) -> List<Cell> {
   levels = carry.levels(headings) else panic("an outline has no loop")
   List.filled_by(headings.size, at => Cell {
     parent: carry.counted_in(headings, at),
-    depth: levels[at],
-    is_subtotal: headings[at].kind is not :line,
+    level: levels[at],
+    is_sum_of_parts: headings[at].kind is not :line,
     exact: 0,
   })
 }
@@ -377,7 +377,7 @@ fn count(edit cells: List<Cell>, line: Size, amount: Money) {
   while next is some(at) {
     invariant same_shape(cells, old cells)
       and is_counted_up_to(cells, old cells, line, next, amount.units)
-    decreases if next is some(pending) { cells[pending].depth + 1 } else { 0 }
+    decreases if next is some(pending) { cells[pending].level + 1 } else { 0 }
 
     spec before = cells
     cells[at].exact += amount

@@ -76,7 +76,7 @@ fn printed_sections(pages: [List<(Text, Int)>], year: Year) -> List<Int> {
   }
 
   statement = Statement.new(outline, figures_of(rows))
-  statement.column(year).filter(cell => not cell.is_subtotal).map(cell => cell.rounded)
+  statement.column(year).filter(cell => not cell.is_sum_of_parts).map(cell => cell.rounded)
 }
 
 const pledges: (Text, Int) = ("Pledges", 300)
@@ -299,7 +299,7 @@ test "a line's parts keep their shares unless that unbalances a run, and credits
 fn open_year_with(pins: [Str], year: Year) -> List<Int> {
   open_books(with_pins(carried_outline(), pins))
     .column(year)
-    .filter(cell => cell.depth > 0)
+    .filter(cell => cell.level > 0)
     .map(cell => cell.rounded)
 }
 
@@ -321,7 +321,7 @@ fn printed_with(pins: [Str], amounts: [Int], first_page: Str, second_page: Str =
   }
 
   statement = Statement.new(with_pins(outline, pins), figures_of(rows))
-  statement.current.filter(cell => cell.depth > 0).map(cell => cell.rounded)
+  statement.current.filter(cell => cell.level > 0).map(cell => cell.rounded)
 }
 
 test "a pinned half goes away from zero" {

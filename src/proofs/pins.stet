@@ -15,8 +15,8 @@ spec fn distance(cells: [Cell], group: Group, keeps_runs: Bool) -> Int {
 
 spec fn is_of_sections(cells: [Cell], group: Group) -> Bool {
   match group {
-    :at_depth(depth) => depth == 1
-    :parts_of(parent) => parent < cells.size and not cells[parent].is_subtotal
+    :at_level(level) => level == 1
+    :parts_of(parent) => parent < cells.size and not cells[parent].is_sum_of_parts
   }
 }
 
@@ -60,7 +60,7 @@ spec fn is_place_of(place: Place, cells: [Cell], at: Size) -> Bool {
   at < cells.size
     and place.from == point_at(cells, cells[at].group(), at)
     and place.to == point_at(cells, cells[at].group(), at + 1)
-    and if cells[at].depth == 0 {
+    and if cells[at].level == 0 {
       place.parts_from == point_at(cells, uncarried, at)
         and place.parts_to == point_at(cells, uncarried, page_end(cells, at + 1))
     } else {
@@ -128,7 +128,7 @@ proof fn parts_follow(now: [Cell], was: [Cell], shifts: Shifts, at: Size, place:
   claim rounded_under(now, at)
     == rounded_under(was, at) + shifts.of(place.parts_to) - shifts.of(place.parts_from)
 
-  if was[at].depth == 0 {
+  if was[at].level == 0 {
     spec end = page_end(was, at + 1)
     page_is_a_run(was, at, end)
     page_is_a_run(now, at, end)
@@ -157,14 +157,14 @@ proof fn stays_settled(now: [Cell], was: [Cell], shifts: Shifts, at: Size, place
 
   parts_follow(now, was, shifts, at, place)
   same_own_cents(now, was)
-  if not was[at].is_subtotal { runs_still_balance(now, was, shifts, :parts_of(at)) }
+  if not was[at].is_sum_of_parts { runs_still_balance(now, was, shifts, :parts_of(at)) }
 }
 
 // The amount is what the cell comes to beyond its parts.
 spec fn is_own_part(own: Cell, cells: [Cell], at: Size) -> Bool {
   at < cells.size
     and own.parent == at
-    and own.depth > 0
+    and own.level > 0
     and own.exact.units == own_cents(cells, at)
     and own.rounded == cells[at].rounded - rounded_under(cells, at)
     and is_in_range(own)
@@ -179,7 +179,7 @@ spec fn is_span_of(span: Span, amount: Cell, from: Size, to: Size) -> Bool {
     and span.to == to
     and span.number == amount.rounded
     and span.least <= span.number <= span.most
-    and (amount.depth == 0
+    and (amount.level == 0
       or (is_close(span.least, amount.exact.units) and is_close(span.most, amount.exact.units)))
 }
 
@@ -224,11 +224,11 @@ spec fn Place.fits(self, cell_count: Int) -> Bool {
   max(max(@from, @to), max(@parts_from, @parts_to)) <= 2 * cell_count
 }
 
-// So no depth is as large as the number of cells.
-proof fn has_a_cell_at_each_depth(cells: [Cell], at: Size) {
+// So no level is as large as the number of cells.
+proof fn has_a_cell_at_each_level(cells: [Cell], at: Size) {
   require at < cells.size and is_in_reading_order(cells)
-  claim cells[at].depth < cells.count(cell => cell.depth <= cells[at].depth)
-  decreases cells[at].depth
+  claim cells[at].level < cells.count(cell => cell.level <= cells[at].level)
+  decreases cells[at].level
 
-  if cells[at].parent is some(parent) { has_a_cell_at_each_depth(cells, parent) }
+  if cells[at].parent is some(parent) { has_a_cell_at_each_level(cells, parent) }
 }

@@ -16,7 +16,7 @@ proof fn same_group_totals(a: [Cell], b: [Cell], group: Group) {
 proof fn same_sections_balance(a: [Cell], b: [Cell]) {
   require same_amounts(a, b)
   require every at, cell in a {
-    if cell.depth == 1 { cell.rounded == b[at].rounded }
+    if cell.level == 1 { cell.rounded == b[at].rounded }
   }
 
   claim if runs_balance(b, uncarried) { runs_balance(a, uncarried) }
@@ -37,18 +37,18 @@ proof fn same_group_tracks(a: [Cell], b: [Cell], group: Group, half: Int) {
 spec fn page_end(cells: [Cell], from: Int) -> Int {
   require 0 <= from <= cells.size
   claim from <= result <= cells.size
-  claim result == cells.size or cells[result].depth == 0
-  claim every at in from..result { cells[at].depth > 0 }
+  claim result == cells.size or cells[result].level == 0
+  claim every at in from..result { cells[at].level > 0 }
   decreases cells.size - from
 
-  if from == cells.size or cells[from].depth == 0 { from } else { page_end(cells, from + 1) }
+  if from == cells.size or cells[from].level == 0 { from } else { page_end(cells, from + 1) }
 }
 
 // A page's parts are the sections from there to the next page.
 proof fn page_is_a_run(cells: [Cell], page: Size, end: Size) {
-  require is_in_reading_order(cells) and page < end <= cells.size and cells[page].depth == 0
-  require every at in page + 1..end { cells[at].depth > 0 }
-  require end == cells.size or cells[end].depth == 0
+  require is_in_reading_order(cells) and page < end <= cells.size and cells[page].level == 0
+  require every at in page + 1..end { cells[at].level > 0 }
+  require end == cells.size or cells[end].level == 0
   claim exact_in(cells[..end], uncarried)
     == exact_in(cells[..page], uncarried) + exact_under(cells, page)
   claim rounded_in(cells[..end], uncarried)
@@ -58,17 +58,17 @@ proof fn page_is_a_run(cells: [Cell], page: Size, end: Size) {
 
   // This is what reading order gives, and the rest is adding up.
   prove every at, cell in cells {
-    (cell.parent == page) == (page < at < end and cell.depth == 1)
+    (cell.parent == page) == (page < at < end and cell.level == 1)
   }
 
   parts_so_far(cells, page, end, cells.size)
 }
 
 proof fn parts_so_far(cells: [Cell], page: Size, end: Size, count: Size) {
-  require page < end <= cells.size and page < count <= cells.size and cells[page].depth == 0
-  require every at in page + 1..end { cells[at].depth > 0 }
+  require page < end <= cells.size and page < count <= cells.size and cells[page].level == 0
+  require every at in page + 1..end { cells[at].level > 0 }
   require every at, cell in cells {
-    (cell.parent == page) == (page < at < end and cell.depth == 1)
+    (cell.parent == page) == (page < at < end and cell.level == 1)
   }
 
   spec stop = min(count, end)
@@ -85,11 +85,11 @@ proof fn parts_so_far(cells: [Cell], page: Size, end: Size, count: Size) {
 // Between two pages, the pages so far come to the sections so far.
 proof fn pages_meet_sections(cells: [Cell], end: Size) {
   require is_in_reading_order(cells) and is_exactly_added_up(cells) and end <= cells.size
-  require end == cells.size or cells[end].depth == 0
+  require end == cells.size or cells[end].level == 0
   claim exact_in(cells[..end], pages) == exact_in(cells[..end], uncarried)
   decreases end
 
-  if cells[..end].find_last_where(cell => cell.depth == 0) is some(page) {
+  if cells[..end].find_last_where(cell => cell.level == 0) is some(page) {
     pages_meet_sections(cells, page)
     page_is_a_run(cells, page, end)
   }
@@ -98,7 +98,7 @@ proof fn pages_meet_sections(cells: [Cell], end: Size) {
 proof fn page_adds_up(cells: [Cell], half: Int, page: Size) {
   require is_in_reading_order(cells) and is_exactly_added_up(cells)
   require tracks(cells, pages, half) and tracks(cells, uncarried, half)
-  require page < cells.size and cells[page].depth == 0
+  require page < cells.size and cells[page].level == 0
   claim cells[page].rounded == rounded_under(cells, page)
 
   spec end = page_end(cells, page + 1)
@@ -113,7 +113,7 @@ proof fn tracking_adds_up(cells: [Cell], half: Int) {
   claim is_close(rounded_under(cells, none), exact_under(cells, none))
 
   prove every at, cell in cells {
-    if cell.depth == 0 { cell.rounded == rounded_under(cells, at) }
+    if cell.level == 0 { cell.rounded == rounded_under(cells, at) }
   } by {
     page_adds_up(cells, half, at)
   }

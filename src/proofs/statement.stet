@@ -4,8 +4,8 @@ part of statement
 spec fn is_turned(turned: [Cell], cells: [Cell], headings: [Heading]) -> Bool {
   turned.size == cells.size and cells.size == headings.size and every at, cell in cells {
     turned[at].parent == cell.parent
-      and turned[at].depth == cell.depth
-      and turned[at].is_subtotal == cell.is_subtotal
+      and turned[at].level == cell.level
+      and turned[at].is_sum_of_parts == cell.is_sum_of_parts
       and turned[at].exact.units == signed(headings[at], cell.exact.units)
       and turned[at].rounded == signed(headings[at], cell.rounded)
   }
@@ -67,18 +67,18 @@ proof fn turning_keeps_sums(turned: [Cell], cells: [Cell], outline: Outline, par
 spec fn same_shape(a: [Cell], b: [Cell]) -> Bool {
   a.size == b.size and every at in 0..a.size {
     a[at].parent == b[at].parent
-      and a[at].depth == b[at].depth
-      and a[at].is_subtotal == b[at].is_subtotal
+      and a[at].level == b[at].level
+      and a[at].is_sum_of_parts == b[at].is_sum_of_parts
   }
 }
 
-// The cells before `next` are those that are deeper than it, or all of them if it's none.
+// The cells before `next` are those at its level or below, or all of them if it's none.
 spec fn is_before(cells: [Cell], at: Size?, next: Size?) -> Bool {
   if next is some(pending) {
     at is some(done)
       and done < cells.size
       and pending < cells.size
-      and cells[done].depth >= cells[pending].depth
+      and cells[done].level >= cells[pending].level
   } else {
     true
   }
@@ -90,9 +90,9 @@ spec fn is_counted_up_to(cells: [Cell], was: [Cell], line: Size, next: Size?, ce
     and line < cells.size
     and (if next is some(pending) {
       pending < cells.size
-        and (pending == line or was[pending].depth < was[line].depth)
+        and (pending == line or was[pending].level < was[line].level)
         and every at, cell in was {
-          if cell.depth <= was[pending].depth { cells[at].exact == cell.exact }
+          if cell.level <= was[pending].level { cells[at].exact == cell.exact }
         }
     })
     and exact_under(cells, none) == exact_under(was, none) + (if next is none { cents } else { 0 })
@@ -240,7 +240,7 @@ proof fn turned_nets(turned: [Cell], cells: [Cell], headings: [Heading], page: S
 proof fn turned_column_adds_up(turned: [Cell], cells: [Cell], outline: Outline) {
   require is_turned(turned, cells, outline.headings) and mirrors(cells, outline.headings)
   require every at, cell in cells {
-    if cell.is_subtotal {
+    if cell.is_sum_of_parts {
       cell.exact.units == exact_under(cells, at) and cell.rounded == rounded_under(cells, at)
     }
   }
@@ -304,5 +304,5 @@ proof fn one_part_is_all(cells: [Cell], headings: [Heading], parent: Size, only:
 
 proof fn pages_are_at_the_top(cells: [Cell], outline: Outline) {
   require mirrors(cells, outline.headings)
-  claim every at, cell in cells { (cell.depth == 0) == (outline.headings[at].kind is :page) }
+  claim every at, cell in cells { (cell.level == 0) == (outline.headings[at].kind is :page) }
 }

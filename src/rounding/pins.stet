@@ -13,7 +13,7 @@ pub fn Cell.is_nearest(self) -> Bool {
 
 // These are the rules that a pin has to give way to.
 pub spec fn keeps_rules(cells: [Cell]) -> Bool {
-  (every cell in cells { cell.depth == 0 or is_close(cell.rounded, cell.exact.units) })
+  (every cell in cells { cell.level == 0 or is_close(cell.rounded, cell.exact.units) })
     and (every at in 0..cells.size { is_settled(cells, at) })
     and runs_balance(cells, uncarried)
 }
@@ -62,11 +62,11 @@ fn own_figures(cells: [Cell], at: Size) -> Cell {
   claim never panics
   claim is_own_part(result, cells, at)
 
-  proof has_a_cell_at_each_depth(cells, at)
+  proof has_a_cell_at_each_level(cells, at)
   Cell {
     parent: at,
-    depth: cells[at].depth + 1,
-    is_subtotal: false,
+    level: cells[at].level + 1,
+    is_sum_of_parts: false,
     exact: cells[at].exact - total_under(cells, at),
     rounded: cells[at].rounded - printed_under(cells, at),
   }
@@ -80,7 +80,7 @@ fn grand_total(cells: [Cell]) -> Cell {
   claim result.parent is none and is_in_range(result)
 
   exact = total_under(cells, none)
-  Cell { parent: none, depth: 0, is_subtotal: true, exact, rounded: printed_under(cells, none) }
+  Cell { parent: none, level: 0, is_sum_of_parts: true, exact, rounded: printed_under(cells, none) }
 }
 
 fn printed_under(cells: [Cell], parent: Size?) -> Int {
@@ -106,7 +106,7 @@ fn goals(amounts: [Cell], pinned: [Size]) -> List<Goal> {
   claim every goal in result { goal.span < amounts.size and goal.least <= goal.most }
 
   positions = List.filled_by(amounts.size, at => Size(at))
-  top_down = positions.sorted_by(at => (amounts[at].depth, readiness(amounts[at], at)))
+  top_down = positions.sorted_by(at => (amounts[at].level, readiness(amounts[at], at)))
   var has_pin = List.filled(amounts.size, false)
   for at in pinned { has_pin[at] = true }
   for at in top_down.reversed() {
@@ -115,8 +115,8 @@ fn goals(amounts: [Cell], pinned: [Size]) -> List<Goal> {
 
   at_nearest = amounts.map(amount => Cell { ..amount, rounded: nearest(amount.exact) })
   pins = pinned.sorted_by(at => readiness(at_nearest[at], at))
-  totals = top_down.filter(at => has_pin[at] and amounts[at].depth > 0)
-  unprinted = positions.filter(at => amounts[at].depth == 0)
+  totals = top_down.filter(at => has_pin[at] and amounts[at].level > 0)
+  unprinted = positions.filter(at => amounts[at].level == 0)
 
   pins.map(at => keep(at_nearest, at))
     + totals.map(at => keep(amounts, at))
@@ -169,7 +169,7 @@ fn span_of(amount: Cell, from: Size, to: Size) -> Span {
   proved require is_in_range(amount)
   claim is_span_of(result, amount, from, to)
 
-  if amount.depth == 0 {
+  if amount.level == 0 {
     Span { from, to, number: amount.rounded, least: Int.min_value(), most: Int.max_value() }
   } else {
     Span { from, to, number: amount.rounded, least: amount.floor(), most: amount.ceil() }
@@ -186,7 +186,7 @@ fn place_of(cells: [Cell], at: Size) -> Place {
   claim is_place_of(result, cells, at) and result.fits(cells.size)
 
   group = cells[at].group()
-  (parts, start, end) = if cells[at].depth == 0 {
+  (parts, start, end) = if cells[at].level == 0 {
     (uncarried, at, next_page(cells, at))
   } else {
     (Group.parts_of(at), 0, cells.size)
@@ -201,7 +201,7 @@ fn place_of(cells: [Cell], at: Size) -> Place {
 }
 
 fn Cell.group(self) -> Group {
-  if @depth > 1 and @parent is some(parent) { :parts_of(parent) } else { :at_depth(@depth) }
+  if @level > 1 and @parent is some(parent) { :parts_of(parent) } else { :at_level(@level) }
 }
 
 // Where the next page begins, or else the end.
@@ -210,7 +210,7 @@ fn next_page(cells: [Cell], page: Size) -> Size {
   claim result == page_end(cells, page + 1)
 
   var end = page + 1
-  while end < cells.size and cells[end].depth > 0 { end += 1 }
+  while end < cells.size and cells[end].level > 0 { end += 1 }
   end
 }
 
@@ -245,7 +245,7 @@ fn point(cells: [Cell], group: Group, end: Size) -> Size {
 // Says whether the group is of sections, whose runs have to balance.
 fn has_runs(cells: [Cell], group: Group) -> Bool {
   match group {
-    :at_depth(depth) => depth == 1
-    :parts_of(parent) => not cells[parent].is_subtotal
+    :at_level(level) => level == 1
+    :parts_of(parent) => not cells[parent].is_sum_of_parts
   }
 }

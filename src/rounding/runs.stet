@@ -3,14 +3,14 @@
 part of rounding
 
 // Cells that have a running total, in reading order.
-pub type Group = at_depth(Size) | parts_of(Size)
+pub type Group = at_level(Size) | parts_of(Size)
 
-const pages: Group = :at_depth(0)
-pub const uncarried: Group = :at_depth(1)
+const pages: Group = :at_level(0)
+pub const uncarried: Group = :at_level(1)
 
 pub fn Cell.is_in(self, group: Group) -> Bool {
   match group {
-    :at_depth(depth) => @depth == depth
+    :at_level(level) => @level == level
     :parts_of(line) => @parent == line
   }
 }
@@ -81,9 +81,9 @@ fn round_by_running_total(edit cells: List<Cell>) {
 
   half = half_for(cells, uncarried)
   proof each_is_within_limit(cells)
-  carry_remainders(edit cells, pages, half)
+  pass_on_remainders(edit cells, pages, half)
   spec paged = cells
-  carry_remainders(edit cells, uncarried, half)
+  pass_on_remainders(edit cells, uncarried, half)
   proof same_group_tracks(cells, paged, pages, half)
   proof tracking_adds_up(cells, half)
 }
@@ -110,7 +110,7 @@ fn round_carried_by_running_total(edit cells: List<Cell>, line: Size) {
   most = cells[line].rounded - own.floor_div(cents_per_unit)
   half = half_for(cells, :parts_of(line))
     .clamp(fewest * cents_per_unit - carried, (most + 1) * cents_per_unit - carried - 1)
-  carry_remainders(edit cells, :parts_of(line), half)
+  pass_on_remainders(edit cells, :parts_of(line), half)
   proof tracking_parts(cells, line, half)
 
   // This is what the half was moved for. It leaves the own figures one of their two roundings.
@@ -133,7 +133,7 @@ spec fn tracks(cells: [Cell], group: Group, half: Int) -> Bool {
 }
 
 // Rounds the group's cells in order, passing what's left of each on to the next.
-fn carry_remainders(edit cells: List<Cell>, group: Group, half: Int) {
+fn pass_on_remainders(edit cells: List<Cell>, group: Group, half: Int) {
   proved require 0 <= half < cents_per_unit
   proved require every cell in cells {
     cell.exact.units.abs() <= max_volume.units and is_close(cell.rounded, cell.exact.units)
@@ -148,16 +148,16 @@ fn carry_remainders(edit cells: List<Cell>, group: Group, half: Int) {
     if not cell.is_in(group) { cell.rounded == (old cells)[at].rounded }
   }
 
-  var carried = half
+  var remainder = half
   for at in 0..cells.size {
-    invariant same_amounts(cells, old cells) and 0 <= carried < cents_per_unit
-    invariant carried
+    invariant same_amounts(cells, old cells) and 0 <= remainder < cents_per_unit
+    invariant remainder
       == exact_in(cells[..at], group) + half - rounded_in(cells[..at], group) * 100_000
     invariant tracks(cells[..at], group, half)
 
     if not cells[at].is_in(group) { continue }
-    cents = carried + cells[at].exact.units
+    cents = remainder + cells[at].exact.units
     cells[at].rounded = cents.floor_div(cents_per_unit)
-    carried = cents.floor_mod(cents_per_unit)
+    remainder = cents.floor_mod(cents_per_unit)
   }
 }
