@@ -19,6 +19,9 @@ pub data Heading {
   is_pinned: Bool = false,       // it prints its nearest thousand, and others give way instead
 }
 
+// Says whether its numbers are shown with credits positive. A page's net never is.
+pub fn Heading.has_turned_signs(self) -> Bool { @positive_side is :credit and @kind is not :page }
+
 pub table Refusal | message: Str {
   outside_page    | "Everything has to be on a page."
   page_inside     | "A page can't go under anything."

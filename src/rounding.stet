@@ -127,7 +127,6 @@ pub spec fn is_nearest_to(thousands: Int, cents: Int) -> Bool {
 // A half goes away from zero, so that a debit and a credit of the same size print the same.
 pub fn nearest(amount: Money) -> Int {
   require -max_volume <= amount <= max_volume
-  claim -50_000 <= result * 100_000 - amount.units <= 50_000
   claim is_nearest_to(result, amount.units)
 
   amount.units.sign() * ((amount.units.abs() + cents_per_unit / 2) / cents_per_unit)

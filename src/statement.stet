@@ -49,9 +49,8 @@ pub fn Statement.column(self, year: Year) -> [Cell] {
 pub fn Statement.balance(self, at: Size, year: Year) -> Money {
   require at < @outline.headings.size
 
-  each = @outline.headings[at]
   exact = @column(year)[at].exact
-  if each.positive_side is :credit and each.kind is not :page { -exact } else { exact }
+  if @outline.headings[at].has_turned_signs() { -exact } else { exact }
 }
 
 pub fn Statement.unplaced(self) -> List<Figure> {
@@ -397,7 +396,7 @@ pub fn turn_signs(edit cells: List<Cell>, headings: [Heading]) {
   claim is_turned(cells, old cells, headings)
 
   for at in 0..cells.size {
-    if headings[at].positive_side is :credit and headings[at].kind is not :page {
+    if headings[at].has_turned_signs() {
       cells[at].exact = -cells[at].exact
       cells[at].rounded = -cells[at].rounded
     }
