@@ -142,6 +142,30 @@ pub fn total_under(cells: [Cell], parent: Size?) -> Money {
   Money.units(cells.sum(cell => if cell.parent == parent { cell.exact.units } else { 0 }))
 }
 
+fn printed_under(cells: [Cell], parent: Size?) -> Int {
+  proved require volume_under(cells, parent) <= max_volume.units
+  proved require every cell in cells { is_close(cell.rounded, cell.exact.units) }
+  claim never panics
+  claim result == rounded_under(cells, parent)
+
+  proof running_totals_fit(cells, parent)
+  cells.sum(cell => if cell.parent == parent { cell.rounded } else { 0 })
+}
+
+// What a cell comes to beyond its parts, as one more part that's at its nearest. That's zero unless
+// it's a line.
+fn own_figures(cells: [Cell], at: Size) -> Cell {
+  proved require at < cells.size and is_in_reading_order(cells) and is_within_limit(cells)
+  claim never panics
+  claim result.parent == at and result.level > 0 and result.exact.units == own_cents(cells, at)
+  claim is_close(result.rounded, result.exact.units)
+
+  proof has_a_cell_at_each_level(cells, at)
+  exact = cells[at].exact - total_under(cells, at)
+  level = cells[at].level + 1
+  Cell { parent: at, level, is_sum_of_parts: false, exact, rounded: nearest(exact) }
+}
+
 pub fn round(edit cells: List<Cell>) {
   proved require is_in_reading_order(cells) and is_exactly_added_up(cells)
   proved require is_within_limit(cells)
@@ -259,7 +283,7 @@ fn in_order_of_level(cells: [Cell]) -> List<Size> {
 
 // Makes the sections that are carried to a line, and its own figures, meet it.
 fn share_out_line(edit cells: List<Cell>, line: Size) {
-  proved require line < cells.size and cells[line].parent != line and is_within_limit(cells)
+  proved require line < cells.size and is_in_reading_order(cells) and is_within_limit(cells)
   proved require every cell in cells { is_close(cell.rounded, cell.exact.units) }
   claim never panics
   claim terminates
@@ -270,10 +294,10 @@ fn share_out_line(edit cells: List<Cell>, line: Size) {
     if cell.parent != line { cell.rounded == (old cells)[at].rounded }
   }
 
-  section = cells.first_where(cell => cell.parent == line) else return
+  if not cells.any(cell => cell.parent == line) { return }
 
-  own = cells[line].exact - total_under(cells, line)
-  cells.push(Cell { ..section, is_sum_of_parts: false, exact: own, rounded: nearest(own) })
+  // Its own figures are its last part, for as long as it takes to share it out.
+  cells.push(own_figures(cells, line))
   share_out(edit cells, line, cells[line].rounded)
   spec with_own = cells
   _ = cells.pop()
@@ -370,7 +394,7 @@ pub fn share_out(edit cells: [Cell], parent: Size?, total: Int) {
   }
 
   proof running_totals_fit(cells, parent)
-  var gap = total - cells.sum(cell => if cell.parent == parent { cell.rounded } else { 0 })
+  var gap = total - printed_under(cells, parent)
   while gap != 0 {
     invariant gap == total - rounded_under(cells, parent)
     decreases gap.abs()

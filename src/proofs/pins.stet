@@ -223,12 +223,3 @@ proof fn shifting_keeps_rules(
 spec fn Place.fits(self, cell_count: Int) -> Bool {
   max(max(@from, @to), max(@parts_from, @parts_to)) <= 2 * cell_count
 }
-
-// So no level is as large as the number of cells.
-proof fn has_a_cell_at_each_level(cells: [Cell], at: Size) {
-  require at < cells.size and is_in_reading_order(cells)
-  claim cells[at].level < cells.count(cell => cell.level <= cells[at].level)
-  decreases cells[at].level
-
-  if cells[at].parent is some(parent) { has_a_cell_at_each_level(cells, parent) }
-}

@@ -104,3 +104,12 @@ pub proof fn same_shape_and_limits(a: [Cell], b: [Cell]) {
 
   same_limits(a, b)
 }
+
+// So no level is as large as the number of cells.
+proof fn has_a_cell_at_each_level(cells: [Cell], at: Size) {
+  require at < cells.size and is_in_reading_order(cells)
+  claim cells[at].level < cells.count(cell => cell.level <= cells[at].level)
+  decreases cells[at].level
+
+  if cells[at].parent is some(parent) { has_a_cell_at_each_level(cells, parent) }
+}

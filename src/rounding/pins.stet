@@ -38,7 +38,7 @@ pub fn hold_pins(edit cells: List<Cell>, pinned: [Size]) {
   proof each_is_within_limit(cells)
   if pinned.all(at => cells[at].is_nearest()) { return }
 
-  owns = List.filled_by(cells.size, at => own_figures(cells, at))
+  owns = List.filled_by(cells.size, at => own_part(cells, at))
   places = List.filled_by(cells.size, at => place_of(cells, at))
   whole = grand_total(cells)
   var laid_out = lay_out(cells, owns, whole, places)
@@ -54,22 +54,15 @@ pub fn hold_pins(edit cells: List<Cell>, pinned: [Size]) {
   }
 }
 
-// What a cell comes to beyond its parts, as one more part. That's zero unless it's a line.
-fn own_figures(cells: [Cell], at: Size) -> Cell {
+// A cell's own figures, with whatever its parts leave of its number.
+fn own_part(cells: [Cell], at: Size) -> Cell {
   proved require at < cells.size and is_within_limit(cells) and is_exactly_added_up(cells)
   proved require is_in_reading_order(cells) and is_settled(cells, at)
   proved require every cell in cells { is_close(cell.rounded, cell.exact.units) }
   claim never panics
   claim is_own_part(result, cells, at)
 
-  proof has_a_cell_at_each_level(cells, at)
-  Cell {
-    parent: at,
-    level: cells[at].level + 1,
-    is_sum_of_parts: false,
-    exact: cells[at].exact - total_under(cells, at),
-    rounded: cells[at].rounded - printed_under(cells, at),
-  }
+  Cell { ..own_figures(cells, at), rounded: cells[at].rounded - printed_under(cells, at) }
 }
 
 fn grand_total(cells: [Cell]) -> Cell {
@@ -81,16 +74,6 @@ fn grand_total(cells: [Cell]) -> Cell {
 
   exact = total_under(cells, none)
   Cell { parent: none, level: 0, is_sum_of_parts: true, exact, rounded: printed_under(cells, none) }
-}
-
-fn printed_under(cells: [Cell], parent: Size?) -> Int {
-  proved require volume_under(cells, parent) <= max_volume.units
-  proved require every cell in cells { is_close(cell.rounded, cell.exact.units) }
-  claim never panics
-  claim result == rounded_under(cells, parent)
-
-  proof running_totals_fit(cells, parent)
-  cells.sum(cell => if cell.parent == parent { cell.rounded } else { 0 })
 }
 
 // What's wanted of the amounts, most important first. They're the cells, their own figures and
