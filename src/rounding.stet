@@ -10,7 +10,7 @@
 import ./money { Money, max_volume }
 import ./spans { Goal, Shifts, Span }
 
-part rounding/pins, rounding/runs, proofs/pins, proofs/rounding, proofs/runs
+part rounding/pins, rounding/pin_spans, rounding/runs, proofs/pins, proofs/rounding, proofs/runs
 
 const cents_per_unit = 100_000
 

@@ -61,3 +61,21 @@ test "if that leaves a run out of balance, the sections follow their running tot
   expect rounded_with_total([300, 300, -1100, 1000, 1400, -1400]) == [1, 0, 1, -1, 1, 1, -1]
   expect rounded_with_total([-300, -300, 1100, -1000, -1400, 1400]) == [-1, 0, -1, 1, -1, -1, 1]
 }
+
+test "the worked example in rounding/pins.stet is laid out and settled as it says" {
+  var cells: List<Cell> = [
+    Cell { parent: none, level: 0, is_sum_of_parts: true, exact: 850 },
+    Cell { parent: 0, level: 1, is_sum_of_parts: true, exact: 850 },
+    Cell { parent: 1, level: 2, is_sum_of_parts: false, exact: 450 },
+    Cell { parent: 1, level: 2, is_sum_of_parts: false, exact: 400 },
+  ]
+  round(edit cells)
+  laid_out = lay_out(cells, amounts_of(cells), List.filled_by(4, at => place_of(cells, at)))
+
+  // These are T, a, b, T's own figures and T's tie.
+  expect [1, 2, 3, 5, 10].map(at => (laid_out[at].from, laid_out[at].to, laid_out[at].number))
+    == [(0, 2, 1), (6, 3, 1), (3, 4, 0), (4, 2, 0), (0, 6, 0)]
+
+  hold_pins(edit cells, [2])
+  expect cells.map(cell => cell.rounded) == [1, 1, 0, 1]
+}

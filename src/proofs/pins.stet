@@ -1,4 +1,4 @@
-// Terms and lemmas for the claims in rounding/pins.stet.
+// Terms and lemmas for the claims in rounding/pins.stet and rounding/pin_spans.stet.
 part of rounding
 
 // How far a group has come: by its running total if its runs have to balance, and else by its
@@ -183,33 +183,39 @@ spec fn is_span_of(span: Span, amount: Cell, from: Size, to: Size) -> Bool {
       or (is_close(span.least, amount.exact.units) and is_close(span.most, amount.exact.units)))
 }
 
-spec fn is_laid_out(laid_out: [Span], cells: [Cell], owns: [Cell], places: [Place]) -> Bool {
-  owns.size == cells.size
-    and places.size == cells.size
-    and laid_out.size == 3 * cells.size + 1
-    and every at, place in places {
-      is_span_of(laid_out[at], cells[at], place.from, place.to)
-        and is_span_of(laid_out[cells.size + at], owns[at], place.parts_to, place.to)
-        and laid_out[2 * cells.size + 1 + at]
-          == Span { from: place.from, to: place.parts_from, number: 0, least: 0, most: 0 }
+spec fn are_amounts(amounts: [Cell], cells: [Cell]) -> Bool {
+  amounts.size == 2 * cells.size + 1
+    and (every amount in amounts {
+      is_in_range(amount) and (amount.parent else 0) < amounts.size
+    })
+    and every at, cell in cells {
+      amounts[at] == cell and is_own_part(amounts[cells.size + at], cells, at)
     }
+}
+
+spec fn is_laid_out(laid_out: [Span], amounts: [Cell], places: [Place]) -> Bool {
+  count = places.size
+  amounts.size == 2 * count + 1 and laid_out.size == 3 * count + 1 and every at, place in places {
+    is_span_of(laid_out[at], amounts[at], place.from, place.to)
+      and is_span_of(laid_out[count + at], amounts[count + at], place.parts_to, place.to)
+      and laid_out[2 * count + 1 + at]
+        == Span { from: place.from, to: place.parts_from, number: 0, least: 0, most: 0 }
+  }
 }
 
 proof fn shifting_keeps_rules(
   now: [Cell],
   was: [Cell],
-  owns: [Cell],
+  amounts: [Cell],
   places: [Place],
   before: [Span],
   after: [Span],
   shifts: Shifts,
 ) {
   require is_in_reading_order(was) and is_exactly_added_up(was) and keeps_rules(was)
-  require is_laid_out(before, was, owns, places) and spans.is_shifted(after, before, shifts)
-  require every at in 0..was.size {
-    is_own_part(owns[at], was, at) and is_place_of(places[at], was, at)
-  }
-
+  require is_laid_out(before, amounts, places) and spans.is_shifted(after, before, shifts)
+  require are_amounts(amounts, was)
+  require every at in 0..was.size { is_place_of(places[at], was, at) }
   require same_amounts(now, was) and every at, cell in now { cell.rounded == after[at].number }
   claim keeps_rules(now)
 
