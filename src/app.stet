@@ -1,7 +1,8 @@
 // The state of the interface, and what the user can do to it. This module does no input or output.
 import ./carry
 import ./change_note
-import ./edition { Edition }
+import ./edition { Editions }
+import ./edition_files
 import ./figures { Figures }
 import ./heading { Heading, Kind }
 import ./money { Side }
@@ -40,17 +41,21 @@ pub type App {
   pub save_failure: Text? = none,    // why the outline isn't saved, for as long as that lasts
   pub source_warning: Text? = none,  // why the figures may be out of date, as of the last p
   pub readonly revision: Int = 0,    // goes up whenever the outline changes
-  pub last_edition: Frozen<Edition>? = none,
-  pub last_year: Frozen<Edition>? = none,
+  pub readonly editions: Editions,
   wants_to_check: Bool = false,
   wants_to_publish: Bool = false,
   past: List<Frozen<Version>> = [],
   future: List<Frozen<Version>> = [],
 }
 
-pub fn App.new(take outline: Outline, take figures: Figures) -> App {
+pub fn App.new(
+  take outline: Outline,
+  take figures: Figures,
+  take editions: Editions = Editions {},
+) -> App {
   statement = Frozen.of(Statement.new(outline, figures))
-  App { statement, listing: Frozen.of(rows.list(statement.value, Folds.new())), folds: Folds.new() }
+  listing = Frozen.of(rows.list(statement.value, Folds.new()))
+  App { statement, listing, folds: Folds.new(), editions }
 }
 
 pub fn App.headings(self) -> [Heading] { @statement.outline.headings }
@@ -99,11 +104,11 @@ pub fn App.preview_statement(edit self) {
 }
 
 pub fn App.preview_note(edit self) {
-  @open_document("The note", change_note.since(@last_edition, @statement.value))
+  @open_document("The note", change_note.since(@editions.last, @statement.value))
 }
 
 pub fn App.preview_note_since_last_year(edit self) {
-  note = change_note.since_last_year(@last_year, @statement.value)
+  note = change_note.since_last_year(@editions.last_year, @statement.value)
   @open_document("The note since last year", note)
 }
 
@@ -122,6 +127,13 @@ pub fn App.request_to_publish(edit self) {
 }
 
 pub fn App.take_request_to_publish(edit self) -> Bool { replace(edit @wants_to_publish, false) }
+
+// Takes the editions as they are now, with the new one as the last.
+pub fn App.finish_publishing(edit self, take editions: Editions) {
+  name = edition_files.folder_name(editions.last_number())
+  @say("Published in {name}, with both notes of what was reclassified.")
+  @editions = editions
+}
 
 pub fn App.undo(edit self) {
   version = @past.pop() else return @say("There's nothing to undo.")

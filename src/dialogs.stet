@@ -1,7 +1,6 @@
 // The questions that are asked over the outline.
 import extra/term_ui as ui
 import ./app { App, Move }
-import ./edition
 import ./heading
 import ./money
 
@@ -71,7 +70,7 @@ fn move_question(app: App, move: Move) -> Text {
 }
 
 fn confirm_publishing(edit app: App) {
-  question = "Publish edition {edition.next_number(app.last_edition)}?"
+  question = "Publish edition {app.editions.next_number()}?"
   ui.dialog("publish", question, width: width, gap: 1, () => {
     ui.text(
       "This saves the statement, and both notes of what's been reclassified: since the last edition, and since last year."

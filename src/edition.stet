@@ -90,6 +90,10 @@ pub fn Edition.new(number: Int, take statement: Statement) -> Edition {
   Edition { number, statement, printed }
 }
 
-pub fn next_number(last: Frozen<Edition>?) -> Int {
-  if last is some(edition) { edition.number + 1 } else { 1 }
-}
+// The editions that the two notes compare with.
+pub data Editions { last: Frozen<Edition>? = none, last_year: Frozen<Edition>? = none }
+
+// Returns 0 if there's no edition yet.
+pub fn Editions.last_number(self) -> Int { @last?.number else 0 }
+
+pub fn Editions.next_number(self) -> Int { @last_number() + 1 }

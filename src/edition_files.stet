@@ -12,7 +12,7 @@ import json
 import sha256
 import system
 import ./change_note
-import ./edition { Edition, Printed }
+import ./edition { Edition, Editions, Printed }
 import ./figures { Figures }
 import ./first_version
 import ./outline { Outline }
@@ -62,18 +62,12 @@ fn File.is_in(self, folder: Path) -> Bool { io.exists("{folder}/{@file_name}") }
 
 // Saves an edition in the working folder, where it appears whole or not at all. `source` is the
 // text that its figures were read from.
-pub fn save(
-  folder: Path,
-  edition: Edition,
-  source: Str,
-  last: Frozen<Edition>?,
-  last_year: Frozen<Edition>?,
-) {
+pub fn save(folder: Path, edition: Edition, source: Str, earlier: Editions) {
   statement = edition.statement
   var files: List<(File, Text)> = [
     (:statement, printing.statement_text(statement)),
-    (:note, change_note.since(last, statement)),
-    (:yearly_note, change_note.since_last_year(last_year, statement)),
+    (:note, change_note.since(earlier.last, statement)),
+    (:yearly_note, change_note.since_last_year(earlier.last_year, statement)),
     (:outline, statement.outline.to_json()),
     (:figures, source),
     (:printed, edition.printed.to_json()),

@@ -3,7 +3,7 @@
 import file_trees
 import io
 import system
-import ./edition { Edition }
+import ./edition { Edition, Editions }
 import ./edition_files
 import ./figures { Figures }
 import ./outline { Outline }
@@ -18,10 +18,7 @@ DamagedOutline is Shown {
   fn text(self) -> LogLine { "outline.json is damaged: {system.unquoted_line(@reason)}" }
 }
 
-pub data Contents { outline: Outline, last_edition: Frozen<Edition>?, last_year: Frozen<Edition>? }
-
-// A new edition, and the one that it was compared with as last year's.
-pub data Published { edition: Edition, last_year: Frozen<Edition>? }
+pub data Contents { outline: Outline, editions: Editions }
 
 // Creates the folder if it's new, and keeps other runs out of it until the result is dropped.
 pub fn lock(folder: Path) -> io.Lock {
@@ -36,15 +33,14 @@ pub fn lock(folder: Path) -> io.Lock {
 // If the outline has been deleted, work starts again from the last edition's. `now` says which year
 // is last year.
 pub fn load(folder: Path, now: Figures) -> Contents {
-  last_edition = load_last_edition(folder)
-  last_year = load_last_year(folder, last_edition, now)
+  editions = load_editions(folder, now)
   saved = io.read(outline_path(folder)) catch io.Error { reason: :missing, .. } {
-    outline = if last_edition is some(last) { last.statement.outline } else { Outline.new() }
-    return Contents { outline, last_edition, last_year }
+    outline = if editions.last is some(last) { last.statement.outline } else { Outline.new() }
+    return Contents { outline, editions }
   }
 
   outline = Outline.from_json(saved) catch e { fail DamagedOutline { reason: e.reason } }
-  Contents { outline, last_edition, last_year }
+  Contents { outline, editions }
 }
 
 fn outline_path(folder: Path) -> Path { "{folder}/outline.json" }
@@ -60,8 +56,8 @@ pub fn save_outline(folder: Path, outline: Outline) {
 }
 
 // Saves the next edition, whose folder appears whole or not at all. `source` is the text that the
-// statement's figures were read from.
-pub fn publish(folder: Path, statement: Statement, source: Str) -> Published {
+// statement's figures were read from. Returns what the next notes will compare with.
+pub fn publish(folder: Path, statement: Statement, source: Str) -> Editions {
   // It writes once, by a call that's all or nothing and that refuses a name which is taken.
   claim never uses files except [
     files.read,
@@ -77,12 +73,16 @@ pub fn publish(folder: Path, statement: Statement, source: Str) -> Published {
 
   keep_out_of_editions(folder)
 
-  // This is read again, since a save that was reported as failed may have been made after all.
+  // These are read again, since a save that was reported as failed may have been made after all.
+  earlier = load_editions(folder, statement.figures)
+  next = Edition.new(earlier.next_number(), statement)
+  edition_files.save(folder, next, source, earlier)
+  Editions { last: Frozen.of(next), last_year: earlier.last_year }
+}
+
+fn load_editions(folder: Path, now: Figures) -> Editions {
   last = load_last_edition(folder)
-  last_year = load_last_year(folder, last, statement.figures)
-  next = Edition.new(edition.next_number(last), statement)
-  edition_files.save(folder, next, source, last, last_year)
-  Published { edition: next, last_year }
+  Editions { last, last_year: load_last_year(folder, last, now) }
 }
 
 fn edition_numbers(folder: Path) -> List<Int> {

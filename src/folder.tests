@@ -9,7 +9,7 @@ with Fs, Disk, FileInfo, FileControl = FakeDisk.new(), Process = FakeProcess.new
 const source = "account,name,2026,2025\n1920,Bank,1500,-2400\n"
 
 fn publish_with_line(title: Str) -> Int {
-  publish("work", Statement.new(outline_of(title), figures.parse(source)), source).edition.number
+  publish("work", Statement.new(outline_of(title), figures.parse(source)), source).last_number()
 }
 
 // Publishes a second edition under a fault, and compares it with one that was published without.
@@ -97,7 +97,7 @@ test "an edition is loaded as it was published, whatever its titles and accounts
   io.make_folders("work")
   published = publish("work", Statement.new(outline, closing), text)
   loaded = load_last_edition("work") else panic("there's an edition")
-  expect loaded.value == published.edition
+  expect published.last == loaded
   expect io.read_text("work/edition-1/statement.txt") == printing.statement_text(loaded.statement)
 }
 

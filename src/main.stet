@@ -8,7 +8,6 @@ import screen_io { ScreenIo }
 import terminal
 import extra/term_ui as ui
 import ./app { App }
-import ./edition_files
 import ./figures
 import ./folder
 import ./source { Source }
@@ -55,15 +54,11 @@ fn State.autosave(edit self, path: Path) {
 }
 
 fn State.publish(edit self, path: Path) {
-  published = folder.publish(path, @app.statement.value, @source.text) catch e {
+  editions = folder.publish(path, @app.statement.value, @source.text) catch e {
     return @app.say("Not published: {e}")
   }
 
-  @app.say(
-    "Published in {edition_files.folder_name(published.edition.number)}, with both notes of what was reclassified."
-  )
-  @app.last_edition = Frozen.of(published.edition)
-  @app.last_year = published.last_year
+  @app.finish_publishing(editions)
 }
 
 // Takes over the terminal, runs the view until it ends, and then puts the terminal back.
@@ -107,9 +102,8 @@ fn run(figures_path: Path, path: Path) -> ui.Ending {
     fail Failure { message: "can't read the folder: {e}" }
   }
 
-  var state = State { app: App.new(saved.outline, closing_figures), source: Frozen.of(file) }
-  state.app.last_edition = saved.last_edition
-  state.app.last_year = saved.last_year
+  app = App.new(saved.outline, closing_figures, saved.editions)
+  var state = State { app, source: Frozen.of(file) }
   ending = run_on_screen(edit state, path)
   state.save(path) catch e {
     Console.print(state.app.statement.outline.to_json())
