@@ -10,9 +10,10 @@ import ./outline { Outline, Placement, Step }
 import ./printing
 import ./rows { Folds, Listing, Row }
 import ./search
+import ./source
 import ./statement { Statement }
 
-part app/carrying, app/headings, app/moving, app/picking
+part app/carrying, app/headings, app/moving, app/picking, app/publishing
 
 // What the user is being asked or shown, over the outline.
 pub type Dialog = new_title(near: Size, kind: Kind) | rename | destination(Move) | find | publish
@@ -35,15 +36,14 @@ pub type App {
   pub readonly picked: Set<Size> = Set(),  // figures that the next move or mark applies to
   pub readonly dialog: Dialog? = none,
   pub document: Document? = none,
-  pub typed: Text = "",              // in the dialog's input
-  pub choice: Size = 0,              // in the dialog's list
-  pub notice: Text = "",             // what the last key did
-  pub save_failure: Text? = none,    // why the outline isn't saved, for as long as that lasts
-  pub source_warning: Text? = none,  // why the figures may be out of date, as of the last p
-  pub readonly revision: Int = 0,    // goes up whenever the outline changes
+  pub typed: Text = "",            // in the dialog's input
+  pub choice: Size = 0,            // in the dialog's list
+  pub notice: Text = "",           // what the last key did
+  pub save_failure: Text? = none,  // why the outline isn't saved, for as long as that lasts
+  pub readonly revision: Int = 0,  // goes up whenever the outline changes
   pub readonly editions: Editions,
-  wants_to_check: Bool = false,
-  wants_to_publish: Bool = false,
+  pub source_status: source.Status = :same,  // as of the last p
+  request: Request? = none,
   past: List<Frozen<Version>> = [],
   future: List<Frozen<Version>> = [],
 }
@@ -110,29 +110,6 @@ pub fn App.preview_note(edit self) {
 pub fn App.preview_note_since_last_year(edit self) {
   note = change_note.since_last_year(@editions.last_year, @statement.value)
   @open_document("The note since last year", note)
-}
-
-// Checking the figures' file needs the disk, so it's left for main to do.
-pub fn App.start_publishing(edit self) {
-  @open_dialog(:publish)
-  @wants_to_check = true
-}
-
-pub fn App.take_request_to_check(edit self) -> Bool { replace(edit @wants_to_check, false) }
-
-// Publishing is left for main too.
-pub fn App.request_to_publish(edit self) {
-  @close_dialog()
-  @wants_to_publish = true
-}
-
-pub fn App.take_request_to_publish(edit self) -> Bool { replace(edit @wants_to_publish, false) }
-
-// Takes the editions as they are now, with the new one as the last.
-pub fn App.finish_publishing(edit self, take editions: Editions) {
-  name = edition_files.folder_name(editions.last_number())
-  @say("Published in {name}, with both notes of what was reclassified.")
-  @editions = editions
 }
 
 pub fn App.undo(edit self) {

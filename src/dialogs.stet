@@ -2,7 +2,6 @@
 import extra/term_ui as ui
 import ./app { App, Move }
 import ./heading
-import ./money
 
 const width: ui.Length = :percent(85)
 
@@ -16,7 +15,7 @@ pub fn show(edit app: App) {
     :find => if ask(edit app, "Pick figures by the start of the account, or by name") {
       app.pick_matches()
     }
-    :publish => confirm_publishing(edit app)
+    :publish => ask_to_publish(edit app)
     :destination(move) => choose_destination(edit app, move)
   }
 }
@@ -69,32 +68,15 @@ fn move_question(app: App, move: Move) -> Text {
   }
 }
 
-fn confirm_publishing(edit app: App) {
+fn ask_to_publish(edit app: App) {
   question = "Publish edition {app.editions.next_number()}?"
   ui.dialog("publish", question, width: width, gap: 1, () => {
     ui.text(
       "This saves the statement, and both notes of what's been reclassified: since the last edition, and since last year."
     )
-    if app.source_warning is some(warning) { ui.text(warning, style: ui.theme().error) }
+    for warning in app.warnings() { ui.text(warning, style: ui.theme().error) }
 
-    if app.statement.first_unbalanced_page() is some((page, year)) {
-      // The amount has its own row, so that it isn't parted from its side.
-      name = app.statement.figures.year_name(year)
-      amount = money.exact_text(app.statement.balance(page, year))
-      ui.text(
-        "{app.name_of(page)} doesn't net to zero in {name}.\nIt nets to {amount}.",
-        style: ui.theme().error,
-      )
-    }
-
-    if app.pin_warning() is some(warning) { ui.text(warning, style: ui.theme().error) }
-
-    if app.listing.unplaced_count > 0 {
-      count = app.listing.unplaced_count.with_noun("figure", "figures")
-      ui.text("It will list {count} as unplaced.", style: ui.theme().error)
-    }
-
-    if ui.is_pressed(:char('y'), help: "publish") { app.request_to_publish() }
+    if ui.is_pressed(:char('y'), help: "publish") { app.confirm_publishing() }
     if ui.is_pressed(:escape, help: "cancel") or ui.is_pressed(:char('n')) { app.close_dialog() }
     ui.key_help()
   })

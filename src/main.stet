@@ -53,6 +53,14 @@ fn State.autosave(edit self, path: Path) {
   }
 }
 
+fn State.answer_request(edit self, path: Path) {
+  request = @app.take_request() else return
+  match request {
+    :check_source => @app.source_status = @source.status()
+    :publish => @publish(path)
+  }
+}
+
 fn State.publish(edit self, path: Path) {
   editions = folder.publish(path, @app.statement.value, @source.text) catch e {
     return @app.say("Not published: {e}")
@@ -68,8 +76,7 @@ fn run_on_screen(edit state: State, path: Path) -> ui.Ending {
   (ending, received) = terminal.full_screen(time_to_stop, screen => with ScreenIo = screen.io() {
     ui.run(edit state, options, (edit draft, edit provider) => with ui.View = edit provider {
       view.show(edit draft.app)
-      if draft.app.take_request_to_check() { draft.app.source_warning = draft.source.warning() }
-      if draft.app.take_request_to_publish() { draft.publish(path) }
+      draft.answer_request(path)
       draft.autosave(path)
     })
   }) catch e {

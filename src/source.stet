@@ -9,15 +9,13 @@ pub fn read(path: Path) -> Source {
   Source { path, text: io.read_text(path), can_read_again }
 }
 
-// Returns none if the file is still what was read.
-pub fn Source.warning(self) -> Text? {
-  if not @can_read_again { return none }
-  advice = "To use it, quit and start again."
+// How the file now compares with what was read.
+pub type Status = same | changed | unreadable
+
+pub fn Source.status(self) -> Status {
+  if not @can_read_again { return :same }
 
   // This doesn't wait if a pipe has taken the file's place.
-  now = file_details.open_regular_file(@path).read_all() catch _ {
-    return "The figures' file can't be read now. {advice}"
-  }
-
-  if now == @text.bytes { none } else { "The figures' file has changed. {advice}" }
+  now = file_details.open_regular_file(@path).read_all() catch _ { return :unreadable }
+  if now == @text.bytes { :same } else { :changed }
 }

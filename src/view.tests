@@ -450,7 +450,7 @@ test "publishing warns of a page that doesn't net to zero, but goes ahead" {
   expect dialog.contains("Income statement doesn't net to zero in 2026.")
     and dialog.contains("It nets to 500,450.00 Cr.")
   _ = desk.press("y")
-  expect desk.app.take_request_to_publish()
+  expect desk.app.take_request() == :publish
 
   desk = Desk.with_open_year()
   balanced = desk.publish_dialog()
@@ -594,11 +594,11 @@ test "publishing warns of pins that give way, beside its other warnings, but goe
   var desk = Desk.with_two_pins("400,400")
   _ = desk.press("!")
   dialog = desk.publish_dialog()
-  expect desk.app.pin_warning()
+  expect desk.app.warnings()[1]
     == "a is pinned, but gives way in 2026 so that the statement adds up. The same goes for 1 other pinned number."
   expect dialog.contains(
     each("a is pinned, but gives way in 2026", "net to zero", "as unplaced.", "y publish")
   )
   _ = desk.press("y")
-  expect desk.app.take_request_to_publish()
+  expect desk.app.take_request() == :publish
 }

@@ -38,16 +38,6 @@ pub fn App.toggle_pin(edit self) {
   if @headings()[selected].is_pinned and @pin_warning() is some(warning) { @say(warning) }
 }
 
-// Returns none if every pinned heading prints its nearest thousand.
-pub fn App.pin_warning(self) -> Text? {
-  unheld = @statement.unheld_pins()
-  (at, year) = try unheld.first()
-  name = @statement.figures.year_name(year)
-  others = (unheld.size - 1).with_noun("other pinned number", "other pinned numbers")
-  "{@name_of(at)} is pinned, but gives way in {name} so that the statement adds up."
-    + if unheld.size > 1 { " The same goes for {others}." } else { "" }
-}
-
 pub fn App.shift(edit self, step: Step) {
   at = @selected_heading() else return @ask_for_heading()
   @edit_headings((edit outline) => outline.shift(at, step))
