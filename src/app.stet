@@ -16,10 +16,16 @@ import ./statement { Statement }
 part app/carrying, app/headings, app/moving, app/picking, app/publishing
 
 // What the user is being asked or shown, over the outline.
-pub type Dialog = new_title(near: Size, kind: Kind) | rename | destination(Move) | find | publish
+pub type Dialog =
+  | new_title(near: Size, kind: Kind)
+  | rename
+  | move(Move)
+  | carry(section: Size)
+  | find
+  | publish
 
 // What's waiting for a place to go. With `only_if`, just the balances on that side are moved.
-pub type Move = heading(Size) | carry(section: Size) | figures(chosen: List<Size>, only_if: Side?)
+pub type Move = heading(Size) | figures(chosen: List<Size>, only_if: Side?)
 
 // A text that fills the screen in place of the outline.
 pub data Document { title: Text, lines: Frozen<List<Text>>, first_column: Size = 0 }

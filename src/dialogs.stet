@@ -16,7 +16,15 @@ pub fn show(edit app: App) {
       app.pick_matches()
     }
     :publish => ask_to_publish(edit app)
-    :destination(move) => choose_destination(edit app, move)
+    :move(move) => {
+      place = choose(edit app, move_question(app, move), now => now.destinations(move)) else return
+      app.finish_move(move, place)
+    }
+    :carry(section) => {
+      question = "Carry {app.name_of(section)} to"
+      line = choose(edit app, question, now => now.matching_lines()) else return
+      app.finish_carry(section, line)
+    }
   }
 }
 
@@ -31,12 +39,14 @@ fn ask(edit app: App, question: Str) -> Bool {
   is_answered
 }
 
-fn choose_destination(edit app: App, move: Move) {
-  ui.dialog("destination", move_question(app, move), width: width, height: :percent(80), () => {
+// Lists the headings that match what's typed, and returns the selected one when Enter is pressed.
+fn choose(edit app: App, question: Str, matching: fn(App) -> List<Size>) -> Size? {
+  var chosen: Size? = none
+  ui.dialog("destination", question, width: width, height: :percent(80), () => {
     is_chosen = ui.text_input("filter", edit app.typed, placeholder: "Type to narrow the list")
     if ui.has_changed("filter", app.typed) { app.choice = 0 }
 
-    places = app.destinations(move)
+    places = matching(app)
     if places.is_empty() {
       ui.text("Nothing matches. Press Esc, and add it to the outline first.")
     }
@@ -45,9 +55,11 @@ fn choose_destination(edit app: App, move: Move) {
       destination_row(app, places[at])
     })
 
-    if is_chosen and not places.is_empty() { app.finish_move(move, places[app.choice]) }
+    if is_chosen and not places.is_empty() { chosen = places[app.choice] }
     if ui.is_pressed(:escape, help: "cancel") { app.close_dialog() }
   })
+
+  chosen
 }
 
 fn destination_row(app: App, at: Size) {
@@ -62,7 +74,6 @@ fn destination_row(app: App, at: Size) {
 fn move_question(app: App, move: Move) -> Text {
   match move {
     :heading(at) => "Move {app.name_of(at)} under"
-    :carry(at) => "Carry {app.name_of(at)} to"
     :figures(chosen, none) => "Move {app.describe(chosen)} under"
     :figures(chosen, some(side)) => "When it's a {side}, show {app.describe(chosen)} under"
   }

@@ -5,8 +5,13 @@ part of app
 pub fn App.toggle_carry(edit self) {
   at = @selected_heading() else return @say(heading.Refusal.not_a_section.message)
   if @headings()[at].depth != 1 { return @say(heading.Refusal.not_a_section.message) }
-  line = carry.line_of(@headings(), at) else return @open_dialog(:destination(:carry(at)))
+  line = carry.line_of(@headings(), at) else return @open_dialog(:carry(at))
   @carry(at, none, @carry_ended(at, line))
+}
+
+pub fn App.finish_carry(edit self, section: Size, line: Size) {
+  @close_dialog()
+  @carry(section, line, "Carried {@name_of(section)} to {@name_of(line)}.")
 }
 
 fn App.carry(edit self, section: Size, line: Size?, notice: Str) {

@@ -2,9 +2,7 @@
 part of app
 
 pub fn App.start_move(edit self) {
-  if not @picked.is_empty() {
-    return @open_dialog(:destination(:figures(@picked.keys(), none)))
-  }
+  if not @picked.is_empty() { return @open_dialog(:move(:figures(@picked.keys(), none))) }
 
   move: Move = match @selected() {
     :heading(at) if @headings()[at].kind is :page =>
@@ -14,7 +12,7 @@ pub fn App.start_move(edit self) {
     :received(_, _) | :unplaced_title => return @say("Select a figure or a heading first.")
   }
 
-  @open_dialog(:destination(move))
+  @open_dialog(:move(move))
 }
 
 // Asks where a figure belongs in a year when its balance is on this side.
@@ -29,26 +27,33 @@ pub fn App.start_mark(edit self, side: Side) {
     return @say("Move a figure under its usual line before you mark it.")
   }
 
-  @open_dialog(:destination(:figures(chosen, side)))
+  @open_dialog(:move(:figures(chosen, side)))
 }
 
 fn App.placement(self, figure: Size) -> Placement? {
   @statement.outline.placement(@statement.figures.all[figure].account)
 }
 
-// The headings that can take the move, and whose paths have each of the words that were typed.
-// Those that match by their own titles come first.
+// The headings that can take the move, and that match what was typed.
 pub fn App.destinations(self, move: Move) -> List<Size> {
+  :heading(moved) = move else return @matching_lines()
+  end = heading.end_of(@headings(), moved)
+  @matching_headings(at => @headings()[at].kind is not :line and not (moved <= at < end))
+}
+
+pub fn App.matching_lines(self) -> List<Size> {
+  @matching_headings(at => @headings()[at].kind is :line)
+}
+
+// Of the headings that are offered, those whose paths have each of the words that were typed. Those
+// that match by their own titles come first.
+fn App.matching_headings(self, is_offered: fn(Size) -> Bool) -> List<Size> {
   headings = @headings()
   var places = List<Size>()
-  for at, each in headings {
-    can_take = match move {
-      :heading(moved) =>
-        each.kind is not :line and not (moved <= at < heading.end_of(headings, moved))
-      :carry(_) | :figures(_, _) => each.kind is :line
+  for at in 0..headings.size {
+    if is_offered(at) and search.has_words(heading.path_of(headings, at), @typed) {
+      places.push(at)
     }
-
-    if can_take and search.has_words(heading.path_of(headings, at), @typed) { places.push(at) }
   }
 
   places.sorted_by(at => search.distance(headings[at].title, @typed))
@@ -58,7 +63,6 @@ pub fn App.finish_move(edit self, move: Move, place: Size) {
   @close_dialog()
   match move {
     :heading(at) => @edit_headings((edit outline) => outline.move_under(at, place))
-    :carry(at) => @carry(at, place, "Carried {@name_of(at)} to {@name_of(place)}.")
     :figures(chosen, only_if) => {
       @clear_picks()
       @move_figures(chosen, only_if, place)
