@@ -15,9 +15,7 @@ pub fn App.finish_carry(edit self, section: Size, line: Size) {
 }
 
 fn App.carry(edit self, section: Size, line: Size?, notice: Str) {
-  var outline = copy @statement.outline
-  outline.carry(section, line) catch refusal { return @say(refusal.message) }
-  @commit(outline)
+  if not @try_edit((edit outline) => outline.carry(section, line)) { return }
   @select(:heading(section))
   @say(notice)
 }

@@ -47,9 +47,7 @@ fn App.remove_heading(edit self, at: Size) {
   name = @name_of(at)
   count = @listing.figure_counts[at]
   ended = @carries_ended_with(at)
-  var outline = copy @statement.outline
-  outline.remove(at) catch refusal { return @say(refusal.message) }
-  @commit(outline)
+  if not @try_edit((edit outline) => outline.remove(at)) { return }
   if count > 0 {
     @say("Removed {name}, so {count.with_noun("figure", "figures")} became unplaced.")
   } else if not ended.is_empty() {
@@ -82,12 +80,23 @@ fn App.edit_selected(edit self, change: fn(edit Outline, Size) fails heading.Ref
   })
 }
 
-// Makes a change, or says why it's refused. The change returns the heading to select afterward.
+// For a change that returns the heading to select afterward.
 fn App.edit_headings(edit self, change: fn(edit Outline) -> Size fails heading.Refusal) {
-  var outline = copy @statement.outline
-  at = change(edit outline) catch refusal { return @say(refusal.message) }
-  @commit(outline)
+  var at: Size = 0
+  if not @try_edit((edit outline) => { at = change(edit outline) }) { return }
   @folds.uncover(@statement.outline.headings, at)
   @relist()
   @select(:heading(at))
+}
+
+// Makes a change, or says why it's refused and returns false.
+fn App.try_edit(edit self, change: fn(edit Outline) fails heading.Refusal) -> Bool {
+  var outline = copy @statement.outline
+  change(edit outline) catch refusal {
+    @say(refusal.message)
+    return false
+  }
+
+  @commit(outline)
+  true
 }
