@@ -90,8 +90,8 @@
 **Publishing**
 - No warning stops `y`. The one of a page that doesn't net to zero names the first such page, and
   this year if it's out in both.
-- The last edition is the edition-N folder with the highest number, and last year's is the highest
-  of its year. If last year has none, the note since last year is one line that says so.
+- The last edition is the edition-N folder with the highest number. If last year has no edition, the
+  note since last year is one line that says so.
 
 **The two notes**
 - Both notes follow the rules below. Each is compared directly with its edition, so a move that a
