@@ -218,13 +218,7 @@ pub fn round_pages(edit cells: List<Cell>) {
   claim every cell in cells { is_close(cell.rounded, cell.exact.units) }
   claim is_close(rounded_under(cells, none), exact_under(old cells, none))
 
-  proof each_is_within_limit(cells)
-  for edit cell in cells {
-    prove cell.exact.units.abs() <= max_volume.units
-    cell.rounded = nearest(cell.exact)
-  }
-
-  proof same_volume(cells, old cells, none)
+  for edit cell in cells { cell.rounded = nearest(cell.exact) }
   share_out(edit cells, none, nearest(total_under(cells, none)))
 }
 
@@ -303,6 +297,8 @@ fn share_out_line(edit cells: List<Cell>, line: Size) {
   _ = cells.pop()
 
   proof same_limits(cells, old cells)
+
+  // What the sections leave of the line's number is the share that its own figures got.
   prove rounded_under(with_own, line) == rounded_under(cells, line) + with_own[cells.size].rounded
   if not is_balanced(cells, :parts_of(line)) { round_carried_by_running_total(edit cells, line) }
 }
@@ -393,7 +389,6 @@ pub fn share_out(edit cells: [Cell], parent: Size?, total: Int) {
     }
   }
 
-  proof running_totals_fit(cells, parent)
   var gap = total - printed_under(cells, parent)
   while gap != 0 {
     invariant gap == total - rounded_under(cells, parent)

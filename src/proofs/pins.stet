@@ -221,7 +221,6 @@ proof fn shifting_keeps_rules(
 
   runs_still_balance(now, was, shifts, uncarried)
   prove every at in 0..was.size { is_settled(now, at) } by {
-    prove fits_parts(was, shifts, at, places[at])
     stays_settled(now, was, shifts, at, places[at])
   }
 }
