@@ -42,10 +42,18 @@ fn round(edit cells: List<Cell>) {
 
   rounding.round_pages(edit cells)
   for at in 0..cells.size {
+    // Only numbers change, and the pages so far add up.
+    invariant same_amounts(cells, old cells)
+    invariant every done in 0..at {
+      if cells[done].level == 0 { cells[done].rounded == rounded_under(cells, done) }
+    }
+
     if cells[at].level > 0 { continue }
     proof rounding.same_volume(cells, old cells, at)
     rounding.share_out(edit cells, at, cells[at].rounded)
   }
 
+  // So all that was required of the cells still holds.
+  proof rounding.same_shape_and_limits(cells, old cells)
   rounding.share_out_sections(edit cells)
 }
